@@ -1,0 +1,101 @@
+// The datagrams that the server and its callers exchange. Each has a kind (1 byte), the id that the
+// caller chose for its download (8), the fields of its message, and a CRC-32C of all that (4).
+// Numbers are big-endian. Every size in this project is that of a UDP payload.
+import crc
+import cursor
+
+// Every IPv4 host has to accept this much, so each message but a piece or a probe fits in it.
+pub const smallest_size = 512
+pub const largest_size = 65_507  // This is the most that UDP carries over IPv4.
+pub const token_size = 32
+
+const checksum_size = 4
+
+pub type PacketSize = Int where smallest_size <= it <= largest_size
+pub type Token = List<u8> where it.size == token_size
+
+// File data may always travel in `minimum` bytes, and no probe is larger than `maximum`.
+pub data Sizes { minimum: PacketSize, maximum: PacketSize } where minimum <= maximum
+
+// A first request has a token of zeros, which makes it at least as long as the challenge to it.
+pub data Request { token: Token, sizes: Sizes, name: Text }
+
+pub table Refusal | code: u8 | message: Str {
+  not_found       | 1        | "there's no such file"
+  unreadable      | 2        | "the server couldn't read the file"
+}
+
+pub type Message =
+  | request(Request)
+  | challenge(token: Token)  // The caller has to repeat its request with this token.
+  | refusal(Refusal)
+
+pub data Datagram { id: u64, message: Message }
+
+table Kind  | code: u8 {
+  request   | 1
+  challenge | 2
+  refusal   | 3
+}
+
+fn Message.kind(self) -> Kind {
+  match self {
+    :request(_) => :request
+    :challenge(_) => :challenge
+    :refusal(_) => :refusal
+  }
+}
+
+pub fn encode(id: u64, message: Message) -> List<u8> {
+  var bytes: List<u8> = [message.kind().code]
+  bytes.put_be64(id)
+  match message {
+    :request(request) => {
+      bytes.extend(request.token)
+      bytes.put_be16(u16(request.sizes.minimum))
+      bytes.put_be16(u16(request.sizes.maximum))
+      bytes.extend(request.name)
+    }
+    :challenge(token) => bytes.extend(token)
+    :refusal(refusal) => bytes.push(refusal.code)
+  }
+
+  bytes.put_be32(crc.crc32c(0, bytes))
+  bytes
+}
+
+// Returns none for a datagram that was damaged or cut short, or isn't of this protocol.
+pub fn decode(bytes: [u8]) -> Datagram? {
+  body = try bytes.slice(0, bytes.size - checksum_size)
+  if bytes.be32(body.size) != crc.crc32c(0, body) { return none }
+  var fields = cursor.new(body)
+  datagram = read_datagram(edit fields) catch _ { return none }
+  if fields.is_at_end() { datagram } else { none }
+}
+
+type Malformed {}
+
+fn read_datagram(edit fields: cursor.Cursor) -> Datagram {
+  code = fields.u8()
+  id = fields.be64()
+  kind = Kind.all.first_where(each => each.code == code) else fail Malformed {}
+  message: Message = match kind {
+    :request => :request(read_request(edit fields))
+    :challenge => :challenge(fields.bytes(token_size))
+    :refusal => {
+      reason = fields.u8()
+      :refusal(Refusal.all.first_where(each => each.code == reason) else fail Malformed {})
+    }
+  }
+
+  Datagram { id, message }
+}
+
+fn read_request(edit fields: cursor.Cursor) -> Request {
+  token = fields.bytes(token_size)
+  minimum = PacketSize.of(fields.be16()) else fail Malformed {}
+  maximum = PacketSize.of(fields.be16()) else fail Malformed {}
+  if minimum > maximum { fail Malformed {} }
+  name = fields.bytes(fields.remaining()).utf8() else fail Malformed {}
+  Request { token, sizes: Sizes { minimum, maximum }, name }
+}

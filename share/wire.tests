@@ -1,0 +1,37 @@
+import sim
+
+fn with_checksum(body: [u8]) -> List<u8> {
+  var bytes = copy body
+  bytes.put_be32(crc.crc32c(0, body))
+  bytes
+}
+
+test "a message reads back as it was written" (id: u64, message: Message) {
+  expect decode(encode(id, message)) == Datagram { id, message }
+}
+
+test "a datagram that's cut short or damaged is ignored" (id: u64, message: Message) {
+  var bytes = encode(id, message)
+  at = Sim.below(bytes.size)
+  expect decode(bytes[..at]) is none
+  bytes[at] ^= 1
+  expect decode(bytes) is none
+}
+
+test "no fields make the reader panic" (kind: u8, fields: List<u8>) {
+  _ = decode(with_checksum(concat([[kind % 10], [u8(0); 8], fields])))
+}
+
+test "a request's sizes have to be in range and in order" {
+  (minimum, maximum, is_valid) = each(
+    (512, 65_507, true),
+    (1200, 1200, true),
+    (511, 1200, false),
+    (1200, 65_508, false),
+    (1201, 1200, false),
+  )
+  var body = concat([[u8(1)], [u8(0); 8 + token_size]])
+  body.put_be16(u16(minimum))
+  body.put_be16(u16(maximum))
+  expect (decode(with_checksum(body)) is not none) == is_valid
+}

@@ -1,0 +1,33 @@
+// server --listen HOST:PORT --root FOLDER
+//
+// Sends the files in a folder over UDP, and finds the largest packet that each caller's path
+// carries.
+import cli
+import io
+import net
+import serving
+import tasks
+import ./serve { Server }
+import ./tokens
+
+data Options is cli.Cli {
+  listen: net.Address,  // where callers send their requests
+  root: cli.File,       // the folder of files to serve
+}
+
+fn main() -> u8 {
+  Options { listen, root } = cli.read<Options>("server") catch e { return cli.report(e) }
+  folder = io.Folder.open_to_read(root.path()) catch e { return io.report(2, "server: {e}") }
+  _serving = serving.begin()
+  socket = net.listen_udp(listen.host, listen.port) catch e { return io.report(1, "server: {e}") }
+  server = Server { socket, root: folder, issuer: tokens.Issuer.new() }
+  Console.line("listening on {listen}")
+  was_told_to_stop = tasks.cancel_when(
+    () => {
+      server.run()
+      tasks.is_canceled()
+    },
+    () => { _ = Signal.wait_for_term() },
+  )
+  if was_told_to_stop { 0 } else { io.report(1, "server: the socket failed") }
+}

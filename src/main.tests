@@ -1,0 +1,77 @@
+// These tests run the real main on a simulated network and clock.
+import server/scenarios { checkpoint, send_sigterm, udp_connect_to, wait, write_bytes }
+import /share/wire { Message, Request, Sizes, Token }
+
+with scenarios
+
+const no_token: Token = List.filled(wire.token_size, u8(0))
+
+fn with_server(scenario: fn()) {
+  scenarios.run(
+    main,
+    settings: ["--listen", "127.0.0.1:8090", "--root", "files"],
+    files: [("files/small", "hello"), ("files/inner/empty", ""), ("secret", "x")],
+    scenario,
+  )
+}
+
+fn request(name: Str, token: Token = no_token) -> Message {
+  :request(Request { token, sizes: Sizes { minimum: 1200, maximum: 1200 }, name })
+}
+
+// Sends a message, and returns the next one that arrives.
+fn send(caller: Str, id: u64, message: Message) -> Message? {
+  wire.decode(write_bytes(caller, wire.encode(id, message), 100ms).bytes())?.message
+}
+
+fn token_for(caller: Str, id: u64) -> Token {
+  udp_connect_to(caller, 8090)
+  some(:challenge(token)) = send(caller, id, request("")) else panic("there was no challenge")
+  token
+}
+
+test "a request without a token gets one answer, which is no longer than it" {
+  with_server(() => {
+    udp_connect_to("ann", 8090)
+    bytes = wire.encode(1, request(each("", "small")))
+    expect 0 < write_bytes("ann", bytes, 100ms).bytes().size <= bytes.size
+    expect write_bytes("ann", [], 1m).bytes().is_empty()
+  })
+}
+
+test "a token is only good for its own sender and download, and not for long" {
+  with_server(() => {
+    token = token_for("ann", 1)
+    udp_connect_to("bob", 8090)
+    expect send("bob", 1, request("missing", token)) is some(:challenge(_))
+    expect send("ann", 2, request("missing", token)) is some(:challenge(_))
+    wait(10s)
+    expect send("ann", 1, request("missing", token)) == :refusal(:not_found)
+    wait(10s)
+    expect send("ann", 1, request("missing", token)) is some(:challenge(_))
+  })
+}
+
+test "only files inside the folder can be asked for" {
+  with_server(() => {
+    name = each("missing", "", "inner", "small/x", "../secret", "inner/../../secret", "/secret")
+    expect send("ann", 1, request(name, token_for("ann", 1))) == :refusal(:not_found)
+  })
+}
+
+test "what isn't a request gets no answer" {
+  with_server(() => {
+    udp_connect_to("ann", 8090)
+    expect send("ann", 1, :challenge(no_token)) is none
+    expect send("ann", 1, :refusal(:not_found)) is none
+    expect write_bytes("ann", "GET / HTTP/1.1", 100ms).bytes().is_empty()
+  })
+}
+
+test "the server stops when it's told to" {
+  with_server(() => {
+    since = checkpoint()
+    send_sigterm()
+    expect since.exit_codes() == [0] and checkpoint().at - since.at < 1000
+  })
+}
