@@ -9,7 +9,12 @@ pub const smallest_size = 512
 pub const largest_size = 65_507  // This is the most that UDP carries over IPv4.
 pub const token_size = 32
 
+const header_size = 9
 const checksum_size = 4
+
+// How much of such a packet isn't the file, or the report's text.
+pub const piece_overhead = header_size + 16 + checksum_size
+pub const report_overhead = header_size + 32 + checksum_size
 
 pub type PacketSize = Int where smallest_size <= it <= largest_size
 pub type Token = List<u8> where it.size == token_size

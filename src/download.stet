@@ -1,0 +1,132 @@
+// One download, from its first packet to its report. It does no input or output: it's told what was
+// acknowledged and what time it is, and says what to send. Times are counted from its start.
+import /share/wire { Sizes }
+import ./ledger { Span }
+import ./report { Ending, Report }
+import ./round_trip { RoundTrip }
+import ./sender { Sender }
+
+// This outlasts a token, so a late copy of a request can't start an abandoned download again.
+const max_silence = 30s
+const max_stall = 5m
+
+pub type Packet =
+  | piece(number: Size, span: Span)   // these bytes of the file
+  | report(number: Size, span: Span)  // these bytes of the report's text
+
+pub type Download {
+  sizes: Sizes,
+  pub readonly file: Sender,
+  round_trip: RoundTrip = RoundTrip.new(),
+  next_number: Size = 0,  // No number is used twice, even for the same bytes.
+  sent_bytes: Int = 0,
+  acknowledged_bytes: Int = 0,
+  heard_at: Duration = 0s,
+  progressed_at: Duration = 0s,
+  closing: Closing? = none,
+}
+
+// The report travels as the file did, but in the protocol's smallest size.
+type Closing { report: Report, text: Text, sender: Sender, started_at: Duration }
+
+pub fn Download.new(file_size: Size, sizes: Sizes) -> Download {
+  Download { sizes, file: Sender.new(file_size) }
+}
+
+// Returns none if there's nothing to send before the next acknowledgment or `wake_at`.
+pub fn Download.next_packet(edit self, now: Duration) -> Packet? {
+  number = @next_number
+  packet: Packet = if edit @closing is some(closing) {
+    :report(number, try closing.sender.cut(number, wire.smallest_size - wire.report_overhead, now))
+  } else {
+    span = try @file.cut(number, @sizes.minimum - wire.piece_overhead, now)
+    @sent_bytes += span.size()
+    :piece(number, span)
+  }
+
+  @next_number += 1
+  packet
+}
+
+pub fn Download.acknowledge(edit self, numbers: [Size], now: Duration) {
+  // An earlier packet's first acknowledgment may have been lost, so only the latest one is timed.
+  var latest_sent_at: Duration? = none
+  for number in numbers {
+    @heard_at = now
+    sent_at = @acknowledge_packet(number, now) else continue
+    latest_sent_at = max(latest_sent_at else sent_at, sent_at)
+  }
+
+  if latest_sent_at is some(sent_at) { @round_trip.measure(now - sent_at) }
+}
+
+// Returns when the packet was sent, or none if it wasn't awaited.
+fn Download.acknowledge_packet(edit self, number: Size, now: Duration) -> Duration? {
+  if edit @closing is some(closing) { return closing.sender.acknowledge(number, now)?.at }
+  sent = try @file.acknowledge(number, now)
+  @acknowledged_bytes += sent.size
+  @progressed_at = now
+  sent.at
+}
+
+// Acts on the timeouts that have passed. Call it after `acknowledge` and before `next_packet`.
+pub fn Download.advance(edit self, now: Duration) {
+  if edit @closing is some(closing) {
+    _ = closing.sender.take_back_lost(edit @round_trip, now)
+    return
+  }
+
+  _ = @file.take_back_lost(edit @round_trip, now)
+  if @ending(now) is some(ending) {
+    summary = @summarize(ending, now)
+    text = summary.render()
+    @closing = Closing { report: summary, sender: Sender.new(text.size), text, started_at: now }
+  }
+}
+
+fn Download.ending(self, now: Duration) -> Ending? {
+  if @file.ledger.is_complete() { return :complete }
+  if now >= @heard_at + max_silence { return :silent }
+  if now >= @progressed_at + max_stall { return :stalled }
+  none
+}
+
+fn Download.summarize(self, ending: Ending, now: Duration) -> Report {
+  Report {
+    ending,
+    file_size: @file.ledger.size,
+    acknowledged_bytes: @acknowledged_bytes,
+    resent_bytes: @sent_bytes - @file.ledger.first_unsent,
+    elapsed: now,
+  }
+}
+
+// What was sent to the caller, or what's known so far if the download hasn't got there.
+pub fn Download.report(self, now: Duration) -> Report {
+  @closing?.report else @summarize(:interrupted, now)
+}
+
+// The text that `Packet.report` refers to.
+pub fn Download.report_text(self) -> Str {
+  some(closing) = @closing else panic("the report is written before any of it is sent")
+  closing.text
+}
+
+fn Download.give_up_at(self) -> Duration {
+  min(@heard_at + max_silence, (@closing?.started_at else @progressed_at) + max_stall)
+}
+
+pub fn Download.is_over(self, now: Duration) -> Bool {
+  @closing is some(closing) and (closing.sender.ledger.is_complete() or now >= @give_up_at())
+}
+
+// When `advance` next has something to do, unless an acknowledgment comes first.
+pub fn Download.wake_at(self) -> Duration {
+  deadline = if @closing is some(closing) {
+    closing.sender.deadline(@round_trip)
+  } else {
+    @file.deadline(@round_trip)
+  }
+
+  min(@give_up_at(), deadline else forever)
+}

@@ -1,0 +1,100 @@
+// Runs a download over a simulated path, and checks the rules at every packet from outside.
+import random
+import /share/wire { Sizes }
+import ./download { Download, Packet }
+import ./report { Report }
+
+pub data Path {
+  // From each time on, larger packets are dropped. A limit of 0 is an outage.
+  limits: List<(Duration, Int)> = [(0s, wire.largest_size)],
+  loss_percent: Int = 0,  // in each direction, whatever the size
+  delay: Duration = 5ms,  // in each direction
+  jitter: Duration = 0s,
+  bytes_per_ms: Int = 1000,
+  queue_bytes: Int = 100_000,
+  seed: u64 = 1,
+}
+
+pub data Outcome {
+  report: Report,
+  has_file: Bool,  // Every byte of the file reached the caller.
+  has_report: Bool,
+}
+
+type Ack { at: Duration, numbers: List<Size> }
+
+fn is_earlier(a: Ack, b: Ack) -> Bool { a.at < b.at }
+
+type Link {
+  path: Path,
+  rng: random.Rng,
+  free_at: Duration = 0s,
+  recent: List<Size> = [],
+  acks: Heap<Ack> = Heap(),
+}
+
+fn Link.is_lost(edit self) -> Bool { @rng.below(100) < @path.loss_percent }
+
+// Returns whether the packet arrives.
+fn Link.carry(edit self, number: Size, size: Int, now: Duration) -> Bool {
+  (_, limit) = @path.limits.last_where(((from, _)) => from <= now) else panic("no limit at 0s")
+  starts_at = max(@free_at, now)
+  queued = (starts_at - now).micros() * @path.bytes_per_ms / 1000
+  if size > limit or queued + size > @path.queue_bytes or @is_lost() { return false }
+
+  @free_at = starts_at + 1us * (size * 1000 / @path.bytes_per_ms)
+  @recent = @recent.last_items(3) + [number]
+  at = @free_at + @path.delay * 2 + 1us * @rng.below(@path.jitter.micros() + 1)
+  if not @is_lost() { @acks.push(Ack { at, numbers: @recent }, is_earlier) }
+  true
+}
+
+fn describe(packet: Packet) -> (Size, Int) {
+  match packet {
+    :piece(number, span) => (number, span.size() + wire.piece_overhead)
+    :report(number, span) => (number, span.size() + wire.report_overhead)
+  }
+}
+
+fn fills(spans: [(Int, Int)], size: Int) -> Bool {
+  var reached = 0
+  for (start, end) in spans.sorted() {
+    if start > reached { return false }
+    reached = max(reached, end)
+  }
+
+  reached == size
+}
+
+pub const usual_sizes = Sizes { minimum: 1200, maximum: 8972 }
+
+pub fn run(path: Path, file_size: Size, sizes: Sizes = usual_sizes) -> Outcome {
+  var transfer = Download.new(file_size, sizes), now = 0s
+  var link = Link { path, rng: random.new(path.seed) }
+  var pieces = List<(Int, Int)>(), report_parts = List<(Int, Int)>()
+  loop {
+    transfer.advance(now)
+    if transfer.is_over(now) { break }
+    while transfer.next_packet(now) is some(packet) {
+      (number, size) = describe(packet)
+      if packet is :piece(_, _) { expect size <= sizes.minimum }
+      if not link.carry(number, size, now) { continue }
+      match packet {
+        :piece(_, span) => pieces.push((span.start, span.end))
+        :report(_, span) => report_parts.push((span.start, span.end))
+      }
+    }
+
+    expect transfer.wake_at() > now  // Otherwise the server would spin.
+    now = min(transfer.wake_at(), link.acks.peek()?.at else forever)
+    while link.acks.peek()?.at == now and link.acks.pop(is_earlier) is some(ack) {
+      transfer.acknowledge(ack.numbers, now)
+    }
+  }
+
+  Outcome {
+    report: transfer.report(now),
+    has_file: fills(pieces, file_size),
+    has_report: fills(report_parts, transfer.report_text().size),
+  }
+}
