@@ -28,12 +28,21 @@ pub data Request { token: Token, sizes: Sizes, name: Text }
 pub table Refusal | code: u8 | message: Str {
   not_found       | 1        | "there's no such file"
   unreadable      | 2        | "the server couldn't read the file"
+  changed         | 3        | "the file changed during the download"
+  busy            | 4        | "the server has too many downloads"
 }
+
+// Some of the report's text, which follows the file.
+pub data ReportPart { file_size: Size, text_size: Size, offset: Size, bytes: List<u8> }
 
 pub type Message =
   | request(Request)
   | challenge(token: Token)  // The caller has to repeat its request with this token.
   | refusal(Refusal)
+  | piece(number: Size, offset: Size, bytes: List<u8>)  // some of the file
+  | report(number: Size, part: ReportPart)
+  | ack(numbers: List<Size>)  // the latest packets to arrive
+  | close                     // The caller wants no more.
 
 pub data Datagram { id: u64, message: Message }
 
@@ -41,6 +50,10 @@ table Kind  | code: u8 {
   request   | 1
   challenge | 2
   refusal   | 3
+  piece     | 4
+  report    | 5
+  ack       | 6
+  close     | 7
 }
 
 fn Message.kind(self) -> Kind {
@@ -48,10 +61,17 @@ fn Message.kind(self) -> Kind {
     :request(_) => :request
     :challenge(_) => :challenge
     :refusal(_) => :refusal
+    :piece(_, _, _) => :piece
+    :report(_, _) => :report
+    :ack(_) => :ack
+    :close => :close
   }
 }
 
 pub fn encode(id: u64, message: Message) -> List<u8> {
+  claim if message is :piece(_, _, contents) { result.size == contents.size + piece_overhead }
+  claim if message is :report(_, part) { result.size == part.bytes.size + report_overhead }
+
   var bytes: List<u8> = [message.kind().code]
   bytes.put_be64(id)
   match message {
@@ -63,6 +83,20 @@ pub fn encode(id: u64, message: Message) -> List<u8> {
     }
     :challenge(token) => bytes.extend(token)
     :refusal(refusal) => bytes.push(refusal.code)
+    :piece(number, offset, contents) => {
+      bytes.put_be64(u64(number))
+      bytes.put_be64(u64(offset))
+      bytes.extend(contents)
+    }
+    :report(number, part) => {
+      bytes.put_be64(u64(number))
+      bytes.put_be64(u64(part.file_size))
+      bytes.put_be64(u64(part.text_size))
+      bytes.put_be64(u64(part.offset))
+      bytes.extend(part.bytes)
+    }
+    :ack(numbers) => for number in numbers { bytes.put_be64(u64(number)) }
+    :close => {}
   }
 
   bytes.put_be32(crc.crc32c(0, bytes))
@@ -91,6 +125,21 @@ fn read_datagram(edit fields: cursor.Cursor) -> Datagram {
       reason = fields.u8()
       :refusal(Refusal.all.first_where(each => each.code == reason) else fail Malformed {})
     }
+    :piece => {
+      number = read_size(edit fields)
+      offset = read_size(edit fields)
+      :piece(number, offset, fields.bytes(fields.remaining()))
+    }
+    :report => {
+      number = read_size(edit fields)
+      :report(number, read_report_part(edit fields))
+    }
+    :ack => {
+      var numbers = List<Size>()
+      while not fields.is_at_end() { numbers.push(read_size(edit fields)) }
+      :ack(numbers)
+    }
+    :close => :close
   }
 
   Datagram { id, message }
@@ -104,3 +153,12 @@ fn read_request(edit fields: cursor.Cursor) -> Request {
   name = fields.bytes(fields.remaining()).utf8() else fail Malformed {}
   Request { token, sizes: Sizes { minimum, maximum }, name }
 }
+
+fn read_report_part(edit fields: cursor.Cursor) -> ReportPart {
+  file_size = read_size(edit fields)
+  text_size = read_size(edit fields)
+  offset = read_size(edit fields)
+  ReportPart { file_size, text_size, offset, bytes: fields.bytes(fields.remaining()) }
+}
+
+fn read_size(edit fields: cursor.Cursor) -> Size { Size.of(fields.be64()) else fail Malformed {} }

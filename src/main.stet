@@ -7,6 +7,7 @@ import io
 import net
 import serving
 import tasks
+import ./inboxes { Inboxes }
 import ./serve { Server }
 import ./tokens
 
@@ -24,7 +25,7 @@ fn main() -> u8 {
   Console.line("listening on {listen}")
   was_told_to_stop = tasks.cancel_when(
     () => {
-      server.run()
+      with Inboxes = inboxes.Registry.new() { server.run() }
       tasks.is_canceled()
     },
     () => { _ = Signal.wait_for_term() },

@@ -1,5 +1,7 @@
 // These tests run the real main on a simulated network and clock.
-import server/scenarios { checkpoint, send_sigterm, udp_connect_to, wait, write_bytes }
+import sim
+import tasks
+import server/scenarios { checkpoint, main_host, send_sigterm, udp_connect_to, wait, write_bytes }
 import /share/wire { Message, Request, Sizes, Token }
 
 with scenarios
@@ -28,6 +30,14 @@ fn token_for(caller: Str, id: u64) -> Token {
   udp_connect_to(caller, 8090)
   some(:challenge(token)) = send(caller, id, request("")) else panic("there was no challenge")
   token
+}
+
+fn receive(caller: Str, limit: Duration) -> Message? {
+  wire.decode(write_bytes(caller, [], limit).bytes())?.message
+}
+
+fn begin(caller: Str, id: u64) -> Message? {
+  send(caller, id, request("small", token_for(caller, id)))
 }
 
 test "a request without a token gets one answer, which is no longer than it" {
@@ -68,8 +78,63 @@ test "what isn't a request gets no answer" {
   })
 }
 
-test "the server stops when it's told to" {
+test "a file is sent until it's acknowledged, and then so is the report" {
   with_server(() => {
+    since = checkpoint()
+    expect begin("ann", 1) == :piece(0, 0, "hello")
+    expect receive("ann", 1s) == :piece(1, 0, "hello")
+
+    some(:report(number, part)) = send("ann", 1, :ack([1])) else panic("there was no report")
+    expect part.file_size == 5 and part.bytes.starts_with("Download complete.")
+    expect send("ann", 1, :ack([number])) is none and receive("ann", 1m) is none
+    expect since.output().contains("Download complete.")
+  })
+}
+
+test "a repeated request doesn't start a second download" {
+  with_server(() => {
+    token = token_for("ann", 1)
+    expect send("ann", 1, request("small", token)) is some(:piece(_, _, _))
+    expect send("ann", 1, request("small", token)) is none
+  })
+}
+
+test "only its own caller can acknowledge or close a download" {
+  with_server(() => {
+    _ = begin("ann", 1)
+    udp_connect_to("bob", 8090)
+    message = each<Message>(:ack([0]), :close)
+    expect send("bob", 1, message) is none and send("ann", 2, message) is none
+    expect receive("ann", 1s) == :piece(1, 0, "hello")
+    expect send("ann", 1, :close) is none and receive("ann", 1m) is none
+  })
+}
+
+test "a download is refused if its file changes" {
+  with_server(() => {
+    _ = begin("ann", 1)
+    main_host().edit_disk(disk => disk.files["files/small"] = "bye")
+    answer = if each(true, false) { send("ann", 1, :ack([0])) } else { receive("ann", 1s) }
+    expect answer == :refusal(:changed)
+  })
+}
+
+test "callers at one address share a quota, which a finished download gives back" {
+  with_server(() => {
+    // Each use of the key would otherwise take a few milliseconds, and the last caller waits
+    // for 100.
+    sim.set_max_delay(0ms)
+    answers = simulate(only: [], () => tasks.map_index(17, i => begin("caller-{i}", 1)))
+    expect answers.count(answer => answer == :refusal(:busy)) == 1
+    expect answers.count(answer => answer is some(:piece(_, _, _))) == 16
+    wait(31s)
+    expect begin("ann", 1) is some(:piece(_, _, _))
+  })
+}
+
+test "a shutdown doesn't wait for a download" {
+  with_server(() => {
+    _ = begin("ann", 1)
     since = checkpoint()
     send_sigterm()
     expect since.exit_codes() == [0] and checkpoint().at - since.at < 1000

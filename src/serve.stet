@@ -1,51 +1,98 @@
-// Receives every datagram on the server's one socket, and answers requests.
+// Receives every datagram on the server's one socket, and starts a task for each download. They all
+// send from that socket, so a download and its probes take the same path through routers and NATs.
 import io
 import net
+import tasks
 import /share/wire { Message, Refusal, Request }
+import ./inboxes { Inboxes, Key }
 import ./tokens
+import ./transfer { Transfer }
 
 pub data Server { socket: net.Socket, root: io.Folder, issuer: tokens.Issuer }
+
+// A request from a caller who has shown that its address is its own.
+type Job { peer: net.Peer, key: Key, request: Request }
 
 // A datagram that can't be sent is as good as lost, and the caller asks again.
 fn Server.answer(self, peer: net.Peer, id: u64, message: Message) {
   _ = Udp.reply(@socket, peer, wire.encode(id, message))
 }
 
-fn Server.open(self, name: Str) -> io.File fails Refusal {
+fn Server.open(self, name: Str) -> io.File {
   @root.open(name) catch e {
     if e.reason is :missing | :invalid | :link | :not_folder | :is_folder | :not_file {
-      fail :not_found
+      fail Refusal.not_found
     }
 
-    Log.line("{e}")
-    fail :unreadable
+    fail e
   }
 }
 
-fn Server.handle_request(self, peer: net.Peer, id: u64, request: Request) {
-  caller = peer.endpoint() else panic("a UDP sender has an address")
-  is_genuine = @issuer.accepts(caller, id, request.token) catch _ { return }
-  if not is_genuine {
-    if @issuer.issue(caller, id) is some(token) { @answer(peer, id, :challenge(token)) }
-    return
+fn Server.send_file(self, job: Job) {
+  lease = match Inboxes.open(job.key) {
+    :opened(lease) => lease
+    :already_open => return
+    :full => fail Refusal.busy
   }
 
-  _ = @open(request.name) catch refusal { return @answer(peer, id, :refusal(refusal)) }
+  running = Transfer { socket: @socket, peer: job.peer, lease, file: @open(job.request.name) }
+  running.run(job.request.name, job.request.sizes)
+}
+
+fn Server.work(self, job: Job) {
+  @send_file(job) catch e {
+    refusal: Refusal = match e {
+      Refusal(refusal) => refusal
+      io.Error(reason) => {
+        Log.line("{reason}")
+        :unreadable
+      }
+    }
+
+    @answer(job.peer, job.key.id, :refusal(refusal))
+  }
+}
+
+fn Server.admit(self, peer: net.Peer, key: Key, request: Request) -> Job? {
+  is_genuine = @issuer.accepts(key.caller, key.id, request.token) catch _ { return none }
+  if is_genuine { return Job { peer, key, request } }
+  @answer(peer, key.id, :challenge(try @issuer.issue(key.caller, key.id)))
+  none
+}
+
+fn Server.handle(self, peer: net.Peer, bytes: [u8]) -> Job? {
+  datagram = try wire.decode(bytes)
+  key = Key { caller: peer.endpoint() else panic("a UDP sender has an address"), id: datagram.id }
+  match datagram.message {
+    :request(request) => return @admit(peer, key, request)
+    :ack(numbers) => Inboxes.acknowledge(key, numbers)
+    :close => Inboxes.close(key)
+
+    // Two servers that answered each other's answers would never stop.
+    :challenge(_) | :refusal(_) | :piece(_, _, _) | :report(_, _) => {}
+  }
+
+  none
+}
+
+fn Server.next_job(self) -> tasks.Next<Job> {
+  loop {
+    var bytes = List<u8>()
+    match Udp.receive(@socket, edit bytes, wire.smallest_size) {
+      :ok(_, peer) => if @handle(peer, bytes) is some(job) { return :ok(job) }
+      :refused | :timed_out => return :not_yet
+      :closed | :canceled | :malformed => return :done
+    }
+  }
 }
 
 // Returns when it's canceled, or the socket fails.
 pub fn Server.run(self) {
-  loop {
-    var bytes = List<u8>()
-    match Udp.receive(@socket, edit bytes, wire.smallest_size) {
-      :ok(_, peer) => {
-        datagram = wire.decode(bytes) else continue
-
-        // Two servers that answered each other's answers would never stop.
-        if datagram.message is :request(request) { @handle_request(peer, datagram.id, request) }
-      }
-      :refused | :timed_out => {}
-      :closed | :canceled | :malformed => return
-    }
-  }
+  // A full pool would stop receiving acknowledgments, so the inboxes limit the downloads instead.
+  tasks.workers<Job>(
+    max_tasks: tasks.unlimited,
+    limits: tasks.request_limits,
+    () => @next_job(),
+    job => @work(job),
+  )
 }
