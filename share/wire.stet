@@ -16,6 +16,8 @@ const checksum_size = 4
 pub const piece_overhead = header_size + 16 + checksum_size
 pub const report_overhead = header_size + 32 + checksum_size
 
+pub const max_name_size = smallest_size - (header_size + token_size + 4 + checksum_size)
+
 pub type PacketSize = Int where smallest_size <= it <= largest_size
 pub type Token = List<u8> where it.size == token_size
 
@@ -25,7 +27,7 @@ pub data Sizes { minimum: PacketSize, maximum: PacketSize } where minimum <= max
 // A first request has a token of zeros, which makes it at least as long as the challenge to it.
 pub data Request { token: Token, sizes: Sizes, name: Text }
 
-pub table Refusal | code: u8 | message: Str {
+pub table Refusal | code: u8 | message: Literal {
   not_found       | 1        | "there's no such file"
   unreadable      | 2        | "the server couldn't read the file"
   changed         | 3        | "the file changed during the download"

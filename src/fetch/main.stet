@@ -1,0 +1,78 @@
+// fetch --server HOST:PORT [--out FILE] [--minimum SIZE] [--maximum SIZE] NAME
+//
+// Downloads a file from the server, and prints its report on the path between them.
+import cli
+import io
+import settings
+import /share/wire { PacketSize, Request, Sizes }
+import ./receiver { Outcome, Receiver }
+
+// Downloads a file, and reports the largest packet that got through.
+data Options {
+  name: Text,                  // the file, in the server's folder
+  server: settings.Peer,       // where the server listens
+  out: cli.File?,              // where to save the file, which is otherwise thrown away
+  minimum: PacketSize = 1200,  // the UDP payload that file data may always travel in
+  maximum: PacketSize = 8972,  // the largest UDP payload to try
+}
+
+Options is cli.Cli { name as "NAME" }
+
+data Incomplete {}
+
+Incomplete is Shown {
+  fn text(self) -> LogLine { "the download stopped before the end of the file" }
+}
+
+// A terminal would act on control characters from the server.
+fn printable(text: Str) -> Text {
+  var safe = ""
+  for char in text.chars {
+    safe.push_char(if char != '\n' and char.is_unsafe_to_print() { '?' } else { char })
+  }
+
+  safe
+}
+
+fn download<E>(edit session: Receiver, write: fn([u8]) fails E) {
+  outcome = session.run(write) catch e {
+    session.close()
+    fail e
+  }
+
+  session.close()
+  Console.print(printable(outcome.report).trim_end())
+  if not outcome.has_whole_file { fail Incomplete {} }
+}
+
+fn main() -> u8 {
+  Options { name, server, out, minimum, maximum } = cli.read<Options>("fetch") catch e {
+    return cli.report(e)
+  }
+
+  if minimum > maximum {
+    return cli.report(cli.invalid("fetch", "--minimum is over --maximum"))
+  }
+
+  if name.size > wire.max_name_size { return cli.report(cli.invalid("fetch", "NAME is too long")) }
+
+  :ok(socket) = Udp.connect(server.host, server.port)
+    else return io.report(1, "fetch: can't reach {server.host}")
+
+  // A small buffer only makes the download slower, so it doesn't matter if the system refuses.
+  _ = Datagrams.set_option(socket, :receive_buffer, :number(4 << 20))
+
+  token = List.filled(wire.token_size, u8(0))
+  var session = Receiver.new(socket, Request { token, sizes: Sizes { minimum, maximum }, name })
+  {
+    if out is some(file) {
+      io.save_with(file.path(), write => download(edit session, write))
+    } else {
+      download(edit session, _ => {})
+    }
+  } catch e {
+    return io.report(1, "fetch: {e}")
+  }
+
+  0
+}

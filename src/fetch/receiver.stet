@@ -1,0 +1,123 @@
+// The caller's side of a download: it asks for a file, and acknowledges what arrives.
+import net
+import tasks
+import /share/wire { Message, ReportPart, Request }
+import ./reassembly { Reassembly }
+
+const request_interval = 500ms
+const max_silence = 30s
+const max_report_size = 16 << 20
+
+// Each packet is named in at least two acknowledgments, so losing one of them costs nothing.
+const numbers_per_ack = 16
+const packets_per_ack = 8
+
+pub type Failure = refused(wire.Refusal) | not_listening | silent | interrupted | long_report
+
+Failure is Shown {
+  fn text(self) -> LogLine {
+    match self {
+      :refused(refusal) => "{refusal.message}"
+      :not_listening => "nothing is listening at that address"
+      :silent => "nothing came from the server for {max_silence}"
+      :interrupted => "the download was interrupted"
+      :long_report => "the server's report is too long"
+    }
+  }
+}
+
+pub data Outcome { report: Text, has_whole_file: Bool }
+
+pub type Receiver {
+  socket: net.Socket,
+  id: u64,
+  request: Request,
+  heard_at: MonotonicTime,
+  recent: List<Size> = [],  // the numbers of the latest packets, so it's empty until the first
+  unacknowledged: Int = 0,
+  file: Reassembly = Reassembly.new(),
+  report: Reassembly = Reassembly.new(),
+  report_text: List<u8> = [],
+}
+
+pub fn Receiver.new(take socket: net.Socket, take request: Request) -> Receiver {
+  id = Random.bytes(8).be64(0) else panic("eight bytes make a number")
+  Receiver { socket, id, request, heard_at: Clock.monotonic() }
+}
+
+// A datagram that can't be sent is as good as lost.
+fn Receiver.send(self, message: Message) { _ = Udp.write(@socket, wire.encode(@id, message)) }
+
+fn Receiver.ask(self) { @send(:request(@request)) }
+
+fn Receiver.acknowledge(edit self) {
+  if @unacknowledged > 0 { @send(:ack(@recent)) }
+  @unacknowledged = 0
+}
+
+fn Receiver.note_arrival(edit self, number: Size) {
+  @heard_at = Clock.monotonic()
+  if @recent.size == numbers_per_ack { _ = @recent.remove(0) }
+  @recent.push(number)
+  @unacknowledged += 1
+  if @unacknowledged == packets_per_ack { @acknowledge() }
+}
+
+// Leaves the next datagram in `bytes`, or nothing if none came for a while.
+fn Receiver.receive(edit self, edit bytes: List<u8>) {
+  bytes.clear()
+  if Udp.receive_now(@socket, edit bytes, wire.largest_size) is :ok(_, _) { return }
+
+  @acknowledge()
+  match tasks.limit_waits(
+    request_interval,
+    () => Udp.receive(@socket, edit bytes, wire.largest_size),
+  ) {
+    :ok(_, _) => {}
+    :refused => if @recent.is_empty() { fail Failure.not_listening }
+    :timed_out => if @recent.is_empty() { @ask() }
+    :closed | :canceled | :malformed => fail Failure.interrupted
+  }
+}
+
+// Returns the outcome once the whole report is here.
+fn Receiver.add_to_report(edit self, number: Size, part: ReportPart) -> Outcome? {
+  if part.offset + part.bytes.size > max_report_size { fail Failure.long_report }
+  if @report.add(part.offset, part.bytes, bytes => @report_text.extend(bytes)) {
+    @note_arrival(number)
+  }
+
+  if @report.delivered < part.text_size { return none }
+  Outcome { report: @report_text.utf8_lossy(), has_whole_file: @file.delivered == part.file_size }
+}
+
+// Passes the file's bytes to `write` in order.
+pub fn Receiver.run<E>(edit self, write: fn([u8]) fails E) -> Outcome {
+  var bytes = List<u8>()
+  bytes.reserve(wire.largest_size + 1)
+  @ask()
+  loop {
+    if Clock.monotonic() - @heard_at > max_silence { fail Failure.silent }
+    @receive(edit bytes)
+    datagram = wire.decode(bytes) else continue
+    if datagram.id != @id { continue }
+
+    match datagram.message {
+      :challenge(token) => if @recent.is_empty() {
+        @request.token = token
+        @ask()
+      }
+      :refusal(refusal) => fail Failure.refused(refusal)
+      :piece(number, offset, contents) => {
+        if @file.add(offset, contents, write) { @note_arrival(number) }
+      }
+      :report(number, part) => if @add_to_report(number, part) is some(outcome) { return outcome }
+      :request(_) | :ack(_) | :close => {}
+    }
+  }
+}
+
+// Nothing answers this, so it's sent a few times. If they're all lost, the server times out.
+pub fn Receiver.close(self) {
+  for _ in 0..3 { @send(:close) }
+}

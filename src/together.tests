@@ -1,0 +1,85 @@
+// Runs the real server and the real client together, on simulated machines.
+import fake_net { Faults, Network }
+import tasks
+import server/scenarios { CommandResult, host, kill, wait }
+import ./fetch/main as fetch
+import ./main as server
+
+with scenarios
+
+fn contents() -> List<u8> { List.filled_by(100_000, at => u8(at % 251)) }
+
+fn with_server(scenario: fn()) {
+  scenarios.run(
+    server.main,
+    settings: ["--listen", "0.0.0.0:8090", "--root", "files"],
+    files: [("files/big", contents()), ("files/empty", "")],
+    other_programs: _ => fetch.main(),
+    scenario,
+  )
+}
+
+fn run_fetch(machine: Str, arguments: Str) -> CommandResult {
+  host(machine).run_command("--server server:8090 {arguments}", program: "fetch")
+}
+
+test "callers who download at once each get the file and a report" {
+  with_server(() => {
+    results = tasks.map_index(3, i => run_fetch("desk-{i}", "big --out copy"))
+    for i, result in results {
+      expect result.exit_code == 0 and result.stdout.contains("100,000 of 100,000 bytes")
+      expect host("desk-{i}").read_file_bytes("copy") == contents()
+    }
+  })
+}
+
+test "the file is intact though datagrams are lost, repeated and reordered" {
+  with_server(() => {
+    Network.set_faults(Faults {
+      losses_per_1000: 100,
+      duplicates_per_1000: 100,
+      max_datagram_delay_ms: 20,
+    })
+
+    expect run_fetch("desk", "big --out copy").exit_code == 0
+    expect host("desk").read_file_bytes("copy") == contents()
+  })
+}
+
+test "an empty file is saved" {
+  with_server(() => {
+    expect run_fetch("desk", "empty --out copy").exit_code == 0
+    expect host("desk").read_file("copy") == ""
+  })
+}
+
+test "a refusal is explained, and leaves the old copy alone" {
+  with_server(() => {
+    host("desk").write_file("copy", "old")
+    result = run_fetch("desk", "missing --out copy")
+    expect result.exit_code == 1 and result.stderr == "fetch: there's no such file\n"
+    expect host("desk").read_file("copy") == "old"
+  })
+}
+
+test "nothing is saved if the server dies partway" {
+  with_server(() => {
+    Network.set_faults(Faults { min_datagram_delay_ms: 100, max_datagram_delay_ms: 100 })
+    (result, _) = tasks.all(
+      () => run_fetch("desk", "big --out copy"),
+      () => {
+        wait(600ms)
+        kill()
+      },
+    )
+
+    expect result.exit_code == 1 and host("desk").read_file("copy") is none
+  })
+}
+
+test "sizes that the protocol doesn't allow are refused" {
+  with_server(() => {
+    sizes = each("--minimum 511", "--maximum 65508", "--minimum 1400 --maximum 1399")
+    expect run_fetch("desk", "big {sizes}").exit_code == 2
+  })
+}
