@@ -3,6 +3,7 @@
 // Numbers are big-endian. Every size in this project is that of a UDP payload.
 import crc
 import cursor
+import random
 
 // Every IPv4 host has to accept this much, so each message but a piece or a probe fits in it.
 pub const smallest_size = 512
@@ -16,9 +17,22 @@ const checksum_size = 4
 pub const piece_overhead = header_size + 16 + checksum_size
 pub const report_overhead = header_size + 32 + checksum_size
 
+// The size of a probe with no padding.
+pub const small_size = header_size + 8 + checksum_size
+
+// A link that compresses would carry a probe of zeros that's too big for real data.
+const padding: List<u8> = noise(largest_size - small_size)
+
+fn noise(size: Size) -> List<u8> {
+  var rng = random.new(1), bytes = List<u8>()
+  for _ in 0..size { bytes.push(u8(rng.below(256))) }
+  bytes
+}
+
 pub const max_name_size = smallest_size - (header_size + token_size + 4 + checksum_size)
 
 pub type PacketSize = Int where smallest_size <= it <= largest_size
+pub type ProbeSize = Int where small_size <= it <= largest_size
 pub type Token = List<u8> where it.size == token_size
 
 // File data may always travel in `minimum` bytes, and no probe is larger than `maximum`.
@@ -32,6 +46,7 @@ pub table Refusal | code: u8 | message: Literal {
   unreadable      | 2        | "the server couldn't read the file"
   changed         | 3        | "the file changed during the download"
   busy            | 4        | "the server has too many downloads"
+  needs_ipv6      | 5        | "this server only measures IPv6 paths"
 }
 
 // Some of the report's text, which follows the file.
@@ -42,6 +57,7 @@ pub type Message =
   | challenge(token: Token)  // The caller has to repeat its request with this token.
   | refusal(Refusal)
   | piece(number: Size, offset: Size, bytes: List<u8>)  // some of the file
+  | probe(number: Size, size: ProbeSize)
   | report(number: Size, part: ReportPart)
   | ack(numbers: List<Size>)  // the latest packets to arrive
   | close                     // The caller wants no more.
@@ -56,6 +72,7 @@ table Kind  | code: u8 {
   report    | 5
   ack       | 6
   close     | 7
+  probe     | 8
 }
 
 fn Message.kind(self) -> Kind {
@@ -64,6 +81,7 @@ fn Message.kind(self) -> Kind {
     :challenge(_) => :challenge
     :refusal(_) => :refusal
     :piece(_, _, _) => :piece
+    :probe(_, _) => :probe
     :report(_, _) => :report
     :ack(_) => :ack
     :close => :close
@@ -72,6 +90,7 @@ fn Message.kind(self) -> Kind {
 
 pub fn encode(id: u64, message: Message) -> List<u8> {
   claim if message is :piece(_, _, contents) { result.size == contents.size + piece_overhead }
+  claim if message is :probe(_, size) { result.size == size }
   claim if message is :report(_, part) { result.size == part.bytes.size + report_overhead }
 
   var bytes: List<u8> = [message.kind().code]
@@ -89,6 +108,10 @@ pub fn encode(id: u64, message: Message) -> List<u8> {
       bytes.put_be64(u64(number))
       bytes.put_be64(u64(offset))
       bytes.extend(contents)
+    }
+    :probe(number, size) => {
+      bytes.put_be64(u64(number))
+      bytes.extend(padding[..size - small_size])
     }
     :report(number, part) => {
       bytes.put_be64(u64(number))
@@ -131,6 +154,11 @@ fn read_datagram(edit fields: cursor.Cursor) -> Datagram {
       number = read_size(edit fields)
       offset = read_size(edit fields)
       :piece(number, offset, fields.bytes(fields.remaining()))
+    }
+    :probe => {
+      number = read_size(edit fields)
+      size = small_size + fields.bytes(fields.remaining()).size
+      :probe(number, ProbeSize.of(size) else fail Malformed {})
     }
     :report => {
       number = read_size(edit fields)

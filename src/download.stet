@@ -2,7 +2,8 @@
 // acknowledged and what time it is, and says what to send. Times are counted from its start.
 import /share/wire { Sizes }
 import ./ledger { Span }
-import ./report { Ending, Report }
+import ./prober { Finding, Probe, Prober }
+import ./report { Ending, Entry, Report }
 import ./round_trip { RoundTrip }
 import ./sender { Sender }
 
@@ -11,12 +12,16 @@ const max_silence = 30s
 const max_stall = 5m
 
 pub type Packet =
-  | piece(number: Size, span: Span)   // these bytes of the file
+  | piece(number: Size, span: Span)  // these bytes of the file
+  // the probe, between small packets that have the numbers on either side of its own
+  | trial(Probe)
   | report(number: Size, span: Span)  // these bytes of the report's text
 
 pub type Download {
-  sizes: Sizes,
+  header_size: Int,
   pub readonly file: Sender,
+  pub readonly prober: Prober,
+  entries: List<Entry> = [],
   round_trip: RoundTrip = RoundTrip.new(),
   next_number: Size = 0,  // No number is used twice, even for the same bytes.
   sent_bytes: Int = 0,
@@ -29,8 +34,8 @@ pub type Download {
 // The report travels as the file did, but in the protocol's smallest size.
 type Closing { report: Report, text: Text, sender: Sender, started_at: Duration }
 
-pub fn Download.new(file_size: Size, sizes: Sizes) -> Download {
-  Download { sizes, file: Sender.new(file_size) }
+pub fn Download.new(file_size: Size, sizes: Sizes, header_size: Int) -> Download {
+  Download { header_size, file: Sender.new(file_size), prober: Prober.new(sizes) }
 }
 
 // Returns none if there's nothing to send before the next acknowledgment or `wake_at`.
@@ -38,14 +43,24 @@ pub fn Download.next_packet(edit self, now: Duration) -> Packet? {
   number = @next_number
   packet: Packet = if edit @closing is some(closing) {
     :report(number, try closing.sender.cut(number, wire.smallest_size - wire.report_overhead, now))
+  } else if @prober.next_probe(number + 1, now) is some(probe) {
+    @next_number += 2
+    :trial(probe)
   } else {
-    span = try @file.cut(number, @sizes.minimum - wire.piece_overhead, now)
+    span = try @file.cut(number, @prober.limit - wire.piece_overhead, now)
     @sent_bytes += span.size()
     :piece(number, span)
   }
 
   @next_number += 1
   packet
+}
+
+// Records that this machine wouldn't send that probe.
+pub fn Download.note_refusal(edit self, number: Size) { @prober.note_refusal(number) }
+
+fn Download.record(edit self, finding: Finding, now: Duration) {
+  @entries.push(Entry { at: now, offset: @file.ledger.first_unsent, finding })
 }
 
 pub fn Download.acknowledge(edit self, numbers: [Size], now: Duration) {
@@ -63,7 +78,8 @@ pub fn Download.acknowledge(edit self, numbers: [Size], now: Duration) {
 // Returns when the packet was sent, or none if it wasn't awaited.
 fn Download.acknowledge_packet(edit self, number: Size, now: Duration) -> Duration? {
   if edit @closing is some(closing) { return closing.sender.acknowledge(number, now)?.at }
-  sent = try @file.acknowledge(number, now)
+  if @prober.acknowledge_probe(number) is some(finding) { @record(finding, now) }
+  sent = @file.acknowledge(number, now) else return @prober.acknowledge_small(number)
   @acknowledged_bytes += sent.size
   @progressed_at = now
   sent.at
@@ -77,6 +93,7 @@ pub fn Download.advance(edit self, now: Duration) {
   }
 
   _ = @file.take_back_lost(edit @round_trip, now)
+  if @prober.advance(edit @round_trip, now) is some(finding) { @record(finding, now) }
   if @ending(now) is some(ending) {
     summary = @summarize(ending, now)
     text = summary.render()
@@ -85,9 +102,14 @@ pub fn Download.advance(edit self, now: Duration) {
 }
 
 fn Download.ending(self, now: Duration) -> Ending? {
-  if @file.ledger.is_complete() { return :complete }
+  // A short file is sent long before the search ends, so the report waits for that.
+  has_file = @file.ledger.is_complete()
+  if has_file and @prober.is_settled() { return :complete }
   if now >= @heard_at + max_silence { return :silent }
-  if now >= @progressed_at + max_stall { return :stalled }
+  if now >= @progressed_at + max_stall {
+    return if has_file { :complete } else { :stalled }
+  }
+
   none
 }
 
@@ -97,7 +119,10 @@ fn Download.summarize(self, ending: Ending, now: Duration) -> Report {
     file_size: @file.ledger.size,
     acknowledged_bytes: @acknowledged_bytes,
     resent_bytes: @sent_bytes - @file.ledger.first_unsent,
-    elapsed: now,
+    elapsed: if @file.ledger.is_complete() { @progressed_at } else { now },
+    header_size: @header_size,
+    entries: @entries,
+    unsettled_limit: if @prober.is_settled() { none } else { @prober.limit },
   }
 }
 
@@ -125,7 +150,7 @@ pub fn Download.wake_at(self) -> Duration {
   deadline = if @closing is some(closing) {
     closing.sender.deadline(@round_trip)
   } else {
-    @file.deadline(@round_trip)
+    min(@file.deadline(@round_trip) else forever, @prober.deadline(@round_trip) else forever)
   }
 
   min(@give_up_at(), deadline else forever)

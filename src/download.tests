@@ -1,6 +1,11 @@
-import ./paths { Path }
+import ./paths { Outcome, Path }
 
 type LossPercent = Int where 0 <= it <= 25
+type PathLimit = Int where 1200 <= it <= 8972
+
+fn Outcome.limits(self) -> List<Int> {
+  @report.entries.filter_map(entry => if entry.finding is :limit(size, _) { size } else { none })
+}
 
 test "a clean path carries each byte once, and then the report" {
   size = each(0, 1, 1171, 1172, 100_000)
@@ -32,7 +37,7 @@ test "a download outlasts a short outage, and gives up on a long one" {
 }
 
 test "a caller can't keep a download open by acknowledging nothing new" {
-  var transfer = Download.new(1000, paths.usual_sizes), now = 0s
+  var transfer = Download.new(1000, paths.usual_sizes, 28), now = 0s
   while not transfer.is_over(now) {
     now += 10s
     transfer.acknowledge([1 << 40], now)
@@ -41,4 +46,37 @@ test "a caller can't keep a download open by acknowledging nothing new" {
   }
 
   expect transfer.report(now).ending == :stalled and now == 10m
+}
+
+test "the search finds a path's limit to the byte" (limit: PathLimit) {
+  expect paths.run(Path { limits: [(0s, limit)] }, 10_000).limits() == [limit]
+}
+
+test "the search works at the ends of its range" {
+  (minimum, maximum, limit) = each(
+    (512, 65_507, 512),
+    (512, 65_507, 65_506),
+    (512, 65_507, 65_507),
+    (1200, 1200, 9000),
+    (1200, 1201, 1200),
+    (1200, 1201, 9000),
+  )
+  outcome = paths.run(Path { limits: [(0s, limit)] }, 10_000, Sizes { minimum, maximum })
+  expect outcome.has_file and outcome.limits() == [min(limit, maximum)]
+}
+
+test "the file travels in the size that was found" {
+  outcome = paths.run(Path { limits: [(0s, 1472)] }, 8_000_000)
+  expect outcome.largest_piece == 1472 and outcome.report.entries[0].offset < 8_000_000
+}
+
+test "ordinary loss isn't taken for a limit" (limit: PathLimit, seed: u64) {
+  outcome = paths.run(Path { limits: [(0s, limit)], loss_percent: 10, jitter: 3ms, seed }, 60_000)
+  expect outcome.has_file and outcome.limits() == [limit]
+}
+
+test "an outage during the search isn't taken for a limit" {
+  start = 10ms * each(0..20)
+  path = Path { limits: [(0s, 4000), (start, 0), (start + 3s, 4000)] }
+  expect paths.run(path, 60_000).limits() == [4000]
 }

@@ -11,6 +11,10 @@ import ./inboxes { Inboxes }
 import ./serve { Server }
 import ./tokens
 
+// This is Linux's IP_PMTUDISC_PROBE. It sets "don't fragment", without which any probe would get
+// through in parts, and it ignores what ICMP has said about the path.
+const never_fragment = 3
+
 data Options is cli.Cli {
   listen: net.Address,  // where callers send their requests
   root: cli.File,       // the folder of files to serve
@@ -21,7 +25,12 @@ fn main() -> u8 {
   folder = io.Folder.open_to_read(root.path()) catch e { return io.report(2, "server: {e}") }
   _serving = serving.begin()
   socket = net.listen_udp(listen.host, listen.port) catch e { return io.report(1, "server: {e}") }
-  server = Server { socket, root: folder, issuer: tokens.Issuer.new() }
+  if Datagrams.set_option(socket, :mtu_discover, :number(never_fragment)) is :failed(reason) {
+    return io.report(1, "server: can't turn off fragmentation: {reason}")
+  }
+
+  is_ipv6 = "{listen.host}".has(':')
+  server = Server { socket, is_ipv6, root: folder, issuer: tokens.Issuer.new() }
   Console.line("listening on {listen}")
   was_told_to_stop = tasks.cancel_when(
     () => {

@@ -8,10 +8,10 @@ with scenarios
 
 const no_token: Token = List.filled(wire.token_size, u8(0))
 
-fn with_server(scenario: fn()) {
+fn with_server(address: Str = "127.0.0.1:8090", scenario: fn()) {
   scenarios.run(
     main,
-    settings: ["--listen", "127.0.0.1:8090", "--root", "files"],
+    settings: ["--listen", address, "--root", "files"],
     files: [("files/small", "hello"), ("files/inner/empty", ""), ("secret", "x")],
     scenario,
   )
@@ -21,19 +21,40 @@ fn request(name: Str, token: Token = no_token) -> Message {
   :request(Request { token, sizes: Sizes { minimum: 1200, maximum: 1200 }, name })
 }
 
-// Sends a message, and returns the next one that arrives.
+// Sends a datagram, unless it's empty, and returns the next message that arrives within the limit.
+fn exchange(caller: Str, bytes: [u8], limit: Duration) -> Message? {
+  wire.decode(write_bytes(caller, bytes, limit).bytes())?.message
+}
+
+// The same, but it ignores probes.
+fn exchange_past_probes(caller: Str, bytes: [u8], limit: Duration) -> Message? {
+  var message = exchange(caller, bytes, limit)
+  while message is some(:probe(_, _)) { message = exchange(caller, [], limit) }
+  message
+}
+
 fn send(caller: Str, id: u64, message: Message) -> Message? {
-  wire.decode(write_bytes(caller, wire.encode(id, message), 100ms).bytes())?.message
+  exchange_past_probes(caller, wire.encode(id, message), 100ms)
+}
+
+fn receive(caller: Str, limit: Duration) -> Message? { exchange_past_probes(caller, [], limit) }
+
+// Acknowledges the packet `first` of download 1, and then each piece and probe that follows.
+// Returns the first message of another kind.
+fn acknowledge_all(caller: Str, first: Size) -> Message? {
+  var number = first
+  loop {
+    match try exchange(caller, wire.encode(1, :ack([number])), 5s) {
+      :piece(next, _, _) | :probe(next, _) => number = next
+      other => return other
+    }
+  }
 }
 
 fn token_for(caller: Str, id: u64) -> Token {
   udp_connect_to(caller, 8090)
   some(:challenge(token)) = send(caller, id, request("")) else panic("there was no challenge")
   token
-}
-
-fn receive(caller: Str, limit: Duration) -> Message? {
-  wire.decode(write_bytes(caller, [], limit).bytes())?.message
 }
 
 fn begin(caller: Str, id: u64) -> Message? {
@@ -69,6 +90,10 @@ test "only files inside the folder can be asked for" {
   })
 }
 
+test "an IPv6 socket refuses an IPv4 caller, whose probes it would fragment" {
+  with_server("[::]:8090", () => { expect begin("ann", 1) == :refusal(:needs_ipv6) })
+}
+
 test "what isn't a request gets no answer" {
   with_server(() => {
     udp_connect_to("ann", 8090)
@@ -81,10 +106,10 @@ test "what isn't a request gets no answer" {
 test "a file is sent until it's acknowledged, and then so is the report" {
   with_server(() => {
     since = checkpoint()
-    expect begin("ann", 1) == :piece(0, 0, "hello")
-    expect receive("ann", 1s) == :piece(1, 0, "hello")
+    expect begin("ann", 1) == :piece(3, 0, "hello")
+    expect receive("ann", 1s) == :piece(4, 0, "hello")
 
-    some(:report(number, part)) = send("ann", 1, :ack([1])) else panic("there was no report")
+    some(:report(number, part)) = acknowledge_all("ann", 4) else panic("there was no report")
     expect part.file_size == 5 and part.bytes.starts_with("Download complete.")
     expect send("ann", 1, :ack([number])) is none and receive("ann", 1m) is none
     expect since.output().contains("Download complete.")
@@ -103,9 +128,9 @@ test "only its own caller can acknowledge or close a download" {
   with_server(() => {
     _ = begin("ann", 1)
     udp_connect_to("bob", 8090)
-    message = each<Message>(:ack([0]), :close)
+    message = each<Message>(:ack([3]), :close)
     expect send("bob", 1, message) is none and send("ann", 2, message) is none
-    expect receive("ann", 1s) == :piece(1, 0, "hello")
+    expect receive("ann", 1s) == :piece(4, 0, "hello")
     expect send("ann", 1, :close) is none and receive("ann", 1m) is none
   })
 }
@@ -114,7 +139,7 @@ test "a download is refused if its file changes" {
   with_server(() => {
     _ = begin("ann", 1)
     main_host().edit_disk(disk => disk.files["files/small"] = "bye")
-    answer = if each(true, false) { send("ann", 1, :ack([0])) } else { receive("ann", 1s) }
+    answer = if each(true, false) { acknowledge_all("ann", 3) } else { receive("ann", 1s) }
     expect answer == :refusal(:changed)
   })
 }

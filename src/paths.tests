@@ -1,7 +1,7 @@
 // Runs a download over a simulated path, and checks the rules at every packet from outside.
 import random
 import /share/wire { Sizes }
-import ./download { Download, Packet }
+import ./download { Download }
 import ./report { Report }
 
 pub data Path {
@@ -19,6 +19,7 @@ pub data Outcome {
   report: Report,
   has_file: Bool,  // Every byte of the file reached the caller.
   has_report: Bool,
+  largest_piece: Int,  // the largest packet of file data that arrived
 }
 
 type Ack { at: Duration, numbers: List<Size> }
@@ -49,13 +50,6 @@ fn Link.carry(edit self, number: Size, size: Int, now: Duration) -> Bool {
   true
 }
 
-fn describe(packet: Packet) -> (Size, Int) {
-  match packet {
-    :piece(number, span) => (number, span.size() + wire.piece_overhead)
-    :report(number, span) => (number, span.size() + wire.report_overhead)
-  }
-}
-
 fn fills(spans: [(Int, Int)], size: Int) -> Bool {
   var reached = 0
   for (start, end) in spans.sorted() {
@@ -69,31 +63,49 @@ fn fills(spans: [(Int, Int)], size: Int) -> Bool {
 pub const usual_sizes = Sizes { minimum: 1200, maximum: 8972 }
 
 pub fn run(path: Path, file_size: Size, sizes: Sizes = usual_sizes) -> Outcome {
-  var transfer = Download.new(file_size, sizes), now = 0s
+  var transfer = Download.new(file_size, sizes, 28), now = 0s
   var link = Link { path, rng: random.new(path.seed) }
   var pieces = List<(Int, Int)>(), report_parts = List<(Int, Int)>()
+  var probe_sizes = Map<Int, Int>(), confirmed: Int = sizes.minimum
   loop {
     transfer.advance(now)
     if transfer.is_over(now) { break }
     while transfer.next_packet(now) is some(packet) {
-      (number, size) = describe(packet)
-      if packet is :piece(_, _) { expect size <= sizes.minimum }
-      if not link.carry(number, size, now) { continue }
       match packet {
-        :piece(_, span) => pieces.push((span.start, span.end))
-        :report(_, span) => report_parts.push((span.start, span.end))
+        :piece(number, span) => {
+          size = span.size() + wire.piece_overhead
+          expect size <= confirmed
+          if link.carry(number, size, now) { pieces.push((span.start, span.end)) }
+        }
+        :trial(probe) => {
+          expect probe.size <= sizes.maximum
+          probe_sizes[probe.number] = probe.size
+          _ = link.carry(probe.number - 1, wire.small_size, now)
+          _ = link.carry(probe.number, probe.size, now)
+          _ = link.carry(probe.number + 1, wire.small_size, now)
+        }
+        :report(number, span) => {
+          size = span.size() + wire.report_overhead
+          expect size <= wire.smallest_size
+          if link.carry(number, size, now) { report_parts.push((span.start, span.end)) }
+        }
       }
     }
 
     expect transfer.wake_at() > now  // Otherwise the server would spin.
     now = min(transfer.wake_at(), link.acks.peek()?.at else forever)
     while link.acks.peek()?.at == now and link.acks.pop(is_earlier) is some(ack) {
+      for number in ack.numbers {
+        if probe_sizes.swap_remove(number) is some(size) { confirmed = max(confirmed, size) }
+      }
+
       transfer.acknowledge(ack.numbers, now)
     }
   }
 
   Outcome {
     report: transfer.report(now),
+    largest_piece: pieces.map(((start, end)) => end - start + wire.piece_overhead).max() else 0,
     has_file: fills(pieces, file_size),
     has_report: fills(report_parts, transfer.report_text().size),
   }

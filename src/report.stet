@@ -1,4 +1,6 @@
-// The text that ends a download.
+// The text that ends a download, with the evidence for each limit that was found.
+import ./prober { Finding }
+import ./series { Tally }
 
 pub table Ending | note: Str {
   complete       | "complete"
@@ -7,20 +9,62 @@ pub table Ending | note: Str {
   interrupted    | "stopped early"
 }
 
+// `offset` is how far into the file the server had got.
+pub data Entry { at: Duration, offset: Size, finding: Finding }
+
 pub data Report {
   ending: Ending,
   file_size: Size,
   acknowledged_bytes: Int,
   resent_bytes: Int,
   elapsed: Duration,
+  header_size: Int,  // what IP and UDP add to each packet
+  entries: List<Entry>,
+  unsettled_limit: Int?,  // the limit at the end, if the search was still going on
 }
 
 fn seconds(time: Duration) -> Text { "{time.float_seconds().to_fixed(3)} s" }
 
-pub fn Report.render(self) -> Text {
-  """
-    Download {@ending.note}.
-    {@acknowledged_bytes.with_commas()} of {@file_size.with_commas()} bytes were acknowledged in {seconds(@elapsed)}, and {@resent_bytes.with_commas()} were sent again.
+fn Report.size_text(self, size: Int) -> Text { "{size} bytes (IP packet {size + @header_size})" }
 
-    """
+fn evidence(tally: Tally) -> List<Text> {
+  var lines: List<Text> = [
+    "{tally.strikes} probes of {tally.size} bytes were lost, each between two small packets that arrived.",
+  ]
+  if tally.unclear > 0 {
+    lines.push("Not counted: {tally.unclear.with_noun("trial")} that lost a small packet too.")
+  }
+
+  if tally.refused > 0 {
+    lines.push("The server's own system refused to send {tally.refused} of the probes.")
+  }
+
+  lines
+}
+
+// The first line is a heading.
+fn Report.describe(self, finding: Finding) -> List<Text> {
+  match finding {
+    :limit(size, too_big) => {
+      var lines: List<Text> = ["the limit is {@size_text(size)}."]
+      lines.append(too_big.map(evidence) else ["The caller asked for nothing larger."])
+      lines
+    }
+  }
+}
+
+pub fn Report.render(self) -> Text {
+  var text = "Download {@ending.note}.\n"
+  text += "{@acknowledged_bytes.with_commas()} of {@file_size.with_commas()} bytes were acknowledged"
+  text += " in {seconds(@elapsed)}, and {@resent_bytes.with_commas()} were sent again.\n"
+  for entry in @entries {
+    text += "At {seconds(entry.at)}, byte {entry.offset.with_commas()}: "
+    text += "{@describe(entry.finding).join("\n  ")}\n"
+  }
+
+  if @unsettled_limit is some(size) {
+    text += "The search didn't finish. The size in use was {@size_text(size)}.\n"
+  }
+
+  text
 }

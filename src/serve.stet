@@ -8,7 +8,7 @@ import ./inboxes { Inboxes, Key }
 import ./tokens
 import ./transfer { Transfer }
 
-pub data Server { socket: net.Socket, root: io.Folder, issuer: tokens.Issuer }
+pub data Server { socket: net.Socket, is_ipv6: Bool, root: io.Folder, issuer: tokens.Issuer }
 
 // A request from a caller who has shown that its address is its own.
 type Job { peer: net.Peer, key: Key, request: Request }
@@ -29,6 +29,9 @@ fn Server.open(self, name: Str) -> io.File {
 }
 
 fn Server.send_file(self, job: Job) {
+  // An IPv6 socket's option against fragmenting doesn't cover its IPv4 callers.
+  if @is_ipv6 and job.key.caller.address.unmapped() is :v4(_) { fail Refusal.needs_ipv6 }
+
   lease = match Inboxes.open(job.key) {
     :opened(lease) => lease
     :already_open => return
@@ -69,7 +72,7 @@ fn Server.handle(self, peer: net.Peer, bytes: [u8]) -> Job? {
     :close => Inboxes.close(key)
 
     // Two servers that answered each other's answers would never stop.
-    :challenge(_) | :refusal(_) | :piece(_, _, _) | :report(_, _) => {}
+    :challenge(_) | :refusal(_) | :piece(_, _, _) | :probe(_, _) | :report(_, _) => {}
   }
 
   none

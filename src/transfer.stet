@@ -1,50 +1,67 @@
 // Connects one download to the socket, its file and the clock.
+import addr
 import io
 import net
 import tasks
-import /share/wire { Message, Refusal, Sizes }
-import ./download { Download, Packet }
+import /share/wire { Message, Refusal, ReportPart, Sizes }
+import ./download { Download }
 import ./inboxes { Lease }
+import ./ledger { Span }
 
 // After this many packets, acknowledgments and other downloads get a turn.
 const max_burst = 32
 
 pub data Transfer { socket: read net.Socket, peer: net.Peer, lease: Lease, file: io.File }
 
-fn Transfer.message_for(self, packet: Packet, state: Download, opened: io.Stat) -> Message {
+// Returns false if this machine wouldn't send it. Either way it may be lost, and is then sent
+// again.
+fn Transfer.send(self, message: Message) -> Bool {
+  Udp.reply(@socket, @peer, wire.encode(@lease.key.id, message)) is not :refused
+}
+
+fn report_part(state: Download, span: Span) -> ReportPart {
+  text = state.report_text().bytes
+  ReportPart {
+    file_size: state.file.ledger.size,
+    text_size: text.size,
+    offset: span.start,
+    bytes: text[span.start..span.end],
+  }
+}
+
+// Returns false if there was nothing to send.
+fn Transfer.send_next(self, edit state: Download, opened: io.Stat, now: Duration) -> Bool {
+  packet = state.next_packet(now) else return false
   match packet {
     :piece(number, span) => {
       bytes = @file.read_exact(span.start, span.size()) else fail Refusal.changed
-      :piece(number, span.start, bytes)
+      _ = @send(:piece(number, span.start, bytes))
+    }
+    :trial(probe) => {
+      _ = @send(:probe(probe.number - 1, wire.small_size))
+      if not @send(:probe(probe.number, probe.size)) { state.note_refusal(probe.number) }
+      _ = @send(:probe(probe.number + 1, wire.small_size))
     }
     :report(number, span) => {
       // The report tells the caller to keep the file, which mustn't be a mix of two versions.
       if @file.stat() != opened { fail Refusal.changed }
-      text = state.report_text().bytes
-      part = wire.ReportPart {
-        file_size: state.file.ledger.size,
-        text_size: text.size,
-        offset: span.start,
-        bytes: text[span.start..span.end],
-      }
-
-      :report(number, part)
+      _ = @send(:report(number, report_part(state, span)))
     }
   }
+
+  true
 }
 
-// Returns false if there was nothing to send. A packet that can't be sent is as good as lost.
-fn Transfer.send_next(self, edit state: Download, opened: io.Stat, now: Duration) -> Bool {
-  packet = state.next_packet(now) else return false
-  _ = Udp.reply(@socket, @peer, wire.encode(@lease.key.id, @message_for(packet, state, opened)))
-  true
+// The bytes of IP and UDP headers, without options.
+fn header_size(caller: addr.Endpoint) -> Int {
+  if caller.address.unmapped() is :v4(_) { 28 } else { 48 }
 }
 
 // Runs until the download is over, the caller closes it or the server stops.
 pub fn Transfer.run(self, name: Str, sizes: Sizes) {
   opened = @file.stat()
   started = Clock.monotonic()
-  var state = Download.new(opened.size, sizes), now = 0s
+  var state = Download.new(opened.size, sizes, header_size(@lease.key.caller)), now = 0s
   while not tasks.is_canceled() {
     state.advance(now)
     if state.is_over(now) { break }

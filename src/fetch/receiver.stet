@@ -111,6 +111,7 @@ pub fn Receiver.run<E>(edit self, write: fn([u8]) fails E) -> Outcome {
       :piece(number, offset, contents) => {
         if @file.add(offset, contents, write) { @note_arrival(number) }
       }
+      :probe(number, _) => @note_arrival(number)
       :report(number, part) => if @add_to_report(number, part) is some(outcome) { return outcome }
       :request(_) | :ack(_) | :close => {}
     }
