@@ -60,7 +60,15 @@ pub fn Download.next_packet(edit self, now: Duration) -> Packet? {
 pub fn Download.note_refusal(edit self, number: Size) { @prober.note_refusal(number) }
 
 fn Download.record(edit self, finding: Finding, now: Duration) {
-  @entries.push(Entry { at: now, offset: @file.ledger.first_unsent, finding })
+  ledger = @file.ledger
+  @entries.push(Entry {
+    at: now,
+    offset: ledger.first_unsent,
+    outstanding: ledger.outstanding(),
+    finding,
+  })
+
+  if finding is :fall(_) { @file.start_over() }
 }
 
 pub fn Download.acknowledge(edit self, numbers: [Size], now: Duration) {
@@ -82,6 +90,10 @@ fn Download.acknowledge_packet(edit self, number: Size, now: Duration) -> Durati
   sent = @file.acknowledge(number, now) else return @prober.acknowledge_small(number)
   @acknowledged_bytes += sent.size
   @progressed_at = now
+  if @prober.acknowledge_piece(number, sent.size + wire.piece_overhead) is some(finding) {
+    @record(finding, now)
+  }
+
   sent.at
 }
 
@@ -92,7 +104,7 @@ pub fn Download.advance(edit self, now: Duration) {
     return
   }
 
-  _ = @file.take_back_lost(edit @round_trip, now)
+  if @file.take_back_lost(edit @round_trip, now) is some(number) { @prober.note_lost_piece(number) }
   if @prober.advance(edit @round_trip, now) is some(finding) { @record(finding, now) }
   if @ending(now) is some(ending) {
     summary = @summarize(ending, now)
@@ -105,6 +117,7 @@ fn Download.ending(self, now: Duration) -> Ending? {
   // A short file is sent long before the search ends, so the report waits for that.
   has_file = @file.ledger.is_complete()
   if has_file and @prober.is_settled() { return :complete }
+  if @entries.last()?.finding is some(:minimum_dropped(_)) { return :minimum_dropped }
   if now >= @heard_at + max_silence { return :silent }
   if now >= @progressed_at + max_stall {
     return if has_file { :complete } else { :stalled }

@@ -7,6 +7,10 @@ fn Outcome.limits(self) -> List<Int> {
   @report.entries.filter_map(entry => if entry.finding is :limit(size, _) { size } else { none })
 }
 
+fn Outcome.falls(self) -> List<Int> {
+  @report.entries.filter_map(entry => if entry.finding is :fall(tally) { tally.size } else { none })
+}
+
 test "a clean path carries each byte once, and then the report" {
   size = each(0, 1, 1171, 1172, 100_000)
   outcome = paths.run(Path {}, size)
@@ -30,7 +34,7 @@ test "a download copes with a round trip that's longer than its first timeout" {
 
 test "a download outlasts a short outage, and gives up on a long one" {
   short = paths.run(Path { limits: [(0s, 9000), (50ms, 0), (10s, 9000)] }, 200_000)
-  expect short.has_file and short.report.ending == :complete
+  expect short.has_file and short.report.ending == :complete and short.falls().is_empty()
 
   long = paths.run(Path { limits: [(0s, 9000), (50ms, 0)] }, 200_000)
   expect long.report.ending == :silent and 30s < long.report.elapsed < 31s
@@ -72,11 +76,53 @@ test "the file travels in the size that was found" {
 
 test "ordinary loss isn't taken for a limit" (limit: PathLimit, seed: u64) {
   outcome = paths.run(Path { limits: [(0s, limit)], loss_percent: 10, jitter: 3ms, seed }, 60_000)
-  expect outcome.has_file and outcome.limits() == [limit]
+  expect outcome.has_file and outcome.limits() == [limit] and outcome.falls().is_empty()
 }
 
 test "an outage during the search isn't taken for a limit" {
   start = 10ms * each(0..20)
   path = Path { limits: [(0s, 4000), (start, 0), (start + 3s, 4000)] }
   expect paths.run(path, 60_000).limits() == [4000]
+}
+
+test "when the limit falls, the download is recut and goes on" (limit: PathLimit, seed: u64) {
+  // The first probes may be lost too, so the path waits until 8972 has surely been confirmed.
+  path = Path { limits: [(0s, 9000), (2s, limit - 1)], loss_percent: 1, seed }
+  outcome = paths.run(path, 2_500_000, Sizes { minimum: 1199, maximum: 8972 })
+  expect outcome.has_file and outcome.falls() == [8972] and outcome.limits() == [8972, limit - 1]
+}
+
+test "a limit that falls during the search is still found" {
+  outcome = paths.run(Path { limits: [(0s, 8000), (20ms * each(0..25), 1400)] }, each(0, 300_000))
+  expect outcome.has_file and outcome.limits() == [1400]
+}
+
+test "the report has the evidence for each limit" {
+  path = Path { limits: [(0s, 9000), (500ms, 4000), (4s, 1472)], queue_bytes: 30_000 }
+  expect paths.run(path, 5_000_000).report.render() == """
+    Download complete.
+    5,000,000 of 5,000,000 bytes were acknowledged in 6.854 s, and 573,713 were sent again.
+    At 0.040 s, byte 29,596: the limit is 8972 bytes (IP packet 9000).
+      The caller asked for nothing larger.
+      The caller then acknowledged a packet of 8972 bytes.
+    At 1.387 s, byte 521,461: 8972 bytes (IP packet 9000) stopped getting through.
+      8 probes of 8972 bytes were lost, each between two small packets that arrived.
+      26,829 unacknowledged bytes were recut.
+    At 3.633 s, byte 2,694,063: the limit is 4000 bytes (IP packet 4028).
+      8 probes of 4001 bytes were lost, each between two small packets that arrived.
+      The caller then acknowledged a packet of 4000 bytes.
+    At 4.867 s, byte 3,114,989: 4000 bytes (IP packet 4028) stopped getting through.
+      8 probes of 4000 bytes were lost, each between two small packets that arrived.
+      39,710 unacknowledged bytes were recut.
+    At 6.660 s, byte 4,834,405: the limit is 1472 bytes (IP packet 1500).
+      8 probes of 1473 bytes were lost, each between two small packets that arrived.
+      The caller then acknowledged a packet of 1472 bytes.
+
+    """
+}
+
+test "a path that drops the minimum ends the download, and the caller is told" {
+  outcome = paths.run(Path { limits: [(0s, 9000), (each(0s, 100ms), 1000)] }, 300_000)
+  expect not outcome.has_file and outcome.has_report and outcome.report.ending == :minimum_dropped
+  expect outcome.report.render().contains("8 probes of 1200 bytes were lost")
 }

@@ -66,10 +66,18 @@ pub fn run(path: Path, file_size: Size, sizes: Sizes = usual_sizes) -> Outcome {
   var transfer = Download.new(file_size, sizes, 28), now = 0s
   var link = Link { path, rng: random.new(path.seed) }
   var pieces = List<(Int, Int)>(), report_parts = List<(Int, Int)>()
-  var probe_sizes = Map<Int, Int>(), confirmed: Int = sizes.minimum
+  var probe_sizes = Map<Int, Int>(), confirmed: Int = sizes.minimum, limit: Int = sizes.minimum
   loop {
     transfer.advance(now)
     if transfer.is_over(now) { break }
+
+    // After a fall, only new probes confirm anything.
+    if transfer.prober.limit < limit {
+      confirmed = sizes.minimum
+      probe_sizes.clear()
+    }
+
+    limit = transfer.prober.limit
     while transfer.next_packet(now) is some(packet) {
       match packet {
         :piece(number, span) => {

@@ -1,8 +1,12 @@
 // Decides which sizes to probe, and holds the limit: the largest size that file data may travel in.
 //
-// The search tries the maximum, and then halves the range between the limit and the smallest size
+// The *search* tries the maximum, and then halves the range between the limit and the smallest size
 // that seems too big. Those verdicts are quick, since a wrong one only misleads the search. It ends
 // with a long series at one byte over the limit, and starts again if that size gets through.
+//
+// A *check* is a series at the limit itself. One runs when file data goes missing, and another
+// before a limit is reported. Only a check can lower the limit, and then it falls to the minimum,
+// since whatever was confirmed in between was confirmed on the old path.
 import /share/wire { PacketSize, Sizes }
 import ./round_trip { RoundTrip }
 import ./series { Series, Tally }
@@ -16,36 +20,50 @@ pub data Probe { number: Size, size: PacketSize }
 
 pub type Finding =
   | limit(size: PacketSize, too_big: Tally?)  // There's no tally if it's the caller's maximum.
+  | fall(Tally)                               // A confirmed size stopped getting through.
+  | minimum_dropped(Tally)
 
-type Stage = searching(Series) | settled
+type Stage =
+  | searching(Series)
+  | confirming(too_big: Tally?)  // The limit is reported once a check has passed.
+  | settled
 
 pub type Prober {
   pub readonly sizes: Sizes,
   pub readonly limit: PacketSize,
   ceiling: Int,  // the smallest size that seems too big
-  stage: Stage,
+  stage: Stage = :settled,
+  check: Series? = none,
+  newest_full_size: Int = -1,  // the newest acknowledged piece that was as large as the limit
 }
 
 pub fn Prober.new(sizes: Sizes) -> Prober {
-  stage: Stage = :searching(Series.new(sizes.maximum))
-  Prober { sizes, limit: sizes.minimum, ceiling: sizes.maximum + 1, stage }
+  var prober = Prober { sizes, limit: sizes.minimum, ceiling: sizes.maximum + 1 }
+  prober.search_on()
+  prober
 }
 
-pub fn Prober.is_settled(self) -> Bool { @stage is :settled }
+pub fn Prober.is_settled(self) -> Bool { @stage is :settled and @check is none }
 
-fn Prober.search_on(edit self) -> Finding? {
-  if @limit == @sizes.maximum {
-    @stage = :settled
-    return :limit(@limit, none)
-  }
-
+fn Prober.search_on(edit self) {
+  if @limit == @sizes.maximum { return @confirm(none) }
   size = if @ceiling > @sizes.maximum { @sizes.maximum } else { (@limit + @ceiling + 1) / 2 }
   @stage = :searching(Series.new(size))
-  none
+}
+
+// The path may have shrunk since the limit was last seen to arrive.
+fn Prober.confirm(edit self, too_big: Tally?) {
+  @stage = :confirming(too_big)
+  @check = Series.new(@limit)
 }
 
 // Starts a trial if one is due. Its probe gets `number`.
 pub fn Prober.next_probe(edit self, number: Size, now: Duration) -> Probe? {
+  if edit @check is some(check) and check.trial is none {
+    check.start_trial(number, now)
+    return Probe { number, size: check.size }
+  }
+
   if edit @stage is :searching(search) and search.trial is none {
     search.start_trial(number, now)
     return Probe { number, size: search.size }
@@ -55,22 +73,49 @@ pub fn Prober.next_probe(edit self, number: Size, now: Duration) -> Probe? {
 }
 
 pub fn Prober.note_refusal(edit self, number: Size) {
+  if edit @check is some(check) { check.note_refusal(number) }
   if edit @stage is :searching(search) { search.note_refusal(number) }
 }
 
 // Returns when the packet was sent, if it's a small one that was awaited.
 pub fn Prober.acknowledge_small(edit self, number: Size) -> Duration? {
+  if edit @check is some(check) and check.acknowledge_small(number) is some(sent_at) {
+    return sent_at
+  }
+
   if edit @stage is :searching(search) { search.acknowledge_small(number) } else { none }
 }
 
 pub fn Prober.acknowledge_probe(edit self, number: Size) -> Finding? {
+  if @check is some(check) and check.is_passed_by(number) { return @pass_check() }
   if @stage is :searching(search) and search.is_passed_by(number) {
     @limit = search.size
+    @check = none
     if @limit >= @ceiling { @ceiling = @sizes.maximum + 1 }
-    return @search_on()
+    @search_on()
   }
 
   none
+}
+
+// File data that was sent during a check is as good as a probe, if it's as large.
+pub fn Prober.acknowledge_piece(edit self, number: Size, size: Int) -> Finding? {
+  if size < @limit { return none }
+  @newest_full_size = max(@newest_full_size, number)
+  if @check is some(check) and check.began_before(number) { @pass_check() } else { none }
+}
+
+fn Prober.pass_check(edit self) -> Finding? {
+  @check = none
+  :confirming(too_big) = @stage else return none
+  finding: Finding = :limit(@limit, too_big)
+  @stage = :settled
+  finding
+}
+
+// The loss was an ordinary one if a later piece of the full size has arrived.
+pub fn Prober.note_lost_piece(edit self, number: Int) {
+  if @check is none and number > @newest_full_size { @check = Series.new(@limit) }
 }
 
 fn judge(edit trials: Series, edit round_trip: RoundTrip, now: Duration) {
@@ -80,20 +125,44 @@ fn judge(edit trials: Series, edit round_trip: RoundTrip, now: Duration) {
 
 // Ends the trials that are overdue, and acts on their verdicts.
 pub fn Prober.advance(edit self, edit round_trip: RoundTrip, now: Duration) -> Finding? {
+  if edit @check is some(check) { judge(edit check, edit round_trip, now) }
   if edit @stage is :searching(search) { judge(edit search, edit round_trip, now) }
-  :searching(search) = @stage else return none
-  tally = search.tally()
+  if @check is some(check) and check.struck.size >= strikes_to_conclude {
+    return @fail_check(check.tally())
+  }
+
+  if @stage is :searching(search) { @narrow(search.tally()) }
+  none
+}
+
+fn Prober.narrow(edit self, tally: Tally) {
   is_last = tally.size == @limit + 1
-  if tally.strikes < if is_last { strikes_to_conclude } else { strikes_to_narrow } { return none }
+  needed = if is_last { strikes_to_conclude } else { strikes_to_narrow }
+  if tally.strikes < needed { return }
 
   @ceiling = tally.size
-  if not is_last { return @search_on() }
-  @stage = :settled
-  :limit(@limit, tally)
+  if is_last { @confirm(tally) } else { @search_on() }
+}
+
+fn Prober.fail_check(edit self, tally: Tally) -> Finding {
+  @check = none
+  if @limit == @sizes.minimum {
+    @stage = :settled
+    return :minimum_dropped(tally)
+  }
+
+  @ceiling = @limit
+  @limit = @sizes.minimum
+  @search_on()
+  :fall(tally)
 }
 
 // When the next trial will be overdue.
 pub fn Prober.deadline(self, round_trip: RoundTrip) -> Duration? {
-  :searching(search) = @stage else return none
-  (try search.trial).sent_at + round_trip.timeout
+  var earliest = @check?.trial?.sent_at
+  if @stage is :searching(search) and search.trial is some(trial) {
+    earliest = min(earliest else trial.sent_at, trial.sent_at)
+  }
+
+  (try earliest) + round_trip.timeout
 }

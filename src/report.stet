@@ -2,15 +2,17 @@
 import ./prober { Finding }
 import ./series { Tally }
 
-pub table Ending | note: Str {
-  complete       | "complete"
-  stalled        | "stopped, since no more of the file was acknowledged for five minutes"
-  silent         | "stopped, since nothing more was heard from the caller"
-  interrupted    | "stopped early"
+pub table Ending  | note: Str {
+  complete        | "complete"
+  stalled         | "stopped, since no more of the file was acknowledged for five minutes"
+  silent          | "stopped, since nothing more was heard from the caller"
+  minimum_dropped | "stopped, since the path drops even the agreed minimum"
+  interrupted     | "stopped early"
 }
 
-// `offset` is how far into the file the server had got.
-pub data Entry { at: Duration, offset: Size, finding: Finding }
+// `offset` is how far into the file the server had got, and `outstanding` is how many of those
+// bytes hadn't been acknowledged.
+pub data Entry { at: Duration, offset: Size, outstanding: Int, finding: Finding }
 
 pub data Report {
   ending: Ending,
@@ -43,11 +45,23 @@ fn evidence(tally: Tally) -> List<Text> {
 }
 
 // The first line is a heading.
-fn Report.describe(self, finding: Finding) -> List<Text> {
-  match finding {
+fn Report.describe(self, entry: Entry) -> List<Text> {
+  match entry.finding {
     :limit(size, too_big) => {
       var lines: List<Text> = ["the limit is {@size_text(size)}."]
       lines.append(too_big.map(evidence) else ["The caller asked for nothing larger."])
+      lines.push("The caller then acknowledged a packet of {size} bytes.")
+      lines
+    }
+    :fall(tally) => {
+      var lines: List<Text> = ["{@size_text(tally.size)} stopped getting through."]
+      lines.append(evidence(tally))
+      lines.push("{entry.outstanding.with_commas()} unacknowledged bytes were recut.")
+      lines
+    }
+    :minimum_dropped(tally) => {
+      var lines: List<Text> = ["the minimum of {@size_text(tally.size)} doesn't get through."]
+      lines.append(evidence(tally))
       lines
     }
   }
@@ -59,7 +73,7 @@ pub fn Report.render(self) -> Text {
   text += " in {seconds(@elapsed)}, and {@resent_bytes.with_commas()} were sent again.\n"
   for entry in @entries {
     text += "At {seconds(entry.at)}, byte {entry.offset.with_commas()}: "
-    text += "{@describe(entry.finding).join("\n  ")}\n"
+    text += "{@describe(entry).join("\n  ")}\n"
   }
 
   if @unsettled_limit is some(size) {

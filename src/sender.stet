@@ -65,6 +65,13 @@ fn Sender.take_back(edit self, sent: Sent) {
   while @order.first() is some(first) and not @in_flight.has(first) { @order.pop_front() }
 }
 
+// Takes back all that's in flight, to be cut again for a path that has changed. The losses were of
+// size and not of congestion, so the window starts afresh.
+pub fn Sender.start_over(edit self) {
+  while @oldest() is some(sent) { @take_back(sent) }
+  @window = Window.new()
+}
+
 // Takes back the packets that are overdue, and returns the newest one's number.
 pub fn Sender.take_back_lost(edit self, edit round_trip: RoundTrip, now: Duration) -> Int? {
   var newest: Int? = none

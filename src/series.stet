@@ -25,6 +25,7 @@ pub type Series {
   pub readonly struck: List<Int> = [],    // those that were strikes
   pub readonly trial: Trial? = none,
   pub readonly heard: ProofOnly<List<Int>> = proof_only([]),  // every acknowledged number
+  first_probe: Size? = none,
   unclear: Size = 0,
   refused: Size = 0,
 }
@@ -50,7 +51,12 @@ pub fn Series.start_trial(edit self, probe: Size, now: Duration) {
   require @trial is none, not @probes.has(probe)
 
   _ = @probes.add(probe)
+  @first_probe = @first_probe else probe
   @trial = Trial { probe, sent_at: now }
+}
+
+pub fn Series.began_before(self, number: Size) -> Bool {
+  @first_probe is some(first) and first < number
 }
 
 pub fn Series.note_refusal(edit self, probe: Size) {

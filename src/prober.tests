@@ -1,0 +1,68 @@
+type Trip {
+  prober: Prober,
+  round_trip: RoundTrip = RoundTrip.new(),
+  number: Size = 1,
+  now: Duration = 0s,
+}
+
+// Sends the next trial, acknowledges the packets that arrive, and waits out the rest.
+fn Trip.run_trial(edit self, leader: Bool, probe: Bool, trailer: Bool) {
+  sent = @prober.next_probe(@number, @now) else panic("no trial was due")
+  if leader { _ = @prober.acknowledge_small(sent.number - 1) }
+  if probe { _ = @prober.acknowledge_probe(sent.number) }
+  if trailer { _ = @prober.acknowledge_small(sent.number + 1) }
+  @number += 10
+  @now += 1m
+  _ = @prober.advance(edit @round_trip, @now)
+}
+
+// The limit has settled at 9000, and then a piece has gone missing.
+fn in_doubt() -> Trip {
+  var trip = Trip { prober: Prober.new(Sizes { minimum: 1200, maximum: 9000 }) }
+  for _ in 0..2 { trip.run_trial(true, true, true) }
+  expect trip.prober.is_settled() and trip.prober.limit == 9000
+  trip.prober.note_lost_piece(15)
+  trip
+}
+
+test "the limit falls at the eighth strike, and not before" {
+  var trip = in_doubt()
+  for _ in 0..8 {
+    expect trip.prober.limit == 9000
+    trip.run_trial(true, false, true)
+  }
+
+  expect trip.prober.limit == 1200
+}
+
+test "probes that are lost along with a small packet never lower the limit" {
+  var trip = in_doubt()
+  (leader, trailer) = each((false, false), (true, false), (false, true))
+  for _ in 0..50 { trip.run_trial(leader, false, trailer) }
+  expect trip.prober.limit == 9000
+}
+
+test "one probe or full-size piece that arrives clears the strikes" {
+  var trip = in_doubt()
+  for _ in 0..7 { trip.run_trial(true, false, true) }
+
+  // An older piece, or a smaller one, shows nothing.
+  _ = trip.prober.acknowledge_piece(14, 9000)
+  _ = trip.prober.acknowledge_piece(25, 8999)
+  expect not trip.prober.is_settled()
+
+  if each(true, false) {
+    trip.run_trial(true, true, true)
+  } else {
+    _ = trip.prober.acknowledge_piece(26, 9000)
+  }
+
+  expect trip.prober.is_settled() and trip.prober.limit == 9000
+}
+
+test "a probe from before a fall confirms nothing after it" {
+  var trip = in_doubt()
+  for _ in 0..8 { trip.run_trial(true, false, true) }
+  for number in 0..trip.number { _ = trip.prober.acknowledge_probe(number) }
+  expect trip.prober.limit == 1200
+}
