@@ -10,6 +10,8 @@ import ./sender { Sender }
 // This outlasts a token, so a late copy of a request can't start an abandoned download again.
 const max_silence = 30s
 const max_stall = 5m
+const review_interval = 30s
+const max_entries = 10_000
 
 pub type Packet =
   | piece(number: Size, span: Span)  // these bytes of the file
@@ -28,6 +30,7 @@ pub type Download {
   acknowledged_bytes: Int = 0,
   heard_at: Duration = 0s,
   progressed_at: Duration = 0s,
+  review_at: Duration = forever,
   closing: Closing? = none,
 }
 
@@ -60,6 +63,13 @@ pub fn Download.next_packet(edit self, now: Duration) -> Packet? {
 pub fn Download.note_refusal(edit self, number: Size) { @prober.note_refusal(number) }
 
 fn Download.record(edit self, finding: Finding, now: Duration) {
+  if finding is :limit(size, _) {
+    @review_at = if @file.ledger.is_complete() { forever } else { now + review_interval }
+
+    // A review that finds the same limit isn't news.
+    if @entries.last()?.finding is some(:limit(last_size, _)) and last_size == size { return }
+  }
+
   ledger = @file.ledger
   @entries.push(Entry {
     at: now,
@@ -106,6 +116,13 @@ pub fn Download.advance(edit self, now: Duration) {
 
   if @file.take_back_lost(edit @round_trip, now) is some(number) { @prober.note_lost_piece(number) }
   if @prober.advance(edit @round_trip, now) is some(finding) { @record(finding, now) }
+
+  // The last review runs after the file, when no queue of its data can crowd a probe out.
+  if @review_at != forever and (now >= @review_at or @file.ledger.is_complete()) {
+    @review_at = forever
+    @prober.review()
+  }
+
   if @ending(now) is some(ending) {
     summary = @summarize(ending, now)
     text = summary.render()
@@ -118,6 +135,7 @@ fn Download.ending(self, now: Duration) -> Ending? {
   has_file = @file.ledger.is_complete()
   if has_file and @prober.is_settled() { return :complete }
   if @entries.last()?.finding is some(:minimum_dropped(_)) { return :minimum_dropped }
+  if @entries.size >= max_entries { return :unstable }
   if now >= @heard_at + max_silence { return :silent }
   if now >= @progressed_at + max_stall {
     return if has_file { :complete } else { :stalled }
@@ -163,7 +181,9 @@ pub fn Download.wake_at(self) -> Duration {
   deadline = if @closing is some(closing) {
     closing.sender.deadline(@round_trip)
   } else {
-    min(@file.deadline(@round_trip) else forever, @prober.deadline(@round_trip) else forever)
+    packets =
+      min(@file.deadline(@round_trip) else forever, @prober.deadline(@round_trip) else forever)
+    min(packets, @review_at)
   }
 
   min(@give_up_at(), deadline else forever)

@@ -126,3 +126,41 @@ test "a path that drops the minimum ends the download, and the caller is told" {
   expect not outcome.has_file and outcome.has_report and outcome.report.ending == :minimum_dropped
   expect outcome.report.render().contains("8 probes of 1200 bytes were lost")
 }
+
+test "a path that grows is noticed within a long download, or else at its end" {
+  path = Path { limits: [(0s, 1472), (8s, 4000)], bytes_per_ms: 100, queue_bytes: 12_000 }
+  long = paths.run(path, 5_000_000)
+  expect long.limits() == [1472, 4000] and long.largest_piece == 4000
+
+  short = paths.run(path, 1_000_000)
+  expect short.limits() == [1472, 4000] and short.largest_piece == 1472
+}
+
+test "a queue that the download keeps full isn't taken for a limit" (limit: PathLimit, spare: u16) {
+  outcome = paths.run(Path { limits: [(0s, limit)], queue_bytes: 10_000 + spare }, 1_000_000)
+  expect outcome.has_file and outcome.limits() == [limit] and outcome.falls().is_empty()
+}
+
+test "the file and the last limit are right however the path changes" (
+  changes: [(u8, PathLimit)],
+  loss_percent: LossPercent,
+  seed: u64,
+) {
+  steps = changes.first_items(5).map(((ticks, limit)) => (4ms * ticks, Int(limit))).sorted()
+  limits = [(0s, 9000)] + steps
+  outcome = paths.run(Path { limits, loss_percent, jitter: 3ms, seed }, 1_100_000)
+  expect outcome.has_file and outcome.has_report and outcome.report.ending == :complete
+  expect outcome.limits().last() == min(limits[limits.size - 1].1, 8972)
+}
+
+test "a limit that never stops changing ends the download before its report grows too long" {
+  var transfer = Download.new(1000, paths.usual_sizes, 28)
+  for index in 0..max_entries {
+    transfer.advance(0s)
+    expect transfer.closing is none
+    transfer.record(:limit(1200 + index % 2, none), 0s)
+  }
+
+  transfer.advance(0s)
+  expect transfer.report(0s).ending == :unstable
+}

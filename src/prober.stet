@@ -51,6 +51,11 @@ fn Prober.search_on(edit self) {
   @stage = :searching(Series.new(size))
 }
 
+// Tests a settled limit again, since nothing else would show that the path has grown.
+pub fn Prober.review(edit self) {
+  if @stage is :settled { @search_on() }
+}
+
 // The path may have shrunk since the limit was last seen to arrive.
 fn Prober.confirm(edit self, too_big: Tally?) {
   @stage = :confirming(too_big)

@@ -7,6 +7,7 @@ pub table Ending  | note: Str {
   stalled         | "stopped, since no more of the file was acknowledged for five minutes"
   silent          | "stopped, since nothing more was heard from the caller"
   minimum_dropped | "stopped, since the path drops even the agreed minimum"
+  unstable        | "stopped, since the limit changed too often to report"
   interrupted     | "stopped early"
 }
 
