@@ -33,6 +33,11 @@ pub type Download {
   review_at: Duration = forever,
   closing: Closing? = none,
 }
+  // Only an acknowledgment can raise the limit, or count bytes as delivered.
+  claim every pub method except [acknowledge] {
+    @prober.limit <= old @prober.limit
+      and @file.ledger.acknowledged == old @file.ledger.acknowledged
+  }
 
 // The report travels as the file did, but in the protocol's smallest size.
 type Closing { report: Report, text: Text, sender: Sender, started_at: Duration }
@@ -43,6 +48,11 @@ pub fn Download.new(file_size: Size, sizes: Sizes, header_size: Int) -> Download
 
 // Returns none if there's nothing to send before the next acknowledgment or `wake_at`.
 pub fn Download.next_packet(edit self, now: Duration) -> Packet? {
+  claim if result is some(:piece(number, span)) {
+    span.size() + wire.piece_overhead <= @prober.limit
+      and @file.ledger.in_flight.get(number) == span
+  }
+
   number = @next_number
   packet: Packet = if edit @closing is some(closing) {
     :report(number, try closing.sender.cut(number, wire.smallest_size - wire.report_overhead, now))
@@ -70,11 +80,10 @@ fn Download.record(edit self, finding: Finding, now: Duration) {
     if @entries.last()?.finding is some(:limit(last_size, _)) and last_size == size { return }
   }
 
-  ledger = @file.ledger
   @entries.push(Entry {
     at: now,
-    offset: ledger.first_unsent,
-    outstanding: ledger.outstanding(),
+    offset: @file.ledger.first_unsent,
+    outstanding: @file.ledger.outstanding(),
     finding,
   })
 
@@ -131,6 +140,12 @@ pub fn Download.advance(edit self, now: Duration) {
 }
 
 fn Download.ending(self, now: Duration) -> Ending? {
+  claim if result == :complete {
+    every offset in 0..@file.ledger.size {
+      any span in @file.ledger.acknowledged { ledger.covers(span, offset) }
+    }
+  }
+
   // A short file is sent long before the search ends, so the report waits for that.
   has_file = @file.ledger.is_complete()
   if has_file and @prober.is_settled() { return :complete }

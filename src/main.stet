@@ -10,10 +10,18 @@ import tasks
 import ./inboxes { Inboxes }
 import ./serve { Server }
 import ./tokens
+import ./transfer
 
 // This is Linux's IP_PMTUDISC_PROBE. It sets "don't fragment", without which any probe would get
 // through in parts, and it ignores what ICMP has said about the path.
 const never_fragment = 3
+
+// The claims about file data are on `send_piece`, so nothing may reach the socket around them.
+claim never uses Udp.reply except [
+  transfer.Transfer.send_piece,
+  transfer.Transfer.send,
+  serve.Server.answer,
+]
 
 data Options is cli.Cli {
   listen: net.Address,  // where callers send their requests

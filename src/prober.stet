@@ -33,9 +33,30 @@ pub type Prober {
   pub readonly limit: PacketSize,
   ceiling: Int,  // the smallest size that seems too big
   stage: Stage = :settled,
-  check: Series? = none,
+  pub readonly check: Series? = none,
   newest_full_size: Int = -1,  // the newest acknowledged piece that was as large as the limit
+
+  // The probes that were sent since the limit last fell, and the numbers acknowledged since then.
+  pub readonly probed: ProofOnly<List<Probe>> = proof_only([]),
+  pub readonly heard: ProofOnly<List<Size>> = proof_only([]),
 }
+  claim @sizes.minimum <= @limit <= @sizes.maximum and @limit <= @ceiling
+
+  // The limit is the agreed minimum, or the size of a probe that the caller has acknowledged.
+  claim @limit == @sizes.minimum
+    or any probe in @probed { probe.size == @limit and @heard.has(probe.number) }
+
+  claim if @check is some(check) { check.size == @limit }
+  claim if @stage is :searching(search) {
+    @limit <= search.size <= @sizes.maximum and every number in search.probes {
+      any probe in @probed { probe.number == number and probe.size == search.size }
+    }
+  }
+
+  // One lost probe never lowers the limit. It takes a check that had struck out seven others.
+  claim every pub method {
+    if @limit < old @limit { old @check is some(check) and check.struck.size >= 7 }
+  }
 
 pub fn Prober.new(sizes: Sizes) -> Prober {
   var prober = Prober { sizes, limit: sizes.minimum, ceiling: sizes.maximum + 1 }
@@ -64,14 +85,24 @@ fn Prober.confirm(edit self, too_big: Tally?) {
 
 // Starts a trial if one is due. Its probe gets `number`.
 pub fn Prober.next_probe(edit self, number: Size, now: Duration) -> Probe? {
+  claim if result is some(probe) {
+    probe.number == number and probe.size <= @sizes.maximum and @probed == old @probed + [probe]
+  } else {
+    @probed == old @probed
+  }
+
   if edit @check is some(check) and check.trial is none {
     check.start_trial(number, now)
-    return Probe { number, size: check.size }
+    probe = Probe { number, size: check.size }
+    @probed = proof_only(@probed + [probe])
+    return probe
   }
 
   if edit @stage is :searching(search) and search.trial is none {
     search.start_trial(number, now)
-    return Probe { number, size: search.size }
+    probe = Probe { number, size: search.size }
+    @probed = proof_only(@probed + [probe])
+    return probe
   }
 
   none
@@ -92,6 +123,14 @@ pub fn Prober.acknowledge_small(edit self, number: Size) -> Duration? {
 }
 
 pub fn Prober.acknowledge_probe(edit self, number: Size) -> Finding? {
+  claim @heard == old @heard + [number]
+
+  // A probe that arrives clears all the strikes of its check.
+  claim if old @check is some(check) and check.probes.has(number) {
+    @check is none and @limit == old @limit
+  }
+
+  @heard = proof_only(@heard + [number])
   if @check is some(check) and check.is_passed_by(number) { return @pass_check() }
   if @stage is :searching(search) and search.is_passed_by(number) {
     @limit = search.size
@@ -130,17 +169,25 @@ fn judge(edit trials: Series, edit round_trip: RoundTrip, now: Duration) {
 
 // Ends the trials that are overdue, and acts on their verdicts.
 pub fn Prober.advance(edit self, edit round_trip: RoundTrip, now: Duration) -> Finding? {
+  // Each fall is reported with its evidence, and withdraws all that was confirmed.
+  claim (@limit != old @limit) == (result is some(:fall(_)))
+  claim if result is some(:fall(tally)) {
+    tally.size == old @limit and tally.strikes >= 8 and @limit == @sizes.minimum and @heard == []
+  }
+
   if edit @check is some(check) { judge(edit check, edit round_trip, now) }
   if edit @stage is :searching(search) { judge(edit search, edit round_trip, now) }
   if @check is some(check) and check.struck.size >= strikes_to_conclude {
     return @fail_check(check.tally())
   }
 
-  if @stage is :searching(search) { @narrow(search.tally()) }
+  @narrow()
   none
 }
 
-fn Prober.narrow(edit self, tally: Tally) {
+fn Prober.narrow(edit self) {
+  :searching(search) = @stage else return
+  tally = search.tally()
   is_last = tally.size == @limit + 1
   needed = if is_last { strikes_to_conclude } else { strikes_to_narrow }
   if tally.strikes < needed { return }
@@ -151,13 +198,13 @@ fn Prober.narrow(edit self, tally: Tally) {
 
 fn Prober.fail_check(edit self, tally: Tally) -> Finding {
   @check = none
-  if @limit == @sizes.minimum {
-    @stage = :settled
-    return :minimum_dropped(tally)
-  }
+  @stage = :settled
+  if @limit == @sizes.minimum { return :minimum_dropped(tally) }
 
   @ceiling = @limit
   @limit = @sizes.minimum
+  @probed = proof_only([])
+  @heard = proof_only([])
   @search_on()
   :fall(tally)
 }

@@ -19,6 +19,28 @@ fn Transfer.send(self, message: Message) -> Bool {
   Udp.reply(@socket, @peer, wire.encode(@lease.key.id, message)) is not :refused
 }
 
+fn Transfer.send_piece(self, state: Download, number: Size, span: Span) {
+  proved require span.size() + wire.piece_overhead <= state.prober.limit
+  proved require state.file.ledger.in_flight.get(number) == span
+
+  // The whole datagram fits the limit.
+  claim before Udp.reply(_, _, datagram) { datagram.size <= state.prober.limit }
+
+  // Its bytes were read at the offset that it names, which is where the ledger will credit them.
+  claim before wire.encode(_, message) {
+    message is :piece(sent_number, offset, bytes)
+      and sent_number == number
+      and offset == span.start
+      and bytes.size == span.size()
+      and (last io.File.read_exact(_, at, _) returned contents
+        and at == offset
+        and contents == bytes)
+  }
+
+  piece = @file.read_exact(span.start, span.size()) else fail Refusal.changed
+  _ = Udp.reply(@socket, @peer, wire.encode(@lease.key.id, :piece(number, span.start, piece)))
+}
+
 fn report_part(state: Download, span: Span) -> ReportPart {
   text = state.report_text().bytes
   ReportPart {
@@ -31,12 +53,12 @@ fn report_part(state: Download, span: Span) -> ReportPart {
 
 // Returns false if there was nothing to send.
 fn Transfer.send_next(self, edit state: Download, opened: io.Stat, now: Duration) -> Bool {
+  // File data only leaves by `send_piece`.
+  claim before Transfer.send(_, message) { message is not :piece(_, _, _) }
+
   packet = state.next_packet(now) else return false
   match packet {
-    :piece(number, span) => {
-      bytes = @file.read_exact(span.start, span.size()) else fail Refusal.changed
-      _ = @send(:piece(number, span.start, bytes))
-    }
+    :piece(number, span) => @send_piece(state, number, span)
     :trial(probe) => {
       _ = @send(:probe(probe.number - 1, wire.small_size))
       if not @send(:probe(probe.number, probe.size)) { state.note_refusal(probe.number) }
