@@ -1,0 +1,134 @@
+#!/usr/bin/env python3
+"""Runs the built server and client on real sockets, with a relay that silently drops big packets."""
+import filecmp
+import os
+import random
+import re
+import select
+import socket
+import subprocess
+import threading
+from contextlib import contextmanager
+
+SERVER = os.environ["PROGRAM"]
+FETCH = os.path.join(os.environ["BIN"], "fetch")
+PORT = int(os.environ["PORT"])
+ADDRESS = f"127.0.0.1:{PORT}"
+
+
+@contextmanager
+def server(address):
+    with open("server.log", "w") as log:
+        command = [SERVER, "--listen", address, "--root", "files"]
+        process = subprocess.Popen(command, stdout=subprocess.PIPE, text=True)
+        copier = threading.Thread(target=log.writelines, args=(process.stdout,))
+        try:
+            assert process.stdout.readline().startswith("listening on")
+            copier.start()
+            yield
+        finally:
+            process.terminate()
+            assert process.wait(10) == 0
+        copier.join()
+
+
+@contextmanager
+def relay(limit_after, loss):
+    """`limit_after(n)` is the largest packet that passes once the server has sent n bytes."""
+    front, back = (socket.socket(socket.AF_INET, socket.SOCK_DGRAM) for _ in range(2))
+    front.bind(("127.0.0.1", 0))
+    back.connect(("127.0.0.1", PORT))
+    done = threading.Event()
+
+    def forward():
+        rng, sent, caller = random.Random(1), 0, None
+        while not done.is_set():
+            for ready in select.select([front, back], [], [], 0.1)[0]:
+                datagram, sender = ready.recvfrom(65536)
+                if rng.random() < loss:
+                    continue
+                if ready is front:
+                    caller = sender
+                    back.send(datagram)
+                elif len(datagram) <= limit_after(sent):
+                    sent += len(datagram)
+                    front.sendto(datagram, caller)
+
+    thread = threading.Thread(target=forward)
+    thread.start()
+    try:
+        yield "127.0.0.1:%d" % front.getsockname()[1]
+    finally:
+        done.set()
+        thread.join()
+
+
+def start(address, *arguments):
+    command = [FETCH, "--server", address, *arguments]
+    return subprocess.Popen(command, stdout=subprocess.PIPE, text=True)
+
+
+def finish(process, exit_code=0):
+    try:
+        report = process.communicate(timeout=120)[0]
+    finally:
+        process.kill()
+    assert process.returncode == exit_code, report
+    return report
+
+
+def limits(report):
+    return [int(size) for size in re.findall(r"the limit is (\d+) bytes", report)]
+
+
+def is_copied(name, copy):
+    return filecmp.cmp(f"files/{name}", copy, shallow=False)
+
+
+def has_ipv6():
+    try:
+        socket.socket(socket.AF_INET6, socket.SOCK_DGRAM).bind(("::1", 0))
+        return True
+    except OSError:
+        return False
+
+
+os.mkdir("files")
+for name, size in [("small", 2_000_000), ("medium", 30_000_000)]:
+    with open(f"files/{name}", "wb") as file:
+        file.write(os.urandom(size))
+with open("files/huge", "wb") as file:
+    file.truncate(5 << 30)
+os.symlink("../server.log", "files/link")
+
+with server(ADDRESS):
+    # A link shrinks halfway through, on a path that also loses packets of every size.
+    with relay(lambda sent: 8972 if sent < 15_000_000 else 1472, loss=0.005) as address:
+        report = finish(start(address, "medium", "--out", "copy"))
+    print(report)
+    assert limits(report) == [8972, 1472] and is_copied("medium", "copy")
+    assert "8972 bytes (IP packet 9000) stopped getting through" in report
+
+    # A link that drops even the minimum is reported, and nothing is saved.
+    with relay(lambda sent: 1000, loss=0) as address:
+        report = finish(start(address, "small", "--out", "unsaved"), exit_code=1)
+    assert "drops even the agreed minimum" in report and not os.path.exists("unsaved")
+
+    finish(start(ADDRESS, "link"), exit_code=1)
+
+    # Offsets go past 32 bits, in the largest packets that there are.
+    report = finish(start(ADDRESS, "huge", "--maximum", "65507"))
+    assert "5,368,709,120 of 5,368,709,120 bytes" in report
+
+    # Many callers at once, each with a size of its own.
+    sizes = [1200 + 500 * index for index in range(15)]
+    callers = [start(ADDRESS, "small", "--maximum", str(n), "--out", f"copy-{n}") for n in sizes]
+    for size, caller in zip(sizes, callers):
+        assert limits(finish(caller)) == [size] and is_copied("small", f"copy-{size}")
+
+# Over IPv6 the largest probe is too big for the loopback link, so it would only arrive in fragments.
+if has_ipv6():
+    with server(f"[::1]:{PORT}"), open("/sys/class/net/lo/mtu") as mtu:
+        report = finish(start(f"[::1]:{PORT}", "small", "--maximum", "65507"))
+        assert limits(report) == [int(mtu.read()) - 48], report
+        assert "own system refused to send" in report, report
