@@ -68,9 +68,9 @@ def start(address, *arguments):
     return subprocess.Popen(command, stdout=subprocess.PIPE, text=True)
 
 
-def finish(process, exit_code=0):
+def finish(process, exit_code=0, timeout=120):
     try:
-        report = process.communicate(timeout=120)[0]
+        report = process.communicate(timeout=timeout)[0]
     finally:
         process.kill()
     assert process.returncode == exit_code, report
@@ -100,6 +100,9 @@ for name, size in [("small", 2_000_000), ("medium", 30_000_000)]:
 with open("files/huge", "wb") as file:
     file.truncate(5 << 30)
 os.symlink("../server.log", "files/link")
+
+# The client doesn't wait out its 30 seconds when nothing is listening.
+finish(start(ADDRESS, "small"), exit_code=1, timeout=10)
 
 with server(ADDRESS):
     # A link shrinks halfway through, on a path that also loses packets of every size.

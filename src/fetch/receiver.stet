@@ -63,10 +63,19 @@ fn Receiver.note_arrival(edit self, number: Size) {
   if @unacknowledged == packets_per_ack { @acknowledge() }
 }
 
+// The network's word for this can be forged, so it isn't taken once the download has begun.
+fn Receiver.note_unreachable(self) {
+  if @recent.is_empty() { fail Failure.not_listening }
+}
+
 // Leaves the next datagram in `bytes`, or nothing if none came for a while.
 fn Receiver.receive(edit self, edit bytes: List<u8>) {
   bytes.clear()
-  if Udp.receive_now(@socket, edit bytes, wire.largest_size) is :ok(_, _) { return }
+  match Udp.receive_now(@socket, edit bytes, wire.largest_size) {
+    :ok(_, _) => return
+    :refused => @note_unreachable()
+    :empty | :closed => {}
+  }
 
   @acknowledge()
   match tasks.limit_waits(
@@ -74,7 +83,7 @@ fn Receiver.receive(edit self, edit bytes: List<u8>) {
     () => Udp.receive(@socket, edit bytes, wire.largest_size),
   ) {
     :ok(_, _) => {}
-    :refused => if @recent.is_empty() { fail Failure.not_listening }
+    :refused => @note_unreachable()
     :timed_out => if @recent.is_empty() { @ask() }
     :closed | :canceled | :malformed => fail Failure.interrupted
   }
