@@ -47,6 +47,7 @@ pub table Refusal | code: u8 | message: Literal {
   changed         | 3        | "the file changed during the download"
   busy            | 4        | "the server has too many downloads"
   needs_ipv6      | 5        | "this server only measures IPv6 paths"
+  stopping        | 6        | "the server is shutting down"
 }
 
 // Some of the report's text, which follows the file.

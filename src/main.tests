@@ -137,10 +137,12 @@ test "only its own caller can acknowledge or close a download" {
 
 test "a download is refused if its file changes" {
   with_server(() => {
+    since = checkpoint()
     _ = begin("ann", 1)
     main_host().edit_disk(disk => disk.files["files/small"] = "bye")
     answer = if each(true, false) { acknowledge_all("ann", 3) } else { receive("ann", 1s) }
     expect answer == :refusal(:changed)
+    expect since.output().contains("of 5 bytes were acknowledged")
   })
 }
 
@@ -163,5 +165,7 @@ test "a shutdown doesn't wait for a download" {
     since = checkpoint()
     send_sigterm()
     expect since.exit_codes() == [0] and checkpoint().at - since.at < 1000
+    expect receive("ann", 1s) == :refusal(:stopping)
+    expect since.output().contains("Download stopped early.")
   })
 }

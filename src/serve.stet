@@ -52,7 +52,7 @@ fn Server.work(self, job: Job) {
       }
     }
 
-    @answer(job.peer, job.key.id, :refusal(refusal))
+    as_cleanup(() => @answer(job.peer, job.key.id, :refusal(refusal)))
   }
 }
 

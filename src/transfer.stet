@@ -79,14 +79,12 @@ fn header_size(caller: addr.Endpoint) -> Int {
   if caller.address.unmapped() is :v4(_) { 28 } else { 48 }
 }
 
-// Runs until the download is over, the caller closes it or the server stops.
-pub fn Transfer.run(self, name: Str, sizes: Sizes) {
-  opened = @file.stat()
-  started = Clock.monotonic()
-  var state = Download.new(opened.size, sizes, header_size(@lease.key.caller)), now = 0s
-  while not tasks.is_canceled() {
+// Runs until the download is over, or the caller closes it.
+fn Transfer.drive(self, edit state: Download, opened: io.Stat, started: MonotonicTime) {
+  var now = 0s
+  loop {
     state.advance(now)
-    if state.is_over(now) { break }
+    if state.is_over(now) { return }
 
     var sent = 0
     while sent < max_burst and @send_next(edit state, opened, now) { sent += 1 }
@@ -95,9 +93,25 @@ pub fn Transfer.run(self, name: Str, sizes: Sizes) {
     mail = @lease.next_mail(pause)
     now = Clock.monotonic() - started
     state.acknowledge(mail.acknowledged, now)
-    if mail.is_closed { break }
+    if mail.is_closed { return }
+    if tasks.is_canceled() { fail Refusal.stopping }
+  }
+}
+
+// However the download ends, the server prints the evidence that it has.
+pub fn Transfer.run(self, name: Str, sizes: Sizes) {
+  opened = @file.stat()
+  started = Clock.monotonic()
+  var state = Download.new(opened.size, sizes, header_size(@lease.key.caller))
+  @drive(edit state, opened, started) catch e {
+    @print_report(name, state, started)
+    fail e
   }
 
+  @print_report(name, state, started)
+}
+
+fn Transfer.print_report(self, name: Str, state: Download, started: MonotonicTime) {
   Console.line("{name} to {@lease.key.caller}:")
-  Console.print(state.report(now).render())
+  Console.print(state.report(Clock.monotonic() - started).render())
 }
