@@ -15,6 +15,8 @@ type Job { peer: net.Peer, key: Key, request: Request }
 
 // A datagram that can't be sent is as good as lost, and the caller asks again.
 fn Server.answer(self, peer: net.Peer, id: u64, message: Message) {
+  proved require message is :challenge(_) | :refusal(_)
+
   _ = Udp.reply(@socket, peer, wire.encode(id, message))
 }
 

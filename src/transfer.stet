@@ -16,6 +16,8 @@ pub data Transfer { socket: read net.Socket, peer: net.Peer, lease: Lease, file:
 // Returns false if this machine wouldn't send it. Either way it may be lost, and is then sent
 // again.
 fn Transfer.send(self, message: Message) -> Bool {
+  proved require message is not :piece(_, _, _)  // File data only leaves by `send_piece`.
+
   Udp.reply(@socket, @peer, wire.encode(@lease.key.id, message)) is not :refused
 }
 
@@ -53,9 +55,6 @@ fn report_part(state: Download, span: Span) -> ReportPart {
 
 // Returns false if there was nothing to send.
 fn Transfer.send_next(self, edit state: Download, opened: io.Stat, now: Duration) -> Bool {
-  // File data only leaves by `send_piece`.
-  claim before Transfer.send(_, message) { message is not :piece(_, _, _) }
-
   packet = state.next_packet(now) else return false
   match packet {
     :piece(number, span) => @send_piece(state, number, span)
