@@ -16,3 +16,19 @@ The spec is a short brief, so these were decided without the owner.
    of it arrived.
 5. A download ends with the evidence for each limit that was found.
 6. Nobody can aim a download at someone else's address, or fetch a file from outside the folder.
+
+## Other rules
+- The report waits for the search, so a short file can take longer than its data needs.
+- A settled limit is tested again every 30 seconds, and after the file. Only a change is reported.
+- A download stops after 30 seconds of silence, 5 minutes in which no more of the file is
+  acknowledged, or 10,000 findings. The report says so if the search hadn't finished.
+- If the file changes or can't be read, or the server shuts down, the caller only gets the reason.
+  The server still prints the evidence so far.
+- There are at most 256 downloads at once, and 16 for one IPv4 address or IPv6 /64.
+- A server on an IPv6 address refuses IPv4 callers, since it couldn't stop their probes from being
+  fragmented. Run a second one, on another port, for IPv4.
+- A probe that's too big for the server's own link counts as lost, and the report says so.
+- Links in the folder aren't followed, and a name has at most 463 bytes.
+- A datagram that's damaged, cut short or not of this protocol gets no answer.
+- `fetch` saves the whole file or nothing. It exits with 1 if it didn't get the file, and with 2 for
+  a bad option.

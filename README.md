@@ -1,3 +1,65 @@
 # Largest Packet That Fits
 
-A UDP bulk server that finds the biggest packet a path will carry during a real download.
+A UDP file server for finding links that silently drop big packets. During a download it sends
+padded probes, finds the largest packet that reaches the caller, and sends the file in that size. If
+that size stops getting through, it recuts what's unacknowledged and carries on. `fetch` is its client.
+
+## Running it
+It needs Linux. Build both programs, serve a folder, and download a file:
+
+    stet build && stet build src/fetch/main.stet
+    mkdir -p tmp/files && head -c 30000000 /dev/urandom > tmp/files/test.bin
+    tmp/main --listen 127.0.0.1:7070 --root tmp/files &
+    tmp/fetch --server 127.0.0.1:7070 test.bin --out tmp/copy.bin
+    kill $!
+
+Without `--out`, the file is thrown away. `--minimum` (1200) is the size that data may always travel
+in, and `--maximum` (8972) is the largest to try. Sizes are UDP payloads, from 512 to 65,507 bytes.
+Only the direction from the server to the caller is measured. Anyone who can reach the port can read
+the folder, and nothing is encrypted.
+
+Both ends print the report. This one is from a link that shrank halfway through:
+
+    Download complete.
+    30,000,000 of 30,000,000 bytes were acknowledged in 0.913 s, and 1,503,785 were sent again.
+    At 0.000 s, byte 29,596: the limit is 8972 bytes (IP packet 9000).
+      The caller asked for nothing larger.
+      The caller then acknowledged a packet of 8972 bytes.
+    At 0.687 s, byte 15,071,722: 8972 bytes (IP packet 9000) stopped getting through.
+      8 probes of 8972 bytes were lost, each between two small packets that arrived.
+      134,145 unacknowledged bytes were recut.
+    At 1.399 s, byte 30,000,000: the limit is 1472 bytes (IP packet 1500).
+      8 probes of 1473 bytes were lost, each between two small packets that arrived.
+      The caller then acknowledged a packet of 1472 bytes.
+
+## How it works
+Each probe goes out between two small packets, with "don't fragment" set. If only the probe is lost,
+that's a *strike* against its size. If a small packet is lost too, it's ordinary loss and isn't
+counted. A limit is reported after eight strikes at one byte more. When file data goes missing, the
+limit itself is probed, and eight strikes drop it to the minimum, from where the search starts again.
+
+| File | Its job |
+|-|-|
+| share/wire.stet | The protocol's datagrams |
+| src/serve.stet, tokens.stet, inboxes.stet | Requests, proof of the caller's address, and quotas |
+| src/transfer.stet, download.stet | One download: its input and output, and its decisions |
+| src/prober.stet, series.stet, report.stet | The search, the trials of one size, and the evidence |
+| src/sender.stet, ledger.stet, window.stet, round_trip.stet | Resending, recutting and congestion |
+| src/fetch/ | The client |
+
+## What's proved
+- No datagram of file data is larger than the limit. The limit is the agreed minimum, or the size of
+  a probe that was acknowledged since the limit last fell. Passing probes and acknowledgments between
+  the socket and that logic is only tested.
+- One lost probe never lowers the limit. That takes strikes on eight different probes of its size,
+  each with the packets on both sides acknowledged. An acknowledged probe clears them.
+- Each piece holds the bytes that were read at the offset it's labeled with. However pieces are lost
+  and recut, the server only finds a download complete once every byte was in an acknowledged piece.
+
+## What's only tested
+- That the search finds the exact limit and that downloads finish, on simulated paths with loss,
+  reordering, outages, full queues and changing limits, and on real sockets through a lossy relay.
+  Telling loss from a limit is a matter of odds: with 10% loss, eight strikes in a row come by chance
+  about once in a hundred million series.
+- The datagrams' format, the report's text, and the client's putting the pieces back together.
+- Address tokens, quotas, and keeping requests inside the folder.
