@@ -10,6 +10,7 @@ It needs Linux. Build both programs, serve a folder, and download a file:
     stet build && stet build src/fetch/main.stet
     mkdir -p tmp/files && head -c 30000000 /dev/urandom > tmp/files/test.bin
     tmp/main --listen 127.0.0.1:7070 --root tmp/files &
+    sleep 1
     tmp/fetch --server 127.0.0.1:7070 test.bin --out tmp/copy.bin
     kill $!
 
