@@ -44,6 +44,8 @@ pub type Series {
 pub fn Series.new(size: PacketSize) -> Series { Series { size } }
 
 pub fn Series.tally(self) -> Tally {
+  claim result.size == @size and result.strikes == @struck.size
+
   Tally { size: @size, strikes: @struck.size, unclear: @unclear, refused: @refused }
 }
 
