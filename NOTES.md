@@ -20,6 +20,8 @@ The spec is a short brief, so these were decided without the owner.
 ## Other rules
 - The report waits for the search, so a short file can take longer than its data needs.
 - A settled limit is tested again every 30 seconds, and after the file. Only a change is reported.
+- Lost bytes are sent again earliest first, since `fetch` refuses pieces that come early once it
+  holds 64 MiB of them.
 - A download stops after 30 seconds of silence, 5 minutes in which no more of the file is
   acknowledged, or 10,000 findings. The report says so if the search hadn't finished.
 - If the file changes or can't be read, or the server shuts down, the caller only gets the reason.

@@ -8,16 +8,29 @@ pub fn Span.size(self) -> Size { @end - @start }
 
 pub spec fn covers(span: Span, offset: Int) -> Bool { span.start <= offset < span.end }
 
+spec fn are_apart(a: Span, b: Span) -> Bool { a.end <= b.start or b.end <= a.start }
+
 pub type Ledger {
   pub readonly size: Size,
   pub readonly first_unsent: Size = 0,
-  returned: List<Span> = [],  // These were sent but not acknowledged, and go out again first.
+  returned: List<Span> = [],  // These were sent but not acknowledged. The earliest is last.
   pub readonly in_flight: Map<Int, Span> = Map(),  // by packet number
   pub readonly acknowledged: ProofOnly<List<Span>> = proof_only([]),
 }
   claim @first_unsent <= @size
   claim every span in @returned { span.end <= @first_unsent }
   claim every _, span in @in_flight { span.end <= @first_unsent }
+
+  // No byte is waiting or in flight twice.
+  claim every j in 0..@returned.size {
+    every i in 0..j { @returned[j].end <= @returned[i].start }
+  }
+  claim every _, span in @in_flight {
+    every other in @returned { are_apart(span, other) }
+  }
+  claim every number, span in @in_flight {
+    every other_number, other in @in_flight { number == other_number or are_apart(span, other) }
+  }
 
   // No byte is skipped.
   claim every offset in 0..@first_unsent {
@@ -46,6 +59,12 @@ pub fn Ledger.cut(edit self, number: Int, room: Size) -> Span {
   claim result.size() <= room and result.end <= @size
   claim @in_flight.get(number) == result
   claim @size == old @size and @acknowledged == old @acknowledged
+
+  // No earlier byte is left waiting. A caller whose buffer is full can only take the earliest.
+  claim every offset in 0..result.start {
+    (any _, span in @in_flight { covers(span, offset) })
+      or (any span in @acknowledged { covers(span, offset) })
+  }
 
   if @returned.pop() is some(whole) {
     span = Span { start: whole.start, end: min(whole.end, whole.start + room) }
@@ -77,10 +96,13 @@ pub fn Ledger.take_back(edit self, number: Int) {
   claim @size == old @size and @acknowledged == old @acknowledged
 
   span = @in_flight.swap_remove(number) else return
-  if @returned.last() is some(last) and last.end == span.start {
-    @returned[@returned.size - 1] = Span { start: last.start, end: span.end }
+  at = @returned.partition_point(other => other.start > span.start)
+  var joined = copy span
+  if @returned.get(at)?.end == span.start { joined.start = @returned.remove(at).start }
+  if @returned.get(at - 1)?.start == span.end {
+    @returned[at - 1].start = joined.start
   } else {
-    @returned.push(span)
+    @returned.insert(at, joined)
   }
 }
 

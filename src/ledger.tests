@@ -16,6 +16,13 @@ test "lost packets are joined, and cut again at the same offsets" {
   expect not ledger.has_waiting() and not ledger.is_complete()
 }
 
+test "the earliest bytes are cut again first, in whatever order they were lost" {
+  var ledger = Ledger.new(60)
+  for number in 0..5 { _ = ledger.cut(number, 10) }
+  for number in each([0, 2, 4], [4, 2, 0], [2, 0, 4], [4, 0, 2]) { ledger.take_back(number) }
+  expect List.filled_by(4, index => ledger.cut(5 + index, 10).start) == [0, 20, 40, 50]
+}
+
 expect Ledger.new(0).is_complete()
 
 test "each byte is acknowledged exactly once, whatever is lost or recut" (size: u8, steps: [Step]) {

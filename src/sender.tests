@@ -46,3 +46,18 @@ test "silence takes back everything, and doubles the timeout" {
   expect sender.fill(timeout) == [0, 1000]
   expect sender.deadline(path) == timeout * 3
 }
+
+test "a caller who only has room for the bytes that it needs next still gets them" {
+  var sender = Sender.new(12_000), path = measured(10ms), now = 0s
+  _ = sender.fill(now)
+  for number in 1..12 by 2 { _ = sender.acknowledge(number, now) }
+  for needed in 0..12_000 by 2000 {
+    now += 10s
+    _ = sender.take_back_lost(edit path, now)
+    first_number = sender.next_number
+    expect sender.fill(now).first() == needed
+    _ = sender.acknowledge(first_number, now)
+  }
+
+  expect sender.ledger.is_complete()
+}

@@ -8,12 +8,14 @@ import select
 import socket
 import subprocess
 import threading
+from collections import Counter
 from contextlib import contextmanager
 
 SERVER = os.environ["PROGRAM"]
 FETCH = os.path.join(os.environ["BIN"], "fetch")
 PORT = int(os.environ["PORT"])
 ADDRESS = f"127.0.0.1:{PORT}"
+PIECE = 4  # the first byte of a datagram of file data
 
 
 @contextmanager
@@ -33,8 +35,8 @@ def server(address):
 
 
 @contextmanager
-def relay(limit_after, loss):
-    """`limit_after(n)` is the largest packet that passes once the server has sent n bytes."""
+def relay(carries, loss):
+    """`carries(datagram, n)` says whether the server's datagram passes, once n bytes have."""
     front, back = (socket.socket(socket.AF_INET, socket.SOCK_DGRAM) for _ in range(2))
     front.bind(("127.0.0.1", 0))
     back.connect(("127.0.0.1", PORT))
@@ -50,7 +52,7 @@ def relay(limit_after, loss):
                 if ready is front:
                     caller = sender
                     back.send(datagram)
-                elif len(datagram) <= limit_after(sent):
+                elif carries(datagram, sent):
                     sent += len(datagram)
                     front.sendto(datagram, caller)
 
@@ -61,6 +63,26 @@ def relay(limit_after, loss):
     finally:
         done.set()
         thread.join()
+
+
+def link(limit_after):
+    """`limit_after(n)` is the largest packet that passes once the server has sent n bytes."""
+    return lambda datagram, sent: len(datagram) <= limit_after(sent)
+
+
+def withhold_first_piece():
+    """Drops the file's first piece until the client's 64 MiB are full, and it refuses others."""
+    times_sent = Counter()
+
+    def carries(datagram, sent):
+        if datagram[0] != PIECE:
+            return True
+        offset = int.from_bytes(datagram[17:25], "big")
+        if offset > 63 << 20:
+            times_sent[offset] += 1
+        return offset > 0 or max(times_sent.values(), default=0) >= 3
+
+    return carries
 
 
 def start(address, *arguments):
@@ -94,7 +116,7 @@ def has_ipv6():
 
 
 os.mkdir("files")
-for name, size in [("small", 2_000_000), ("medium", 30_000_000)]:
+for name, size in [("small", 2_000_000), ("medium", 30_000_000), ("large", 80_000_000)]:
     with open(f"files/{name}", "wb") as file:
         file.write(os.urandom(size))
 with open("files/huge", "wb") as file:
@@ -106,16 +128,21 @@ finish(start(ADDRESS, "small"), exit_code=1, timeout=10)
 
 with server(ADDRESS):
     # A link shrinks halfway through, on a path that also loses packets of every size.
-    with relay(lambda sent: 8972 if sent < 15_000_000 else 1472, loss=0.005) as address:
+    with relay(link(lambda sent: 8972 if sent < 15_000_000 else 1472), loss=0.005) as address:
         report = finish(start(address, "medium", "--out", "copy"))
     print(report)
     assert limits(report) == [8972, 1472] and is_copied("medium", "copy")
     assert "8972 bytes (IP packet 9000) stopped getting through" in report
 
     # A link that drops even the minimum is reported, and nothing is saved.
-    with relay(lambda sent: 1000, loss=0) as address:
+    with relay(link(lambda sent: 1000), loss=0) as address:
         report = finish(start(address, "small", "--out", "unsaved"), exit_code=1)
     assert "drops even the agreed minimum" in report and not os.path.exists("unsaved")
+
+    # The pieces that a full client refuses are sent again, after the one that it's waiting for.
+    with relay(withhold_first_piece(), loss=0) as address:
+        finish(start(address, "large", "--maximum", "65507", "--out", "copy"))
+    assert is_copied("large", "copy")
 
     finish(start(ADDRESS, "link"), exit_code=1)
 
