@@ -35,3 +35,16 @@ test "a request's sizes have to be in range and in order" {
   body.put_be16(u16(maximum))
   expect (decode(with_checksum(body)) is not none) == is_valid
 }
+
+// A compressor works by finding runs that repeat, and bytes that are commoner than others.
+test "a probe's padding can't be compressed" {
+  probe = encode(1, :probe(2, each(1472, largest_size)))
+  filler = probe[small_size - checksum_size..probe.size - checksum_size]
+  var runs = Set<u64>(), counts = [0; 256]
+  for at, byte in filler {
+    counts[byte] += 1
+    if filler.be64(at) is some(run) { expect runs.add(run) }
+  }
+
+  expect counts.all(count => count <= filler.size / 64)
+}

@@ -8,6 +8,7 @@ import select
 import socket
 import subprocess
 import threading
+import zlib
 from collections import Counter
 from contextlib import contextmanager
 
@@ -133,6 +134,10 @@ with server(ADDRESS):
     print(report)
     assert limits(report) == [8972, 1472] and is_copied("medium", "copy")
     assert "8972 bytes (IP packet 9000) stopped getting through" in report
+
+    # A link that compresses carries no larger a probe than it would of real data.
+    with relay(lambda data, sent: min(len(data), len(zlib.compress(data))) <= 1472, 0) as address:
+        assert limits(finish(start(address, "small"))) == [1472]
 
     # A link that drops even the minimum is reported, and nothing is saved.
     with relay(link(lambda sent: 1000), loss=0) as address:
