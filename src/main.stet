@@ -23,6 +23,13 @@ claim never uses Udp.reply except [
   serve.Server.answer,
 ]
 
+// Nothing is served until the socket has IP_PMTUDISC_PROBE, which <linux/in.h> defines as 3.
+claim before Server.run(_) {
+  last Datagrams.set_option(_, option, value) returned :done
+    and option == :mtu_discover
+    and value == :number(3)
+}
+
 data Options is cli.Cli {
   listen: net.Address,  // where callers send their requests
   root: cli.File,       // the folder of files to serve

@@ -169,3 +169,18 @@ test "a shutdown doesn't wait for a download" {
     expect since.output().contains("Download stopped early.")
   })
 }
+
+test "every packet leaves with \"don't fragment\", whatever ICMP has said" {
+  with_server(() => {
+    // This is IP_PMTUDISC_PROBE, from <linux/in.h>.
+    expect Datagrams.set_option(what: :mtu_discover, value: :number(3)) returned :done
+  })
+}
+
+test "a server that can't turn off fragmentation doesn't start" {
+  Datagrams.set_option.answer_next(:failed(:denied))
+  scenarios.run(main, autostart: false, files: [("files/small", "hello")], () => {
+    result = main_host().run_command("--listen 127.0.0.1:8090 --root files")
+    expect result.exit_code == 1 and result.stderr.contains("can't turn off fragmentation")
+  })
+}
