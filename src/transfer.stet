@@ -7,6 +7,7 @@ import /share/wire { Message, Refusal, ReportPart, Sizes }
 import ./download { Download }
 import ./inboxes { Lease }
 import ./ledger { Span }
+import ./prober { Probe }
 
 // After this many packets, acknowledgments and other downloads get a turn.
 const max_burst = 32
@@ -43,6 +44,24 @@ fn Transfer.send_piece(self, state: Download, number: Size, span: Span) {
   _ = Udp.reply(@socket, @peer, wire.encode(@lease.key.id, :piece(number, span.start, piece)))
 }
 
+// Returns false if this machine wouldn't send the probe.
+fn Transfer.send_trial(self, probe: Probe) -> Bool {
+  require probe.number > 0
+
+  // The probe leaves between its two small packets, and nothing else is sent with them.
+  spec id = @lease.key.id
+  claim Udp.reply.calls.map(call => call.args.bytes) == [
+    wire.encode(id, :probe(probe.number - 1, wire.small_size)),
+    wire.encode(id, :probe(probe.number, probe.size)),
+    wire.encode(id, :probe(probe.number + 1, wire.small_size)),
+  ]
+
+  _ = @send(:probe(probe.number - 1, wire.small_size))
+  was_sent = @send(:probe(probe.number, probe.size))
+  _ = @send(:probe(probe.number + 1, wire.small_size))
+  was_sent
+}
+
 fn report_part(state: Download, span: Span) -> ReportPart {
   text = state.report_text().bytes
   ReportPart {
@@ -58,11 +77,7 @@ fn Transfer.send_next(self, edit state: Download, opened: io.Stat, now: Duration
   packet = state.next_packet(now) else return false
   match packet {
     :piece(number, span) => @send_piece(state, number, span)
-    :trial(probe) => {
-      _ = @send(:probe(probe.number - 1, wire.small_size))
-      if not @send(:probe(probe.number, probe.size)) { state.note_refusal(probe.number) }
-      _ = @send(:probe(probe.number + 1, wire.small_size))
-    }
+    :trial(probe) => if not @send_trial(probe) { state.note_refusal(probe.number) }
     :report(number, span) => {
       // The report tells the caller to keep the file, which mustn't be a mix of two versions.
       if @file.stat() != opened { fail Refusal.changed }

@@ -1,0 +1,93 @@
+// Runs the real main for a caller who keeps every datagram that the server sends, even those that
+// its path drops, and checks the rules and the report against them.
+import fake_net { Network }
+import server/scenarios { udp_connect_to, write_bytes }
+import /share/wire { Message, Request, Sizes }
+import ./main as server
+
+with scenarios
+
+const sizes = Sizes { minimum: 1200, maximum: 1204 }
+
+fn contents() -> List<u8> { List.filled_by(60_000, at => u8(at % 251)) }
+
+type Seen { message: Message, size: Int, has_arrived: Bool }
+
+// The packets are in the order that they were sent.
+type Capture { packets: List<Seen> = [], report: Text = "" }
+
+fn exchange(message: Message?) -> List<u8> {
+  bytes = message.map(each => wire.encode(1, each)) else []
+  write_bytes("ann", bytes, 10s).bytes()
+}
+
+fn request(token: wire.Token) -> Message { :request(Request { token, sizes, name: "file" }) }
+
+// `limit_at(n)` is the largest packet that arrives, once the server has got to byte n of the file.
+fn download(limit_at: fn(Int) -> Int) -> Capture {
+  Network.set_faults(fake_net.no_faults)
+  udp_connect_to("ann", 8090)
+  challenge = exchange(request(List.filled(wire.token_size, u8(0))))
+  some(:challenge(token)) = wire.decode(challenge)?.message else panic("there was no challenge")
+
+  var capture = Capture {}, answer: Message? = request(token), reached = 0
+  loop {
+    bytes = exchange(answer)
+    message = wire.decode(bytes)?.message else panic("the server fell silent")
+    if message is :piece(_, offset, _) { reached = max(reached, offset) }
+    has_arrived = bytes.size <= limit_at(reached)
+
+    // Packets are numbered in the order that they leave, so no two have the same number.
+    number = capture.packets.size
+    expect message is :piece(sent, _, _) | :probe(sent, _) | :report(sent, _) and sent == number
+    capture.packets.push(Seen { message, size: bytes.size, has_arrived })
+    answer = if has_arrived { :ack([number]) } else { none }
+    if message is :report(_, part) and part.offset == capture.report.size {
+      capture.report += part.bytes.utf8_lossy()
+      if capture.report.size == part.text_size { return capture }
+    }
+  }
+}
+
+fn with_server(scenario: fn()) {
+  scenarios.run(
+    server.main,
+    settings: ["--listen", "127.0.0.1:8090", "--root", "files"],
+    files: [("files/file", contents())],
+    scenario,
+  )
+}
+
+fn Seen.is_small(self) -> Bool { @message is :probe(_, _) and @size == wire.small_size }
+
+fn Seen.is_probe(self) -> Bool { @message is :probe(_, _) and not @is_small() }
+
+fn Capture.lost_probes(self, size: Int) -> Int {
+  @packets.count(seen => seen.is_probe() and seen.size == size and not seen.has_arrived)
+}
+
+test "what really leaves the server bears out its report" {
+  with_server(() => {
+    capture = download(reached => if reached < 30_000 { 9000 } else { 1202 })
+    var confirmed: Int = sizes.minimum, file = List.filled(contents().size, u8(255))
+    for at, seen in capture.packets {
+      if seen.is_probe() {
+        expect capture.packets[at - 1].is_small() and capture.packets[at + 1].is_small()
+        if seen.has_arrived { confirmed = max(confirmed, seen.size) }
+      }
+
+      :piece(_, offset, bytes) = seen.message else continue
+      expect seen.size <= confirmed and bytes == contents()[offset..offset + bytes.size]
+      if seen.has_arrived {
+        for index, byte in bytes { file[offset + index] = byte }
+      }
+    }
+
+    expect file == contents()
+    expect capture.report.contains(
+      "1204 bytes (IP packet 1232) stopped getting through.\n  8 probes"
+    )
+    expect capture.report.contains("the limit is 1202 bytes (IP packet 1230).\n  8 probes of 1203")
+    expect capture.lost_probes(1204) == 8 and capture.lost_probes(1203) == 8
+  })
+}
