@@ -1,6 +1,7 @@
 // One download, from its first packet to its report. It does no input or output: it's told what was
 // acknowledged and what time it is, and says what to send. Times are counted from its start.
 import /share/wire { Sizes }
+import ./history { Content, History }
 import ./ledger { Span }
 import ./prober { Finding, Probe, Prober }
 import ./report { Ending, Entry, Report }
@@ -19,6 +20,21 @@ pub type Packet =
   | trial(Probe)
   | report(number: Size, span: Span)  // these bytes of the report's text
 
+spec fn Packet.first_number(self) -> Int {
+  match self {
+    :piece(number, _) | :report(number, _) => number
+    :trial(probe) => probe.number - 1
+  }
+}
+
+spec fn Packet.contents(self) -> [Content] {
+  match self {
+    :piece(_, span) => [:piece(span)]
+    :trial(probe) => [:probe(wire.small_size), :probe(probe.size), :probe(wire.small_size)]
+    :report(_, span) => [:report(span)]
+  }
+}
+
 pub type Download {
   header_size: Int,
   pub readonly file: Sender,
@@ -26,6 +42,7 @@ pub type Download {
   entries: List<Entry> = [],
   round_trip: RoundTrip = RoundTrip.new(),
   next_number: Size = 0,  // No number is used twice, even for the same bytes.
+  pub readonly history: ProofOnly<History> = proof_only(History {}),
   sent_bytes: Int = 0,
   acknowledged_bytes: Int = 0,
   heard_at: Duration = 0s,
@@ -33,6 +50,26 @@ pub type Download {
   review_at: Duration = forever,
   closing: Closing? = none,
 }
+  claim @next_number == @history.sent.size
+  claim every number in @history.acknowledged { 0 <= number < @next_number }
+
+  // The limit is the agreed minimum, or the size of the one packet that had an acknowledged number.
+  claim @prober.limit == @prober.sizes.minimum
+    or any number in @history.acknowledged { @history.is_trial(number, @prober.limit) }
+
+  // Bytes only count as delivered if the one packet that had an acknowledged number held them.
+  claim every span in @file.ledger.acknowledged {
+    any number in @history.acknowledged { @history.is_piece(number, span) }
+  }
+
+  // The prober and the ledger go by what really happened.
+  claim every probe in @prober.probed { @history.is_trial(probe.number, probe.size) }
+  claim every number in @prober.heard { @history.acknowledged.has(number) }
+  claim every number, span in @file.ledger.in_flight { @history.is_piece(number, span) }
+
+  claim every pub method except [next_packet] { @history.sent == old @history.sent }
+  claim every pub method except [acknowledge] { @history.acknowledged == old @history.acknowledged }
+
   // Only an acknowledgment can raise the limit, or count bytes as delivered.
   claim every pub method except [acknowledge] {
     @prober.limit <= old @prober.limit
@@ -53,6 +90,14 @@ pub fn Download.next_packet(edit self, now: Duration) -> Packet? {
       and @file.ledger.in_flight.get(number) == span
   }
 
+  // Each packet gets the first number that hasn't been used.
+  claim if result is some(packet) {
+    packet.first_number() == old @history.sent.size
+      and @history.sent == old @history.sent + packet.contents()
+  } else {
+    @history.sent == old @history.sent
+  }
+
   number = @next_number
   packet: Packet = if edit @closing is some(closing) {
     :report(number, try closing.sender.cut(number, wire.smallest_size - wire.report_overhead, now))
@@ -66,6 +111,7 @@ pub fn Download.next_packet(edit self, now: Duration) -> Packet? {
   }
 
   @next_number += 1
+  @history = proof_only(@history.with_sent(packet.contents()))
   packet
 }
 
@@ -91,9 +137,23 @@ fn Download.record(edit self, finding: Finding, now: Duration) {
 }
 
 pub fn Download.acknowledge(edit self, numbers: [Size], now: Duration) {
+  // A number that's acknowledged before it has been used confirms nothing.
+  claim every number: Int {
+    @history.acknowledged.has(number)
+      == ((old @history.acknowledged).has(number)
+        or (number < @history.sent.size and any each in numbers { each == number }))
+  }
+
   // An earlier packet's first acknowledgment may have been lost, so only the latest one is timed.
   var latest_sent_at: Duration? = none
-  for number in numbers {
+  for done, number in numbers {
+    invariant @history.sent == old @history.sent
+    invariant every heard: Int {
+      @history.acknowledged.has(heard)
+        == ((old @history.acknowledged).has(heard)
+          or (heard < @history.sent.size and any at in 0..done { numbers[at] == heard }))
+    }
+
     @heard_at = now
     sent_at = @acknowledge_packet(number, now) else continue
     latest_sent_at = max(latest_sent_at else sent_at, sent_at)
@@ -104,6 +164,12 @@ pub fn Download.acknowledge(edit self, numbers: [Size], now: Duration) {
 
 // Returns when the packet was sent, or none if it wasn't awaited.
 fn Download.acknowledge_packet(edit self, number: Size, now: Duration) -> Duration? {
+  claim @history
+    == if number < @next_number { (old @history).with_acknowledged(number) } else { old @history }
+  claim @next_number == old @next_number
+
+  if number >= @next_number { return none }
+  @history = proof_only(@history.with_acknowledged(number))
   if edit @closing is some(closing) { return closing.sender.acknowledge(number, now)?.at }
   if @prober.acknowledge_probe(number) is some(finding) { @record(finding, now) }
   sent = @file.acknowledge(number, now) else return @prober.acknowledge_small(number)

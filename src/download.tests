@@ -164,3 +164,14 @@ test "a limit that never stops changing ends the download before its report grow
   transfer.advance(0s)
   expect transfer.report(0s).ending == :unstable
 }
+
+test "acknowledging a probe before it's sent confirms nothing" {
+  var transfer = Download.new(100_000, paths.usual_sizes, 28)
+  transfer.acknowledge([0, 1, 2], 0s)
+  expect transfer.next_packet(0s) == :trial(Probe { number: 1, size: 8972 })
+  transfer.advance(1ms)
+  expect transfer.prober.limit == 1200
+
+  transfer.acknowledge([1], 2ms)
+  expect transfer.prober.limit == 8972
+}

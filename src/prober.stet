@@ -53,6 +53,9 @@ pub type Prober {
     }
   }
 
+  claim every pub method except [next_probe, advance] { @probed == old @probed }
+  claim every pub method except [acknowledge_probe, advance] { @heard == old @heard }
+
   // One lost probe never lowers the limit. It takes a check that had struck out seven others.
   claim every pub method {
     if @limit < old @limit { old @check is some(check) and check.struck.size >= 7 }
@@ -172,7 +175,13 @@ pub fn Prober.advance(edit self, edit round_trip: RoundTrip, now: Duration) -> F
   // Each fall is reported with its evidence, and withdraws all that was confirmed.
   claim (@limit != old @limit) == (result is some(:fall(_)))
   claim if result is some(:fall(tally)) {
-    tally.size == old @limit and tally.strikes >= 8 and @limit == @sizes.minimum and @heard == []
+    tally.size == old @limit
+      and tally.strikes >= 8
+      and @limit == @sizes.minimum
+      and @heard == []
+      and @probed == []
+  } else {
+    @heard == old @heard and @probed == old @probed
   }
 
   if edit @check is some(check) { judge(edit check, edit round_trip, now) }

@@ -16,6 +16,17 @@ pub type Sender {
   last_acknowledged_at: Duration = 0s,
   newest_acknowledged: Int = -1,
 }
+  claim every number, sent in @in_flight {
+    @ledger.in_flight.get(number) is some(span)
+      and span.size() == sent.size
+      and sent.number == number
+  }
+
+  // A packet's bytes are fixed when it's cut, and only its acknowledgment delivers them.
+  claim every method except [cut] {
+    every number, span in @ledger.in_flight { (old @ledger.in_flight).get(number) == span }
+  }
+  claim every method except [acknowledge] { @ledger.acknowledged == old @ledger.acknowledged }
 
 pub fn Sender.new(size: Size) -> Sender { Sender { ledger: Ledger.new(size) } }
 

@@ -74,6 +74,15 @@ fn report_part(state: Download, span: Span) -> ReportPart {
 
 // Returns false if there was nothing to send.
 fn Transfer.send_next(self, edit state: Download, opened: io.Stat, now: Duration) -> Bool {
+  // What leaves is just what the download added to its history, in that order.
+  spec first = (old state.history).sent.size
+  claim before wire.encode(_, message) {
+    last Download.next_packet(after, _) returned _
+      and after.history.describes(first + wire.encode.calls.size, message)
+  }
+
+  claim if succeeds { state.history.sent.size == first + wire.encode.calls.size }
+
   packet = state.next_packet(now) else return false
   match packet {
     :piece(number, span) => @send_piece(state, number, span)
@@ -95,13 +104,42 @@ fn header_size(caller: addr.Endpoint) -> Int {
 
 // Runs until the download is over, or the caller closes it.
 fn Transfer.drive(self, edit state: Download, opened: io.Stat, started: MonotonicTime) {
+  proved require state.history.sent == []
+
+  // No two packets have the same number, since each has the count of those before it.
+  claim before wire.encode(_, message) {
+    message is :piece(number, _, _) | :probe(number, _) | :report(number, _)
+      and number == wire.encode.calls.size
+  }
+
+  claim before Udp.reply(_, peer, datagram) {
+    peer == @peer
+      and wire.encode.calls.size == Udp.reply.calls.size + 1
+      and last wire.encode(id, _) returned encoded
+      and id == @lease.key.id
+      and encoded == datagram
+  }
+
+  // The download is only told of acknowledgments that came to its inbox.
+  claim before Download.acknowledge(_, numbers, _) {
+    last Lease.next_mail returned mail and numbers == mail.acknowledged
+  }
+
   var now = 0s
   loop {
+    invariant state.history.sent.size == wire.encode.calls.size
+    invariant Udp.reply.calls.size == wire.encode.calls.size
+
     state.advance(now)
     if state.is_over(now) { return }
 
     var sent = 0
-    while sent < max_burst and @send_next(edit state, opened, now) { sent += 1 }
+    while sent < max_burst and @send_next(edit state, opened, now) {
+      invariant state.history.sent.size == wire.encode.calls.size
+      invariant Udp.reply.calls.size == wire.encode.calls.size
+
+      sent += 1
+    }
 
     pause = if sent == max_burst { 0s } else { started + state.wake_at() - Clock.monotonic() }
     mail = @lease.next_mail(pause)
