@@ -19,6 +19,8 @@ The spec is a short brief, so these were decided without the owner.
 
 ## Other rules
 - The report waits for the search, so a short file can take longer than its data needs.
+- A probe that's acknowledged late still confirms its size, unless that has already been reported as
+  too big.
 - A settled limit is tested again every 30 seconds, and after the file. Only a change is reported.
 - Lost bytes are sent again earliest first, since `fetch` refuses pieces that come early once it
   holds 64 MiB of them.

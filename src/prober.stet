@@ -25,7 +25,7 @@ pub type Finding =
 
 type Stage =
   | searching(Series)
-  | confirming(too_big: Tally?)  // The limit is reported once a check has passed.
+  | confirming(too_big: Series?)  // The limit is reported once a check has passed.
   | settled
 
 pub type Prober {
@@ -47,7 +47,7 @@ pub type Prober {
     or any probe in @probed { probe.size == @limit and @heard.has(probe.number) }
 
   claim if @check is some(check) { check.size == @limit }
-  claim if @stage is :searching(search) {
+  claim if @stage is :searching(search) | :confirming(some(search)) {
     @limit <= search.size <= @sizes.maximum and every number in search.probes {
       any probe in @probed { probe.number == number and probe.size == search.size }
     }
@@ -81,7 +81,11 @@ pub fn Prober.review(edit self) {
 }
 
 // The path may have shrunk since the limit was last seen to arrive.
-fn Prober.confirm(edit self, too_big: Tally?) {
+fn Prober.confirm(edit self, take too_big: Series?) {
+  proved require if too_big is some(series) {
+    @stage is :searching(search) and identical(search, series)
+  }
+
   @stage = :confirming(too_big)
   @check = Series.new(@limit)
 }
@@ -135,7 +139,9 @@ pub fn Prober.acknowledge_probe(edit self, number: Size) -> Finding? {
 
   @heard = proof_only(@heard + [number])
   if @check is some(check) and check.is_passed_by(number) { return @pass_check() }
-  if @stage is :searching(search) and search.is_passed_by(number) {
+
+  // Until a size has been reported as too big, even a late probe shows that it isn't.
+  if @stage is :searching(search) | :confirming(some(search)) and search.is_passed_by(number) {
     @limit = search.size
     @check = none
     if @limit >= @ceiling { @ceiling = @sizes.maximum + 1 }
@@ -155,7 +161,7 @@ pub fn Prober.acknowledge_piece(edit self, number: Size, size: Int) -> Finding? 
 fn Prober.pass_check(edit self) -> Finding? {
   @check = none
   :confirming(too_big) = @stage else return none
-  finding: Finding = :limit(@limit, too_big)
+  finding: Finding = :limit(@limit, too_big?.tally())
   @stage = :settled
   finding
 }
@@ -202,7 +208,7 @@ fn Prober.narrow(edit self) {
   if tally.strikes < needed { return }
 
   @ceiling = tally.size
-  if is_last { @confirm(tally) } else { @search_on() }
+  if is_last { @confirm(search) } else { @search_on() }
 }
 
 fn Prober.fail_check(edit self, tally: Tally) -> Finding {

@@ -66,3 +66,14 @@ test "a probe from before a fall confirms nothing after it" {
   for number in 0..trip.number { _ = trip.prober.acknowledge_probe(number) }
   expect trip.prober.limit == 1200
 }
+
+test "a size isn't reported as too big if one of its probes turns up late" {
+  var trip = Trip { prober: Prober.new(Sizes { minimum: 1200, maximum: 1201 }) }
+  for _ in 0..8 { trip.run_trial(true, false, true) }
+  check = trip.prober.next_probe(trip.number, trip.now) else panic("the limit wasn't checked")
+  expect check.size == 1200
+
+  expect trip.prober.acknowledge_probe(each(1, 71)) is none
+  expect trip.prober.acknowledge_probe(check.number) is none
+  expect trip.prober.limit == 1201
+}
