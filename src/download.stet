@@ -62,9 +62,18 @@ pub type Download {
     any number in @history.acknowledged { @history.is_piece(number, span) }
   }
 
+  // Each finding in the report was borne out by what had been sent and acknowledged by then.
+  claim every entry in @entries {
+    entry.history.bears_out(entry.finding, @prober.sizes) and entry.history.led_to(@history)
+  }
+  claim if @closing is some(closing) { identical(closing.report.entries, @entries) }
+
   // The prober and the ledger go by what really happened.
   claim every probe in @prober.probed { @history.is_trial(probe.number, probe.size) }
   claim every number in @prober.heard { @history.acknowledged.has(number) }
+  claim @closing is not none or every probe in @prober.probed {
+    @prober.heard.has(probe.number) == @history.acknowledged.has(probe.number)
+  }
   claim every number, span in @file.ledger.in_flight { @history.is_piece(number, span) }
 
   claim every pub method except [next_packet] { @history.sent == old @history.sent }
@@ -119,6 +128,8 @@ pub fn Download.next_packet(edit self, now: Duration) -> Packet? {
 pub fn Download.note_refusal(edit self, number: Size) { @prober.note_refusal(number) }
 
 fn Download.record(edit self, finding: Finding, now: Duration) {
+  proved require @closing is none, @history.bears_out(finding, @prober.sizes)
+
   if finding is :limit(size, _) {
     @review_at = if @file.ledger.is_complete() { forever } else { now + review_interval }
 
@@ -131,6 +142,7 @@ fn Download.record(edit self, finding: Finding, now: Duration) {
     offset: @file.ledger.first_unsent,
     outstanding: @file.ledger.outstanding(),
     finding,
+    history: @history,
   })
 
   if finding is :fall(_) { @file.start_over() }
@@ -240,6 +252,8 @@ fn Download.summarize(self, ending: Ending, now: Duration) -> Report {
 
 // What was sent to the caller, or what's known so far if the download hasn't got there.
 pub fn Download.report(self, now: Duration) -> Report {
+  claim identical(result.entries, @entries)
+
   @closing?.report else @summarize(:interrupted, now)
 }
 

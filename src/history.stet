@@ -1,7 +1,9 @@
 // What a download has sent and what the caller has acknowledged, for claims to refer to. None of it
 // is kept at run time.
-import /share/wire { Message }
+import /share/wire { Message, Sizes }
 import ./ledger { Span }
+import ./prober { Finding }
+import ./series { Tally }
 
 pub spec type Content = probe(size: Int) | piece(Span) | report(Span)
 
@@ -38,5 +40,45 @@ pub spec fn History.describes(self, number: Int, message: Message) -> Bool {
       and span.end == offset + bytes.size
     :report(own, _) => own == number and @sent[number] is :report(_)
     else => false
+  }
+}
+
+pub spec fn History.led_to(self, later: History) -> Bool {
+  @sent.is_prefix_of(later.sent) and @acknowledged.is_prefix_of(later.acknowledged)
+}
+
+// As many different probes as the tally says, and at least eight, "were lost, each between two
+// small packets that arrived".
+spec fn History.has_strikes(self, tally: Tally) -> Bool {
+  tally.strikes >= 8 and tally.struck.size == tally.strikes and every number in tally.struck {
+    tally.struck.count(each => each == number) == 1
+      and @is_trial(number, tally.size)
+      and @acknowledged.has(number - 1)
+      and not @acknowledged.has(number)
+      and @acknowledged.has(number + 1)
+  }
+}
+
+// That packet was a probe or a piece of exactly this size.
+pub spec fn History.has_size(self, number: Int, size: Int) -> Bool {
+  0 <= number < @sent.size and match @sent[number] {
+    :probe(own) => own == size
+    :piece(span) => span.end - span.start + wire.piece_overhead == size
+    :report(_) => false
+  }
+}
+
+// The evidence that the report gives for a finding.
+pub spec fn History.bears_out(self, finding: Finding, sizes: Sizes) -> Bool {
+  match finding {
+    :limit(size, none) => size == sizes.maximum
+      and any number in @acknowledged { @has_size(number, size) }
+    :limit(size, some(too_big)) => too_big.size == size + 1
+      and @has_strikes(too_big)
+      and any number in @acknowledged {
+        @has_size(number, size) and every struck in too_big.struck { struck < number }
+      }
+    :fall(tally) => tally.size > sizes.minimum and @has_strikes(tally)
+    :minimum_dropped(tally) => tally.size == sizes.minimum and @has_strikes(tally)
   }
 }

@@ -38,21 +38,37 @@ pub type Prober {
 
   // The probes that were sent since the limit last fell, and the numbers acknowledged since then.
   pub readonly probed: ProofOnly<List<Probe>> = proof_only([]),
-  pub readonly heard: ProofOnly<List<Size>> = proof_only([]),
+  pub readonly heard: ProofOnly<List<Int>> = proof_only([]),
 }
-  claim @sizes.minimum <= @limit <= @sizes.maximum and @limit <= @ceiling
+  claim @sizes.minimum <= @limit <= @sizes.maximum and @limit < @ceiling
 
   // The limit is the agreed minimum, or the size of a probe that the caller has acknowledged.
   claim @limit == @sizes.minimum
     or any probe in @probed { probe.size == @limit and @heard.has(probe.number) }
 
-  claim if @check is some(check) { check.size == @limit }
+  // Each number belongs to one size.
+  claim every probe in @probed {
+    every other in @probed { probe.number != other.number or probe.size == other.size }
+  }
+
+  claim if @check is some(check) {
+    check.size == @limit and is_unanswered(check, @probed, @heard)
+  }
   claim if @stage is :searching(search) | :confirming(some(search)) {
-    @limit <= search.size <= @sizes.maximum and every number in search.probes {
-      any probe in @probed { probe.number == number and probe.size == search.size }
+    @limit < search.size <= @sizes.maximum and is_unanswered(search, @probed, @heard)
+  }
+
+  claim if @stage is :confirming(none) { @limit == @sizes.maximum }
+  claim if @stage is :confirming(some(too_big)) {
+    too_big.size == @limit + 1 and too_big.struck.size >= 8
+  }
+  claim if @stage is :confirming(some(too_big)) and @check is some(check) {
+    every number in too_big.probes {
+      every later in check.probes { number < later }
     }
   }
 
+  claim every pub method { @sizes == old @sizes }
   claim every pub method except [next_probe, advance] { @probed == old @probed }
   claim every pub method except [acknowledge_probe, advance] { @heard == old @heard }
 
@@ -60,6 +76,38 @@ pub type Prober {
   claim every pub method {
     if @limit < old @limit { old @check is some(check) and check.struck.size >= 7 }
   }
+
+spec fn was_probed(probed: [Probe], number: Int, size: Int) -> Bool {
+  any probe in probed { probe.number == number and probe.size == size }
+}
+
+// The series' probes were sent and none was acknowledged, but its small packets were.
+spec fn is_unanswered(trials: Series, probed: [Probe], heard: [Int]) -> Bool {
+  (every number in trials.probes {
+    was_probed(probed, number, trials.size) and not heard.has(number)
+  }) and (every number in trials.heard { heard.has(number) })
+}
+
+pub spec fn Prober.has_struck_out(self, tally: Tally) -> Bool {
+  tally.strikes >= 8 and tally.struck.size == tally.strikes and every number in tally.struck {
+    tally.struck.count(each => each == number) == 1
+      and was_probed(@probed, number, tally.size)
+      and @heard.has(number - 1)
+      and not @heard.has(number)
+      and @heard.has(number + 1)
+  }
+}
+
+// The finding is of this limit, and one byte more was ruled out before the packet `number` was
+// sent.
+pub spec fn Prober.has_bounded(self, finding: Finding, number: Int) -> Bool {
+  finding is :limit(size, too_big) and size == @limit and match too_big {
+    none => size == @sizes.maximum
+    some(tally) => tally.size == size + 1
+      and @has_struck_out(tally)
+      and every struck in tally.struck { struck < number }
+  }
+}
 
 pub fn Prober.new(sizes: Sizes) -> Prober {
   var prober = Prober { sizes, limit: sizes.minimum, ceiling: sizes.maximum + 1 }
@@ -83,7 +131,12 @@ pub fn Prober.review(edit self) {
 // The path may have shrunk since the limit was last seen to arrive.
 fn Prober.confirm(edit self, take too_big: Series?) {
   proved require if too_big is some(series) {
-    @stage is :searching(search) and identical(search, series)
+    @stage is :searching(search)
+      and identical(search, series)
+      and series.size == @limit + 1
+      and series.struck.size >= 8
+  } else {
+    @limit == @sizes.maximum
   }
 
   @stage = :confirming(too_big)
@@ -92,6 +145,7 @@ fn Prober.confirm(edit self, take too_big: Series?) {
 
 // Starts a trial if one is due. Its probe gets `number`.
 pub fn Prober.next_probe(edit self, number: Size, now: Duration) -> Probe? {
+  proved require not @heard.has(number), every probe in @probed { probe.number < number }
   claim if result is some(probe) {
     probe.number == number and probe.size <= @sizes.maximum and @probed == old @probed + [probe]
   } else {
@@ -122,6 +176,8 @@ pub fn Prober.note_refusal(edit self, number: Size) {
 
 // Returns when the packet was sent, if it's a small one that was awaited.
 pub fn Prober.acknowledge_small(edit self, number: Size) -> Duration? {
+  proved require @heard.has(number)
+
   if edit @check is some(check) and check.acknowledge_small(number) is some(sent_at) {
     return sent_at
   }
@@ -130,20 +186,27 @@ pub fn Prober.acknowledge_small(edit self, number: Size) -> Duration? {
 }
 
 pub fn Prober.acknowledge_probe(edit self, number: Size) -> Finding? {
-  claim @heard == old @heard + [number]
+  claim @heard == old @heard + [Int(number)]
+  claim if result is some(finding) {
+    @has_bounded(finding, number) and was_probed(@probed, number, @limit)
+  }
 
   // A probe that arrives clears all the strikes of its check.
   claim if old @check is some(check) and check.probes.has(number) {
     @check is none and @limit == old @limit
   }
 
-  @heard = proof_only(@heard + [number])
-  if @check is some(check) and check.is_passed_by(number) { return @pass_check() }
+  @heard = proof_only(@heard + [Int(number)])
+  if @check is some(check) and check.is_passed_by(number) {
+    @check = none
+    return @settle()
+  }
 
   // Until a size has been reported as too big, even a late probe shows that it isn't.
   if @stage is :searching(search) | :confirming(some(search)) and search.is_passed_by(number) {
     @limit = search.size
     @check = none
+    @stage = :settled
     if @limit >= @ceiling { @ceiling = @sizes.maximum + 1 }
     @search_on()
   }
@@ -153,13 +216,17 @@ pub fn Prober.acknowledge_probe(edit self, number: Size) -> Finding? {
 
 // File data that was sent during a check is as good as a probe, if it's as large.
 pub fn Prober.acknowledge_piece(edit self, number: Size, size: Int) -> Finding? {
-  if size < @limit { return none }
+  claim if result is some(finding) { @has_bounded(finding, number) and size == @limit }
+
+  if size != @limit { return none }
   @newest_full_size = max(@newest_full_size, number)
-  if @check is some(check) and check.began_before(number) { @pass_check() } else { none }
+  if not (@check?.began_before(number) else false) { return none }
+  @check = none
+  @settle()
 }
 
-fn Prober.pass_check(edit self) -> Finding? {
-  @check = none
+// Reports the limit, if that was only waiting for a check to pass.
+fn Prober.settle(edit self) -> Finding? {
   :confirming(too_big) = @stage else return none
   finding: Finding = :limit(@limit, too_big?.tally())
   @stage = :settled
@@ -188,6 +255,13 @@ pub fn Prober.advance(edit self, edit round_trip: RoundTrip, now: Duration) -> F
       and @probed == []
   } else {
     @heard == old @heard and @probed == old @probed
+  }
+
+  claim if result is some(finding) {
+    finding is :fall(tally) | :minimum_dropped(tally)
+      and tally.size == old @limit
+      and (finding is :minimum_dropped(_)) == (tally.size == @sizes.minimum)
+      and (old self).has_struck_out(tally)
   }
 
   if edit @check is some(check) { judge(edit check, edit round_trip, now) }

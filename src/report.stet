@@ -1,4 +1,5 @@
 // The text that ends a download, with the evidence for each limit that was found.
+import ./history { History }
 import ./prober { Finding }
 import ./series { Tally }
 
@@ -13,7 +14,13 @@ pub table Ending  | note: Str {
 
 // `offset` is how far into the file the server had got, and `outstanding` is how many of those
 // bytes hadn't been acknowledged.
-pub data Entry { at: Duration, offset: Size, outstanding: Int, finding: Finding }
+pub data Entry {
+  at: Duration,
+  offset: Size,
+  outstanding: Int,
+  finding: Finding,
+  history: ProofOnly<History>,
+}
 
 pub data Report {
   ending: Ending,

@@ -48,6 +48,10 @@ pub fn Sender.cut(edit self, number: Int, room: Size, now: Duration) -> Span? {
 
 // Returns the packet, or none if it wasn't in flight.
 pub fn Sender.acknowledge(edit self, number: Int, now: Duration) -> Sent? {
+  claim if result is some(sent) {
+    (old @ledger.in_flight).get(number) is some(span) and span.size() == sent.size
+  }
+
   sent = try @in_flight.swap_remove(number)
   @ledger.acknowledge(number)
   @bytes_in_flight -= sent.size

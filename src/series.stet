@@ -17,6 +17,7 @@ pub data Tally {
   unclear: Size,  // trials that lost a small packet too
   // probes that this machine wouldn't send, as when they're too big for its own link
   refused: Size,
+  struck: ProofOnly<List<Int>>,  // the numbers of the probes that were strikes
 }
 
 pub type Series {
@@ -34,6 +35,7 @@ pub type Series {
     @probes.has(probe) and @heard.has(probe - 1) and @heard.has(probe + 1)
   }
   claim every probe in @struck { @struck.count(each => each == probe) == 1 }
+  claim if @first_probe is some(first) { @probes.has(first) }
   claim if @trial is some(trial) {
     @probes.has(trial.probe)
       and not @struck.has(trial.probe)
@@ -44,9 +46,15 @@ pub type Series {
 pub fn Series.new(size: PacketSize) -> Series { Series { size } }
 
 pub fn Series.tally(self) -> Tally {
-  claim result.size == @size and result.strikes == @struck.size
+  claim result.size == @size and result.strikes == @struck.size and result.struck == @struck
 
-  Tally { size: @size, strikes: @struck.size, unclear: @unclear, refused: @refused }
+  Tally {
+    size: @size,
+    strikes: @struck.size,
+    unclear: @unclear,
+    refused: @refused,
+    struck: proof_only(@struck),
+  }
 }
 
 pub fn Series.start_trial(edit self, probe: Size, now: Duration) {
@@ -58,6 +66,10 @@ pub fn Series.start_trial(edit self, probe: Size, now: Duration) {
 }
 
 pub fn Series.began_before(self, number: Size) -> Bool {
+  claim if result {
+    any probe in @probes { probe < number }
+  }
+
   @first_probe is some(first) and first < number
 }
 

@@ -9,7 +9,8 @@ test "a lost probe is a strike only if both small packets arrived" {
   expect series.judge(100ms, 1099ms) is none
   expect series.judge(100ms, 1100ms) is not none
   strikes = if has_leader and has_trailer { 1 } else { 0 }
-  expect series.tally() == Tally { size: 1500, strikes, unclear: 1 - strikes, refused: 0 }
+  Tally { size, strikes: counted, unclear, refused, .. } = series.tally()
+  expect (size, counted, unclear, refused) == (1500, strikes, 1 - strikes, 0)
 }
 
 test "repeats, and the small packets of an earlier trial, don't make a strike" {
