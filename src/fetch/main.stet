@@ -7,6 +7,9 @@ import settings
 import /share/wire { PacketSize, Request, Sizes }
 import ./receiver { Outcome, Receiver }
 
+// The claims about acknowledgments are on `send`, so nothing may reach the socket around it.
+claim never uses Udp.write except [Receiver.send]
+
 // Downloads a file, and reports the largest packet that got through.
 data Options {
   name: Text,                  // the file, in the server's folder
@@ -35,6 +38,13 @@ fn printable(text: Str) -> Text {
 }
 
 fn download<E>(edit session: Receiver, write: fn([u8]) fails E) {
+  proved require session.is_new()
+
+  // A failure is what stops `io.save_with` from saving part of a file.
+  claim if succeeds {
+    last Receiver.run returned outcome and outcome.has_whole_file
+  }
+
   outcome = session.run(write) catch e {
     session.close()
     fail e

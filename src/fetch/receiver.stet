@@ -2,7 +2,7 @@
 import net
 import tasks
 import /share/wire { Message, ReportPart, Request }
-import ./reassembly { Reassembly }
+import ./reassembly { Piece, Reassembly }
 
 const request_interval = 500ms
 const max_silence = 30s
@@ -38,15 +38,55 @@ pub type Receiver {
   file: Reassembly = Reassembly.new(),
   report: Reassembly = Reassembly.new(),
   report_text: List<u8> = [],
+  received: ProofOnly<List<Message>> = proof_only([]),
+}
+  // The server never sends acknowledged bytes again, so only a packet that was kept is named.
+  claim every number in @recent {
+    any message in @received { is_kept(message, number, @file.kept, @report.kept) }
+  }
+
+  claim every piece in @file.kept {
+    any message in @received {
+      message is :piece(_, offset, bytes) and piece == Piece { offset, bytes }
+    }
+  }
+
+spec fn is_kept(message: Message, number: Int, file: [Piece], report: [Piece]) -> Bool {
+  match message {
+    :piece(own, offset, bytes) => own == number and file.has(Piece { offset, bytes })
+    :report(own, part) =>
+      own == number and report.has(Piece { offset: part.offset, bytes: part.bytes })
+    :probe(own, _) => own == number
+    else => false
+  }
 }
 
+// Whatever the message says about the file is true of these contents.
+spec fn agrees_with(message: Message, contents: [u8]) -> Bool {
+  match message {
+    :piece(_, offset, bytes) => appears_at(contents, bytes, offset)
+    :report(_, part) => part.file_size == contents.size
+    else => true
+  }
+}
+
+spec fn Receiver.is_sound(self) -> Bool { @file.is_sound() and @report.is_sound() }
+
+pub spec fn Receiver.is_new(self) -> Bool { @is_sound() and @received == [] and @file.output == [] }
+
 pub fn Receiver.new(take socket: net.Socket, take request: Request) -> Receiver {
+  claim result.is_new()
+
   id = Random.bytes(8).be64(0) else panic("eight bytes make a number")
   Receiver { socket, id, request, heard_at: Clock.monotonic() }
 }
 
 // A datagram that can't be sent is as good as lost.
-fn Receiver.send(self, message: Message) { _ = Udp.write(@socket, wire.encode(@id, message)) }
+fn Receiver.send(self, message: Message) {
+  proved require if message is :ack(numbers) { numbers == @recent }
+
+  _ = Udp.write(@socket, wire.encode(@id, message))
+}
 
 fn Receiver.ask(self) { @send(:request(@request)) }
 
@@ -56,6 +96,8 @@ fn Receiver.acknowledge(edit self) {
 }
 
 fn Receiver.note_arrival(edit self, number: Size) {
+  proved require any message in @received { is_kept(message, number, @file.kept, @report.kept) }
+
   @heard_at = Clock.monotonic()
   if @recent.size == numbers_per_ack { _ = @recent.remove(0) }
   @recent.push(number)
@@ -91,6 +133,8 @@ fn Receiver.receive(edit self, edit bytes: List<u8>) {
 
 // Returns the outcome once the whole report is here.
 fn Receiver.add_to_report(edit self, number: Size, part: ReportPart) -> Outcome? {
+  proved require @report.is_sound(), @received.has(:report(number, part))
+
   if part.offset + part.bytes.size > max_report_size { fail Failure.long_report }
   if @report.add(part.offset, part.bytes, bytes => @report_text.extend(bytes)) {
     @note_arrival(number)
@@ -100,31 +144,78 @@ fn Receiver.add_to_report(edit self, number: Size, part: ReportPart) -> Outcome?
   Outcome { report: @report_text.utf8_lossy(), has_whole_file: @file.delivered == part.file_size }
 }
 
+// Returns the outcome if this message ends the download.
+fn Receiver.handle<E>(edit self, message: Message, write: fn([u8]) fails E) -> Outcome? {
+  proved require @is_sound()
+  claim if succeeds {
+    @is_sound() and @received == old @received + [message] and @id == old @id
+  }
+
+  claim if succeeds and result is some(outcome) {
+    message is :report(_, part) and outcome.has_whole_file == (@file.delivered == part.file_size)
+  }
+
+  @received = proof_only(@received + [message])
+  match message {
+    :challenge(token) => if @recent.is_empty() {
+      @request.token = token
+      @ask()
+    }
+    :refusal(refusal) => fail Failure.refused(refusal)
+    :piece(number, offset, contents) => {
+      if @file.add(offset, contents, write) { @note_arrival(number) }
+    }
+    :probe(number, _) => @note_arrival(number)
+    :report(number, part) => return @add_to_report(number, part)
+    :request(_) | :ack(_) | :close => {}
+  }
+
+  none
+}
+
 // Passes the file's bytes to `write` in order.
 pub fn Receiver.run<E>(edit self, write: fn([u8]) fails E) -> Outcome {
+  proved require @is_new()
+
+  // However its pieces were cut, repeated and reordered, a whole file is the one that was sent.
+  claim every contents: List<u8> {
+    if succeeds and result.has_whole_file and was_sent(old @id, contents) {
+      @file.output == contents
+    }
+  }
+
   var bytes = List<u8>()
   bytes.reserve(wire.largest_size + 1)
   @ask()
   loop {
+    invariant @is_sound() and @id == old @id
+    invariant every contents: List<u8> {
+      if was_sent(old @id, contents) {
+        every message in @received { agrees_with(message, contents) }
+      }
+    }
+
     if Clock.monotonic() - @heard_at > max_silence { fail Failure.silent }
     @receive(edit bytes)
     datagram = wire.decode(bytes) else continue
     if datagram.id != @id { continue }
-
-    match datagram.message {
-      :challenge(token) => if @recent.is_empty() {
-        @request.token = token
-        @ask()
-      }
-      :refusal(refusal) => fail Failure.refused(refusal)
-      :piece(number, offset, contents) => {
-        if @file.add(offset, contents, write) { @note_arrival(number) }
-      }
-      :probe(number, _) => @note_arrival(number)
-      :report(number, part) => if @add_to_report(number, part) is some(outcome) { return outcome }
-      :request(_) | :ack(_) | :close => {}
-    }
+    if @handle(datagram.message, write) is some(outcome) { return outcome }
   }
+}
+
+// Every datagram of this download that has been read agrees with these contents.
+spec fn was_sent(id: u64, contents: [u8]) -> Bool {
+  every wire.decode(_) returned decoded {
+    if decoded is some(datagram) and datagram.id == id { agrees_with(datagram.message, contents) }
+  }
+}
+
+// A claim can't name what a callback is given. This shows that it's just the file's `output`.
+pub fn Receiver.collect(edit self, edit written: List<u8>) -> Outcome {
+  proved require @is_new(), written.is_empty()
+  claim if succeeds { written == @file.output }
+
+  @run(bytes => written.extend(bytes))
 }
 
 // Nothing answers this, so it's sent a few times. If they're all lost, the server times out.
