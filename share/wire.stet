@@ -89,10 +89,32 @@ fn Message.kind(self) -> Kind {
   }
 }
 
+// The rules rest on these messages, so their format is proved. The others' is only tested.
+spec fn has_layout(message: Message) -> Bool { message is :piece(_, _, _) | :probe(_, _) | :ack(_) }
+
+spec fn word(number: Int) -> List<u8> { big_endian_bytes(number, 8) }
+
+spec fn words(numbers: [Size]) -> List<u8> { numbers.flat_map(number => word(number)) }
+
+// The bytes of such a message, up to its checksum.
+spec fn layout(id: u64, message: Message) -> List<u8> {
+  [message.kind().code] + word(Int(id)) + match message {
+    :piece(number, offset, contents) => word(number) + word(offset) + contents
+    :probe(number, size) => word(number) + padding[..size - small_size]
+    :ack(numbers) => words(numbers)
+    else => []
+  }
+}
+
+spec fn is_sealed(bytes: [u8], body: [u8]) -> Bool {
+  bytes == body + big_endian_bytes(Int(crc.crc32c_of(0, body)), checksum_size)
+}
+
 pub fn encode(id: u64, message: Message) -> List<u8> {
   claim if message is :piece(_, _, contents) { result.size == contents.size + piece_overhead }
   claim if message is :probe(_, size) { result.size == size }
   claim if message is :report(_, part) { result.size == part.bytes.size + report_overhead }
+  claim if has_layout(message) { is_sealed(result, layout(id, message)) }
 
   var bytes: List<u8> = [message.kind().code]
   bytes.put_be64(id)
@@ -121,7 +143,7 @@ pub fn encode(id: u64, message: Message) -> List<u8> {
       bytes.put_be64(u64(part.offset))
       bytes.extend(part.bytes)
     }
-    :ack(numbers) => for number in numbers { bytes.put_be64(u64(number)) }
+    :ack(numbers) => put_sizes(edit bytes, numbers)
     :close => {}
   }
 
@@ -129,8 +151,20 @@ pub fn encode(id: u64, message: Message) -> List<u8> {
   bytes
 }
 
+fn put_sizes(edit bytes: List<u8>, numbers: [Size]) {
+  claim bytes == old bytes + words(numbers)
+
+  for number in numbers { bytes.put_be64(u64(number)) }
+}
+
 // Returns none for a datagram that was damaged or cut short, or isn't of this protocol.
 pub fn decode(bytes: [u8]) -> Datagram? {
+  claim every sent: Datagram {
+    if has_layout(sent.message) and is_sealed(bytes, layout(sent.id, sent.message)) {
+      result == sent
+    }
+  }
+
   body = try bytes.slice(0, bytes.size - checksum_size)
   if bytes.be32(body.size) != crc.crc32c(0, body) { return none }
   var fields = cursor.new(body)
@@ -138,9 +172,21 @@ pub fn decode(bytes: [u8]) -> Datagram? {
   if fields.is_at_end() { datagram } else { none }
 }
 
+// Pieces, probes and acknowledgments are read just as they were written.
+pub proof fn reads_back(id: u64, message: Message) {
+  require has_layout(message)
+  claim decode(encode(id, message)) == Datagram { id, message }
+}
+
 type Malformed {}
 
 fn read_datagram(edit fields: cursor.Cursor) -> Datagram {
+  claim every sent: Datagram {
+    if has_layout(sent.message) and old fields.rest == layout(sent.id, sent.message) {
+      succeeds and result == sent and fields.rest == []
+    }
+  }
+
   code = fields.u8()
   id = fields.be64()
   kind = Kind.all.first_where(each => each.code == code) else fail Malformed {}
@@ -165,11 +211,7 @@ fn read_datagram(edit fields: cursor.Cursor) -> Datagram {
       number = read_size(edit fields)
       :report(number, read_report_part(edit fields))
     }
-    :ack => {
-      var numbers = List<Size>()
-      while not fields.is_at_end() { numbers.push(read_size(edit fields)) }
-      :ack(numbers)
-    }
+    :ack => :ack(read_sizes(edit fields))
     :close => :close
   }
 
@@ -192,4 +234,33 @@ fn read_report_part(edit fields: cursor.Cursor) -> ReportPart {
   ReportPart { file_size, text_size, offset, bytes: fields.bytes(fields.remaining()) }
 }
 
-fn read_size(edit fields: cursor.Cursor) -> Size { Size.of(fields.be64()) else fail Malformed {} }
+fn read_sizes(edit fields: cursor.Cursor) -> List<Size> {
+  claim every sent: List<Size> {
+    if old fields.rest == words(sent) { succeeds and result == sent and fields.rest == [] }
+  }
+
+  var numbers = List<Size>()
+  while not fields.is_at_end() {
+    invariant every sent: List<Size> {
+      if old fields.rest == words(sent) {
+        numbers.size <= sent.size
+          and numbers == sent[..numbers.size]
+          and fields.rest == words(sent[numbers.size..])
+      }
+    }
+
+    numbers.push(read_size(edit fields))
+  }
+
+  numbers
+}
+
+fn read_size(edit fields: cursor.Cursor) -> Size {
+  claim every sent: Size {
+    if (old fields.rest).starts_with(word(sent)) {
+      succeeds and result == sent and old fields.rest == word(sent) + fields.rest
+    }
+  }
+
+  Size.of(fields.be64()) else fail Malformed {}
+}

@@ -1,3 +1,4 @@
+import codec
 import sim
 
 fn with_checksum(body: [u8]) -> List<u8> {
@@ -8,6 +9,18 @@ fn with_checksum(body: [u8]) -> List<u8> {
 
 test "a message reads back as it was written" (id: u64, message: Message) {
   expect decode(encode(id, message)) == Datagram { id, message }
+}
+
+test "the format, worked by hand" {
+  (message, hex) = each<(Message, Str)>(
+    (
+      :piece(2, 1 << 32, "hi"),
+      "04 0000000000000001 0000000000000002 0000000100000000 6869 6579b54a",
+    ),
+    (:probe(2, 21), "08 0000000000000001 0000000000000002 3b160a4c"),
+    (:ack([2, 258]), "06 0000000000000001 0000000000000002 0000000000000102 b9e7e870"),
+  )
+  expect codec.hex(encode(1, message)) == hex.replace(" ", "")
 }
 
 test "a datagram that's cut short or damaged is ignored" (id: u64, message: Message) {
