@@ -31,6 +31,8 @@ fn Server.open(self, name: Str) -> io.File {
 }
 
 fn Server.send_file(self, job: Job) {
+  claim before Transfer.run(running, _, _) { running.peer == job.peer }
+
   // An IPv6 socket's option against fragmenting doesn't cover its IPv4 callers.
   if @is_ipv6 and job.key.caller.address.unmapped() is :v4(_) { fail Refusal.needs_ipv6 }
 
@@ -81,6 +83,14 @@ fn Server.handle(self, peer: net.Peer, bytes: [u8]) -> Job? {
 }
 
 fn Server.next_job(self) -> tasks.Next<Job> {
+  // A download only goes to an address that sent back a good token for that address and download.
+  claim if result is :ok(job) {
+    job.peer.endpoint() == job.key.caller
+      and any tokens.Issuer.accepts(_, caller, id, token) returned true {
+        caller == job.key.caller and id == job.key.id and token == job.request.token
+      }
+  }
+
   loop {
     var bytes = List<u8>()
     match Udp.receive(@socket, edit bytes, wire.smallest_size) {
