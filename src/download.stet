@@ -76,6 +76,7 @@ pub type Download {
   }
   claim every number, span in @file.ledger.in_flight { @history.is_piece(number, span) }
 
+  claim every method { @file.ledger.size == old @file.ledger.size }
   claim every pub method except [next_packet] { @history.sent == old @history.sent }
   claim every pub method except [acknowledge] { @history.acknowledged == old @history.acknowledged }
 

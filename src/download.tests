@@ -175,3 +175,10 @@ test "acknowledging a probe before it's sent confirms nothing" {
   transfer.acknowledge([1], 2ms)
   expect transfer.prober.limit == 8972
 }
+
+test "a report that cuts the search short gives the size that was in use" {
+  // With no data queued ahead of its probes, the search tries 8972, 5086 and 3143 by the outage.
+  report = paths.run(Path { limits: [(0s, 4000), (330ms, 0)] }, 0).report
+  expect report.ending == :silent and report.entries.is_empty() and report.unsettled_limit == 3143
+  expect paths.run(Path { limits: [(0s, 4000)] }, 200_000).report.unsettled_limit is none
+}

@@ -22,6 +22,8 @@ pub type Sender {
       and sent.number == number
   }
 
+  claim every method { @ledger.size == old @ledger.size }
+
   // A packet's bytes are fixed when it's cut, and only its acknowledgment delivers them.
   claim every method except [cut] {
     every number, span in @ledger.in_flight { (old @ledger.in_flight).get(number) == span }

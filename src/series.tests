@@ -31,3 +31,10 @@ test "a probe that was only late still passes its size" {
   _ = series.judge(100ms, 1s)
   expect series.is_passed_by(11) and not series.is_passed_by(10) and not series.is_passed_by(12)
 }
+
+test "a series only counts refusals of its own probes" {
+  var series = Series.new(1500)
+  series.start_trial(11, 0s)
+  for number in [8, 10, 11, 12] { series.note_refusal(number) }
+  expect series.tally().refused == 1
+}

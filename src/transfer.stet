@@ -47,6 +47,7 @@ fn Transfer.send_piece(self, state: Download, number: Size, span: Span) {
 // Returns false if this machine wouldn't send the probe.
 fn Transfer.send_trial(self, probe: Probe) -> Bool {
   require probe.number > 0
+  claim result == (Udp.reply.calls.get(1)?.result != :refused)
 
   // The probe leaves between its two small packets, and nothing else is sent with them.
   spec id = @lease.key.id
@@ -83,6 +84,11 @@ fn Transfer.send_next(self, edit state: Download, opened: io.Stat, now: Duration
 
   claim if succeeds { state.history.sent.size == first + wire.encode.calls.size }
 
+  // A refusal is put down to the probe that was refused.
+  claim before Download.note_refusal(_, number) {
+    last Transfer.send_trial(_, probe) returned false and number == probe.number
+  }
+
   packet = state.next_packet(now) else return false
   match packet {
     :piece(number, span) => @send_piece(state, number, span)
@@ -104,7 +110,12 @@ fn header_size(caller: addr.Endpoint) -> Int {
 
 // Runs until the download is over, or the caller closes it.
 fn Transfer.drive(self, edit state: Download, opened: io.Stat, started: MonotonicTime) {
-  proved require state.history.sent == []
+  proved require state.history.sent == [], state.file.ledger.size == opened.size
+
+  // The caller is told the file's real size, and that's how it knows whether it has it all.
+  claim before wire.encode(_, message) {
+    if message is :report(_, part) { part.file_size == opened.size }
+  }
 
   // No two packets have the same number, since each has the count of those before it.
   claim before wire.encode(_, message) {
@@ -129,6 +140,7 @@ fn Transfer.drive(self, edit state: Download, opened: io.Stat, started: Monotoni
   loop {
     invariant state.history.sent.size == wire.encode.calls.size
     invariant Udp.reply.calls.size == wire.encode.calls.size
+    invariant state.file.ledger.size == opened.size
 
     state.advance(now)
     if state.is_over(now) { return }
@@ -137,6 +149,7 @@ fn Transfer.drive(self, edit state: Download, opened: io.Stat, started: Monotoni
     while sent < max_burst and @send_next(edit state, opened, now) {
       invariant state.history.sent.size == wire.encode.calls.size
       invariant Udp.reply.calls.size == wire.encode.calls.size
+      invariant state.file.ledger.size == opened.size
 
       sent += 1
     }
