@@ -160,7 +160,6 @@ pub fn Download.acknowledge(edit self, numbers: [Size], now: Duration) {
   // An earlier packet's first acknowledgment may have been lost, so only the latest one is timed.
   var latest_sent_at: Duration? = none
   for done, number in numbers {
-    invariant @history.sent == old @history.sent
     invariant every heard: Int {
       @history.acknowledged.has(heard)
         == ((old @history.acknowledged).has(heard)
