@@ -16,6 +16,9 @@ The spec is a short brief, so these were decided without the owner.
    of it arrived.
 5. A download ends with the evidence for each limit that was found.
 6. Nobody can aim a download at someone else's address, or fetch a file from outside the folder.
+7. No two packets of a download have the same number.
+8. The client only acknowledges bytes that it has kept, since they are never sent again.
+9. A probe is never fragmented, and its padding can't be compressed.
 
 ## Other rules
 - The report waits for the search, so a short file can take longer than its data needs.

@@ -46,21 +46,50 @@ limit itself is probed, and eight strikes drop it to the minimum, from where the
 | src/transfer.stet, download.stet | One download: its input and output, and its decisions |
 | src/prober.stet, series.stet, report.stet | The search, the trials of one size, and the evidence |
 | src/sender.stet, ledger.stet, window.stet, round_trip.stet | Resending, recutting and congestion |
+| src/history.stet | A download's packets and what counts as evidence, for the claims |
 | src/fetch/ | The client |
 
 ## What's proved
+The server and the client are proved separately. To the server, a packet has arrived if the caller
+acknowledged it, and is lost if it hasn't yet.
+
+The server:
 - No datagram of file data is larger than the limit. The limit is the agreed minimum, or the size of
-  a probe that was acknowledged since the limit last fell. Passing probes and acknowledgments between
-  the socket and that logic is only tested.
+  a probe that was acknowledged since the limit last fell. No two packets of a download have the same
+  number, and acknowledging a number before it's used confirms nothing.
 - One lost probe never lowers the limit. That takes strikes on eight different probes of its size,
   each with the packets on both sides acknowledged. An acknowledged probe clears them.
+- Each probe is handed to the system between its two small packets. Nothing is served until the socket
+  is set to send with "don't fragment", whatever ICMP has said.
+- Each finding in a report had its evidence when it was made. At least eight different probes were
+  unacknowledged, each between two small packets that were acknowledged. For a limit, those probes were
+  one byte larger, and a packet of exactly the limit was sent after them and acknowledged. A limit at
+  the caller's maximum only needs that packet. That no finding is left out is only tested.
 - Each piece holds the bytes that were read at the offset it's labeled with. However pieces are lost
   and recut, the server only finds a download complete once every byte was in an acknowledged piece.
+  The earliest bytes that are waiting are always sent first.
+- A request is only admitted if its token was accepted for its address and id, and its download is only
+  sent to that address. Which tokens are accepted is only tested.
+
+Between them:
+- Pieces, probes and acknowledgments are read just as they were written.
+
+The client:
+- It only acknowledges a piece that it has kept. Each such piece is written or is still held, and it
+  never refuses the piece that it needs next.
+- If the pieces that it receives were all cut from one file, and the report gives that file's size, then
+  a download that succeeds has written exactly that file, however the pieces overlap, repeat or are
+  reordered. The proof stops at the function that it writes to. Saving the whole file or nothing is
+  only tested.
 
 ## What's only tested
 - That the search finds the exact limit and that downloads finish, on simulated paths with loss,
-  reordering, outages, full queues and changing limits, and on real sockets through a lossy relay.
-  Telling loss from a limit is a matter of odds: with 10% loss, eight strikes in a row come by chance
-  about once in a hundred million series.
-- The datagrams' format, the report's text, and the client's putting the pieces back together.
-- Address tokens, quotas, and keeping requests inside the folder.
+  reordering, outages, full queues and changing limits, and on real sockets through a relay that loses,
+  compresses or withholds packets. Telling loss from a limit is a matter of odds: with 10% loss, eight
+  strikes in a row come by chance about once in a hundred million series.
+- That a probe's padding can't be compressed.
+- The report's text and its other figures, the other messages' format, and ignoring damaged datagrams.
+- Passing an acknowledgment from the socket to its own download, and noticing that a file has changed.
+- Quotas, and keeping requests inside the folder.
+
+No test has a router in its path, so none shows the system ignoring a real ICMP message.
