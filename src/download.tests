@@ -182,3 +182,15 @@ test "a report that cuts the search short gives the size that was in use" {
   expect report.ending == :silent and report.entries.is_empty() and report.unsettled_limit == 3143
   expect paths.run(Path { limits: [(0s, 4000)] }, 200_000).report.unsettled_limit is none
 }
+
+test "probes don't starve the file where there's only room for one large packet" {
+  path = Path {
+    bytes_per_ms: 12_500,
+    queue_bytes: 10_000,
+    delay: 500us,
+    is_policed: each(false, true),
+  }
+
+  outcome = paths.run(path, 1_000_000)
+  expect outcome.has_file and outcome.report.elapsed < 10s
+}

@@ -12,6 +12,9 @@ pub data Path {
   jitter: Duration = 0s,
   bytes_per_ms: Int = 1000,
   queue_bytes: Int = 100_000,
+
+  // A policer drops what such a queue would, but it passes the rest on without making it wait.
+  is_policed: Bool = false,
   seed: u64 = 1,
 }
 
@@ -45,7 +48,8 @@ fn Link.carry(edit self, number: Size, size: Int, now: Duration) -> Bool {
 
   @free_at = starts_at + 1us * (size * 1000 / @path.bytes_per_ms)
   @recent = @recent.last_items(3) + [number]
-  at = @free_at + @path.delay * 2 + 1us * @rng.below(@path.jitter.micros() + 1)
+  leaves_at = if @path.is_policed { now } else { @free_at }
+  at = leaves_at + @path.delay * 2 + 1us * @rng.below(@path.jitter.micros() + 1)
   if not @is_lost() { @acks.push(Ack { at, numbers: @recent }, is_earlier) }
   true
 }
