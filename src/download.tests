@@ -3,6 +3,43 @@ import ./paths { Outcome, Path }
 type LossPercent = Int where 0 <= it <= 25
 type PathLimit = Int where 1200 <= it <= 8972
 
+// A path that only loses what its bottleneck has no room for. An idle one has room for any trial.
+type Bottleneck {
+  limit: PathLimit,
+  speed: Speed,
+  queue: Queue,
+  distance: Distance,
+  is_policed: Bool,
+}
+
+table Speed | bytes_per_ms: Int {
+  slow      | 125
+  medium    | 1250
+  fast      | 12_500
+}
+
+table Queue   | bytes: Int {
+  one_packet  | 10_000
+  two_packets | 20_000
+  deep        | 64_000
+}
+
+table Distance | delay: Duration {
+  local        | 500us
+  regional     | 10ms
+  overseas     | 150ms
+}
+
+fn Bottleneck.path(self) -> Path {
+  Path {
+    limits: [(0s, @limit)],
+    bytes_per_ms: @speed.bytes_per_ms,
+    queue_bytes: @queue.bytes,
+    delay: @distance.delay,
+    is_policed: @is_policed,
+  }
+}
+
 fn Outcome.limits(self) -> List<Int> {
   @report.entries.filter_map(entry => if entry.finding is :limit(size, _) { size } else { none })
 }
@@ -193,4 +230,14 @@ test "probes don't starve the file where there's only room for one large packet"
 
   outcome = paths.run(path, 1_000_000)
   expect outcome.has_file and outcome.report.elapsed < 10s
+}
+
+test "the file keeps moving through any bottleneck" (bottleneck: Bottleneck) {
+  path = bottleneck.path()
+  size = 600_000
+  outcome = paths.run(path, size)
+
+  // It does no worse than to send one packet of the minimum size at a time, and wait for each.
+  one_packet = path.delay * 2 + 1ms * 1200 / path.bytes_per_ms
+  expect outcome.has_file and outcome.report.elapsed < 10s + one_packet * (size / 1171)
 }
