@@ -25,6 +25,7 @@ The spec is a short brief, so these were decided without the owner.
 - A probe that's acknowledged late still confirms its size, unless that has already been reported as
   too big.
 - A settled limit is tested again every 30 seconds, and after the file. Only a change is reported.
+- Lost data has the limit probed at most once a second, so that those probes can't starve the file.
 - Lost bytes are sent again earliest first, since `fetch` refuses pieces that come early once it
   holds 64 MiB of them.
 - A download stops after 30 seconds of silence, 5 minutes in which no more of the file is

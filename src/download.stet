@@ -201,7 +201,10 @@ pub fn Download.advance(edit self, now: Duration) {
     return
   }
 
-  if @file.take_back_lost(edit @round_trip, now) is some(number) { @prober.note_lost_piece(number) }
+  if @file.take_back_lost(edit @round_trip, now) is some(number) {
+    @prober.note_lost_piece(number, now)
+  }
+
   if @prober.advance(edit @round_trip, now) is some(finding) { @record(finding, now) }
 
   // The last review runs after the file, when no queue of its data can crowd a probe out.

@@ -16,6 +16,9 @@ const strikes_to_narrow = 3
 // If a tenth of all packets are lost, this many strikes come by chance once in a hundred million.
 const strikes_to_conclude = 8
 
+// A check's probes can crowd out the data behind them, and that loss would start the next check.
+const check_interval = 1s
+
 pub data Probe { number: Size, size: PacketSize }
 
 pub type Finding =
@@ -34,7 +37,8 @@ pub type Prober {
   ceiling: Int,  // the smallest size that seems too big
   stage: Stage = :settled,
   pub readonly check: Series? = none,
-  newest_full_size: Int = -1,  // the newest acknowledged piece that was as large as the limit
+  next_check_at: Duration = 0s,  // Lost data starts no check before this.
+  newest_full_size: Int = -1,    // the newest acknowledged piece that was as large as the limit
 
   // The probes that were sent since the limit last fell, and the numbers acknowledged since then.
   pub readonly probed: ProofOnly<List<Probe>> = proof_only([]),
@@ -234,8 +238,10 @@ fn Prober.settle(edit self) -> Finding? {
 }
 
 // The loss was an ordinary one if a later piece of the full size has arrived.
-pub fn Prober.note_lost_piece(edit self, number: Int) {
-  if @check is none and number > @newest_full_size { @check = Series.new(@limit) }
+pub fn Prober.note_lost_piece(edit self, number: Int, now: Duration) {
+  if @check is not none or number <= @newest_full_size or now < @next_check_at { return }
+  @check = Series.new(@limit)
+  @next_check_at = now + check_interval
 }
 
 fn judge(edit trials: Series, edit round_trip: RoundTrip, now: Duration) {

@@ -21,7 +21,7 @@ fn in_doubt() -> Trip {
   var trip = Trip { prober: Prober.new(Sizes { minimum: 1200, maximum: 9000 }) }
   for _ in 0..2 { trip.run_trial(true, true, true) }
   expect trip.prober.is_settled() and trip.prober.limit == 9000
-  trip.prober.note_lost_piece(15)
+  trip.prober.note_lost_piece(15, trip.now)
   trip
 }
 
