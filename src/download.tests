@@ -241,3 +241,16 @@ test "the file keeps moving through any bottleneck" (bottleneck: Bottleneck) {
   one_packet = path.delay * 2 + 1ms * 1200 / path.bytes_per_ms
   expect outcome.has_file and outcome.report.elapsed < 10s + one_packet * (size / 1171)
 }
+
+test "a policer that the download itself exhausts isn't taken for a limit" {
+  path = Path {
+    limits: [(0s, 8971)],
+    bytes_per_ms: 125,
+    queue_bytes: 20_000,
+    delay: 500us,
+    is_policed: true,
+  }
+
+  outcome = paths.run(path, 2_000_000)
+  expect outcome.limits() == [8971] and outcome.falls().is_empty()
+}
