@@ -1,6 +1,7 @@
 import ./paths { Outcome, Path }
 
 type LossPercent = Int where 0 <= it <= 25
+type Kilobytes = Int where 0 <= it <= 2000
 type PathLimit = Int where 1200 <= it <= 8972
 
 // A path that only loses what its bottleneck has no room for. An idle one has room for any trial.
@@ -253,4 +254,13 @@ test "a policer that the download itself exhausts isn't taken for a limit" {
 
   outcome = paths.run(path, 2_000_000)
   expect outcome.limits() == [8971] and outcome.falls().is_empty()
+}
+
+test "a path that never changes has one finding, whatever its bottleneck" (
+  bottleneck: Bottleneck,
+  kilobytes: Kilobytes,
+) {
+  outcome = paths.run(bottleneck.path(), kilobytes * 1000)
+  expect outcome.has_file and outcome.limits() == [bottleneck.limit]
+  expect outcome.report.entries.size == 1 and outcome.report.unsettled_limit is none
 }
