@@ -13,7 +13,7 @@ The spec is a short brief, so these were decided without the owner.
 2. One lost probe never lowers the limit.
 3. Recutting leaves every byte at its original offset, with none skipped.
 4. Ordinary loss isn't blamed on size: a lost probe only counts if the small packets on both sides
-   of it arrived.
+   of it arrived. Nor is loss that the download itself causes.
 5. A download ends with the evidence for each limit that was found.
 6. Nobody can aim a download at someone else's address, or fetch a file from outside the folder.
 7. No two packets of a download have the same number.

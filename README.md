@@ -38,6 +38,8 @@ Each probe goes out between two small packets, with "don't fragment" set. If onl
 that's a *strike* against its size. If a small packet is lost too, it's ordinary loss and isn't
 counted. A limit is reported after eight strikes at one byte more. When file data goes missing, the
 limit itself is probed, and eight strikes drop it to the minimum, from where the search starts again.
+A busy queue or policer also drops large packets first, so the download pauses for a second before
+the eighth trial of each finding.
 
 | File | Its job |
 |-|-|

@@ -14,6 +14,9 @@ const max_stall = 5m
 const review_interval = 30s
 const max_entries = 10_000
 
+// In this time even a 1 Mbit/s policer makes room for the largest probe.
+const rest = 1s
+
 pub type Packet =
   | piece(number: Size, span: Span)  // these bytes of the file
   // the probe, between small packets that have the numbers on either side of its own
@@ -45,6 +48,7 @@ pub type Download {
   pub readonly history: ProofOnly<History> = proof_only(History {}),
   sent_bytes: Int = 0,
   acknowledged_bytes: Int = 0,
+  rested_at: Duration = 0s,  // when the path will be rested, if nothing more is sent
   heard_at: Duration = 0s,
   progressed_at: Duration = 0s,
   review_at: Duration = forever,
@@ -111,6 +115,8 @@ pub fn Download.next_packet(edit self, now: Duration) -> Packet? {
   number = @next_number
   packet: Packet = if edit @closing is some(closing) {
     :report(number, try closing.sender.cut(number, wire.smallest_size - wire.report_overhead, now))
+  } else if @prober.needs_rest() and now < @rested_at {
+    return none
   } else if @prober.next_probe(number + 1, now) is some(probe) {
     @next_number += 2
     :trial(probe)
@@ -121,6 +127,7 @@ pub fn Download.next_packet(edit self, now: Duration) -> Packet? {
   }
 
   @next_number += 1
+  @rested_at = now + rest
   @history = proof_only(@history.with_sent(packet.contents()))
   packet
 }
@@ -207,7 +214,8 @@ pub fn Download.advance(edit self, now: Duration) {
 
   if @prober.advance(edit @round_trip, now) is some(finding) { @record(finding, now) }
 
-  // The last review runs after the file, when no queue of its data can crowd a probe out.
+  // The last review runs after the file, when no queue of its data can hide that the path has
+  // grown.
   if @review_at != forever and (now >= @review_at or @file.ledger.is_complete()) {
     @review_at = forever
     @prober.review()
@@ -274,14 +282,14 @@ pub fn Download.is_over(self, now: Duration) -> Bool {
   @closing is some(closing) and (closing.sender.ledger.is_complete() or now >= @give_up_at())
 }
 
-// When `advance` next has something to do, unless an acknowledgment comes first.
+// When `advance` or `next_packet` next has something to do, unless an acknowledgment comes first.
 pub fn Download.wake_at(self) -> Duration {
   deadline = if @closing is some(closing) {
     closing.sender.deadline(@round_trip)
   } else {
     packets =
       min(@file.deadline(@round_trip) else forever, @prober.deadline(@round_trip) else forever)
-    min(packets, @review_at)
+    min(min(packets, @review_at), if @prober.needs_rest() { @rested_at } else { forever })
   }
 
   min(@give_up_at(), deadline else forever)

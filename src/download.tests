@@ -136,23 +136,23 @@ test "a limit that falls during the search is still found" {
 }
 
 test "the report has the evidence for each limit" {
-  path = Path { limits: [(0s, 9000), (500ms, 4000), (4s, 1472)], queue_bytes: 30_000 }
+  path = Path { limits: [(0s, 9000), (500ms, 4000), (6s, 1472)], queue_bytes: 30_000 }
   expect paths.run(path, 5_000_000).report.render() == """
     Download complete.
-    5,000,000 of 5,000,000 bytes were acknowledged in 6.858 s, and 572,542 were sent again.
+    5,000,000 of 5,000,000 bytes were acknowledged in 10.900 s, and 611,454 were sent again.
     At 0.040 s, byte 29,596: the limit is 8972 bytes (IP packet 9000).
       The caller asked for nothing larger.
       The caller then acknowledged a packet of 8972 bytes.
-    At 1.387 s, byte 521,461: 8972 bytes (IP packet 9000) stopped getting through.
+    At 2.390 s, byte 521,461: 8972 bytes (IP packet 9000) stopped getting through.
       8 probes of 8972 bytes were lost, each between two small packets that arrived.
       26,829 unacknowledged bytes were recut.
-    At 3.629 s, byte 2,694,063: the limit is 4000 bytes (IP packet 4028).
+    At 5.602 s, byte 2,694,063: the limit is 4000 bytes (IP packet 4028).
       8 probes of 4001 bytes were lost, each between two small packets that arrived.
       The caller then acknowledged a packet of 4000 bytes.
-    At 4.876 s, byte 3,118,960: 4000 bytes (IP packet 4028) stopped getting through.
+    At 7.971 s, byte 3,146,757: 4000 bytes (IP packet 4028) stopped getting through.
       8 probes of 4000 bytes were lost, each between two small packets that arrived.
-      39,710 unacknowledged bytes were recut.
-    At 6.671 s, byte 4,840,718: the limit is 1472 bytes (IP packet 1500).
+      43,681 unacknowledged bytes were recut.
+    At 10.741 s, byte 4,868,704: the limit is 1472 bytes (IP packet 1500).
       8 probes of 1473 bytes were lost, each between two small packets that arrived.
       The caller then acknowledged a packet of 1472 bytes.
 
@@ -166,7 +166,7 @@ test "a path that drops the minimum ends the download, and the caller is told" {
 }
 
 test "a path that grows is noticed within a long download, or else at its end" {
-  path = Path { limits: [(0s, 1472), (8s, 4000)], bytes_per_ms: 100, queue_bytes: 12_000 }
+  path = Path { limits: [(0s, 1472), (9s, 4000)], bytes_per_ms: 100, queue_bytes: 12_000 }
   long = paths.run(path, 5_000_000)
   expect long.limits() == [1472, 4000] and long.largest_piece == 4000
 

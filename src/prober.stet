@@ -7,6 +7,10 @@
 // A *check* is a series at the limit itself. One runs when file data goes missing, and another
 // before a limit is reported. Only a check can lower the limit, and then it falls to the minimum,
 // since whatever was confirmed in between was confirmed on the old path.
+//
+// A full queue or a policer drops large packets and passes small ones, just as a limit does, and
+// the download may be what's filling it. So the last trial before a new finding needs a *rested*
+// path.
 import /share/wire { PacketSize, Sizes }
 import ./round_trip { RoundTrip }
 import ./series { Series, Tally }
@@ -37,6 +41,7 @@ pub type Prober {
   ceiling: Int,  // the smallest size that seems too big
   stage: Stage = :settled,
   pub readonly check: Series? = none,
+  is_reported: Bool = false,     // The limit hasn't changed since it was reported.
   next_check_at: Duration = 0s,  // Lost data starts no check before this.
   newest_full_size: Int = -1,    // the newest acknowledged piece that was as large as the limit
 
@@ -147,6 +152,20 @@ fn Prober.confirm(edit self, take too_big: Series?) {
   @check = Series.new(@limit)
 }
 
+fn is_last_trial_due(trials: Series) -> Bool {
+  trials.trial is none and trials.struck.size == strikes_to_conclude - 1
+}
+
+// A review that strikes out finds nothing new, so it needn't hold up the file.
+fn Prober.search_needs_rest(self) -> Bool {
+  @stage is :searching(search) and is_last_trial_due(search) and not @is_reported
+}
+
+// Whether the next trial has to wait until nothing has been sent for a while.
+pub fn Prober.needs_rest(self) -> Bool {
+  @search_needs_rest() or (@check is some(check) and is_last_trial_due(check))
+}
+
 // Starts a trial if one is due. Its probe gets `number`.
 pub fn Prober.next_probe(edit self, number: Size, now: Duration) -> Probe? {
   proved require not @heard.has(number), every probe in @probed { probe.number < number }
@@ -156,7 +175,7 @@ pub fn Prober.next_probe(edit self, number: Size, now: Duration) -> Probe? {
     @probed == old @probed
   }
 
-  if edit @check is some(check) and check.trial is none {
+  if not @search_needs_rest() and edit @check is some(check) and check.trial is none {
     check.start_trial(number, now)
     probe = Probe { number, size: check.size }
     @probed = proof_only(@probed + [probe])
@@ -209,6 +228,7 @@ pub fn Prober.acknowledge_probe(edit self, number: Size) -> Finding? {
   // Until a size has been reported as too big, even a late probe shows that it isn't.
   if @stage is :searching(search) | :confirming(some(search)) and search.is_passed_by(number) {
     @limit = search.size
+    @is_reported = false
     @check = none
     @stage = :settled
     if @limit >= @ceiling { @ceiling = @sizes.maximum + 1 }
@@ -234,6 +254,7 @@ fn Prober.settle(edit self) -> Finding? {
   :confirming(too_big) = @stage else return none
   finding: Finding = :limit(@limit, too_big?.tally())
   @stage = :settled
+  @is_reported = true
   finding
 }
 
@@ -298,6 +319,7 @@ fn Prober.fail_check(edit self, tally: Tally) -> Finding {
 
   @ceiling = @limit
   @limit = @sizes.minimum
+  @is_reported = false
   @probed = proof_only([])
   @heard = proof_only([])
   @search_on()
