@@ -264,3 +264,8 @@ test "a path that never changes has one finding, whatever its bottleneck" (
   expect outcome.has_file and outcome.limits() == [bottleneck.limit]
   expect outcome.report.entries.size == 1 and outcome.report.unsettled_limit is none
 }
+
+test "large packets that are only slower than small ones aren't taken for lost" {
+  outcome = paths.run(Path { delay: 500us, lag: each(100ms, 300ms) }, 100_000)
+  expect outcome.report.ending == :complete and outcome.limits() == [8972]
+}

@@ -10,6 +10,7 @@ pub data Path {
   loss_percent: Int = 0,  // in each direction, whatever the size
   delay: Duration = 5ms,  // in each direction
   jitter: Duration = 0s,
+  lag: Duration = 0s,  // Small packets have priority, and all the others take this much longer.
   bytes_per_ms: Int = 1000,
   queue_bytes: Int = 100_000,
 
@@ -47,10 +48,16 @@ fn Link.carry(edit self, number: Size, size: Int, now: Duration) -> Bool {
   if size > limit or queued + size > @path.queue_bytes or @is_lost() { return false }
 
   @free_at = starts_at + 1us * (size * 1000 / @path.bytes_per_ms)
-  @recent = @recent.last_items(3) + [number]
   leaves_at = if @path.is_policed { now } else { @free_at }
   at = leaves_at + @path.delay * 2 + 1us * @rng.below(@path.jitter.micros() + 1)
-  if not @is_lost() { @acks.push(Ack { at, numbers: @recent }, is_earlier) }
+  ack = if @path.lag > 0s and size > wire.small_size {
+    Ack { at: at + @path.lag, numbers: [number] }
+  } else {
+    @recent = @recent.last_items(3) + [number]
+    Ack { at, numbers: @recent }
+  }
+
+  if not @is_lost() { @acks.push(ack, is_earlier) }
   true
 }
 
