@@ -2,6 +2,7 @@ import ./paths { Outcome, Path }
 
 type LossPercent = Int where 0 <= it <= 25
 type Kilobytes = Int where 0 <= it <= 2000
+type LagMs = Int where 0 <= it <= 1000
 type PathLimit = Int where 1200 <= it <= 8972
 
 // A path that only loses what its bottleneck has no room for. An idle one has room for any trial.
@@ -268,4 +269,15 @@ test "a path that never changes has one finding, whatever its bottleneck" (
 test "large packets that are only slower than small ones aren't taken for lost" {
   outcome = paths.run(Path { delay: 500us, lag: each(100ms, 300ms) }, 100_000)
   expect outcome.report.ending == :complete and outcome.limits() == [8972]
+}
+
+test "the file and the limit are right if large packets lag by up to a second" (
+  limit: PathLimit,
+  distance: Distance,
+  lag_ms: LagMs,
+) {
+  path = Path { limits: [(0s, limit)], delay: distance.delay, lag: 1ms * lag_ms }
+  outcome = paths.run(path, each(0, 100_000))
+  expect outcome.has_file and outcome.has_report and outcome.limits() == [limit]
+  expect outcome.report.entries.size == 1 and outcome.report.unsettled_limit is none
 }
