@@ -23,7 +23,7 @@ The spec is a short brief, so these were decided without the owner.
 ## Other rules
 - The report waits for the search, so a short file can take longer than its data needs.
 - A probe that's acknowledged late still confirms its size, unless that has already been reported as
-  too big.
+  too big. From then on, the download waits at least that long for every packet.
 - A settled limit is tested again every 30 seconds, and after the file. Only a change is reported.
 - Lost data has the limit probed at most once a second, so that those probes can't starve the file.
 - Lost bytes are sent again earliest first, since `fetch` refuses pieces that come early once it

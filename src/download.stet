@@ -174,6 +174,7 @@ pub fn Download.acknowledge(edit self, numbers: [Size], now: Duration) {
     }
 
     @heard_at = now
+    @round_trip.note_arrival(number, now)
     sent_at = @acknowledge_packet(number, now) else continue
     latest_sent_at = max(latest_sent_at else sent_at, sent_at)
   }

@@ -267,6 +267,7 @@ pub fn Prober.note_lost_piece(edit self, number: Int, now: Duration) {
 
 fn judge(edit trials: Series, edit round_trip: RoundTrip, now: Duration) {
   trial = trials.judge(round_trip.timeout, now) else return
+  if trial.has_leader and trial.has_trailer { round_trip.note_strike(trial.probe, trial.sent_at) }
   if not trial.has_leader and not trial.has_trailer { round_trip.back_off() }
 }
 

@@ -1,5 +1,9 @@
 // Estimates a path's round-trip time as TCP does (RFC 6298), and says how long to wait for an
 // acknowledgment.
+//
+// Small packets may jump a queue that large ones wait in. Going by their time alone, every large
+// packet would be given up before it arrived. So a probe that turns up after its strike sets a
+// floor.
 
 const first_timeout = 500ms
 const max_timeout = 5s
@@ -8,6 +12,8 @@ const scheduling_margin = 20ms  // Either end may be kept from running for a mom
 pub type RoundTrip {
   smoothed: Duration? = none,
   variation: Duration = 0s,
+  floor: Duration = 0s,
+  struck: Map<Int, Duration> = Map(),  // when each of the latest strikes' probes was sent
   pub readonly timeout: Duration = first_timeout,
 
   // How long a packet may still arrive after it was sent, once a later one has overtaken it.
@@ -26,8 +32,24 @@ pub fn RoundTrip.measure(edit self, sample: Duration) {
   }
 
   @smoothed = smoothed
-  @overtaken_timeout = max(smoothed, sample) * 5 / 4 + 1ms
+  @set_timeouts(max(smoothed, sample))
+}
+
+fn RoundTrip.set_timeouts(edit self, expected: Duration) {
+  @overtaken_timeout = max(expected, @floor) * 5 / 4 + 1ms
   @timeout = min(@overtaken_timeout + @variation * 4 + scheduling_margin, max_timeout)
+}
+
+pub fn RoundTrip.note_strike(edit self, probe: Int, sent_at: Duration) {
+  @struck.retain((_, earlier) => sent_at - earlier < max_timeout)
+  @struck[probe] = sent_at
+}
+
+// Does nothing unless that packet was a strike's probe.
+pub fn RoundTrip.note_arrival(edit self, number: Int, now: Duration) {
+  sent_at = @struck.swap_remove(number) else return
+  @floor = max(@floor, min(now - sent_at, max_timeout))
+  @set_timeouts(@smoothed else 0s)
 }
 
 // The longer timeout lasts until the next measurement, in case the path has become slower.
