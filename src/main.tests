@@ -124,6 +124,18 @@ test "a repeated request doesn't start a second download" {
   })
 }
 
+test "a late copy of a request doesn't carry on with another version of the file" {
+  with_server(() => {
+    first_request = request("small", token_for("ann", 1))
+    expect send("ann", 1, first_request) == :piece(3, 0, "hello")
+    main_host().edit_disk(disk => disk.files["files/small"] = "bye")
+    expect receive("ann", 1s) == :refusal(:changed)
+
+    // If that refusal was lost, the caller would join the two versions.
+    expect send("ann", 1, first_request) is not some(:piece(_, _, _))
+  })
+}
+
 test "only its own caller can acknowledge or close a download" {
   with_server(() => {
     _ = begin("ann", 1)
