@@ -136,6 +136,41 @@ test "a late copy of a request doesn't carry on with another version of the file
   })
 }
 
+type End = finished | closed | abandoned | file_changed
+
+test "a download only begins once, however it ends and whenever its request is repeated" {
+  with_server(() => {
+    first_request = request("small", token_for("ann", 1))
+    expect send("ann", 1, first_request) is some(:piece(_, _, _))
+    match each(End.all) {
+      :finished => {
+        some(:report(number, _)) = acknowledge_all("ann", 3) else panic("there was no report")
+        _ = send("ann", 1, :ack([number]))
+      }
+      :closed => _ = send("ann", 1, :close)
+      :abandoned => while receive("ann", 10s) is not none {}
+      :file_changed => {
+        main_host().edit_disk(disk => disk.files["files/small"] = "bye")
+        expect receive("ann", 1s) == :refusal(:changed)
+      }
+    }
+
+    for _ in 0..40 {
+      expect send("ann", 1, first_request) is none | some(:challenge(_))
+      wait(1s)
+    }
+
+    expect begin("ann", 2) is some(:piece(_, _, _))
+  })
+}
+
+test "a request that was refused before it began is answered each time" {
+  with_server(() => {
+    missing = request("missing", token_for("ann", 1))
+    for _ in 0..2 { expect send("ann", 1, missing) == :refusal(:not_found) }
+  })
+}
+
 test "only its own caller can acknowledge or close a download" {
   with_server(() => {
     _ = begin("ann", 1)
