@@ -33,6 +33,7 @@ The spec is a short brief, so these were decided without the owner.
 - If the file changes or can't be read, or the server shuts down, the caller only gets the reason.
   The server still prints the evidence so far.
 - There are at most 256 downloads at once, and 16 for one IPv4 address or IPv6 /64.
+- A late copy of a request doesn't begin its download again. Up to 100,000 are remembered for that.
 - A server on an IPv6 address refuses IPv4 callers, since it couldn't stop their probes from being
   fragmented. Run a second one, on another port, for IPv4.
 - A probe that's too big for the server's own link counts as lost, and the report says so.

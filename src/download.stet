@@ -8,7 +8,6 @@ import ./report { Ending, Entry, Report }
 import ./round_trip { RoundTrip }
 import ./sender { Sender }
 
-// This outlasts a token, so a late copy of a request can't start an abandoned download again.
 const max_silence = 30s
 const max_stall = 5m
 const review_interval = 30s

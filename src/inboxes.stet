@@ -1,27 +1,35 @@
 // One task receives every datagram, and each download has a task of its own. An inbox passes
 // acknowledgments from the one to the other, and holds the download's place in the quotas.
 import addr
+import lru { Lru }
 import tasks
+import ./tokens
 
 const max_downloads = 256
 const max_downloads_per_network = 16
 const max_unread_numbers = 1 << 16
+const max_remembered = 100_000
 
 pub data Key { caller: addr.Endpoint, id: u64 }
 pub data Mail { acknowledged: List<Size> = [], is_closed: Bool = false }
 
-type Inbox { mail: Mail = Mail {}, arrived: tasks.Notify }
+type Inbox { mail: Mail = Mail {}, has_begun: Bool = false, arrived: tasks.Notify }
 
-pub shared port Inboxes = Registry { open, remove, acknowledge, close, has_mail, take_mail }
+pub shared port Inboxes = Registry { open, begin, remove, acknowledge, close, has_mail, take_mail }
 
-pub type Registry { inboxes: Map<Key, Inbox> = Map() }
+pub type Registry {
+  inboxes: Map<Key, Inbox> = Map(),
+
+  // A late copy of a request could begin these downloads again, until its token expires.
+  ended: Lru<Key, Bool> = Lru.new(max_entries: max_remembered, max_weight: 0),
+}
 
 pub fn Registry.new() -> Registry { Registry {} }
 
 // The inbox is removed however the task that owns this ends.
 pub unique type Lease { pub readonly key: Key, arrived: tasks.Notify } cleanup Inboxes.remove(key)
 
-pub type Opening = opened(Lease) | already_open | full
+pub type Opening = opened(Lease) | repeated | full
 
 // One IPv6 host can have a whole /64.
 fn network(caller: addr.Endpoint) -> addr.Addr {
@@ -32,7 +40,7 @@ fn network(caller: addr.Endpoint) -> addr.Addr {
 }
 
 fn Registry.open(edit self, key: Key) -> Opening {
-  if @inboxes.has(key) { return :already_open }
+  if @inboxes.has(key) or @ended.get(key, Clock.monotonic()) is not none { return :repeated }
   neighbors = @inboxes.count((other, _) => network(other.caller) == network(key.caller))
   if @inboxes.size >= max_downloads or neighbors >= max_downloads_per_network { return :full }
 
@@ -41,7 +49,17 @@ fn Registry.open(edit self, key: Key) -> Opening {
   :opened(Lease { key, arrived })
 }
 
-fn Registry.remove(edit self, key: Key) { _ = @inboxes.swap_remove(key) }
+// Until this is called, the request may be refused and then made again.
+fn Registry.begin(edit self, key: Key) {
+  if edit @inboxes.get(key) is some(inbox) { inbox.has_begun = true }
+}
+
+fn Registry.remove(edit self, key: Key) {
+  if not (@inboxes.swap_remove(key)?.has_begun else false) { return }
+  now = Clock.monotonic()
+  @ended.remove_expired(now)
+  _ = @ended.put(key, true, weight: 0, expires: now + tokens.max_age)
+}
 
 // A full inbox loses the acknowledgment, as the network might have.
 fn Registry.acknowledge(edit self, key: Key, numbers: [Size]) {

@@ -38,11 +38,12 @@ fn Server.send_file(self, job: Job) {
 
   lease = match Inboxes.open(job.key) {
     :opened(lease) => lease
-    :already_open => return
+    :repeated => return
     :full => fail Refusal.busy
   }
 
   running = Transfer { socket: @socket, peer: job.peer, lease, file: @open(job.request.name) }
+  Inboxes.begin(job.key)
   running.run(job.request.name, job.request.sizes)
 }
 

@@ -7,6 +7,7 @@ import /share/wire { Token }
 
 // A token is good in the period that it was made in, and in the next.
 const period = 10s
+pub const max_age = period * 2
 
 pub type Issuer { key: keys.Key, started: MonotonicTime }
 
