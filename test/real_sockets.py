@@ -86,6 +86,22 @@ def withhold_first_piece():
     return carries
 
 
+def overwrite_partway(path):
+    """Gives the file new contents once 1 MB has passed, and keeps its time, as `cp -p` may."""
+    is_done = False
+
+    def carries(datagram, sent):
+        nonlocal is_done
+        if sent > 1_000_000 and not is_done:
+            is_done, before = True, os.stat(path)
+            with open(path, "r+b") as file:
+                file.write(os.urandom(before.st_size))
+            os.utime(path, ns=(before.st_atime_ns, before.st_mtime_ns))
+        return True
+
+    return carries
+
+
 def start(address, *arguments):
     command = [FETCH, "--server", address, *arguments]
     return subprocess.Popen(command, stdout=subprocess.PIPE, text=True)
@@ -148,6 +164,11 @@ with server(ADDRESS):
     with relay(withhold_first_piece(), loss=0) as address:
         finish(start(address, "large", "--maximum", "65507", "--out", "copy"))
     assert is_copied("large", "copy")
+
+    # A file that's overwritten isn't saved as a mix of two versions, even if its time is put back.
+    with relay(overwrite_partway("files/medium"), loss=0) as address:
+        finish(start(address, "medium", "--out", "mixed"), exit_code=1)
+    assert not os.path.exists("mixed")
 
     finish(start(ADDRESS, "link"), exit_code=1)
 
