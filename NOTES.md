@@ -31,7 +31,8 @@ The spec is a short brief, so these were decided without the owner.
 - A download stops after 30 seconds of silence, 5 minutes in which no more of the file is
   acknowledged, or 10,000 findings. The report says so if the search hadn't finished.
 - If the file changes or can't be read, or the server shuts down, the caller only gets the reason.
-  The server still prints the evidence so far.
+  The server still prints the evidence so far. Renaming, replacing or deleting the file counts as a
+  change, and so does a new owner, mode or hard link.
 - There are at most 256 downloads at once, and 16 for one IPv4 address or IPv6 /64.
 - A late copy of a request doesn't begin its download again. Up to 100,000 are remembered for that.
 - A server on an IPv6 address refuses IPv4 callers, since it couldn't stop their probes from being

@@ -1,7 +1,9 @@
 // Connects one download to the socket, its file and the clock.
 import addr
+import file_details
 import io
 import net
+import system { FileTime }
 import tasks
 import /share/wire { Message, Refusal, ReportPart, Sizes }
 import ./download { Download }
@@ -13,6 +15,14 @@ import ./prober { Probe }
 const max_burst = 32
 
 pub data Transfer { socket: read net.Socket, peer: net.Peer, lease: Lease, file: io.File }
+
+// A writer can put a file's modification time back, but not the time of its last change.
+type Version { size: Int, modified: FileTime, changed: FileTime }
+
+fn Transfer.version(self) -> Version {
+  metadata = file_details.metadata_of(@file)
+  Version { size: metadata.size, modified: metadata.modified, changed: metadata.changed }
+}
 
 // Returns false if this machine wouldn't send it. Either way it may be lost, and is then sent
 // again.
@@ -74,7 +84,7 @@ fn report_part(state: Download, span: Span) -> ReportPart {
 }
 
 // Returns false if there was nothing to send.
-fn Transfer.send_next(self, edit state: Download, opened: io.Stat, now: Duration) -> Bool {
+fn Transfer.send_next(self, edit state: Download, opened: Version, now: Duration) -> Bool {
   // What leaves is just what the download added to its history, in that order.
   spec first = (old state.history).sent.size
   claim before wire.encode(_, message) {
@@ -95,7 +105,7 @@ fn Transfer.send_next(self, edit state: Download, opened: io.Stat, now: Duration
     :trial(probe) => if not @send_trial(probe) { state.note_refusal(probe.number) }
     :report(number, span) => {
       // The report tells the caller to keep the file, which mustn't be a mix of two versions.
-      if @file.stat() != opened { fail Refusal.changed }
+      if @version() != opened { fail Refusal.changed }
       _ = @send(:report(number, report_part(state, span)))
     }
   }
@@ -109,7 +119,7 @@ fn header_size(caller: addr.Endpoint) -> Int {
 }
 
 // Runs until the download is over, or the caller closes it.
-fn Transfer.drive(self, edit state: Download, opened: io.Stat, started: MonotonicTime) {
+fn Transfer.drive(self, edit state: Download, opened: Version, started: MonotonicTime) {
   proved require state.history.sent == [], state.file.ledger.size == opened.size
 
   // The caller is told the file's real size, and that's how it knows whether it has it all.
@@ -165,7 +175,7 @@ fn Transfer.drive(self, edit state: Download, opened: io.Stat, started: Monotoni
 
 // However the download ends, the server prints the evidence that it has.
 pub fn Transfer.run(self, name: Str, sizes: Sizes) {
-  opened = @file.stat()
+  opened = @version()
   started = Clock.monotonic()
   var state = Download.new(opened.size, sizes, header_size(@lease.key.caller))
   @drive(edit state, opened, started) catch e {
