@@ -193,6 +193,16 @@ test "a download is refused if its file changes" {
   })
 }
 
+test "the server doesn't call a download complete if it refused the caller" {
+  with_server(() => {
+    since = checkpoint()
+    _ = begin("ann", 1)
+    main_host().edit_disk(disk => disk.files["files/small"] = "bye")
+    expect acknowledge_all("ann", 3) == :refusal(:changed)
+    expect since.output().contains("Download stopped early.")
+  })
+}
+
 test "callers at one address share a quota, which a finished download gives back" {
   with_server(() => {
     // Each use of the key would otherwise take a few milliseconds, and the last caller waits
