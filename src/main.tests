@@ -203,6 +203,23 @@ test "the server doesn't call a download complete if it refused the caller" {
   })
 }
 
+test "whenever and however a caller is refused, the server says that it stopped early" {
+  with_server(() => {
+    since = checkpoint()
+    _ = begin("ann", 1)
+    is_sending_report = each(false, true)
+    if is_sending_report { expect acknowledge_all("ann", 3) is some(:report(_, _)) }
+    match each<wire.Refusal>(:changed, :stopping) {
+      :changed => main_host().edit_disk(disk => disk.files["files/small"] = "bye")
+      else => send_sigterm()
+    }
+
+    expect receive("ann", 1s) is some(:refusal(_))
+    expect since.output().contains("Download stopped early.")
+    expect since.output().count("Download ") == 1
+  })
+}
+
 test "callers at one address share a quota, which a finished download gives back" {
   with_server(() => {
     // Each use of the key would otherwise take a few milliseconds, and the last caller waits
