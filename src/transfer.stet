@@ -10,6 +10,7 @@ import ./download { Download }
 import ./inboxes { Lease }
 import ./ledger { Span }
 import ./prober { Probe }
+import ./report { Report }
 
 // After this many packets, acknowledgments and other downloads get a turn.
 const max_burst = 32
@@ -179,14 +180,19 @@ pub fn Transfer.run(self, name: Str, sizes: Sizes) {
   started = Clock.monotonic()
   var state = Download.new(opened.size, sizes, header_size(@lease.key.caller))
   @drive(edit state, opened, started) catch e {
-    @print_report(name, state, started)
+    // The caller is refused, even if the report that it was being sent says otherwise.
+    @print_report(name, Report {
+      ..state.report(Clock.monotonic() - started),
+      ending: :interrupted,
+    })
+
     fail e
   }
 
-  @print_report(name, state, started)
+  @print_report(name, state.report(Clock.monotonic() - started))
 }
 
-fn Transfer.print_report(self, name: Str, state: Download, started: MonotonicTime) {
+fn Transfer.print_report(self, name: Str, summary: Report) {
   Console.line("{name} to {@lease.key.caller}:")
-  Console.print(state.report(Clock.monotonic() - started).render())
+  Console.print(summary.render())
 }
