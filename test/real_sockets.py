@@ -5,9 +5,11 @@ import os
 import random
 import re
 import select
+import signal
 import socket
 import subprocess
 import threading
+import time
 import zlib
 from collections import Counter
 from contextlib import contextmanager
@@ -171,6 +173,17 @@ with server(ADDRESS):
     assert not os.path.exists("mixed")
 
     finish(start(ADDRESS, "link"), exit_code=1)
+
+    # A client that's told to stop leaves no part of the file behind.
+    for number in [signal.SIGINT, signal.SIGTERM, signal.SIGHUP]:
+        signal.signal(number, signal.SIG_DFL)  # The client would inherit one that's ignored.
+        os.mkdir(number.name)
+        client = start(ADDRESS, "huge", "--out", f"{number.name}/copy")
+        while client.poll() is None and not any(f.stat().st_size for f in os.scandir(number.name)):
+            time.sleep(0.001)
+        client.send_signal(number)
+        finish(client, exit_code=-number)
+        assert os.listdir(number.name) == [], os.listdir(number.name)
 
     # Offsets go past 32 bits, in the largest packets that there are.
     report = finish(start(ADDRESS, "huge", "--maximum", "65507"))
