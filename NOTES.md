@@ -41,4 +41,4 @@ The spec is a short brief, so these were decided without the owner.
 - Links in the folder aren't followed, and a name has at most 463 bytes.
 - A datagram that's damaged, cut short or not of this protocol gets no answer.
 - `fetch` saves the whole file or nothing. It exits with 1 if it didn't get the file, and with 2 for
-  a bad option.
+  a bad option. At Ctrl-C it tells the server, which prints the evidence so far.

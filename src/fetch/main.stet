@@ -4,6 +4,7 @@
 import cli
 import io
 import settings
+import sockets
 import /share/wire { PacketSize, Request, Sizes }
 import ./receiver { Outcome, Receiver }
 
@@ -55,7 +56,7 @@ fn download<E>(edit session: Receiver, write: fn([u8]) fails E) {
   if not outcome.has_whole_file { fail Incomplete {} }
 }
 
-fn main() -> u8 {
+fn run() -> u8 {
   Options { name, server, out, minimum, maximum } = cli.read<Options>("fetch") catch e {
     return cli.report(e)
   }
@@ -85,4 +86,11 @@ fn main() -> u8 {
   }
 
   0
+}
+
+// A signal cancels the download, so that the server is told and no part of the file is left.
+fn main() -> u8 {
+  (exit_code, received) = sockets.until_signal([:int, :term, :hup], 5s, run)
+  if received is some(signal) { Signals.exit_with_signal(signal) }
+  exit_code
 }

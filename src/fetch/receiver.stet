@@ -220,5 +220,5 @@ pub fn Receiver.collect(edit self, edit written: List<u8>) -> Outcome {
 
 // Nothing answers this, so it's sent a few times. If they're all lost, the server times out.
 pub fn Receiver.close(self) {
-  for _ in 0..3 { @send(:close) }
+  as_cleanup(() => for _ in 0..3 { @send(:close) })
 }
