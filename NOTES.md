@@ -7,13 +7,25 @@ The spec is a short brief, so these were decided without the owner.
 - **Does a confirmed size cover smaller ones?** Yes. The last piece of a file is as short as it is.
 - **May the limit rise again?** Yes, on the same evidence as at first: an acknowledged probe.
 - **What if even the minimum is dropped?** The download stops, and the caller gets the evidence.
+  The report needs packets of up to 512 bytes, so if those are dropped too, only the server prints it.
+- **Should a finding rest on more than small and large packets?** The spec names only those. So
+  anything else that drops only large ones for over a second reads as a limit: a queue that others
+  keep full, a policer too slow to pass a probe each second, or a delay of over a second for large
+  packets alone. Sending a packet of the limit's size beside each probe would tell most of them apart.
+- **Should a size that only sometimes gets through be reported?** No. One probe that arrives
+  confirms it, so a link that drops half of its large packets can get a clean report. The alternative
+  is to give each size's rate of loss.
+- **Are callers trusted?** Yes, once they've shown their address. One that acknowledges what it never
+  got is sent data at the server's full speed, and 16 addresses can hold every download's place. The
+  alternative is a limit on speed, or a list of who may call.
+- **How slow may a path be?** A round trip has to take under 5 seconds, or the download stalls.
 
 ## Rules that must always hold
 1. File data never travels in a size that hasn't been confirmed, apart from the agreed minimum.
 2. One lost probe never lowers the limit.
 3. Recutting leaves every byte at its original offset, with none skipped.
 4. Ordinary loss isn't blamed on size: a lost probe only counts if the small packets on both sides
-   of it arrived. Nor is loss that the download itself causes.
+   of it arrived. The last trial before a finding follows a second in which the download sent nothing.
 5. A download ends with the evidence for each limit that was found.
 6. Nobody can aim a download at someone else's address, or fetch a file from outside the folder.
 7. No two packets of a download have the same number.
@@ -23,7 +35,8 @@ The spec is a short brief, so these were decided without the owner.
 ## Other rules
 - The report waits for the search, so a short file can take longer than its data needs.
 - A probe that's acknowledged late still confirms its size, unless that has already been reported as
-  too big. From then on, the download waits at least that long for every packet.
+  too big. From then on, the download waits that long for every packet, up to 5 seconds.
+- A fall in the limit that's over within about a second isn't reported.
 - A settled limit is tested again every 30 seconds, and after the file. Only a change is reported.
 - Lost data has the limit probed at most once a second, so that those probes can't starve the file.
 - Lost bytes are sent again earliest first, since `fetch` refuses pieces that come early once it

@@ -22,14 +22,14 @@ the folder, and nothing is encrypted.
 Both ends print the report. This one is from a link that shrank halfway through:
 
     Download complete.
-    30,000,000 of 30,000,000 bytes were acknowledged in 0.913 s, and 1,503,785 were sent again.
-    At 0.000 s, byte 29,596: the limit is 8972 bytes (IP packet 9000).
+    30,000,000 of 30,000,000 bytes were acknowledged in 3.857 s, and 721,819 were sent again.
+    At 0.007 s, byte 29,596: the limit is 8972 bytes (IP packet 9000).
       The caller asked for nothing larger.
       The caller then acknowledged a packet of 8972 bytes.
-    At 0.687 s, byte 15,071,722: 8972 bytes (IP packet 9000) stopped getting through.
+    At 1.705 s, byte 15,018,064: 8972 bytes (IP packet 9000) stopped getting through.
       8 probes of 8972 bytes were lost, each between two small packets that arrived.
-      134,145 unacknowledged bytes were recut.
-    At 1.399 s, byte 30,000,000: the limit is 1472 bytes (IP packet 1500).
+      80,487 unacknowledged bytes were recut.
+    At 3.804 s, byte 29,319,129: the limit is 1472 bytes (IP packet 1500).
       8 probes of 1473 bytes were lost, each between two small packets that arrived.
       The caller then acknowledged a packet of 1472 bytes.
 
@@ -53,12 +53,14 @@ the eighth trial of each finding.
 
 ## What's proved
 The server and the client are proved separately. To the server, a packet has arrived if the caller
-acknowledged it, and is lost if it hasn't yet.
+acknowledged it, and is lost if it hasn't yet. Nothing is proved about why a packet was lost, and
+NOTES.md lists what else can look like a limit.
 
 The server:
 - No datagram of file data is larger than the limit. The limit is the agreed minimum, or the size of
   a probe that was acknowledged since the limit last fell. No two packets of a download have the same
-  number, and acknowledging a number before it's used confirms nothing.
+  number, and acknowledging a number before it's used confirms nothing. That a repeated request
+  doesn't begin the download and its numbers again is only tested.
 - One lost probe never lowers the limit. That takes strikes on eight different probes of its size,
   each with the packets on both sides acknowledged. An acknowledged probe clears them.
 - Each probe is handed to the system between its two small packets. Nothing is served until the socket
@@ -86,12 +88,14 @@ The client:
 
 ## What's only tested
 - That the search finds the exact limit and that downloads finish, on simulated paths with loss,
-  reordering, outages, full queues and changing limits, and on real sockets through a relay that loses,
-  compresses or withholds packets. Telling loss from a limit is a matter of odds: with 10% loss, eight
-  strikes in a row come by chance about once in a hundred million series.
+  reordering, outages, full queues, policers from 1 Mbit/s, large packets that lag by up to a second
+  and changing limits, and on real sockets through a relay that loses, compresses or withholds packets.
+  Telling loss from a limit is a matter of odds: with 10% loss, eight strikes in a row come by chance
+  about once in a hundred million series.
 - That a probe's padding can't be compressed.
 - The report's text and its other figures, the other messages' format, and ignoring damaged datagrams.
 - Passing an acknowledgment from the socket to its own download, and noticing that a file has changed.
+  That goes by its size and times, which a write through a memory mapping may leave as they were.
 - Quotas, and keeping requests inside the folder.
 
 No test has a router in its path, so none shows the system ignoring a real ICMP message.
