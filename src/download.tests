@@ -281,3 +281,14 @@ test "the file and the limit are right if large packets lag by up to a second" (
   expect outcome.has_file and outcome.has_report and outcome.limits() == [limit]
   expect outcome.report.entries.size == 1 and outcome.report.unsettled_limit is none
 }
+
+// A 100 Mbit/s port, so each percent of load is 1 Mbit/s.
+fn busy_port(load_percent: Int, seed: u64) -> Path {
+  Path { bytes_per_ms: 12_500, queue_bytes: 128_000, load_percent, seed }
+}
+
+test "a busy port isn't taken for a limit" {
+  outcome = paths.run(busy_port(each(120, 150), each(1, 2, 3)), 1_000_000)
+  expect outcome.has_file and outcome.has_report
+  expect outcome.limits().filter(limit => limit != 8972) == []
+}

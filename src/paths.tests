@@ -16,6 +16,9 @@ pub data Path {
 
   // A policer drops what such a queue would, but it passes the rest on without making it wait.
   is_policed: Bool = false,
+
+  // Other senders offer the queue this share of its speed, in 1500-byte packets at random times.
+  load_percent: Int = 0,
   seed: u64 = 1,
 }
 
@@ -33,21 +36,39 @@ fn is_earlier(a: Ack, b: Ack) -> Bool { a.at < b.at }
 type Link {
   path: Path,
   rng: random.Rng,
-  free_at: Duration = 0s,
+  free_at: Duration = -200ms,
+  next_other_at: Duration = -200ms,  // The other senders have filled the queue by the start.
   recent: List<Size> = [],
   acks: Heap<Ack> = Heap(),
 }
 
 fn Link.is_lost(edit self) -> Bool { @rng.below(100) < @path.loss_percent }
 
+fn Link.has_room(self, size: Int, now: Duration) -> Bool {
+  queued = (max(@free_at, now) - now).micros() * @path.bytes_per_ms / 1000
+  queued + size <= @path.queue_bytes
+}
+
+fn Link.enqueue(edit self, size: Int, now: Duration) {
+  @free_at = max(@free_at, now) + 1us * (size * 1000 / @path.bytes_per_ms)
+}
+
+fn Link.carry_others(edit self, now: Duration) {
+  while @path.load_percent > 0 and @next_other_at <= now {
+    if @has_room(1500, @next_other_at) { @enqueue(1500, @next_other_at) }
+    mean_micros = 1500.0 * 100_000.0 / F64(@path.bytes_per_ms * @path.load_percent)
+    micros = -mean_micros * (1.0 - @rng.float()).ln()
+    @next_other_at += 1us * (micros.round().to_int() else panic("a gap is finite"))
+  }
+}
+
 // Returns whether the packet arrives.
 fn Link.carry(edit self, number: Size, size: Int, now: Duration) -> Bool {
   (_, limit) = @path.limits.last_where(((from, _)) => from <= now) else panic("no limit at 0s")
-  starts_at = max(@free_at, now)
-  queued = (starts_at - now).micros() * @path.bytes_per_ms / 1000
-  if size > limit or queued + size > @path.queue_bytes or @is_lost() { return false }
+  @carry_others(now)
+  if size > limit or not @has_room(size, now) or @is_lost() { return false }
 
-  @free_at = starts_at + 1us * (size * 1000 / @path.bytes_per_ms)
+  @enqueue(size, now)
   leaves_at = if @path.is_policed { now } else { @free_at }
   at = leaves_at + @path.delay * 2 + 1us * @rng.below(@path.jitter.micros() + 1)
   ack = if @path.lag > 0s and size > wire.small_size {
