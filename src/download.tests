@@ -2,6 +2,7 @@ import ./paths { Outcome, Path }
 
 type LossPercent = Int where 0 <= it <= 25
 type Kilobytes = Int where 0 <= it <= 2000
+type LoadPercent = Int where 80 <= it <= 160
 type LagMs = Int where 0 <= it <= 1000
 type PathLimit = Int where 1200 <= it <= 8972
 
@@ -291,4 +292,16 @@ test "a busy port isn't taken for a limit" {
   outcome = paths.run(busy_port(each(120, 150), each(1, 2, 3)), 1_000_000)
   expect outcome.has_file and outcome.has_report
   expect outcome.limits().filter(limit => limit != 8972) == []
+}
+
+test "however busy the port, the only limit that's named is the path's own" (
+  limit: PathLimit,
+  load_percent: LoadPercent,
+  seed: u64,
+) {
+  path = Path { ..busy_port(load_percent, seed), limits: [(0s, limit)] }
+  outcome = paths.run(path, each(0, 200_000))
+  expect outcome.has_file and outcome.has_report and outcome.report.ending == :complete
+  expect outcome.limits().filter(named => named != limit) == []
+  expect outcome.limits().has(limit) or outcome.report.unsettled_limit is not none
 }

@@ -59,6 +59,13 @@ spec fn History.has_strikes(self, tally: Tally) -> Bool {
   }
 }
 
+// The packet just before that probe's trial, or just after it, had this size and was acknowledged.
+spec fn History.has_witness(self, probe: Int, size: Int) -> Bool {
+  any number in @acknowledged {
+    (number == probe - 2 or number == probe + 2) and @has_size(number, size)
+  }
+}
+
 // That packet was a probe or a piece of exactly this size.
 pub spec fn History.has_size(self, number: Int, size: Int) -> Bool {
   0 <= number < @sent.size and match @sent[number] {
@@ -75,6 +82,7 @@ pub spec fn History.bears_out(self, finding: Finding, sizes: Sizes) -> Bool {
       and any number in @acknowledged { @has_size(number, size) }
     :limit(size, some(too_big)) => too_big.size == size + 1
       and @has_strikes(too_big)
+      and (every struck in too_big.struck { @has_witness(struck, size) })
       and any number in @acknowledged {
         @has_size(number, size) and every struck in too_big.struck { struck < number }
       }
