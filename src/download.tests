@@ -13,6 +13,7 @@ type Bottleneck {
   queue: Queue,
   distance: Distance,
   is_policed: Bool,
+  is_queue_first: Bool,
 }
 
 table Speed | bytes_per_ms: Int {
@@ -40,6 +41,7 @@ fn Bottleneck.path(self) -> Path {
     queue_bytes: @queue.bytes,
     delay: @distance.delay,
     is_policed: @is_policed,
+    is_queue_first: @is_queue_first,
   }
 }
 
@@ -265,6 +267,11 @@ test "a path that never changes has one finding, whatever its bottleneck" (
   outcome = paths.run(bottleneck.path(), kilobytes * 1000)
   expect outcome.has_file and outcome.limits() == [bottleneck.limit]
   expect outcome.report.entries.size == 1 and outcome.report.unsettled_limit is none
+}
+
+test "the search ends though each lost probe holds up the small packet behind it" {
+  path = Path { limits: [(0s, 1472)], bytes_per_ms: 125, delay: 10ms, is_queue_first: true }
+  expect paths.run(path, 0).limits() == [1472]
 }
 
 test "large packets that are only slower than small ones aren't taken for lost" {

@@ -17,6 +17,9 @@ pub data Path {
   // A policer drops what such a queue would, but it passes the rest on without making it wait.
   is_policed: Bool = false,
 
+  // The queue comes before the link that has the limit, so even a packet that's too big takes room.
+  is_queue_first: Bool = false,
+
   // Other senders offer the queue this share of its speed, in 1500-byte packets at random times.
   load_percent: Int = 0,
   seed: u64 = 1,
@@ -66,9 +69,11 @@ fn Link.carry_others(edit self, now: Duration) {
 fn Link.carry(edit self, number: Size, size: Int, now: Duration) -> Bool {
   (_, limit) = @path.limits.last_where(((from, _)) => from <= now) else panic("no limit at 0s")
   @carry_others(now)
-  if size > limit or not @has_room(size, now) or @is_lost() { return false }
-
+  if size > limit and not @path.is_queue_first { return false }
+  if not @has_room(size, now) or @is_lost() { return false }
   @enqueue(size, now)
+  if size > limit { return false }
+
   leaves_at = if @path.is_policed { now } else { @free_at }
   at = leaves_at + @path.delay * 2 + 1us * @rng.below(@path.jitter.micros() + 1)
   ack = if @path.lag > 0s and size > wire.small_size {
