@@ -26,6 +26,7 @@ pub type Series {
   pub readonly struck: List<Int> = [],    // those that were strikes
   pub readonly trial: Trial? = none,
   pub readonly heard: ProofOnly<List<Int>> = proof_only([]),  // every acknowledged number
+  awaited: Map<Int, Duration> = Map(),  // when each unacknowledged small packet was sent
   first_probe: Size? = none,
   unclear: Size = 0,
   refused: Size = 0,
@@ -61,6 +62,8 @@ pub fn Series.start_trial(edit self, probe: Size, now: Duration) {
   require @trial is none, not @probes.has(probe)
 
   _ = @probes.add(probe)
+  @awaited[probe - 1] = now
+  @awaited[probe + 1] = now
   @first_probe = @first_probe else probe
   @trial = Trial { probe, sent_at: now }
 }
@@ -80,21 +83,18 @@ pub fn Series.note_refusal(edit self, probe: Size) {
 // Any of its probes shows that the size gets through, even one that was given up for lost.
 pub fn Series.is_passed_by(self, number: Size) -> Bool { @probes.has(number) }
 
-// Returns when the packet was sent, if it's a small one that was awaited.
+// Returns when the packet was sent, if it's a small one that was awaited. One that comes too late
+// for its trial is still timed, or the timeout might never grow long enough for it.
 pub fn Series.acknowledge_small(edit self, number: Size) -> Duration? {
   claim @heard == old @heard + [Int(number)]
 
   @heard = proof_only(@heard + [Int(number)])
-  edit trial = try @trial
-  if number == trial.probe - 1 and not trial.has_leader {
-    trial.has_leader = true
-  } else if number == trial.probe + 1 and not trial.has_trailer {
-    trial.has_trailer = true
-  } else {
-    return none
+  if edit @trial is some(trial) {
+    if number == trial.probe - 1 { trial.has_leader = true }
+    if number == trial.probe + 1 { trial.has_trailer = true }
   }
 
-  trial.sent_at
+  @awaited.swap_remove(number)
 }
 
 // Ends the trial if its probe is overdue, and returns it.

@@ -19,6 +19,7 @@ test "repeats, and the small packets of an earlier trial, don't make a strike" {
   _ = series.judge(100ms, 1s)
   series.start_trial(21, 1s)
   expect series.acknowledge_small(20) == 1s
+  for number in [10, 12] { expect series.acknowledge_small(number) == 0s }
   for number in [10, 12, 20] { expect series.acknowledge_small(number) is none }
 
   _ = series.judge(100ms, 2s)
