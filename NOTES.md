@@ -8,10 +8,6 @@ The spec is a short brief, so these were decided without the owner.
 - **May the limit rise again?** Yes, on the same evidence as at first: an acknowledged probe.
 - **What if even the minimum is dropped?** The download stops, and the caller gets the evidence.
   The report needs packets of up to 512 bytes, so if those are dropped too, only the server prints it.
-- **Should a finding rest on more than small and large packets?** The spec names only those. So
-  anything else that drops only large ones for over a second reads as a limit: a queue that others
-  keep full, a policer too slow to pass a probe each second, or a delay of over a second for large
-  packets alone. Sending a packet of the limit's size beside each probe would tell most of them apart.
 - **Should a size that only sometimes gets through be reported?** No. One probe that arrives
   confirms it, so a link that drops half of its large packets can get a clean report. The alternative
   is to give each size's rate of loss.
@@ -31,13 +27,20 @@ The spec is a short brief, so these were decided without the owner.
 7. No two packets of a download have the same number.
 8. The client only acknowledges bytes that it has kept, since they are never sent again.
 9. A probe is never fragmented, and its padding can't be compressed.
+10. A limit below the caller's maximum is never reported unless packets of that size arrived beside
+    the lost probes.
 
 ## Other rules
 - The report waits for the search, so a short file can take longer than its data needs.
 - A probe that's acknowledged late still confirms its size, unless that has already been reported as
   too big. From then on, the download waits that long for every packet, up to 5 seconds.
 - A fall in the limit that's over within about a second isn't reported.
-- A settled limit is tested again every 30 seconds, and after the file. Only a change is reported.
+- The search gives up once 48 trials have failed though their witness went first. It also gives up
+  at a second fall with no edge found in between, if meanwhile a size got through after a strike.
+  The file goes on in the size in use.
+- A settled limit is tested again every 30 seconds, and after the file, and a search that gave up is
+  tried again then. Only a change is reported.
+- Where witnesses are lost, a limit takes up to 16 strikes, and its evidence gives the last eight.
 - Lost data has the limit probed at most once a second, so that those probes can't starve the file.
 - Lost bytes are sent again earliest first, since `fetch` refuses pieces that come early once it
   holds 64 MiB of them.

@@ -1,12 +1,13 @@
 // One download, from its first packet to its report. It does no input or output: it's told what was
 // acknowledged and what time it is, and says what to send. Times are counted from its start.
-import /share/wire { Sizes }
+import /share/wire { PacketSize, Sizes }
 import ./history { Content, History }
 import ./ledger { Span }
-import ./prober { Finding, Probe, Prober }
+import ./prober { Finding, Prober }
 import ./report { Ending, Entry, Report }
 import ./round_trip { RoundTrip }
 import ./sender { Sender }
+import ./series { Probe }
 
 const max_silence = 30s
 const max_stall = 5m
@@ -18,13 +19,15 @@ const rest = 1s
 
 pub type Packet =
   | piece(number: Size, span: Span)  // these bytes of the file
-  // the probe, between small packets that have the numbers on either side of its own
+  // the probe, between small packets that have the numbers on either side of its own, and then
+  // any witness that goes behind
   | trial(Probe)
-  | report(number: Size, span: Span)  // these bytes of the report's text
+  | witness(number: Size, size: PacketSize)  // one that goes ahead of its trial
+  | report(number: Size, span: Span)         // these bytes of the report's text
 
 spec fn Packet.first_number(self) -> Int {
   match self {
-    :piece(number, _) | :report(number, _) => number
+    :piece(number, _) | :witness(number, _) | :report(number, _) => number
     :trial(probe) => probe.number - 1
   }
 }
@@ -32,6 +35,13 @@ spec fn Packet.first_number(self) -> Int {
 spec fn Packet.contents(self) -> [Content] {
   match self {
     :piece(_, span) => [:piece(span)]
+    :witness(_, size) => [:probe(size)]
+    :trial(probe) if probe.has_witness_behind => [
+      :probe(wire.small_size),
+      :probe(probe.size),
+      :probe(wire.small_size),
+      :probe(probe.size - 1),
+    ]
     :trial(probe) => [:probe(wire.small_size), :probe(probe.size), :probe(wire.small_size)]
     :report(_, span) => [:report(span)]
   }
@@ -114,10 +124,12 @@ pub fn Download.next_packet(edit self, now: Duration) -> Packet? {
   number = @next_number
   packet: Packet = if edit @closing is some(closing) {
     :report(number, try closing.sender.cut(number, wire.smallest_size - wire.report_overhead, now))
-  } else if @prober.needs_rest() and now < @rested_at {
+  } else if @prober.quiet_until(@rested_at) is some(until) and now < until {
     return none
+  } else if @prober.next_witness(number, now) is some(size) {
+    :witness(number, size)
   } else if @prober.next_probe(number + 1, now) is some(probe) {
-    @next_number += 2
+    @next_number += if probe.has_witness_behind { 3 } else { 2 }
     :trial(probe)
   } else {
     span = try @file.cut(number, @prober.limit - wire.piece_overhead, now)
@@ -134,11 +146,15 @@ pub fn Download.next_packet(edit self, now: Duration) -> Packet? {
 // Records that this machine wouldn't send that probe.
 pub fn Download.note_refusal(edit self, number: Size) { @prober.note_refusal(number) }
 
+fn Download.plan_review(edit self, now: Duration) {
+  @review_at = if @file.ledger.is_complete() { forever } else { now + review_interval }
+}
+
 fn Download.record(edit self, finding: Finding, now: Duration) {
   proved require @closing is none, @history.bears_out(finding, @prober.sizes)
 
   if finding is :limit(size, _) {
-    @review_at = if @file.ledger.is_complete() { forever } else { now + review_interval }
+    @plan_review(now)
 
     // A review that finds the same limit isn't news.
     if @entries.last()?.finding is some(:limit(last_size, _)) and last_size == size { return }
@@ -191,9 +207,13 @@ fn Download.acknowledge_packet(edit self, number: Size, now: Duration) -> Durati
   @history = proof_only(@history.with_acknowledged(number))
   if edit @closing is some(closing) { return closing.sender.acknowledge(number, now)?.at }
   if @prober.acknowledge_probe(number) is some(finding) { @record(finding, now) }
-  sent = @file.acknowledge(number, now) else return @prober.acknowledge_small(number)
+  sent = @file.acknowledge(number, now) else return @prober.acknowledge_companion(number)
   @acknowledged_bytes += sent.size
   @progressed_at = now
+
+  // The last review runs after the file, when no queue of its data can hide an edge, or that the
+  // path has grown.
+  if @file.ledger.is_complete() { @review_at = now }
   if @prober.acknowledge_piece(number, sent.size + wire.piece_overhead) is some(finding) {
     @record(finding, now)
   }
@@ -208,15 +228,13 @@ pub fn Download.advance(edit self, now: Duration) {
     return
   }
 
-  if @file.take_back_lost(edit @round_trip, now) is some(number) {
-    @prober.note_lost_piece(number, now)
-  }
+  if @file.take_back_lost(edit @round_trip, now) is some(number) { @prober.note_loss(number, now) }
 
   if @prober.advance(edit @round_trip, now) is some(finding) { @record(finding, now) }
 
-  // The last review runs after the file, when no queue of its data can hide that the path has
-  // grown.
-  if @review_at != forever and (now >= @review_at or @file.ledger.is_complete()) {
+  // A search that has given up is reviewed as a limit is.
+  if @review_at == forever and @prober.is_idle() { @plan_review(now) }
+  if now >= @review_at {
     @review_at = forever
     @prober.review()
   }
@@ -237,7 +255,7 @@ fn Download.ending(self, now: Duration) -> Ending? {
 
   // A short file is sent long before the search ends, so the report waits for that.
   has_file = @file.ledger.is_complete()
-  if has_file and @prober.is_settled() { return :complete }
+  if has_file and @prober.is_idle() { return :complete }
   if @entries.last()?.finding is some(:minimum_dropped(_)) { return :minimum_dropped }
   if @entries.size >= max_entries { return :unstable }
   if now >= @heard_at + max_silence { return :silent }
@@ -289,7 +307,7 @@ pub fn Download.wake_at(self) -> Duration {
   } else {
     packets =
       min(@file.deadline(@round_trip) else forever, @prober.deadline(@round_trip) else forever)
-    min(min(packets, @review_at), if @prober.needs_rest() { @rested_at } else { forever })
+    min(min(packets, @review_at), @prober.quiet_until(@rested_at) else @prober.search_due_at())
   }
 
   min(@give_up_at(), deadline else forever)

@@ -143,21 +143,23 @@ test "the report has the evidence for each limit" {
   path = Path { limits: [(0s, 9000), (500ms, 4000), (6s, 1472)], queue_bytes: 30_000 }
   expect paths.run(path, 5_000_000).report.render() == """
     Download complete.
-    5,000,000 of 5,000,000 bytes were acknowledged in 10.900 s, and 611,454 were sent again.
+    5,000,000 of 5,000,000 bytes were acknowledged in 10.976 s, and 622,196 were sent again.
     At 0.040 s, byte 29,596: the limit is 8972 bytes (IP packet 9000).
       The caller asked for nothing larger.
       The caller then acknowledged a packet of 8972 bytes.
     At 2.390 s, byte 521,461: 8972 bytes (IP packet 9000) stopped getting through.
       8 probes of 8972 bytes were lost, each between two small packets that arrived.
       26,829 unacknowledged bytes were recut.
-    At 5.602 s, byte 2,694,063: the limit is 4000 bytes (IP packet 4028).
+    At 5.578 s, byte 2,638,469: the limit is 4000 bytes (IP packet 4028).
       8 probes of 4001 bytes were lost, each between two small packets that arrived.
+      8 packets of 4000 bytes, sent beside those probes, arrived.
       The caller then acknowledged a packet of 4000 bytes.
-    At 7.971 s, byte 3,146,757: 4000 bytes (IP packet 4028) stopped getting through.
+    At 7.985 s, byte 3,114,989: 4000 bytes (IP packet 4028) stopped getting through.
       8 probes of 4000 bytes were lost, each between two small packets that arrived.
       43,681 unacknowledged bytes were recut.
-    At 10.741 s, byte 4,868,704: the limit is 1472 bytes (IP packet 1500).
+    At 10.785 s, byte 4,838,107: the limit is 1472 bytes (IP packet 1500).
       8 probes of 1473 bytes were lost, each between two small packets that arrived.
+      8 packets of 1472 bytes, sent beside those probes, arrived.
       The caller then acknowledged a packet of 1472 bytes.
 
     """
@@ -244,7 +246,10 @@ test "the file keeps moving through any bottleneck" (bottleneck: Bottleneck) {
 
   // It does no worse than to send one packet of the minimum size at a time, and wait for each.
   one_packet = path.delay * 2 + 1ms * 1200 / path.bytes_per_ms
-  expect outcome.has_file and outcome.report.elapsed < 10s + one_packet * (size / 1171)
+
+  // The search costs the file more where even its lost probes take room in the queue.
+  search = if path.is_queue_first { 15s } else { 10s }
+  expect outcome.has_file and outcome.report.elapsed < search + one_packet * (size / 1171)
 }
 
 test "a policer that the download itself exhausts isn't taken for a limit" {
@@ -274,6 +279,19 @@ test "the search ends though each lost probe holds up the small packet behind it
   expect paths.run(path, 0).limits() == [1472]
 }
 
+test "a limit is found if a probe and its witness leave no room for a small packet" {
+  path = Path {
+    limits: [(0s, each(4975..4995))],
+    bytes_per_ms: 125,
+    queue_bytes: 10_000,
+    delay: 500us,
+    is_policed: each(false, true),
+    is_queue_first: true,
+  }
+
+  expect paths.run(path, 0).limits() == [path.limits[0].1]
+}
+
 test "large packets that are only slower than small ones aren't taken for lost" {
   outcome = paths.run(Path { delay: 500us, lag: each(100ms, 300ms) }, 100_000)
   expect outcome.report.ending == :complete and outcome.limits() == [8972]
@@ -297,8 +315,27 @@ fn busy_port(load_percent: Int, seed: u64) -> Path {
 
 test "a busy port isn't taken for a limit" {
   outcome = paths.run(busy_port(each(120, 150), each(1, 2, 3)), 1_000_000)
-  expect outcome.has_file and outcome.has_report
+  expect outcome.has_file and outcome.has_report and outcome.ended_at < 90s
   expect outcome.limits().filter(limit => limit != 8972) == []
+}
+
+test "a search that finds no edge gives up, and says so" {
+  outcome = paths.run(busy_port(200, 1), 0)
+  expect outcome.report.ending == :complete and outcome.ended_at < 1m
+  expect outcome.limits() == [] and outcome.report.render().contains("The search didn't finish.")
+}
+
+test "a limit is found behind a busy port" (seed: u64) {
+  outcome = paths.run(Path { ..busy_port(120, seed), limits: [(0s, 1472)] }, 1_000_000)
+  expect outcome.has_file and outcome.limits() == [1472]
+  expect outcome.report.render()
+    .contains("  8 packets of 1472 bytes, sent beside those probes, arrived.\n")
+}
+
+test "a file that fits is complete, though the minimum doesn't get through" {
+  report = paths.run(Path { limits: [(0s, 1100)] }, each(0, 500)).report
+  expect report.ending == :complete and report.entries.size == 1
+  expect report.entries[0].finding is :minimum_dropped(_)
 }
 
 test "however busy the port, the only limit that's named is the path's own" (

@@ -61,9 +61,7 @@ spec fn History.has_strikes(self, tally: Tally) -> Bool {
 
 // The packet just before that probe's trial, or just after it, had this size and was acknowledged.
 spec fn History.has_witness(self, probe: Int, size: Int) -> Bool {
-  any number in @acknowledged {
-    (number == probe - 2 or number == probe + 2) and @has_size(number, size)
-  }
+  any number in @acknowledged { series.is_beside(number, probe) and @has_size(number, size) }
 }
 
 // That packet was a probe or a piece of exactly this size.

@@ -29,6 +29,7 @@ pub data Outcome {
   report: Report,
   has_file: Bool,  // Every byte of the file reached the caller.
   has_report: Bool,
+  ended_at: Duration,
   largest_piece: Int,  // the largest packet of file data that arrived
 }
 
@@ -128,7 +129,9 @@ pub fn run(path: Path, file_size: Size, sizes: Sizes = usual_sizes) -> Outcome {
           _ = link.carry(probe.number - 1, wire.small_size, now)
           _ = link.carry(probe.number, probe.size, now)
           _ = link.carry(probe.number + 1, wire.small_size, now)
+          if probe.has_witness_behind { _ = link.carry(probe.number + 2, probe.size - 1, now) }
         }
+        :witness(number, size) => _ = link.carry(number, size, now)
         :report(number, span) => {
           size = span.size() + wire.report_overhead
           expect size <= wire.smallest_size
@@ -151,6 +154,7 @@ pub fn run(path: Path, file_size: Size, sizes: Sizes = usual_sizes) -> Outcome {
   Outcome {
     report: transfer.report(now),
     largest_piece: pieces.map(((start, end)) => end - start + wire.piece_overhead).max() else 0,
+    ended_at: now,
     has_file: fills(pieces, file_size),
     has_report: fills(report_parts, transfer.report_text().size),
   }

@@ -2,28 +2,38 @@
 //
 // The *search* tries the maximum, and then halves the range between the limit and the smallest size
 // that seems too big. Those verdicts are quick, since a wrong one only misleads the search. It ends
-// with a long series at one byte over the limit, and starts again if that size gets through.
+// with a long series at the edge, one byte over the limit, and starts again if that size gets
+// through. A busy port has no edge, so the search gives up once its *patience* runs out, or if
+// the limit keeps falling on an *erratic* path.
 //
-// A *check* is a series at the limit itself. One runs when file data goes missing, and another
-// before a limit is reported. Only a check can lower the limit, and then it falls to the minimum,
-// since whatever was confirmed in between was confirmed on the old path.
+// A *check* is a series at the limit itself. One runs when file data or a witness goes missing, and
+// another before a limit is reported. Only a check can lower the limit, and then it falls to the
+// minimum, since whatever was confirmed in between was confirmed on the old path.
 //
 // A full queue or a policer drops large packets and passes small ones, just as a limit does, and
 // the download may be what's filling it. So the last trial before a new finding needs a *rested*
 // path.
 import /share/wire { PacketSize, Sizes }
 import ./round_trip { RoundTrip }
-import ./series { Series, Tally }
+import ./series { Probe, Series, Tally, Trial }
 
 const strikes_to_narrow = 3
 
 // If a tenth of all packets are lost, this many strikes come by chance once in a hundred million.
 const strikes_to_conclude = 8
 
+// Each doubt costs one. So a real edge is usually found in time, even if two witnesses in three are
+// lost.
+const full_patience = 48
+
+// A slow link has no room for large packets that come quickly. So as patience runs down, the trials
+// of an edge get further apart, and a witness that goes ahead gets more of a start, up to these
+// times.
+const max_edge_interval = 1s
+const max_head_start = 100ms
+
 // A check's probes can crowd out the data behind them, and that loss would start the next check.
 const check_interval = 1s
-
-pub data Probe { number: Size, size: PacketSize }
 
 pub type Finding =
   | limit(size: PacketSize, too_big: Tally?)  // There's no tally if it's the caller's maximum.
@@ -34,6 +44,14 @@ type Stage =
   | searching(Series)
   | confirming(too_big: Series?)  // The limit is reported once a check has passed.
   | settled
+  | given_up
+
+type Patience = Int where 1 <= it <= full_patience
+
+// What the limit has done since the last edge or review. It's erratic if it fell, and then a size
+// got through that had a strike. Such a size may only have been lucky, and the file would crawl in
+// it.
+type Course = steady | fallen | erratic
 
 pub type Prober {
   pub readonly sizes: Sizes,
@@ -41,7 +59,10 @@ pub type Prober {
   ceiling: Int,  // the smallest size that seems too big
   stage: Stage = :settled,
   pub readonly check: Series? = none,
-  is_reported: Bool = false,     // The limit hasn't changed since it was reported.
+  is_reported: Bool = false,  // The limit hasn't changed since it was reported.
+  patience: Patience = full_patience,
+  course: Course = :steady,
+  next_edge_at: Duration = 0s,   // No trial of an edge starts before this.
   next_check_at: Duration = 0s,  // Lost data starts no check before this.
   newest_full_size: Int = -1,    // the newest acknowledged piece that was as large as the limit
 
@@ -126,15 +147,20 @@ pub fn Prober.new(sizes: Sizes) -> Prober {
 
 pub fn Prober.is_settled(self) -> Bool { @stage is :settled and @check is none }
 
+// Whether there's nothing to probe, with or without a limit to report.
+pub fn Prober.is_idle(self) -> Bool { @stage is :settled | :given_up and @check is none }
+
 fn Prober.search_on(edit self) {
   if @limit == @sizes.maximum { return @confirm(none) }
   size = if @ceiling > @sizes.maximum { @sizes.maximum } else { (@limit + @ceiling + 1) / 2 }
-  @stage = :searching(Series.new(size))
+  @stage = :searching(Series.new(size, is_edge: size == @limit + 1))
 }
 
-// Tests a settled limit again, since nothing else would show that the path has grown.
+// Searches again, since nothing else would show that the path has grown, or its port is less busy.
 pub fn Prober.review(edit self) {
-  if @stage is :settled { @search_on() }
+  @patience = full_patience
+  @course = :steady
+  if @stage is :settled | :given_up { @search_on() }
 }
 
 // The path may have shrunk since the limit was last seen to arrive.
@@ -153,7 +179,9 @@ fn Prober.confirm(edit self, take too_big: Series?) {
 }
 
 fn is_last_trial_due(trials: Series) -> Bool {
-  trials.trial is none and trials.struck.size == strikes_to_conclude - 1
+  trials.trial is none
+    and trials.struck.size == strikes_to_conclude - 1
+    and not trials.is_in_doubt()
 }
 
 // A review that strikes out finds nothing new, so it needn't hold up the file.
@@ -161,9 +189,41 @@ fn Prober.search_needs_rest(self) -> Bool {
   @stage is :searching(search) and is_last_trial_due(search) and not @is_reported
 }
 
-// Whether the next trial has to wait until nothing has been sent for a while.
-pub fn Prober.needs_rest(self) -> Bool {
-  @search_needs_rest() or (@check is some(check) and is_last_trial_due(check))
+fn Prober.is_witness_ahead(self) -> Bool {
+  @stage is :searching(search) and search.next_witness is :sent(_)
+}
+
+// Nothing may be sent before this, so that the path is rested, or so that no other packet comes
+// between a witness and its trial.
+pub fn Prober.quiet_until(self, rested_at: Duration) -> Duration? {
+  if @is_witness_ahead() { return @next_edge_at }
+  needs_rest = @search_needs_rest() or (@check is some(check) and is_last_trial_due(check))
+  if needs_rest { rested_at } else { none }
+}
+
+// Whether the path was kept quiet for the search.
+fn Prober.search_goes_first(self) -> Bool { @is_witness_ahead() or @search_needs_rest() }
+
+// When the search's next trial may start. That of an edge waits for a check, whose probes would
+// take the room that it needs.
+pub fn Prober.search_due_at(self) -> Duration {
+  :searching(search) = @stage else return forever
+  if search.trial is not none { return forever }
+  if not search.is_edge or @search_goes_first() { return 0s }
+  if @check is none { @next_edge_at } else { forever }
+}
+
+// Returns a size if a witness is due to go ahead of its trial, as the packet `number`.
+pub fn Prober.next_witness(edit self, number: Size, now: Duration) -> PacketSize? {
+  if now >= @search_due_at()
+      and edit @stage is :searching(search)
+      and search.next_witness == :ahead {
+    search.start_witness(number, now)
+    @next_edge_at = now + max_head_start / @patience
+    return @limit
+  }
+
+  none
 }
 
 // Starts a trial if one is due. Its probe gets `number`.
@@ -175,16 +235,14 @@ pub fn Prober.next_probe(edit self, number: Size, now: Duration) -> Probe? {
     @probed == old @probed
   }
 
-  if not @search_needs_rest() and edit @check is some(check) and check.trial is none {
-    check.start_trial(number, now)
-    probe = Probe { number, size: check.size }
+  if not @search_goes_first() and edit @check is some(check) and check.trial is none {
+    probe = check.start_trial(number, now)
     @probed = proof_only(@probed + [probe])
     return probe
   }
 
-  if edit @stage is :searching(search) and search.trial is none {
-    search.start_trial(number, now)
-    probe = Probe { number, size: search.size }
+  if now >= @search_due_at() and edit @stage is :searching(search) and search.trial is none {
+    probe = search.start_trial(number, now)
     @probed = proof_only(@probed + [probe])
     return probe
   }
@@ -197,15 +255,19 @@ pub fn Prober.note_refusal(edit self, number: Size) {
   if edit @stage is :searching(search) { search.note_refusal(number) }
 }
 
-// Returns when the packet was sent, if it's a small one that was awaited.
-pub fn Prober.acknowledge_small(edit self, number: Size) -> Duration? {
+// Returns when the packet was sent, if it's a small one or a witness that was awaited.
+pub fn Prober.acknowledge_companion(edit self, number: Size) -> Duration? {
   proved require @heard.has(number)
 
-  if edit @check is some(check) and check.acknowledge_small(number) is some(sent_at) {
+  if edit @check is some(check) and check.acknowledge_companion(number) is some(sent_at) {
     return sent_at
   }
 
-  if edit @stage is :searching(search) { search.acknowledge_small(number) } else { none }
+  if edit @stage is :searching(search) { search.acknowledge_companion(number) } else { none }
+}
+
+fn Course.after_passing(self, trials: Series) -> Course {
+  if self == :fallen and not trials.struck.is_empty() { :erratic } else { self }
 }
 
 pub fn Prober.acknowledge_probe(edit self, number: Size) -> Finding? {
@@ -221,12 +283,14 @@ pub fn Prober.acknowledge_probe(edit self, number: Size) -> Finding? {
 
   @heard = proof_only(@heard + [Int(number)])
   if @check is some(check) and check.is_passed_by(number) {
+    @course = @course.after_passing(check)
     @check = none
     return @settle()
   }
 
   // Until a size has been reported as too big, even a late probe shows that it isn't.
   if @stage is :searching(search) | :confirming(some(search)) and search.is_passed_by(number) {
+    @course = @course.after_passing(search)
     @limit = search.size
     @is_reported = false
     @check = none
@@ -255,20 +319,32 @@ fn Prober.settle(edit self) -> Finding? {
   finding: Finding = :limit(@limit, too_big?.tally())
   @stage = :settled
   @is_reported = true
+  @patience = full_patience
+  if @limit < @sizes.maximum { @course = :steady }
   finding
 }
 
-// The loss was an ordinary one if a later piece of the full size has arrived.
-pub fn Prober.note_lost_piece(edit self, number: Int, now: Duration) {
+// A piece or a witness is missing. That's ordinary if a later piece of the full size has arrived.
+pub fn Prober.note_loss(edit self, number: Int, now: Duration) {
   if @check is not none or number <= @newest_full_size or now < @next_check_at { return }
   @check = Series.new(@limit)
   @next_check_at = now + check_interval
 }
 
-fn judge(edit trials: Series, edit round_trip: RoundTrip, now: Duration) {
-  trial = trials.judge(round_trip.timeout, now) else return
+fn judge(edit trials: Series, edit round_trip: RoundTrip, now: Duration) -> Trial? {
+  trial = try trials.judge(round_trip.timeout, now)
   if trial.has_leader and trial.has_trailer { round_trip.note_strike(trial.probe, trial.sent_at) }
   if not trial.has_leader and not trial.has_trailer { round_trip.back_off() }
+  trial
+}
+
+fn Prober.note_edge_trial(edit self, trial: Trial, now: Duration) {
+  if trial.is_doubt() {
+    @note_loss(trial.probe, now)
+    if @patience > 1 { @patience -= 1 } else { @stage = :given_up }
+  }
+
+  @next_edge_at = trial.sent_at + max_edge_interval / @patience
 }
 
 // Ends the trials that are overdue, and acts on their verdicts.
@@ -292,8 +368,13 @@ pub fn Prober.advance(edit self, edit round_trip: RoundTrip, now: Duration) -> F
       and (old self).has_struck_out(tally)
   }
 
-  if edit @check is some(check) { judge(edit check, edit round_trip, now) }
-  if edit @stage is :searching(search) { judge(edit search, edit round_trip, now) }
+  if edit @check is some(check) { _ = judge(edit check, edit round_trip, now) }
+  if edit @stage is :searching(search)
+      and judge(edit search, edit round_trip, now) is some(trial)
+      and search.is_edge {
+    @note_edge_trial(trial, now)
+  }
+
   if @check is some(check) and check.struck.size >= strikes_to_conclude {
     return @fail_check(check.tally())
   }
@@ -323,7 +404,13 @@ fn Prober.fail_check(edit self, tally: Tally) -> Finding {
   @is_reported = false
   @probed = proof_only([])
   @heard = proof_only([])
-  @search_on()
+  if @course == :erratic {
+    @stage = :given_up
+  } else {
+    @course = :fallen
+    @search_on()
+  }
+
   :fall(tally)
 }
 

@@ -8,9 +8,10 @@ type Trip {
 // Sends the next trial, acknowledges the packets that arrive, and waits out the rest.
 fn Trip.run_trial(edit self, leader: Bool, probe: Bool, trailer: Bool) {
   sent = @prober.next_probe(@number, @now) else panic("no trial was due")
-  if leader { _ = @prober.acknowledge_small(sent.number - 1) }
+  if leader { _ = @prober.acknowledge_companion(sent.number - 1) }
   if probe { _ = @prober.acknowledge_probe(sent.number) }
-  if trailer { _ = @prober.acknowledge_small(sent.number + 1) }
+  if trailer { _ = @prober.acknowledge_companion(sent.number + 1) }
+  if sent.has_witness_behind { _ = @prober.acknowledge_companion(sent.number + 2) }
   @number += 10
   @now += 1m
   _ = @prober.advance(edit @round_trip, @now)
@@ -21,7 +22,7 @@ fn in_doubt() -> Trip {
   var trip = Trip { prober: Prober.new(Sizes { minimum: 1200, maximum: 9000 }) }
   for _ in 0..2 { trip.run_trial(true, true, true) }
   expect trip.prober.is_settled() and trip.prober.limit == 9000
-  trip.prober.note_lost_piece(15, trip.now)
+  trip.prober.note_loss(15, trip.now)
   trip
 }
 
@@ -76,4 +77,21 @@ test "a size isn't reported as too big if one of its probes turns up late" {
   expect trip.prober.acknowledge_probe(each(1, 71)) is none
   expect trip.prober.acknowledge_probe(check.number) is none
   expect trip.prober.limit == 1201
+}
+
+test "a second fall only gives up the search if a size got through after a strike" {
+  var trip = in_doubt()
+  for _ in 0..8 { trip.run_trial(true, false, true) }
+  is_erratic = each(false, true)
+  if is_erratic { trip.run_trial(true, false, true) }
+  trip.run_trial(true, true, true)
+  expect trip.prober.limit == 5100
+
+  trip.prober.note_loss(trip.number, trip.now)
+  for _ in 0..8 { trip.run_trial(true, false, true) }
+  expect trip.prober.limit == 1200 and not trip.prober.is_settled()
+  expect trip.prober.is_idle() == is_erratic
+
+  trip.prober.review()
+  expect not trip.prober.is_idle()
 }

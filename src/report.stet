@@ -37,10 +37,16 @@ fn seconds(time: Duration) -> Text { "{time.float_seconds().to_fixed(3)} s" }
 
 fn Report.size_text(self, size: Int) -> Text { "{size} bytes (IP packet {size + @header_size})" }
 
-fn evidence(tally: Tally) -> List<Text> {
+fn evidence(tally: Tally, has_witnesses: Bool = false) -> List<Text> {
   var lines: List<Text> = [
     "{tally.strikes} probes of {tally.size} bytes were lost, each between two small packets that arrived.",
   ]
+  if has_witnesses {
+    lines.push(
+      "{tally.strikes} packets of {tally.size - 1} bytes, sent beside those probes, arrived."
+    )
+  }
+
   if tally.unclear > 0 {
     lines.push("Not counted: {tally.unclear.with_noun("trial")} that lost a small packet too.")
   }
@@ -57,7 +63,8 @@ fn Report.describe(self, entry: Entry) -> List<Text> {
   match entry.finding {
     :limit(size, too_big) => {
       var lines: List<Text> = ["the limit is {@size_text(size)}."]
-      lines.append(too_big.map(evidence) else ["The caller asked for nothing larger."])
+      lines.append(too_big.map(tally => evidence(tally, has_witnesses: true))
+        else ["The caller asked for nothing larger."])
       lines.push("The caller then acknowledged a packet of {size} bytes.")
       lines
     }

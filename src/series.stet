@@ -1,15 +1,39 @@
 // The trials of one size. A trial is three packets sent back to back: a small one, a probe of that
 // size, and another small one. They meet the same queues and outages, so if only the probe is lost,
 // that's a *strike* against its size. If a small one is lost too, the trial says nothing.
+//
+// A full queue makes strikes too, but it has no *edge*, where one size arrives and one byte more
+// doesn't. So each trial of an edge has a fourth packet, its *witness*, which is one byte smaller
+// than the probe, and a strike needs that to arrive too. A trial that's no strike even though its
+// witness went ahead of it is a *doubt*.
 import /share/wire { PacketSize }
+
+// Where both sizes are often lost, it's about an even chance which of them arrives next. So for
+// each doubt, up to this many, a later strike is set aside.
+const max_set_aside = 8
+
+pub data Probe { number: Size, size: PacketSize, has_witness_behind: Bool = false }
 
 // The small packets have the numbers on either side of `probe`.
 pub data Trial {
   probe: Size,
   sent_at: Duration,
+  witness: Size? = none,
   has_leader: Bool = false,
   has_trailer: Bool = false,
+  has_witness: Bool = false,
 }
+
+fn Trial.is_witness_ahead(self) -> Bool { @witness is some(number) and number < @probe }
+
+pub fn Trial.is_doubt(self) -> Bool {
+  @is_witness_ahead() and not (@has_witness and @has_leader and @has_trailer)
+}
+
+// A queue may only have room for whichever large packet comes first. That's the probe, so that its
+// witness can't cause a strike. But when a witness is lost behind its trial, the next one goes
+// ahead.
+pub type WitnessTurn = behind | ahead | sent(number: Size)
 
 pub data Tally {
   size: PacketSize,
@@ -22,14 +46,19 @@ pub data Tally {
 
 pub type Series {
   pub readonly size: PacketSize,
-  pub readonly probes: Set<Int> = Set(),  // the numbers of all that were sent
-  pub readonly struck: List<Int> = [],    // those that were strikes
+  pub readonly is_edge: Bool,
+  pub readonly probes: Set<Int> = Set(),     // the numbers of all that were sent
+  pub readonly struck: List<Int> = [],       // those that were strikes
+  pub readonly witnesses: Set<Int> = Set(),  // the numbers of all that were sent
+  pub readonly next_witness: WitnessTurn = :behind,
   pub readonly trial: Trial? = none,
   pub readonly heard: ProofOnly<List<Int>> = proof_only([]),  // every acknowledged number
-  awaited: Map<Int, Duration> = Map(),  // when each unacknowledged small packet was sent
+  awaited: Map<Int, Duration> = Map(),  // when each unacknowledged small packet or witness was sent
   first_probe: Size? = none,
   unclear: Size = 0,
   refused: Size = 0,
+  doubts: Size = 0,
+  set_aside: Size = 0,
 }
   // Each strike is a different probe, and the caller acknowledged the packets on both sides of it.
   claim every probe in @struck {
@@ -44,7 +73,27 @@ pub type Series {
       and (not trial.has_trailer or @heard.has(trial.probe + 1))
   }
 
-pub fn Series.new(size: PacketSize) -> Series { Series { size } }
+  // Each strike at an edge has a witness that the caller acknowledged.
+  claim not @is_edge or every probe in @struck { is_witnessed(probe, @witnesses, @heard) }
+  claim every number in @witnesses { @awaited.has(number) or @heard.has(number) }
+  claim if @next_witness is :sent(number) { @witnesses.has(number) }
+  claim if @is_edge and @trial is some(trial) {
+    trial.witness is some(witness)
+      and @witnesses.has(witness)
+      and is_beside(witness, trial.probe)
+      and (not trial.has_witness or @heard.has(witness))
+  }
+
+// The packet is the last before that probe's first small packet, or the next after its second.
+pub spec fn is_beside(number: Int, probe: Int) -> Bool {
+  number == probe - 2 or number == probe + 2
+}
+
+spec fn is_witnessed(probe: Int, witnesses: Set<Int>, heard: [Int]) -> Bool {
+  any number in heard { is_beside(number, probe) and witnesses.has(number) }
+}
+
+pub fn Series.new(size: PacketSize, is_edge: Bool = false) -> Series { Series { size, is_edge } }
 
 pub fn Series.tally(self) -> Tally {
   claim result.size == @size and result.strikes == @struck.size and result.struck == @struck
@@ -58,14 +107,33 @@ pub fn Series.tally(self) -> Tally {
   }
 }
 
-pub fn Series.start_trial(edit self, probe: Size, now: Duration) {
+// Records the witness that goes ahead of the next trial.
+pub fn Series.start_witness(edit self, number: Size, now: Duration) {
+  _ = @witnesses.add(number)
+  @awaited[number] = now
+  @next_witness = :sent(number)
+}
+
+pub fn Series.start_trial(edit self, probe: Size, now: Duration) -> Probe {
   require @trial is none, not @probes.has(probe)
+
+  var trial = Trial { probe, sent_at: now }
+  if @next_witness is :sent(number) and number == probe - 2 {
+    trial.witness = number
+    trial.has_witness = not @awaited.has(number)
+  } else if @is_edge {
+    trial.witness = probe + 2
+    _ = @witnesses.add(probe + 2)
+    @awaited[probe + 2] = now
+  }
 
   _ = @probes.add(probe)
   @awaited[probe - 1] = now
   @awaited[probe + 1] = now
   @first_probe = @first_probe else probe
-  @trial = Trial { probe, sent_at: now }
+  @next_witness = :behind
+  @trial = trial
+  Probe { number: probe, size: @size, has_witness_behind: trial.witness == probe + 2 }
 }
 
 pub fn Series.began_before(self, number: Size) -> Bool {
@@ -83,19 +151,23 @@ pub fn Series.note_refusal(edit self, probe: Size) {
 // Any of its probes shows that the size gets through, even one that was given up for lost.
 pub fn Series.is_passed_by(self, number: Size) -> Bool { @probes.has(number) }
 
-// Returns when the packet was sent, if it's a small one that was awaited. One that comes too late
-// for its trial is still timed, or the timeout might never grow long enough for it.
-pub fn Series.acknowledge_small(edit self, number: Size) -> Duration? {
+// Returns when the packet was sent, if it's a small one or a witness that was awaited. One that's
+// too late for its trial is still timed, or the timeout might never grow long enough for it.
+pub fn Series.acknowledge_companion(edit self, number: Size) -> Duration? {
   claim @heard == old @heard + [Int(number)]
 
   @heard = proof_only(@heard + [Int(number)])
   if edit @trial is some(trial) {
     if number == trial.probe - 1 { trial.has_leader = true }
     if number == trial.probe + 1 { trial.has_trailer = true }
+    if trial.witness == number { trial.has_witness = true }
   }
 
   @awaited.swap_remove(number)
 }
+
+// Whether the next strike will be set aside.
+pub fn Series.is_in_doubt(self) -> Bool { @set_aside < min(@doubts, max_set_aside) }
 
 // Ends the trial if its probe is overdue, and returns it.
 pub fn Series.judge(edit self, timeout: Duration, now: Duration) -> Trial? {
@@ -103,6 +175,16 @@ pub fn Series.judge(edit self, timeout: Duration, now: Duration) -> Trial? {
   if now < trial.sent_at + timeout { return none }
 
   @trial = none
-  if trial.has_leader and trial.has_trailer { @struck.push(trial.probe) } else { @unclear += 1 }
+  if trial.is_doubt() { @doubts += 1 }
+  if not trial.has_leader or not trial.has_trailer {
+    @unclear += 1
+  } else if @is_edge and not trial.has_witness {
+    if not trial.is_witness_ahead() { @next_witness = :ahead }
+  } else if @is_in_doubt() {
+    @set_aside += 1
+  } else {
+    @struck.push(trial.probe)
+  }
+
   trial
 }

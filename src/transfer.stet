@@ -9,8 +9,8 @@ import /share/wire { Message, Refusal, ReportPart, Sizes }
 import ./download { Download }
 import ./inboxes { Lease }
 import ./ledger { Span }
-import ./prober { Probe }
 import ./report { Report }
+import ./series { Probe }
 
 // After this many packets, acknowledgments and other downloads get a turn.
 const max_burst = 32
@@ -103,7 +103,11 @@ fn Transfer.send_next(self, edit state: Download, opened: Version, now: Duration
   packet = state.next_packet(now) else return false
   match packet {
     :piece(number, span) => @send_piece(state, number, span)
-    :trial(probe) => if not @send_trial(probe) { state.note_refusal(probe.number) }
+    :witness(number, size) => _ = @send(:probe(number, size))
+    :trial(probe) => {
+      if not @send_trial(probe) { state.note_refusal(probe.number) }
+      if probe.has_witness_behind { _ = @send(:probe(probe.number + 2, probe.size - 1)) }
+    }
     :report(number, span) => {
       // The report tells the caller to keep the file, which mustn't be a mix of two versions.
       if @version() != opened { fail Refusal.changed }

@@ -66,13 +66,26 @@ fn Capture.lost_probes(self, size: Int) -> Int {
   @packets.count(seen => seen.is_probe() and seen.size == size and not seen.has_arrived)
 }
 
+fn Capture.is_between_small(self, at: Int) -> Bool {
+  [at - 1, at + 1].all(beside => @packets.get(beside)?.is_small() else false)
+}
+
+// The packet is next to the trial of a probe that's one byte larger.
+fn Capture.is_witness(self, at: Int) -> Bool {
+  @packets[at].is_probe() and [at - 2, at + 2].any(probe => {
+    @is_between_small(probe) and @packets[probe].size == @packets[at].size + 1
+  })
+}
+
 test "what really leaves the server bears out its report" {
   with_server(() => {
     capture = download(reached => if reached < 30_000 { 9000 } else { 1202 })
     var confirmed: Int = sizes.minimum, file = List.filled(contents().size, u8(255))
+    var witnesses = List<Int>()
     for at, seen in capture.packets {
       if seen.is_probe() {
-        expect capture.packets[at - 1].is_small() and capture.packets[at + 1].is_small()
+        expect capture.is_between_small(at) or capture.is_witness(at)
+        if seen.has_arrived and capture.is_witness(at) { witnesses.push(seen.size) }
         if seen.has_arrived { confirmed = max(confirmed, seen.size) }
       }
 
@@ -89,5 +102,7 @@ test "what really leaves the server bears out its report" {
     )
     expect capture.report.contains("the limit is 1202 bytes (IP packet 1230).\n  8 probes of 1203")
     expect capture.lost_probes(1204) == 8 and capture.lost_probes(1203) == 8
+    expect capture.report.contains("8 packets of 1202 bytes, sent beside those probes, arrived.")
+    expect witnesses == List.filled(8, 1202)
   })
 }
