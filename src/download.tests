@@ -317,6 +317,9 @@ test "a busy port isn't taken for a limit" {
   outcome = paths.run(busy_port(each(120, 150), each(1, 2, 3)), 1_000_000)
   expect outcome.has_file and outcome.has_report and outcome.ended_at < 90s
   expect outcome.limits().filter(limit => limit != 8972) == []
+  busy_lines =
+    outcome.report.render().count("No lower limit was found. A busy port can do this too.")
+  expect busy_lines == outcome.falls().size
 }
 
 test "a search that finds no edge gives up, and says so" {

@@ -58,8 +58,21 @@ fn evidence(tally: Tally, has_witnesses: Bool = false) -> List<Text> {
   lines
 }
 
+// Whether the next finding that isn't a fall shows why this size stopped getting through.
+fn is_explained(size: Int, later: [Entry]) -> Bool {
+  for entry in later {
+    match entry.finding {
+      :limit(limit, _) => return limit < size
+      :minimum_dropped(_) => return true
+      :fall(_) => {}
+    }
+  }
+
+  false
+}
+
 // The first line is a heading.
-fn Report.describe(self, entry: Entry) -> List<Text> {
+fn Report.describe(self, entry: Entry, later: [Entry]) -> List<Text> {
   match entry.finding {
     :limit(size, too_big) => {
       var lines: List<Text> = ["the limit is {@size_text(size)}."]
@@ -72,6 +85,10 @@ fn Report.describe(self, entry: Entry) -> List<Text> {
       var lines: List<Text> = ["{@size_text(tally.size)} stopped getting through."]
       lines.append(evidence(tally))
       lines.push("{entry.outstanding.with_commas()} unacknowledged bytes were recut.")
+      if not is_explained(tally.size, later) {
+        lines.push("No lower limit was found. A busy port can do this too.")
+      }
+
       lines
     }
     :minimum_dropped(tally) => {
@@ -86,9 +103,9 @@ pub fn Report.render(self) -> Text {
   var text = "Download {@ending.note}.\n"
   text += "{@acknowledged_bytes.with_commas()} of {@file_size.with_commas()} bytes were acknowledged"
   text += " in {seconds(@elapsed)}, and {@resent_bytes.with_commas()} were sent again.\n"
-  for entry in @entries {
+  for at, entry in @entries {
     text += "At {seconds(entry.at)}, byte {entry.offset.with_commas()}: "
-    text += "{@describe(entry).join("\n  ")}\n"
+    text += "{@describe(entry, @entries[at + 1..]).join("\n  ")}\n"
   }
 
   if @unsettled_limit is some(size) {

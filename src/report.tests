@@ -1,3 +1,5 @@
+import /share/wire { PacketSize }
+
 fn entry(finding: Finding) -> Entry {
   Entry { at: 1.5s, offset: 2000, outstanding: 1200, finding, history: proof_only(History {}) }
 }
@@ -23,7 +25,43 @@ test "the report says what wasn't counted, what never left, and that the search 
       Not counted: 3 trials that lost a small packet too.
       The server's own system refused to send 2 of the probes.
       1,200 unacknowledged bytes were recut.
+      No lower limit was found. A busy port can do this too.
     The search didn't finish. The size in use was 1300 bytes (IP packet 1348).
 
     """
+}
+
+fn struck_out(size: PacketSize) -> Tally {
+  Tally { size, strikes: 8, unclear: 0, refused: 0, struck: proof_only([]) }
+}
+
+fn fall(size: PacketSize) -> Finding { :fall(struck_out(size)) }
+
+fn limit(size: PacketSize) -> Finding { :limit(size, struck_out(size + 1)) }
+
+// Whether each finding's evidence ends with the line about a busy port.
+fn blames_busy_port(findings: [Finding]) -> List<Bool> {
+  report = Report {
+    ending: :complete,
+    file_size: 0,
+    acknowledged_bytes: 0,
+    resent_bytes: 0,
+    elapsed: 0s,
+    header_size: 28,
+    entries: findings.map(entry),
+    unsettled_limit: none,
+  }
+
+  text = report.render()
+  text.split_text("At 1.500 s")[1..].map(part => part.ends_with("A busy port can do this too.\n"))
+}
+
+test blames_busy_port {
+  [fall(4000), limit(3999)]                                    => [false, false]
+  [fall(4000), limit(4000)]                                    => [true, false]
+  [fall(4000), limit(5000), fall(5000), limit(1472)]           => [true, false, false, false]
+  [fall(8972), fall(4000), limit(1472)]                        => [false, false, false]
+  [fall(8972), fall(4000), limit(5000)]                        => [false, true, false]
+  [fall(8972), fall(4000), :minimum_dropped(struck_out(1200))] => [false, false, false]
+  [limit(1472), fall(8972), fall(4000)]                        => [false, true, true]
 }
