@@ -352,3 +352,15 @@ test "however busy the port, the only limit that's named is the path's own" (
   expect outcome.limits().filter(named => named != limit) == []
   expect outcome.limits().has(limit) or outcome.report.unsettled_limit is not none
 }
+
+const warning = "Warning: large packets are lost more often than small ones. A faulty link, a busy port or a rate limit can do this.\n"
+
+fn last_check_line(size: Int, probes: Int, small: Int) -> Text {
+  "Last check: {probes} of 100 probes of {size} bytes were lost, and {small} of the 200 small packets beside them.\n"
+}
+
+test "a link that drops every second large packet gets a warning" {
+  outcome = paths.run(Path { fault: :every_second }, each(0, 1_000_000))
+  expect outcome.has_file and outcome.has_report and outcome.limits() == [8972]
+  expect outcome.report.render().ends_with(last_check_line(8972, 50, 0) + warning)
+}

@@ -22,8 +22,12 @@ pub data Path {
 
   // Other senders offer the queue this share of its speed, in 1500-byte packets at random times.
   load_percent: Int = 0,
+  fault: Fault? = none,
   seed: u64 = 1,
 }
+
+// What a half-broken link drops of the packets over 1472 bytes.
+pub type Fault = every_second | at_random(percent: Int)
 
 pub data Outcome {
   report: Report,
@@ -42,11 +46,22 @@ type Link {
   rng: random.Rng,
   free_at: Duration = -200ms,
   next_other_at: Duration = -200ms,  // The other senders have filled the queue by the start.
+  large_packets: Int = 0,
   recent: List<Size> = [],
   acks: Heap<Ack> = Heap(),
 }
 
 fn Link.is_lost(edit self) -> Bool { @rng.below(100) < @path.loss_percent }
+
+fn Link.is_hit_by_fault(edit self, size: Int) -> Bool {
+  if size <= 1472 { return false }
+  @large_packets += 1
+  match @path.fault {
+    none => false
+    some(:every_second) => @large_packets % 2 == 0
+    some(:at_random(percent)) => @rng.below(100) < percent
+  }
+}
 
 fn Link.has_room(self, size: Int, now: Duration) -> Bool {
   queued = (max(@free_at, now) - now).micros() * @path.bytes_per_ms / 1000
@@ -71,7 +86,7 @@ fn Link.carry(edit self, number: Size, size: Int, now: Duration) -> Bool {
   (_, limit) = @path.limits.last_where(((from, _)) => from <= now) else panic("no limit at 0s")
   @carry_others(now)
   if size > limit and not @path.is_queue_first { return false }
-  if not @has_room(size, now) or @is_lost() { return false }
+  if not @has_room(size, now) or @is_lost() or @is_hit_by_fault(size) { return false }
   @enqueue(size, now)
   if size > limit { return false }
 
