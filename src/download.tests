@@ -3,6 +3,7 @@ import ./paths { Outcome, Path }
 type LossPercent = Int where 0 <= it <= 25
 type Kilobytes = Int where 0 <= it <= 2000
 type LoadPercent = Int where 80 <= it <= 160
+type FaultPercent = Int where 0 <= it <= 60
 type LagMs = Int where 0 <= it <= 1000
 type PathLimit = Int where 1200 <= it <= 8972
 
@@ -363,4 +364,33 @@ test "a link that drops every second large packet gets a warning" {
   outcome = paths.run(Path { fault: :every_second }, each(0, 1_000_000))
   expect outcome.has_file and outcome.has_report and outcome.limits() == [8972]
   expect outcome.report.render().ends_with(last_check_line(8972, 50, 0) + warning)
+}
+
+test "whatever a path loses, the report ends with what became of the last 100 trials" (
+  limit: PathLimit,
+  fault_percent: FaultPercent,
+  loss_percent: LossPercent,
+  lag_ms: LagMs,
+  seed: u64,
+) {
+  path = Path {
+    limits: [(0s, limit)],
+    fault: :at_random(fault_percent),
+    loss_percent,
+    jitter: 3ms,
+    lag: 1ms * lag_ms,
+    seed,
+  }
+
+  outcome = paths.run(path, 30_000)
+  trials = outcome.probes.last_items(100)
+  size = trials[0].size
+  probes = trials.count(probe => not outcome.acknowledged.has(probe.number))
+  small =
+    trials.sum(probe => [-1, 1].count(side => not outcome.acknowledged.has(probe.number + side)))
+  line = last_check_line(size, probes, small)
+  is_warned = F64(probes) - F64(small) / 2.0 >= 15.0
+  expect outcome.report.render().ends_with(if is_warned { line + warning } else { line })
+  expect trials.all(probe => probe.size == size)
+  expect (outcome.report.unsettled_limit else outcome.limits().last()) == size
 }

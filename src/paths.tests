@@ -3,6 +3,7 @@ import random
 import /share/wire { Sizes }
 import ./download { Download }
 import ./report { Report }
+import ./series { Probe }
 
 pub data Path {
   // From each time on, larger packets are dropped. A limit of 0 is an outage.
@@ -34,7 +35,9 @@ pub data Outcome {
   has_file: Bool,  // Every byte of the file reached the caller.
   has_report: Bool,
   ended_at: Duration,
-  largest_piece: Int,  // the largest packet of file data that arrived
+  probes: List<Probe>,
+  acknowledged: Set<Int>,  // the numbers that the server had heard when it wrote the report
+  largest_piece: Int,      // the largest packet of file data that arrived
 }
 
 type Ack { at: Duration, numbers: List<Size> }
@@ -120,6 +123,7 @@ pub fn run(path: Path, file_size: Size, sizes: Sizes = usual_sizes) -> Outcome {
   var link = Link { path, rng: random.new(path.seed) }
   var pieces = List<(Int, Int)>(), report_parts = List<(Int, Int)>()
   var probe_sizes = Map<Int, Int>(), confirmed: Int = sizes.minimum, limit: Int = sizes.minimum
+  var probes = List<Probe>(), acknowledged = Set<Int>(), is_reported = false
   loop {
     transfer.advance(now)
     if transfer.is_over(now) { break }
@@ -140,6 +144,7 @@ pub fn run(path: Path, file_size: Size, sizes: Sizes = usual_sizes) -> Outcome {
         }
         :trial(probe) => {
           expect probe.size <= sizes.maximum
+          probes.push(probe)
           probe_sizes[probe.number] = probe.size
           _ = link.carry(probe.number - 1, wire.small_size, now)
           _ = link.carry(probe.number, probe.size, now)
@@ -148,6 +153,7 @@ pub fn run(path: Path, file_size: Size, sizes: Sizes = usual_sizes) -> Outcome {
         }
         :witness(number, size) => _ = link.carry(number, size, now)
         :report(number, span) => {
+          is_reported = true
           size = span.size() + wire.report_overhead
           expect size <= wire.smallest_size
           if link.carry(number, size, now) { report_parts.push((span.start, span.end)) }
@@ -159,6 +165,7 @@ pub fn run(path: Path, file_size: Size, sizes: Sizes = usual_sizes) -> Outcome {
     now = min(transfer.wake_at(), link.acks.peek()?.at else forever)
     while link.acks.peek()?.at == now and link.acks.pop(is_earlier) is some(ack) {
       for number in ack.numbers {
+        if not is_reported { _ = acknowledged.add(number) }
         if probe_sizes.swap_remove(number) is some(size) { confirmed = max(confirmed, size) }
       }
 
@@ -170,6 +177,8 @@ pub fn run(path: Path, file_size: Size, sizes: Sizes = usual_sizes) -> Outcome {
     report: transfer.report(now),
     largest_piece: pieces.map(((start, end)) => end - start + wire.piece_overhead).max() else 0,
     ended_at: now,
+    probes,
+    acknowledged,
     has_file: fills(pieces, file_size),
     has_report: fills(report_parts, transfer.report_text().size),
   }
