@@ -8,9 +8,6 @@ The spec is a short brief, so these were decided without the owner.
 - **May the limit rise again?** Yes, on the same evidence as at first: an acknowledged probe.
 - **What if even the minimum is dropped?** The download stops, and the caller gets the evidence.
   The report needs packets of up to 512 bytes, so if those are dropped too, only the server prints it.
-- **Should a size that only sometimes gets through be reported?** No. One probe that arrives
-  confirms it, so a link that drops half of its large packets can get a clean report. The alternative
-  is to give each size's rate of loss.
 - **Are callers trusted?** Yes, once they've shown their address. One that acknowledges what it never
   got is sent data at the server's full speed, and 16 addresses can hold every download's place. The
   alternative is a limit on speed, or a list of who may call.
@@ -29,9 +26,16 @@ The spec is a short brief, so these were decided without the owner.
 9. A probe is never fragmented, and its padding can't be compressed.
 10. A limit below the caller's maximum is never reported unless packets of that size arrived beside
     the lost probes.
+11. The last check's figures count just what was sent and acknowledged, and the warning follows from
+    them alone. Its trials never move the limit.
 
 ## Other rules
-- The report waits for the search, so a short file can take longer than its data needs.
+- The report waits for the search and the last check, but its time is that of the file alone. Five
+  minutes after the file, the search gives up.
+- The last check sends a trial every 20 ms, or one at a time once five probes are unacknowledged. If
+  any packet is still missing, it waits for a timeout and another second.
+- A file that fits in a packet below the minimum is complete even if the minimum doesn't get through.
+  It gets that finding, and a last check.
 - A probe that's acknowledged late still confirms its size, unless that has already been reported as
   too big. From then on, the download waits that long for every packet, up to 5 seconds.
 - A fall in the limit that's over within about a second isn't reported.
@@ -53,7 +57,7 @@ The spec is a short brief, so these were decided without the owner.
 - A late copy of a request doesn't begin its download again. Up to 100,000 are remembered for that.
 - A server on an IPv6 address refuses IPv4 callers, since it couldn't stop their probes from being
   fragmented. Run a second one, on another port, for IPv4.
-- A probe that's too big for the server's own link counts as lost, and the report says so.
+- A probe that's too big for the server's own link counts as lost, and a finding says so.
 - Links in the folder aren't followed, and a name has at most 463 bytes.
 - A datagram that's damaged, cut short or not of this protocol gets no answer.
 - `fetch` saves the whole file or nothing. It exits with 1 if it didn't get the file, and with 2 for

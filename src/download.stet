@@ -2,6 +2,7 @@
 // acknowledged and what time it is, and says what to send. Times are counted from its start.
 import /share/wire { PacketSize, Sizes }
 import ./history { Content, History }
+import ./last_check { LastCheck }
 import ./ledger { Span }
 import ./prober { Finding, Prober }
 import ./report { Ending, Entry, Report }
@@ -61,6 +62,7 @@ pub type Download {
   heard_at: Duration = 0s,
   progressed_at: Duration = 0s,
   review_at: Duration = forever,
+  last_check: LastCheck? = none,  // Once this begins, the file and the prober are left as they are.
   closing: Closing? = none,
 }
   claim @next_number == @history.sent.size
@@ -81,10 +83,12 @@ pub type Download {
   }
   claim if @closing is some(closing) { identical(closing.report.entries, @entries) }
 
+  claim @last_check is none or @file.ledger.is_complete()
+
   // The prober and the ledger go by what really happened.
   claim every probe in @prober.probed { @history.is_trial(probe.number, probe.size) }
   claim every number in @prober.heard { @history.acknowledged.has(number) }
-  claim @closing is not none or every probe in @prober.probed {
+  claim @last_check is not none or @closing is not none or every probe in @prober.probed {
     @prober.heard.has(probe.number) == @history.acknowledged.has(probe.number)
   }
   claim every number, span in @file.ledger.in_flight { @history.is_piece(number, span) }
@@ -124,6 +128,10 @@ pub fn Download.next_packet(edit self, now: Duration) -> Packet? {
   number = @next_number
   packet: Packet = if edit @closing is some(closing) {
     :report(number, try closing.sender.cut(number, wire.smallest_size - wire.report_overhead, now))
+  } else if edit @last_check is some(check) {
+    probe = try check.next_probe(number + 1, edit @round_trip, now)
+    @next_number += 2
+    :trial(probe)
   } else if @prober.quiet_until(@rested_at) is some(until) and now < until {
     return none
   } else if @prober.next_witness(number, now) is some(size) {
@@ -206,6 +214,7 @@ fn Download.acknowledge_packet(edit self, number: Size, now: Duration) -> Durati
   if number >= @next_number { return none }
   @history = proof_only(@history.with_acknowledged(number))
   if edit @closing is some(closing) { return closing.sender.acknowledge(number, now)?.at }
+  if edit @last_check is some(check) { return check.acknowledge(number) }
   if @prober.acknowledge_probe(number) is some(finding) { @record(finding, now) }
   sent = @file.acknowledge(number, now) else return @prober.acknowledge_companion(number)
   @acknowledged_bytes += sent.size
@@ -228,6 +237,17 @@ pub fn Download.advance(edit self, now: Duration) {
     return
   }
 
+  if @last_check is none { @advance_search(now) }
+  if @ending(now) is some(ending) {
+    summary = @summarize(ending, now)
+    text = summary.render()
+    @closing = Closing { report: summary, sender: Sender.new(text.size), text, started_at: now }
+  }
+}
+
+fn Download.advance_search(edit self, now: Duration) {
+  proved require @last_check is none, @closing is none
+
   if @file.take_back_lost(edit @round_trip, now) is some(number) { @prober.note_loss(number, now) }
 
   if @prober.advance(edit @round_trip, now) is some(finding) { @record(finding, now) }
@@ -239,10 +259,9 @@ pub fn Download.advance(edit self, now: Duration) {
     @prober.review()
   }
 
-  if @ending(now) is some(ending) {
-    summary = @summarize(ending, now)
-    text = summary.render()
-    @closing = Closing { report: summary, sender: Sender.new(text.size), text, started_at: now }
+  // A short file is sent long before the search ends, so the last check waits for that.
+  if @file.ledger.is_complete() and (@prober.is_idle() or now >= @progressed_at + max_stall) {
+    @last_check = LastCheck.new(@prober.limit)
   }
 }
 
@@ -253,17 +272,16 @@ fn Download.ending(self, now: Duration) -> Ending? {
     }
   }
 
-  // A short file is sent long before the search ends, so the report waits for that.
-  has_file = @file.ledger.is_complete()
-  if has_file and @prober.is_idle() { return :complete }
-  if @entries.last()?.finding is some(:minimum_dropped(_)) { return :minimum_dropped }
-  if @entries.size >= max_entries { return :unstable }
-  if now >= @heard_at + max_silence { return :silent }
-  if now >= @progressed_at + max_stall {
-    return if has_file { :complete } else { :stalled }
+  is_silent = now >= @heard_at + max_silence
+  if @last_check is some(check) {
+    if is_silent { return :silent }
+    return if check.is_over(@round_trip, now) { :complete } else { none }
   }
 
-  none
+  if @entries.last()?.finding is some(:minimum_dropped(_)) { return :minimum_dropped }
+  if @entries.size >= max_entries { return :unstable }
+  if is_silent { return :silent }
+  if now >= @progressed_at + max_stall { :stalled } else { none }
 }
 
 fn Download.summarize(self, ending: Ending, now: Duration) -> Report {
@@ -276,6 +294,7 @@ fn Download.summarize(self, ending: Ending, now: Duration) -> Report {
     header_size: @header_size,
     entries: @entries,
     unsettled_limit: if @prober.is_settled() { none } else { @prober.limit },
+    losses: if ending == :complete { @last_check?.losses() } else { none },
   }
 }
 
@@ -293,7 +312,9 @@ pub fn Download.report_text(self) -> Str {
 }
 
 fn Download.give_up_at(self) -> Duration {
-  min(@heard_at + max_silence, (@closing?.started_at else @progressed_at) + max_stall)
+  silent_at = @heard_at + max_silence
+  if @closing is some(closing) { return min(silent_at, closing.started_at + max_stall) }
+  if @last_check is none { min(silent_at, @progressed_at + max_stall) } else { silent_at }
 }
 
 pub fn Download.is_over(self, now: Duration) -> Bool {
@@ -304,6 +325,8 @@ pub fn Download.is_over(self, now: Duration) -> Bool {
 pub fn Download.wake_at(self) -> Duration {
   deadline = if @closing is some(closing) {
     closing.sender.deadline(@round_trip)
+  } else if @last_check is some(check) {
+    check.deadline(@round_trip)
   } else {
     packets =
       min(@file.deadline(@round_trip) else forever, @prober.deadline(@round_trip) else forever)

@@ -162,6 +162,7 @@ test "the report has the evidence for each limit" {
       8 probes of 1473 bytes were lost, each between two small packets that arrived.
       8 packets of 1472 bytes, sent beside those probes, arrived.
       The caller then acknowledged a packet of 1472 bytes.
+    Last check: 0 of 100 probes of 1472 bytes were lost, and 0 of the 200 small packets beside them.
 
     """
 }
@@ -327,6 +328,7 @@ test "a search that finds no edge gives up, and says so" {
   outcome = paths.run(busy_port(200, 1), 0)
   expect outcome.report.ending == :complete and outcome.ended_at < 1m
   expect outcome.limits() == [] and outcome.report.render().contains("The search didn't finish.")
+  expect outcome.report.losses?.size == outcome.report.unsettled_limit
 }
 
 test "a limit is found behind a busy port" (seed: u64) {
@@ -340,6 +342,7 @@ test "a file that fits is complete, though the minimum doesn't get through" {
   report = paths.run(Path { limits: [(0s, 1100)] }, each(0, 500)).report
   expect report.ending == :complete and report.entries.size == 1
   expect report.entries[0].finding is :minimum_dropped(_)
+  expect report.render().ends_with(last_check_line(1200, 100, 0) + warning)
 }
 
 test "however busy the port, the only limit that's named is the path's own" (
@@ -393,4 +396,64 @@ test "whatever a path loses, the report ends with what became of the last 100 tr
   expect outcome.report.render().ends_with(if is_warned { line + warning } else { line })
   expect trials.all(probe => probe.size == size)
   expect (outcome.report.unsettled_limit else outcome.limits().last()) == size
+}
+
+test "a healthy path loses nothing in the last check, which takes under three seconds" {
+  path = Path { delay: each(100us, 40ms), jitter: each(0s, 5ms) }
+  outcome = paths.run(path, each(0, 1_000_000))
+  report = outcome.report
+  expect outcome.limits() == [8972] and report.entries.size == 1
+  expect report.render().ends_with("a packet of 8972 bytes.\n" + last_check_line(8972, 0, 0))
+  expect outcome.ended_at - max(report.elapsed, report.entries[0].at) < 3s
+}
+
+test "the last check doesn't get a warning by filling a queue itself" (bottleneck: Bottleneck) {
+  report = paths.run(Path { ..bottleneck.path(), is_policed: false }, 0).report
+  expect report.losses is some(losses) and losses.probes <= 5
+}
+
+test "the warning needs 15 percentage points, and the last check never moves the limit" {
+  (probes, small, is_warned) =
+    each((15, 0, true), (14, 0, false), (20, 10, true), (20, 11, false), (100, 0, true))
+  clean = paths.run(Path {}, 100_000)
+  numbers = clean.probes.last_items(100).map(probe => Int(probe.number))
+  lost_numbers = numbers.last_items(probes) + numbers.last_items(small).map(number => number + 1)
+  outcome = paths.run(Path { lost_numbers }, 100_000)
+  expect outcome.has_report and outcome.report.ending == :complete
+
+  findings = clean.report.render().trim_suffix(last_check_line(8972, 0, 0))
+  ending = last_check_line(8972, probes, small) + if is_warned { warning } else { "" }
+  expect outcome.report.render() == findings + ending
+}
+
+test "a probe of the last check that's only late isn't lost" (lag_ms: LagMs, distance: Distance) {
+  report = paths.run(Path { lag: 1ms * lag_ms, delay: distance.delay }, 0).report
+  expect report.render().ends_with(last_check_line(8972, 0, 0))
+}
+
+test "a download that stops before or during the last check has no count and no warning" {
+  (limits, ending) = each<(List<(Duration, Int)>, Ending)>(
+    ([(0s, 1100)], :minimum_dropped),
+    ([(0s, 9000), (1s, 0)], :silent),
+  )
+  report = paths.run(Path { limits }, 100_000).report
+  expect report.ending == ending
+  expect not report.render().contains("Last check") and not report.render().contains("Warning")
+}
+
+test "the last check follows a search that ran out of time" {
+  // This caller acknowledges nothing but each trial's first small packet.
+  var transfer = Download.new(0, paths.usual_sizes, 28), now = 0s
+  while transfer.closing is none {
+    while transfer.next_packet(now) is some(:trial(probe)) {
+      transfer.acknowledge([probe.number - 1], now)
+    }
+
+    now += 1s
+    transfer.advance(now)
+  }
+
+  report = transfer.report(now)
+  expect report.ending == :complete and report.unsettled_limit == 1200 and report.elapsed == 0s
+  expect report.render().ends_with(last_check_line(1200, 100, 100) + warning)
 }

@@ -24,6 +24,7 @@ pub data Path {
   // Other senders offer the queue this share of its speed, in 1500-byte packets at random times.
   load_percent: Int = 0,
   fault: Fault? = none,
+  lost_numbers: List<Int> = [],  // These packets are dropped.
   seed: u64 = 1,
 }
 
@@ -88,6 +89,7 @@ fn Link.carry_others(edit self, now: Duration) {
 fn Link.carry(edit self, number: Size, size: Int, now: Duration) -> Bool {
   (_, limit) = @path.limits.last_where(((from, _)) => from <= now) else panic("no limit at 0s")
   @carry_others(now)
+  if @path.lost_numbers.has(number) { return false }
   if size > limit and not @path.is_queue_first { return false }
   if not @has_room(size, now) or @is_lost() or @is_hit_by_fault(size) { return false }
   @enqueue(size, now)

@@ -1,5 +1,6 @@
 // The text that ends a download, with the evidence for each limit that was found.
 import ./history { History }
+import ./last_check { Losses, trial_count }
 import ./prober { Finding }
 import ./series { Tally }
 
@@ -30,7 +31,8 @@ pub data Report {
   elapsed: Duration,
   header_size: Int,  // what IP and UDP add to each packet
   entries: List<Entry>,
-  unsettled_limit: Int?,  // the limit at the end, if the search was still going on
+  unsettled_limit: Int?,  // the limit at the end, if the search hadn't finished
+  losses: Losses?,        // those of the last check, if it was finished
 }
 
 fn seconds(time: Duration) -> Text { "{time.float_seconds().to_fixed(3)} s" }
@@ -110,6 +112,15 @@ pub fn Report.render(self) -> Text {
 
   if @unsettled_limit is some(size) {
     text += "The search didn't finish. The size in use was {@size_text(size)}.\n"
+  }
+
+  if @losses is some(losses) {
+    text += "Last check: {losses.probes} of {trial_count} probes of {losses.size} bytes were lost,"
+    text += " and {losses.small} of the {2 * trial_count} small packets beside them.\n"
+    if losses.needs_warning() {
+      text += "Warning: large packets are lost more often than small ones."
+      text += " A faulty link, a busy port or a rate limit can do this.\n"
+    }
   }
 
   text

@@ -15,6 +15,7 @@ test "the report says what wasn't counted, what never left, and that the search 
     header_size: 48,
     entries: [entry(:fall(tally))],
     unsettled_limit: 1300,
+    losses: none,
   }
 
   expect report.render() == """
@@ -50,6 +51,7 @@ fn blames_busy_port(findings: [Finding]) -> List<Bool> {
     header_size: 28,
     entries: findings.map(entry),
     unsettled_limit: none,
+    losses: none,
   }
 
   text = report.render()

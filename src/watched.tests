@@ -104,5 +104,12 @@ test "what really leaves the server bears out its report" {
     expect capture.lost_probes(1204) == 8 and capture.lost_probes(1203) == 8
     expect capture.report.contains("8 packets of 1202 bytes, sent beside those probes, arrived.")
     expect witnesses == List.filled(8, 1202)
+
+    last_check = capture.packets.filter(seen => seen.message is not :report(_, _)).last_items(300)
+    for at, seen in last_check {
+      expect seen.size == if at % 3 == 1 { 1202 } else { wire.small_size }
+    }
+
+    expect capture.report.contains("Last check: 0 of 100 probes of 1202 bytes were lost, and 0 of")
   })
 }

@@ -1,6 +1,7 @@
 #!/usr/bin/env python3
 """Runs the built server and client on real sockets, with a relay that silently drops big packets."""
 import filecmp
+import itertools
 import os
 import random
 import re
@@ -71,6 +72,11 @@ def relay(carries, loss):
 def link(limit_after):
     """`limit_after(n)` is the largest packet that passes once the server has sent n bytes."""
     return lambda datagram, sent: len(datagram) <= limit_after(sent)
+
+
+def drop_every_second_large():
+    turns = itertools.cycle([True, False])
+    return lambda datagram, sent: len(datagram) <= 1472 or next(turns)
 
 
 def withhold_first_piece():
@@ -152,6 +158,14 @@ with server(ADDRESS):
     print(report)
     assert limits(report) == [8972, 1472] and is_copied("medium", "copy")
     assert "8972 bytes (IP packet 9000) stopped getting through" in report
+    assert "8 packets of 1472 bytes, sent beside those probes, arrived." in report
+    assert "of 100 probes of 1472 bytes" in report and "busy port" not in report
+
+    # A link that drops half of its large packets gets a warning, and the file still arrives.
+    with relay(drop_every_second_large(), loss=0) as address:
+        report = finish(start(address, "small", "--out", "copy"))
+    assert "50 of 100 probes of 8972 bytes were lost, and 0 of the 200" in report, report
+    assert "Warning: large packets" in report and is_copied("small", "copy")
 
     # A link that compresses carries no larger a probe than it would of real data.
     with relay(lambda data, sent: min(len(data), len(zlib.compress(data))) <= 1472, 0) as address:

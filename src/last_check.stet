@@ -1,0 +1,89 @@
+// The trials that end a download, all at the size in use. One probe that arrives confirms a size,
+// so the search can't see a link that only drops some large packets. These trials are just counted.
+import /share/wire { PacketSize }
+import ./round_trip { RoundTrip }
+import ./series { Probe }
+
+pub const trial_count = 100
+const warning_points = 15
+
+// The trials take two seconds, and at the usual maximum they need under 4 Mbit/s.
+const interval = 20ms
+
+// Once this many probes are unacknowledged, each trial waits for the last. Otherwise they would
+// overflow a slow link's queue, and count their own doing.
+const max_missing = 5
+
+// Large packets may take this much longer than small ones.
+const max_lag = 1s
+
+// How many of the probes were lost, and how many of the small packets.
+pub data Losses { size: PacketSize, probes: Size, small: Size }
+
+pub fn Losses.needs_warning(self) -> Bool {
+  // Each probe is one percentage point of the probes, and each small packet is half a point.
+  claim result == (2 * @probes - @small >= 30)
+
+  100 * (2 * @probes - @small) >= warning_points * 2 * trial_count
+}
+
+pub type LastCheck {
+  pub readonly size: PacketSize,
+  pub readonly probes: List<Int> = [],               // the numbers of those that were sent
+  pub readonly awaited: Map<Int, Duration> = Map(),  // when each unacknowledged packet was sent
+  sent_at: Duration = 0s,                            // of the latest trial
+}
+  claim @probes.size <= trial_count
+
+pub fn LastCheck.new(size: PacketSize) -> LastCheck { LastCheck { size } }
+
+pub fn LastCheck.losses(self) -> Losses {
+  Losses {
+    size: @size,
+    probes: @probes.count(probe => @awaited.has(probe)),
+    small: @probes.count(probe => @awaited.has(probe - 1))
+      + @probes.count(probe => @awaited.has(probe + 1)),
+  }
+}
+
+// Whether the next trial waits for an answer to the latest.
+fn LastCheck.is_held_up(self) -> Bool {
+  latest = @probes.last() else return false
+  @losses().probes >= max_missing and @awaited.has(latest) and @awaited.has(latest + 1)
+}
+
+// When the next trial is due, or after the last, when the count is final.
+pub fn LastCheck.deadline(self, round_trip: RoundTrip) -> Duration {
+  if @probes.is_empty() { return 0s }
+  if @probes.size < trial_count {
+    return @sent_at + if @is_held_up() { round_trip.timeout } else { interval }
+  }
+
+  if @awaited.is_empty() { @sent_at } else { @sent_at + round_trip.timeout + max_lag }
+}
+
+pub fn LastCheck.is_over(self, round_trip: RoundTrip, now: Duration) -> Bool {
+  @probes.size == trial_count and now >= @deadline(round_trip)
+}
+
+// Starts a trial if one is due. Its probe gets `number`.
+pub fn LastCheck.next_probe(
+  edit self,
+  number: Size,
+  edit round_trip: RoundTrip,
+  now: Duration,
+) -> Probe? {
+  if @probes.size == trial_count or now < @deadline(round_trip) { return none }
+
+  // An outage shouldn't use up the trials.
+  if @is_held_up() { round_trip.back_off() }
+  @probes.push(number)
+  @awaited[number - 1] = now
+  @awaited[number] = now
+  @awaited[number + 1] = now
+  @sent_at = now
+  Probe { number, size: @size }
+}
+
+// Returns when the packet was sent, or none if it wasn't awaited.
+pub fn LastCheck.acknowledge(edit self, number: Size) -> Duration? { @awaited.swap_remove(number) }
