@@ -83,19 +83,47 @@ pub type Download {
   }
   claim if @closing is some(closing) { identical(closing.report.entries, @entries) }
 
-  claim @last_check is none or @file.ledger.is_complete()
+  // The last check follows the file, at the size in use.
+  claim if @last_check is some(check) { @file.ledger.is_complete() and check.size == @prober.limit }
 
-  // The prober and the ledger go by what really happened.
+  // Just a complete download has its figures, and they were true when the report was written.
+  claim if @closing is some(closing) {
+    (closing.report.losses is not none) == (closing.report.ending == :complete)
+      and closing.history.led_to(@history)
+  }
+  claim if @closing is some(closing) and closing.report.losses is some(losses) {
+    @last_check is some(check)
+      and losses.size == check.size
+      and closing.history.has_lost(losses, check.probes)
+  }
+
+  // The prober, the ledger and the last check go by what really happened.
   claim every probe in @prober.probed { @history.is_trial(probe.number, probe.size) }
+  claim every witness in @prober.witnesses { @history.has_size(witness.number, witness.size) }
   claim every number in @prober.heard { @history.acknowledged.has(number) }
   claim @last_check is not none or @closing is not none or every probe in @prober.probed {
     @prober.heard.has(probe.number) == @history.acknowledged.has(probe.number)
   }
   claim every number, span in @file.ledger.in_flight { @history.is_piece(number, span) }
+  claim if @closing is none and @last_check is some(check) {
+    @history.ends_with_trials(check.probes, check.size)
+      and every number in @next_number - 3 * check.probes.size..@next_number {
+        check.awaited.has(number) == not @history.acknowledged.has(number)
+      }
+  }
 
   claim every method { @file.ledger.size == old @file.ledger.size }
   claim every pub method except [next_packet] { @history.sent == old @history.sent }
   claim every pub method except [acknowledge] { @history.acknowledged == old @history.acknowledged }
+
+  // The last check's trials are only counted.
+  claim every method {
+    if old @last_check is not none {
+      @last_check is not none
+        and @prober.limit == old @prober.limit
+        and identical(@entries, old @entries)
+    }
+  }
 
   // Only an acknowledgment can raise the limit, or count bytes as delivered.
   claim every pub method except [acknowledge] {
@@ -104,7 +132,13 @@ pub type Download {
   }
 
 // The report travels as the file did, but in the protocol's smallest size.
-type Closing { report: Report, text: Text, sender: Sender, started_at: Duration }
+type Closing {
+  report: Report,
+  text: Text,
+  sender: Sender,
+  started_at: Duration,
+  history: ProofOnly<History>,
+}
 
 pub fn Download.new(file_size: Size, sizes: Sizes, header_size: Int) -> Download {
   Download { header_size, file: Sender.new(file_size), prober: Prober.new(sizes) }
@@ -159,7 +193,7 @@ fn Download.plan_review(edit self, now: Duration) {
 }
 
 fn Download.record(edit self, finding: Finding, now: Duration) {
-  proved require @closing is none, @history.bears_out(finding, @prober.sizes)
+  proved require @closing is none, @last_check is none, @history.bears_out(finding, @prober.sizes)
 
   if finding is :limit(size, _) {
     @plan_review(now)
@@ -194,6 +228,12 @@ pub fn Download.acknowledge(edit self, numbers: [Size], now: Duration) {
       @history.acknowledged.has(heard)
         == ((old @history.acknowledged).has(heard)
           or (heard < @history.sent.size and any at in 0..done { numbers[at] == heard }))
+    }
+
+    invariant if old @last_check is not none {
+      @last_check is not none
+        and @prober.limit == old @prober.limit
+        and identical(@entries, old @entries)
     }
 
     @heard_at = now
@@ -241,7 +281,13 @@ pub fn Download.advance(edit self, now: Duration) {
   if @ending(now) is some(ending) {
     summary = @summarize(ending, now)
     text = summary.render()
-    @closing = Closing { report: summary, sender: Sender.new(text.size), text, started_at: now }
+    @closing = Closing {
+      report: summary,
+      sender: Sender.new(text.size),
+      text,
+      started_at: now,
+      history: @history,
+    }
   }
 }
 

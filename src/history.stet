@@ -1,6 +1,7 @@
 // What a download has sent and what the caller has acknowledged, for claims to refer to. None of it
 // is kept at run time.
 import /share/wire { Message, Sizes }
+import ./last_check { Losses }
 import ./ledger { Span }
 import ./prober { Finding }
 import ./series { Tally }
@@ -87,4 +88,21 @@ pub spec fn History.bears_out(self, finding: Finding, sizes: Sizes) -> Bool {
     :fall(tally) => tally.size > sizes.minimum and @has_strikes(tally)
     :minimum_dropped(tally) => tally.size == sizes.minimum and @has_strikes(tally)
   }
+}
+
+// The latest packets are those probes' trials, one after another and all of this size.
+pub spec fn History.ends_with_trials(self, probes: [Int], size: Int) -> Bool {
+  every at, probe in probes {
+    probe == @sent.size - 3 * (probes.size - at) + 1 and @is_trial(probe, size)
+  }
+}
+
+// The last 300 packets were 100 trials, and the figures count those that weren't acknowledged.
+pub spec fn History.has_lost(self, losses: Losses, probes: [Int]) -> Bool {
+  probes.size == 100
+    and @ends_with_trials(probes, losses.size)
+    and losses.probes == probes.count(probe => not @acknowledged.has(probe))
+    and losses.small
+      == probes.count(probe => not @acknowledged.has(probe - 1))
+        + probes.count(probe => not @acknowledged.has(probe + 1))
 }

@@ -69,6 +69,7 @@ pub type Prober {
   // The probes that were sent since the limit last fell, and the numbers acknowledged since then.
   pub readonly probed: ProofOnly<List<Probe>> = proof_only([]),
   pub readonly heard: ProofOnly<List<Int>> = proof_only([]),
+  pub readonly witnesses: ProofOnly<List<Probe>> = proof_only([]),  // all that were sent
 }
   claim @sizes.minimum <= @limit <= @sizes.maximum and @limit < @ceiling
 
@@ -88,6 +89,13 @@ pub type Prober {
     @limit < search.size <= @sizes.maximum and is_unanswered(search, @probed, @heard)
   }
 
+  // A search at one byte over the limit has witnesses of exactly the limit.
+  claim if @stage is :searching(search) | :confirming(some(search)) {
+    search.is_edge == (search.size == @limit + 1)
+      and every number in search.witnesses { was_probed(@witnesses, number, @limit) }
+  }
+  claim if @check is some(check) { not check.is_edge }
+
   claim if @stage is :confirming(none) { @limit == @sizes.maximum }
   claim if @stage is :confirming(some(too_big)) {
     too_big.size == @limit + 1 and too_big.struck.size >= 8
@@ -100,6 +108,7 @@ pub type Prober {
 
   claim every pub method { @sizes == old @sizes }
   claim every pub method except [next_probe, advance] { @probed == old @probed }
+  claim every pub method except [next_witness, next_probe] { @witnesses == old @witnesses }
   claim every pub method except [acknowledge_probe, advance] { @heard == old @heard }
 
   // One lost probe never lowers the limit. It takes a check that had struck out seven others.
@@ -128,6 +137,12 @@ pub spec fn Prober.has_struck_out(self, tally: Tally) -> Bool {
   }
 }
 
+spec fn Prober.has_witness(self, probe: Int) -> Bool {
+  any number in @heard {
+    series.is_beside(number, probe) and was_probed(@witnesses, number, @limit)
+  }
+}
+
 // The finding is of this limit, and one byte more was ruled out before the packet `number` was
 // sent.
 pub spec fn Prober.has_bounded(self, finding: Finding, number: Int) -> Bool {
@@ -135,7 +150,7 @@ pub spec fn Prober.has_bounded(self, finding: Finding, number: Int) -> Bool {
     none => size == @sizes.maximum
     some(tally) => tally.size == size + 1
       and @has_struck_out(tally)
-      and every struck in tally.struck { struck < number }
+      and every struck in tally.struck { struck < number and @has_witness(struck) }
   }
 }
 
@@ -215,10 +230,14 @@ pub fn Prober.search_due_at(self) -> Duration {
 
 // Returns a size if a witness is due to go ahead of its trial, as the packet `number`.
 pub fn Prober.next_witness(edit self, number: Size, now: Duration) -> PacketSize? {
+  claim @witnesses
+    == old @witnesses + if result is some(size) { [Probe { number, size }] } else { [] }
+
   if now >= @search_due_at()
       and edit @stage is :searching(search)
       and search.next_witness == :ahead {
     search.start_witness(number, now)
+    @witnesses = proof_only(@witnesses + [Probe { number, size: @limit }])
     @next_edge_at = now + max_head_start / @patience
     return @limit
   }
@@ -235,6 +254,14 @@ pub fn Prober.next_probe(edit self, number: Size, now: Duration) -> Probe? {
     @probed == old @probed
   }
 
+  claim every witness in @witnesses {
+    (old @witnesses).has(witness)
+      or (result is some(probe)
+        and probe.has_witness_behind
+        and witness.number == number + 2
+        and witness.size == probe.size - 1)
+  }
+
   if not @search_goes_first() and edit @check is some(check) and check.trial is none {
     probe = check.start_trial(number, now)
     @probed = proof_only(@probed + [probe])
@@ -243,6 +270,11 @@ pub fn Prober.next_probe(edit self, number: Size, now: Duration) -> Probe? {
 
   if now >= @search_due_at() and edit @stage is :searching(search) and search.trial is none {
     probe = search.start_trial(number, now)
+    if probe.has_witness_behind {
+      witness = Probe { number: number + 2, size: @limit }
+      @witnesses = proof_only(@witnesses + [witness])
+    }
+
     @probed = proof_only(@probed + [probe])
     return probe
   }
