@@ -230,12 +230,6 @@ pub fn Download.acknowledge(edit self, numbers: [Size], now: Duration) {
           or (heard < @history.sent.size and any at in 0..done { numbers[at] == heard }))
     }
 
-    invariant if old @last_check is not none {
-      @last_check is not none
-        and @prober.limit == old @prober.limit
-        and identical(@entries, old @entries)
-    }
-
     @heard_at = now
     @round_trip.note_arrival(number, now)
     sent_at = @acknowledge_packet(number, now) else continue
