@@ -135,6 +135,13 @@ test "when the limit falls, the download is recut and goes on" (limit: PathLimit
   expect outcome.has_file and outcome.falls() == [8972] and outcome.limits() == [8972, limit - 1]
 }
 
+test "a fall that a lower limit explains doesn't mention a busy port" {
+  outcome = paths.run(Path { limits: [(0s, 8972), (500ms, 1472)] }, 1_000_000)
+  expect outcome.limits() == [8972, 1472] and outcome.falls() == [8972]
+  text = outcome.report.render()
+  expect not text.contains("busy port") and text.ends_with(last_check_line(1472, 0, 0))
+}
+
 test "a limit that falls during the search is still found" {
   outcome = paths.run(Path { limits: [(0s, 8000), (20ms * each(0..25), 1400)] }, each(0, 300_000))
   expect outcome.has_file and outcome.limits() == [1400]

@@ -113,6 +113,7 @@ test "a file is sent until it's acknowledged, and then so is the report" {
     expect part.file_size == 5 and part.bytes.starts_with("Download complete.")
     expect send("ann", 1, :ack([number])) is none and receive("ann", 1m) is none
     expect since.output().contains("Download complete.")
+    expect since.output().contains("Last check: 0 of 100 probes of 1200 bytes were lost")
   })
 }
 
