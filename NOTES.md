@@ -1,7 +1,13 @@
 # Notes
 
 ## Open questions
-The spec is a short brief, so these were decided without the owner.
+- **Is a slow link a "healthy path"?** Not for the last check's three seconds. A hundred probes of
+  8972 bytes need about 3 Mbit/s to fit in them, so a slower link takes longer. A policer that slow
+  can get the warning, which names a rate limit.
+- **What is "the size in use" when the search gives up at a fall?** The minimum, so a busy port's last
+  check is often of that size, and may have no warning. The alternative is the size that fell.
+
+## Decided by the owner
 - **Which protocol?** It names none, so this project has its own, and a client for it.
 - **What is "the agreed minimum"?** The caller names it in its request, with the largest size to try.
 - **Does a confirmed size cover smaller ones?** Yes. The last piece of a file is as short as it is.
@@ -9,9 +15,10 @@ The spec is a short brief, so these were decided without the owner.
 - **What if even the minimum is dropped?** The download stops, and the caller gets the evidence.
   The report needs packets of up to 512 bytes, so if those are dropped too, only the server prints it.
 - **Are callers trusted?** Yes, once they've shown their address. One that acknowledges what it never
-  got is sent data at the server's full speed, and 16 addresses can hold every download's place. The
-  alternative is a limit on speed, or a list of who may call.
+  got is sent data at the server's full speed, and 16 addresses can hold every download's place.
 - **How slow may a path be?** A round trip has to take under 5 seconds, or the download stalls.
+- **Is every fall reported?** Not one that's over within about a second.
+- **May a delay read as a limit?** Yes, one of over a second for large packets alone.
 
 ## Rules that must always hold
 1. File data never travels in a size that hasn't been confirmed, apart from the agreed minimum.
@@ -38,14 +45,14 @@ The spec is a short brief, so these were decided without the owner.
   It gets that finding, and a last check.
 - A probe that's acknowledged late still confirms its size, unless that has already been reported as
   too big. From then on, the download waits that long for every packet, up to 5 seconds.
-- A fall in the limit that's over within about a second isn't reported.
 - The search gives up once 48 trials have failed though their witness went first. It also gives up
   at a second fall with no edge found in between, if meanwhile a size got through after a strike.
   The file goes on in the size in use.
 - A settled limit is tested again every 30 seconds, and after the file, and a search that gave up is
   tried again then. Only a change is reported.
 - Where witnesses are lost, a limit takes up to 16 strikes, and its evidence gives the last eight.
-- Lost data has the limit probed at most once a second, so that those probes can't starve the file.
+- Lost data or witnesses have the limit probed at most once a second, so that those probes can't
+  starve the file.
 - Lost bytes are sent again earliest first, since `fetch` refuses pieces that come early once it
   holds 64 MiB of them.
 - A download stops after 30 seconds of silence, 5 minutes in which no more of the file is

@@ -31,7 +31,9 @@ Both ends print the report. This one is from a link that shrank halfway through:
       80,487 unacknowledged bytes were recut.
     At 3.804 s, byte 29,319,129: the limit is 1472 bytes (IP packet 1500).
       8 probes of 1473 bytes were lost, each between two small packets that arrived.
+      8 packets of 1472 bytes, sent beside those probes, arrived.
       The caller then acknowledged a packet of 1472 bytes.
+    Last check: 0 of 100 probes of 1472 bytes were lost, and 0 of the 200 small packets beside them.
 
 ## How it works
 Each probe goes out between two small packets, with "don't fragment" set. If only the probe is lost,
@@ -41,20 +43,50 @@ limit itself is probed, and eight strikes drop it to the minimum, from where the
 A busy queue or policer also drops large packets first, so the download pauses for a second before
 the eighth trial of each finding.
 
+That doesn't empty a port that others keep busy. But a real limit has an *edge*: one size arrives
+where one byte more doesn't. So each of a limit's eight strikes needs a *witness*, a packet of exactly
+the limit that's sent next to the trial and arrives. If there's no edge, the report names no limit and
+says that the search didn't finish. A fall that no lower limit explains ends with "No lower limit was
+found. A busy port can do this too."
+
+After the file and the search comes the *last check*: 100 more trials at the size in use, which take
+about two seconds and are only counted. If the probes' share lost is at least 15 percentage points
+above the small packets', the report ends with:
+
+    Warning: large packets are lost more often than small ones. A faulty link, a busy port or a rate limit can do this.
+
+A download that stops before or during those trials has neither the count nor the warning.
+
 | File | Its job |
 |-|-|
 | share/wire.stet | The protocol's datagrams |
 | src/serve.stet, tokens.stet, inboxes.stet | Requests, proof of the caller's address, and quotas |
 | src/transfer.stet, download.stet | One download: its input and output, and its decisions |
 | src/prober.stet, series.stet, report.stet | The search, the trials of one size, and the evidence |
+| src/last_check.stet | The 100 trials at the end, and when they call for a warning |
 | src/sender.stet, ledger.stet, window.stet, round_trip.stet | Resending, recutting and congestion |
 | src/history.stet | A download's packets and what counts as evidence, for the claims |
 | src/fetch/ | The client |
 
+## What can still fool it
+Limits and warnings are both a matter of odds. These figures are from simulated paths.
+- **A false limit** needs witnesses that arrive while every probe is lost. None came in 5,400 downloads
+  through busy ports. A link that drops half of its large packets gave one in 1,500, and a fault that
+  drops in step with the trials could do it more often. One that drops nine in ten of the packets
+  over some size can be reported as a limit there, and so can a delay of over a second for large packets.
+- **A real limit is missed** if packets of that size seldom arrive. At a 100 Mbit/s port that's offered
+  150, a limit of 1472 was always found, one of 3000 about nine times in ten, and one of 6000 hardly ever.
+- **A fall** needs no edge, so a busy port causes them. One that's followed by a real lower limit
+  doesn't mention the port.
+- **The warning misses slight faults.** A link that drops 5% of its large packets almost never gets it.
+  At 10% it does about one time in 14, at 15% half the time, at 20% nine times in ten, and at 25% nearly
+  always. Read the count for those. The last check only sees one size, for those few seconds.
+- **A false warning** comes about once in 500 downloads where a quarter of all packets are lost, and once
+  in 100 at 40%.
+
 ## What's proved
 The server and the client are proved separately. To the server, a packet has arrived if the caller
-acknowledged it, and is lost if it hasn't yet. Nothing is proved about why a packet was lost, and
-NOTES.md lists what else can look like a limit.
+acknowledged it, and is lost if it hasn't yet. Nothing is proved about why a packet was lost.
 
 The server:
 - No datagram of file data is larger than the limit. The limit is the agreed minimum, or the size of
@@ -69,6 +101,13 @@ The server:
   unacknowledged, each between two small packets that were acknowledged. For a limit, those probes were
   one byte larger, and a packet of exactly the limit was sent after them and acknowledged. A limit at
   the caller's maximum only needs that packet. That no finding is left out is only tested.
+- A limit below the caller's maximum is never reported unless each of its lost probes had a witness: a
+  packet of exactly the limit that was sent just before its trial or just after, and acknowledged.
+  That's by the order of packets. Nothing is proved about the time between them.
+- The server finds a download complete only with a last check. Its figures count just the packets of the
+  last 100 trials that were unacknowledged when the report was written. Those trials are all of the size
+  in use, and change neither it nor the findings. Whether a warning is due follows from the two figures,
+  by the 15 points. Printing them and the warning is only tested.
 - Each piece holds the bytes that were read at the offset it's labeled with. However pieces are lost
   and recut, the server only finds a download complete once every byte was in an acknowledged piece.
   The earliest bytes that are waiting are always sent first.
@@ -88,10 +127,11 @@ The client:
 
 ## What's only tested
 - That the search finds the exact limit and that downloads finish, on simulated paths with loss,
-  reordering, outages, full queues, policers from 1 Mbit/s, large packets that lag by up to a second
-  and changing limits, and on real sockets through a relay that loses, compresses or withholds packets.
-  Telling loss from a limit is a matter of odds: with 10% loss, eight strikes in a row come by chance
-  about once in a hundred million series.
+  reordering, outages, full queues, busy ports, policers from 1 Mbit/s, large packets that lag by up
+  to a second and changing limits, and on real sockets through a relay that loses, compresses or
+  withholds packets. With 10% loss, eight strikes in a row come by chance about once in a hundred
+  million series.
+- That a busy port gets no false limit, which falls mention one, and how long the last check takes.
 - That a probe's padding can't be compressed.
 - The report's text and its other figures, the other messages' format, and ignoring damaged datagrams.
 - Passing an acknowledgment from the socket to its own download, and noticing that a file has changed.
