@@ -1,11 +1,11 @@
 # Notes
 
 ## Open questions
-- **Is a slow link a "healthy path"?** Not for the last check's three seconds. A hundred probes of
-  8972 bytes need about 3 Mbit/s to fit in them, so a slower link takes longer. A policer that slow
-  can get the warning, which names a rate limit.
-- **What is "the size in use" when the search gives up at a fall?** The minimum, so a busy port's last
-  check is often of that size, and may have no warning. The alternative is the size that fell.
+- **Is a file "whole" if its report never comes?** No, so `--out` doesn't save it, even in a sweep.
+  Only the report gives the file's size, and says that it didn't change on the way.
+- **What's the verdict if the whole file came, but the report says that the download stopped?**
+  `failed`. The server never heard that the file arrived, and there was no last check, so nothing
+  shows that the flow isn't lossy.
 
 ## Decided by the owner
 - **Which protocol?** It names none, so this project has its own, and a client for it.
@@ -19,6 +19,11 @@
 - **How slow may a path be?** A round trip has to take under 5 seconds, or the download stalls.
 - **Is every fall reported?** Not one that's over within about a second.
 - **May a delay read as a limit?** Yes, one of over a second for large packets alone.
+- **Is a slow link a "healthy path"?** Not for the last check's three seconds. A hundred probes of
+  8972 bytes need about 3 Mbit/s to fit in them, so a slower link takes longer. A policer that slow
+  can get the warning, which names a rate limit.
+- **What is "the size in use" when the search gives up at a fall?** The minimum, so a busy port's last
+  check is often of that size, and may have no warning.
 
 ## Rules that must always hold
 1. File data never travels in a size that hasn't been confirmed, apart from the agreed minimum.
@@ -35,6 +40,9 @@
     the lost probes.
 11. The last check's figures count just what was sent and acknowledged, and the warning follows from
     them alone. Its trials never move the limit.
+12. A download is only called ok on its own evidence, and a sweep only exits with 0 if every flow was ok.
+13. A port is only named as bad twice if two downloads from that very port weren't ok, and the good
+    port was ok afterwards.
 
 ## Other rules
 - The report waits for the search and the last check, but its time is that of the file alone. Five
@@ -67,5 +75,11 @@
 - A probe that's too big for the server's own link counts as lost, and a finding says so.
 - Links in the folder aren't followed, and a name has at most 463 bytes.
 - A datagram that's damaged, cut short or not of this protocol gets no answer.
-- `fetch` saves the whole file or nothing. It exits with 1 if it didn't get the file, and with 2 for
-  a bad option. At Ctrl-C it tells the server, which prints the evidence so far.
+- `fetch` saves the whole file or nothing. It exits with 2 for a bad option, and outside a sweep with
+  1 if it didn't get the file. At Ctrl-C it tells the server, which prints the evidence so far.
+- A sweep takes all of its ports before it sends anything, and holds them until it ends. It never
+  uses another port in place of one that it can't have.
+- A sweep looks up the server's name once, so all of its flows go to one address.
+- In a sweep, a download with no report has "No report:" and the reason on standard output. What stops
+  the whole sweep goes to standard error.
+- Ctrl-C ends the whole sweep, with no summary.
