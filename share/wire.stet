@@ -12,10 +12,11 @@ pub const token_size = 32
 
 const header_size = 9
 const checksum_size = 4
+const gist_size = 6
 
 // How much of such a packet isn't the file, or the report's text.
 pub const piece_overhead = header_size + 16 + checksum_size
-pub const report_overhead = header_size + 32 + checksum_size
+pub const report_overhead = header_size + 32 + gist_size + checksum_size
 
 // The size of a probe with no padding.
 pub const small_size = header_size + 8 + checksum_size
@@ -50,8 +51,17 @@ pub table Refusal | code: u8 | message: Literal {
   stopping        | 6        | "the server is shutting down"
 }
 
+// What a report says about the path, so that a caller can judge it without reading its text.
+pub data Gist {
+  is_complete: Bool,
+  is_minimum_dropped: Bool,
+  has_fall: Bool,
+  has_warning: Bool,
+  limit: PacketSize?,  // the last that was found, or none if the search didn't finish
+}
+
 // Some of the report's text, which follows the file.
-pub data ReportPart { file_size: Size, text_size: Size, offset: Size, bytes: List<u8> }
+pub data ReportPart { file_size: Size, gist: Gist, text_size: Size, offset: Size, bytes: List<u8> }
 
 pub type Message =
   | request(Request)
@@ -139,6 +149,7 @@ pub fn encode(id: u64, message: Message) -> List<u8> {
     :report(number, part) => {
       bytes.put_be64(u64(number))
       bytes.put_be64(u64(part.file_size))
+      put_gist(edit bytes, part.gist)
       bytes.put_be64(u64(part.text_size))
       bytes.put_be64(u64(part.offset))
       bytes.extend(part.bytes)
@@ -149,6 +160,18 @@ pub fn encode(id: u64, message: Message) -> List<u8> {
 
   bytes.put_be32(crc.crc32c(0, bytes))
   bytes
+}
+
+fn flag(is_set: Bool) -> u8 {
+  if is_set { 1 } else { 0 }
+}
+
+fn put_gist(edit bytes: List<u8>, gist: Gist) {
+  bytes.push(flag(gist.is_complete))
+  bytes.push(flag(gist.is_minimum_dropped))
+  bytes.push(flag(gist.has_fall))
+  bytes.push(flag(gist.has_warning))
+  bytes.put_be16(if gist.limit is some(size) { u16(size) } else { 0 })
 }
 
 fn put_sizes(edit bytes: List<u8>, numbers: [Size]) {
@@ -229,9 +252,29 @@ fn read_request(edit fields: cursor.Cursor) -> Request {
 
 fn read_report_part(edit fields: cursor.Cursor) -> ReportPart {
   file_size = read_size(edit fields)
+  gist = read_gist(edit fields)
   text_size = read_size(edit fields)
   offset = read_size(edit fields)
-  ReportPart { file_size, text_size, offset, bytes: fields.bytes(fields.remaining()) }
+  ReportPart { file_size, gist, text_size, offset, bytes: fields.bytes(fields.remaining()) }
+}
+
+fn read_gist(edit fields: cursor.Cursor) -> Gist {
+  is_complete = read_flag(edit fields)
+  is_minimum_dropped = read_flag(edit fields)
+  has_fall = read_flag(edit fields)
+  has_warning = read_flag(edit fields)
+  size = fields.be16()
+  limit = PacketSize.of(size)
+  if limit is none and size != 0 { fail Malformed {} }
+  Gist { is_complete, is_minimum_dropped, has_fall, has_warning, limit }
+}
+
+fn read_flag(edit fields: cursor.Cursor) -> Bool {
+  match fields.u8() {
+    0 => false
+    1 => true
+    else => fail Malformed {}
+  }
 }
 
 fn read_sizes(edit fields: cursor.Cursor) -> List<Size> {

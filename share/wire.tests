@@ -12,12 +12,25 @@ test "a message reads back as it was written" (id: u64, message: Message) {
 }
 
 test "the format, worked by hand" {
-  (message, hex) = each<(Message, Str)>(
+  gist = Gist {
+    is_complete: true,
+    is_minimum_dropped: false,
+    has_fall: true,
+    has_warning: false,
+    limit: 1472,
+  }
+
+  (message, hex) = each<(Message, Text)>(
     (
       :piece(2, 1 << 32, "hi"),
       "04 0000000000000001 0000000000000002 0000000100000000 6869 6579b54a",
     ),
     (:probe(2, 21), "08 0000000000000001 0000000000000002 3b160a4c"),
+    (
+      :report(2, ReportPart { file_size: 3, gist, text_size: 4, offset: 2, bytes: "hi" }),
+      "05 0000000000000001 0000000000000002 0000000000000003 01000100 05c0"
+        + "0000000000000004 0000000000000002 6869 641353d5",
+    ),
     (:ack([2, 258]), "06 0000000000000001 0000000000000002 0000000000000102 b9e7e870"),
   )
   expect codec.hex(encode(1, message)) == hex.replace(" ", "")

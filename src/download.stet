@@ -1,6 +1,6 @@
 // One download, from its first packet to its report. It does no input or output: it's told what was
 // acknowledged and what time it is, and says what to send. Times are counted from its start.
-import /share/wire { PacketSize, Sizes }
+import /share/wire { Gist, PacketSize, Sizes }
 import ./history { Content, History }
 import ./last_check { LastCheck }
 import ./ledger { Span }
@@ -349,6 +349,11 @@ pub fn Download.report(self, now: Duration) -> Report {
 pub fn Download.report_text(self) -> Str {
   some(closing) = @closing else panic("the report is written before any of it is sent")
   closing.text
+}
+
+pub fn Download.report_gist(self) -> Gist {
+  some(closing) = @closing else panic("the report is written before any of it is sent")
+  closing.report.gist()
 }
 
 fn Download.give_up_at(self) -> Duration {

@@ -1,6 +1,6 @@
 // Runs a download over a simulated path, and checks the rules at every packet from outside.
 import random
-import /share/wire { Sizes }
+import /share/wire { Gist, PacketSize, Sizes }
 import ./download { Download }
 import ./report { Report }
 import ./series { Probe }
@@ -118,6 +118,22 @@ fn fills(spans: [(Int, Int)], size: Int) -> Bool {
   reached == size
 }
 
+// What a person would take from the report's text.
+fn gist_of(text: Str) -> Gist {
+  limits = text.split_text("the limit is ")[1..].filter_map(rest => rest.cut(' ').0.to_int())
+  Gist {
+    is_complete: text.starts_with("Download complete."),
+    is_minimum_dropped: text.contains("doesn't get through."),
+    has_fall: text.contains("stopped getting through."),
+    has_warning: text.contains("Warning:"),
+    limit: if limits.last() is some(size) and not text.contains("The search didn't finish.") {
+      PacketSize(size)
+    } else {
+      none
+    },
+  }
+}
+
 pub const usual_sizes = Sizes { minimum: 1200, maximum: 8972 }
 
 pub fn run(path: Path, file_size: Size, sizes: Sizes = usual_sizes) -> Outcome {
@@ -175,6 +191,7 @@ pub fn run(path: Path, file_size: Size, sizes: Sizes = usual_sizes) -> Outcome {
     }
   }
 
+  expect transfer.report_gist() == gist_of(transfer.report_text())
   Outcome {
     report: transfer.report(now),
     largest_piece: pieces.map(((start, end)) => end - start + wire.piece_overhead).max() else 0,

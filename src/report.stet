@@ -1,4 +1,5 @@
 // The text that ends a download, with the evidence for each limit that was found.
+import /share/wire { Gist, PacketSize }
 import ./history { History }
 import ./last_check { Losses, trial_count }
 import ./prober { Finding }
@@ -33,6 +34,24 @@ pub data Report {
   entries: List<Entry>,
   unsettled_limit: Int?,  // the limit at the end, if the search hadn't finished
   losses: Losses?,        // those of the last check, if it was finished
+}
+
+fn Report.last_limit(self) -> PacketSize? {
+  for entry in reverse @entries {
+    if entry.finding is :limit(size, _) { return size }
+  }
+
+  none
+}
+
+pub fn Report.gist(self) -> Gist {
+  Gist {
+    is_complete: @ending == :complete,
+    is_minimum_dropped: @entries.any(entry => entry.finding is :minimum_dropped(_)),
+    has_fall: @entries.any(entry => entry.finding is :fall(_)),
+    has_warning: @losses is some(losses) and losses.needs_warning(),
+    limit: if @unsettled_limit is none { @last_limit() } else { none },
+  }
 }
 
 fn seconds(time: Duration) -> Text { "{time.float_seconds().to_fixed(3)} s" }

@@ -40,9 +40,8 @@ fn fall(size: PacketSize) -> Finding { :fall(struck_out(size)) }
 
 fn limit(size: PacketSize) -> Finding { :limit(size, struck_out(size + 1)) }
 
-// Whether each finding's evidence ends with the line about a busy port.
-fn blames_busy_port(findings: [Finding]) -> List<Bool> {
-  report = Report {
+fn report_of(findings: [Finding]) -> Report {
+  Report {
     ending: :complete,
     file_size: 0,
     acknowledged_bytes: 0,
@@ -53,8 +52,11 @@ fn blames_busy_port(findings: [Finding]) -> List<Bool> {
     unsettled_limit: none,
     losses: none,
   }
+}
 
-  text = report.render()
+// Whether each finding's evidence ends with the line about a busy port.
+fn blames_busy_port(findings: [Finding]) -> List<Bool> {
+  text = report_of(findings).render()
   text.split_text("At 1.500 s")[1..].map(part => part.ends_with("A busy port can do this too.\n"))
 }
 
@@ -66,4 +68,10 @@ test blames_busy_port {
   [fall(8972), fall(4000), limit(5000)]                        => [false, true, false]
   [fall(8972), fall(4000), :minimum_dropped(struck_out(1200))] => [false, false, false]
   [limit(1472), fall(8972), fall(4000)]                        => [false, true, true]
+}
+
+test "the gist has the last limit, but none if the search then didn't finish" {
+  report = report_of([limit(8972), fall(8972), limit(1472), limit(4000)])
+  expect report.gist().limit == 4000 and report.gist().has_fall
+  expect Report { ..report, unsettled_limit: 4000 }.gist().limit is none
 }

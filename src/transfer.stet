@@ -78,6 +78,7 @@ fn report_part(state: Download, span: Span) -> ReportPart {
   text = state.report_text().bytes
   ReportPart {
     file_size: state.file.ledger.size,
+    gist: state.report_gist(),
     text_size: text.size,
     offset: span.start,
     bytes: text[span.start..span.end],

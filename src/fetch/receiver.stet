@@ -1,7 +1,7 @@
 // The caller's side of a download: it asks for a file, and acknowledges what arrives.
 import net
 import tasks
-import /share/wire { Message, ReportPart, Request }
+import /share/wire { Gist, Message, ReportPart, Request }
 import ./reassembly { Piece, Reassembly }
 
 const request_interval = 500ms
@@ -26,7 +26,7 @@ Failure is Shown {
   }
 }
 
-pub data Outcome { report: Text, has_whole_file: Bool }
+pub data Outcome { report: Text, gist: Gist, has_whole_file: Bool }
 
 pub type Receiver {
   socket: net.Socket,
@@ -141,7 +141,11 @@ fn Receiver.add_to_report(edit self, number: Size, part: ReportPart) -> Outcome?
   }
 
   if @report.delivered < part.text_size { return none }
-  Outcome { report: @report_text.utf8_lossy(), has_whole_file: @file.delivered == part.file_size }
+  Outcome {
+    report: @report_text.utf8_lossy(),
+    gist: part.gist,
+    has_whole_file: @file.delivered == part.file_size,
+  }
 }
 
 // Returns the outcome if this message ends the download.

@@ -4,6 +4,14 @@ import /share/wire { Sizes }
 
 with fake_net
 
+const gist = Gist {
+  is_complete: true,
+  is_minimum_dropped: false,
+  has_fall: true,
+  has_warning: false,
+  limit: 1200,
+}
+
 type Pair { server: net.Socket, client: Receiver }
 
 fn connect() -> Pair {
@@ -25,7 +33,7 @@ fn Pair.play(edit self, datagrams: [(u64, Message)], edit written: List<u8>) -> 
 }
 
 fn ending(number: Size, file_size: Size) -> Message {
-  :report(number, ReportPart { file_size, text_size: 4, offset: 0, bytes: "done" })
+  :report(number, ReportPart { file_size, gist, text_size: 4, offset: 0, bytes: "done" })
 }
 
 test "a piece is only acknowledged once there's room to keep it" {
@@ -48,7 +56,7 @@ test "a late large piece may overlap the small ones that replaced it" {
   id = pair.client.id
   pieces: List<Message> = [:piece(3, 4, "ef"), :piece(1, 0, "ab"), :piece(0, 0, "abcde")]
   outcome = pair.play(pieces.map(piece => (id, piece)) + [(id, ending(4, 6))], edit written)
-  expect outcome == Outcome { report: "done", has_whole_file: true } and written == "abcdef"
+  expect outcome == Outcome { report: "done", gist, has_whole_file: true } and written == "abcdef"
 }
 
 test "another download's piece doesn't fill a gap" {
@@ -72,15 +80,21 @@ test "a report's parts are put in order too" {
   parts: List<(u64, Message)> = [(2, "ne"), (0, "do")].map(((offset, text)) => {
     (
       id,
-      Message.report(offset, ReportPart { file_size: 0, text_size: 4, offset, bytes: text.bytes }),
+      Message.report(offset, ReportPart {
+        file_size: 0,
+        gist,
+        text_size: 4,
+        offset,
+        bytes: text.bytes,
+      }),
     )
   })
 
-  expect pair.play(parts, edit written) == Outcome { report: "done", has_whole_file: true }
+  expect pair.play(parts, edit written) == Outcome { report: "done", gist, has_whole_file: true }
 }
 
 test "a report can't grow without limit" {
   var pair = connect()
-  part = ReportPart { file_size: 0, text_size: 1 << 40, offset: max_report_size, bytes: "x" }
+  part = ReportPart { file_size: 0, gist, text_size: 1 << 40, offset: max_report_size, bytes: "x" }
   expect pair.client.handle(:report(0, part), _ => {}) fails Failure.long_report
 }
