@@ -6,5 +6,9 @@ limits src/main.stet
   may read $--root
 
 limits src/fetch/main.stet
-  may connect to $--server
+  // It only connects to --server. But a socket with a chosen port has to be given a numeric address,
+  // and `$--server` would deny the one that a name stands for.
+  may connect to anything
+  only src/fetch/flows may use net.any_host
+  may listen on 0.0.0.0:anything, [::]:anything
   may edit $--out

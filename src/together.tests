@@ -1,7 +1,8 @@
 // Runs the real server and the real client together, on simulated machines.
 import fake_net { Faults, Network }
+import net
 import tasks
-import server/scenarios { CommandResult, host, kill, wait }
+import server/scenarios { CommandResult, checkpoint, host, kill, main_host, wait }
 import ./fetch/main as fetch
 import ./main as server
 
@@ -81,5 +82,33 @@ test "sizes that the protocol doesn't allow are refused" {
   with_server(() => {
     sizes = each("--minimum 511", "--maximum 65508", "--minimum 1400 --maximum 1399")
     expect run_fetch("desk", "big {sizes}").exit_code == 2
+  })
+}
+
+test "a download comes from the port that's asked for, and only prints its report" {
+  with_server(() => {
+    since = checkpoint()
+    number = each(1, 40_000, 65_535)
+    result = run_fetch("desk", "big --source-port {number} --out copy")
+    expect result.exit_code == 0 and host("desk").read_file_bytes("copy") == contents()
+    wait(1s)
+    expect since.output(on: main_host())
+      == "\"big\" to {host("desk").address()}:{number}:\n{result.stdout}\n"
+  })
+}
+
+test "a port that another program has is named, and no other is used" {
+  with_server(() => {
+    since = checkpoint()
+    _holder = host("desk").run_function(() => net.listen_udp("0.0.0.0", 40_000))
+    expect run_fetch("desk", "big --source-port 40000")
+      == CommandResult { exit_code: 1, stderr: "fetch: port 40000 is in use\n" }
+    expect since.output(on: main_host()) == ""
+  })
+}
+
+test "a source port has to be in range" {
+  with_server(() => {
+    expect run_fetch("desk", "big --source-port {each(0, 65_536)}").exit_code == 2
   })
 }

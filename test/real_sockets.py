@@ -132,6 +132,25 @@ def is_copied(name, copy):
     return filecmp.cmp(f"files/{name}", copy, shallow=False)
 
 
+def free_ports(count):
+    """Returns the first of so many in a row, below those that the system hands out."""
+    while True:
+        first = random.randrange(20_000, 30_000)
+        try:
+            for port in range(first, first + count):
+                with socket.socket(socket.AF_INET, socket.SOCK_DGRAM) as holder:
+                    holder.bind(("", port))
+            return first
+        except OSError:
+            pass
+
+
+def served():
+    """The callers of the last server's downloads."""
+    with open("server.log") as log:
+        return re.findall(r'^\S+ to "?(\S+?)"?:$', log.read(), re.MULTILINE)
+
+
 def has_ipv6():
     try:
         socket.socket(socket.AF_INET6, socket.SOCK_DGRAM).bind(("::1", 0))
@@ -215,3 +234,10 @@ if has_ipv6():
         report = finish(start(f"[::1]:{PORT}", "small", "--maximum", "65507"))
         assert limits(report) == [int(mtu.read()) - 48], report
         assert "own system refused to send" in report, report
+
+# A download comes from the port that's asked for, however the server is named.
+for name, host in [("localhost", "127.0.0.1")] + [("[::1]", "[::1]")] * has_ipv6():
+    port = free_ports(1)
+    with server(f"{host}:{PORT}"):
+        report = finish(start(f"{name}:{PORT}", "small", "--source-port", str(port)))
+    assert report.startswith("Download complete.") and served() == [f"{host}:{port}"], served()

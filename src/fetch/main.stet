@@ -1,11 +1,13 @@
-// fetch --server HOST:PORT [--out FILE] [--minimum SIZE] [--maximum SIZE] NAME
+// fetch --server HOST:PORT [--out FILE] [--minimum SIZE] [--maximum SIZE] [--source-port P] NAME
 //
 // Downloads a file from the server, and prints its report on the path between them.
 import cli
 import io
+import net
 import settings
 import sockets
 import /share/wire { PacketSize, Request, Sizes }
+import ./flows { SourcePort }
 import ./receiver { Outcome, Receiver }
 
 // The claims about acknowledgments are on `send`, so nothing may reach the socket around it.
@@ -18,6 +20,7 @@ data Options {
   out: cli.File?,              // where to save the file, which is otherwise thrown away
   minimum: PacketSize = 1200,  // the UDP payload that file data may always travel in
   maximum: PacketSize = 8972,  // the largest UDP payload to try
+  source_port: SourcePort?,    // the local port to download from
 }
 
 Options is cli.Cli { name as "NAME" }
@@ -38,14 +41,13 @@ fn printable(text: Str) -> Text {
   safe
 }
 
-fn download<E>(edit session: Receiver, write: fn([u8]) fails E) {
-  proved require session.is_new()
-
+fn download<E>(socket: net.Socket, request: Request, write: fn([u8]) fails E) {
   // A failure is what stops `io.save_with` from saving part of a file.
   claim if succeeds {
     last Receiver.run returned outcome and outcome.has_whole_file
   }
 
+  var session = Receiver.new(socket, request)
   outcome = session.run(write) catch e {
     session.close()
     fail e
@@ -56,30 +58,32 @@ fn download<E>(edit session: Receiver, write: fn([u8]) fails E) {
   if not outcome.has_whole_file { fail Incomplete {} }
 }
 
-fn run() -> u8 {
-  Options { name, server, out, minimum, maximum } = cli.read<Options>("fetch") catch e {
-    return cli.report(e)
+fn fetch(socket: net.Socket, request: Request, out: Path?) {
+  if out is some(path) {
+    io.save_with(path, write => download(socket, request, write))
+  } else {
+    download(socket, request, _ => {})
   }
+}
 
+fn run() -> u8 {
+  options = cli.read<Options>("fetch") catch e { return cli.report(e) }
+  Options { name, server, out, minimum, maximum, source_port } = options
   if minimum > maximum {
     return cli.report(cli.invalid("fetch", "--minimum is over --maximum"))
   }
 
   if name.size > wire.max_name_size { return cli.report(cli.invalid("fetch", "NAME is too long")) }
 
-  :ok(socket) = Udp.connect(server.host, server.port)
-    else return io.report(1, "fetch: can't reach {server.host}")
-
-  // A small buffer only makes the download slower, so it doesn't matter if the system refuses.
-  _ = Datagrams.set_option(socket, :receive_buffer, :number(4 << 20))
-
   token = List.filled(wire.token_size, u8(0))
-  var session = Receiver.new(socket, Request { token, sizes: Sizes { minimum, maximum }, name })
+  request = Request { token, sizes: Sizes { minimum, maximum }, name }
   {
-    if out is some(file) {
-      io.save_with(file.path(), write => download(edit session, write))
+    if source_port is none {
+      :ok(socket) =
+        Udp.connect(server.host, server.port) else fail flows.Failure.unreachable(server.host)
+      fetch(socket, request, out?.path())
     } else {
-      download(edit session, _ => {})
+      fetch(flows.open(server, [source_port])[0].socket, request, out?.path())
     }
   } catch e {
     return io.report(1, "fetch: {e}")

@@ -29,7 +29,7 @@ Failure is Shown {
 pub data Outcome { report: Text, gist: Gist, has_whole_file: Bool }
 
 pub type Receiver {
-  socket: net.Socket,
+  socket: read net.Socket,
   id: u64,
   request: Request,
   heard_at: MonotonicTime,
@@ -74,8 +74,11 @@ spec fn Receiver.is_sound(self) -> Bool { @file.is_sound() and @report.is_sound(
 
 pub spec fn Receiver.is_new(self) -> Bool { @is_sound() and @received == [] and @file.output == [] }
 
-pub fn Receiver.new(take socket: net.Socket, take request: Request) -> Receiver {
+pub fn Receiver.new(socket: net.Socket, take request: Request) -> Receiver {
   claim result.is_new()
+
+  // A small buffer only makes the download slower, so it doesn't matter if the system refuses.
+  _ = Datagrams.set_option(socket, :receive_buffer, :number(4 << 20))
 
   id = Random.bytes(8).be64(0) else panic("eight bytes make a number")
   Receiver { socket, id, request, heard_at: Clock.monotonic() }

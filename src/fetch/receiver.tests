@@ -12,15 +12,20 @@ const gist = Gist {
   limit: 1200,
 }
 
-type Pair { server: net.Socket, client: Receiver }
+type Ends { server: net.Socket, client: net.Socket }
+type Pair { server: read net.Socket, client: Receiver }
 
-fn connect() -> Pair {
+fn connect() -> Ends {
   fake_net.Network.set_faults(fake_net.no_faults)
   :ok(server) = Udp.listen("127.0.0.1", 8090) else panic("the port is free")
-  :ok(socket) = Udp.connect("127.0.0.1", 8090) else panic("the server is listening")
+  :ok(client) = Udp.connect("127.0.0.1", 8090) else panic("the server is listening")
+  Ends { server, client }
+}
+
+fn Ends.begin(self) -> Pair {
   token = List.filled(wire.token_size, u8(0))
   request = Request { token, sizes: Sizes { minimum: 1200, maximum: 1200 }, name: "file" }
-  Pair { server, client: Receiver.new(socket, request) }
+  Pair { server: @server, client: Receiver.new(@client, request) }
 }
 
 // Sends these datagrams to the client, and then lets it run.
@@ -37,7 +42,8 @@ fn ending(number: Size, file_size: Size) -> Message {
 }
 
 test "a piece is only acknowledged once there's room to keep it" {
-  var pair = connect()
+  ends = connect()
+  var pair = ends.begin()
   megabyte = List.filled(1 << 20, u8(0))
   for index in 1..=64 {
     _ = pair.client.handle(:piece(index, index << 20, megabyte), _ => {})
@@ -52,7 +58,8 @@ test "a piece is only acknowledged once there's room to keep it" {
 }
 
 test "a late large piece may overlap the small ones that replaced it" {
-  var pair = connect(), written = List<u8>()
+  ends = connect()
+  var pair = ends.begin(), written = List<u8>()
   id = pair.client.id
   pieces: List<Message> = [:piece(3, 4, "ef"), :piece(1, 0, "ab"), :piece(0, 0, "abcde")]
   outcome = pair.play(pieces.map(piece => (id, piece)) + [(id, ending(4, 6))], edit written)
@@ -60,7 +67,8 @@ test "a late large piece may overlap the small ones that replaced it" {
 }
 
 test "another download's piece doesn't fill a gap" {
-  var pair = connect(), written = List<u8>()
+  ends = connect()
+  var pair = ends.begin(), written = List<u8>()
   id = pair.client.id
   outcome = pair.play(
     [
@@ -75,7 +83,8 @@ test "another download's piece doesn't fill a gap" {
 }
 
 test "a report's parts are put in order too" {
-  var pair = connect(), written = List<u8>()
+  ends = connect()
+  var pair = ends.begin(), written = List<u8>()
   id = pair.client.id
   parts: List<(u64, Message)> = [(2, "ne"), (0, "do")].map(((offset, text)) => {
     (
@@ -94,7 +103,8 @@ test "a report's parts are put in order too" {
 }
 
 test "a report can't grow without limit" {
-  var pair = connect()
+  ends = connect()
+  var pair = ends.begin()
   part = ReportPart { file_size: 0, gist, text_size: 1 << 40, offset: max_report_size, bytes: "x" }
   expect pair.client.handle(:report(0, part), _ => {}) fails Failure.long_report
 }

@@ -1,0 +1,72 @@
+// Opens sockets on known local ports. A flow's addresses and ports pick its member of a bundle.
+import addr { Addr }
+import net
+import settings
+import sockets { SocketError }
+
+pub type SourcePort = Int where 1 <= it <= 65_535
+
+// The port is held for as long as this is, so nothing else can take it between two downloads.
+pub type Flow { pub readonly port: SourcePort, pub readonly socket: net.Socket }
+
+pub type Failure = unreachable(net.Host) | no_port(wanted: SourcePort?, reason: SocketError)
+
+Failure is Shown {
+  fn text(self) -> LogLine {
+    match self {
+      :unreachable(host) => "can't reach {host}"
+      :no_port(some(number), :in_use) => "port {number} is in use"
+      :no_port(some(number), reason) => "can't use port {number}: {reason}"
+      :no_port(none, reason) => "can't get a local port: {reason}"
+    }
+  }
+}
+
+fn new_socket(address: Addr) -> Datagrams.open {
+  Datagrams.open(if address is :v4(_) { :ipv4 } else { :ipv6 })
+}
+
+// This sends nothing. A socket that's already bound can't be connected by name.
+fn connect(socket: net.Socket, address: Addr, server: settings.Peer) -> Bool {
+  Datagrams.connect(socket, net.any_host("{address}"), server.port) is :done
+}
+
+// The first of the server's addresses that there's a route to.
+fn find_address(server: settings.Peer) -> Addr? {
+  :ok(addresses) = Dns.lookup(server.host) else return none
+  for address in addresses {
+    if new_socket(address) is :ok(socket) and connect(socket, address, server) { return address }
+  }
+
+  none
+}
+
+fn bind(address: Addr, wanted: SourcePort?) -> Flow {
+  socket = match new_socket(address) {
+    :ok(socket) => socket
+    :failed(reason) => fail Failure.no_port(wanted, reason)
+  }
+
+  number = net.Port.of(wanted else 0) else panic("a source port is in range")
+  bound = if address is :v4(_) {
+    Datagrams.bind(socket, "0.0.0.0", number)
+  } else {
+    Datagrams.bind(socket, "::", number)
+  }
+
+  if bound is :failed(reason) { fail Failure.no_port(wanted, reason) }
+  Flow { port: LocalPort.of_socket(socket) else panic("a bound socket has a port"), socket }
+}
+
+// Opens a flow from each of these ports, all to one address. The system chooses where there's none.
+pub fn open(server: settings.Peer, ports: [SourcePort?]) -> List<Flow> {
+  address = find_address(server) else fail Failure.unreachable(server.host)
+  var flows = List<Flow>()
+  for wanted in ports {
+    flow = bind(address, wanted)
+    if not connect(flow.socket, address, server) { fail Failure.unreachable(server.host) }
+    flows.push(flow)
+  }
+
+  flows
+}
