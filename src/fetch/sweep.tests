@@ -1,0 +1,58 @@
+import /share/wire { Gist }
+
+fn clean(limit: PacketSize) -> Gist {
+  Gist { is_complete: true, is_minimum_dropped: false, has_fall: false, has_warning: false, limit }
+}
+
+// The flows' ports count from 1.
+fn sweep_of(gists: [Gist?], expected: PacketSize? = none) -> Sweep {
+  Sweep.new(List.filled_by(gists.size, at => Look { port: at + 1, gist: gists[at] }), expected)
+}
+
+test "a download gets the first verdict that applies" {
+  troubled = Gist { ..clean(1472), has_fall: true, has_warning: true }
+  sweep = sweep_of([
+    none,
+    Gist { ..troubled, is_minimum_dropped: true, limit: none },
+    Gist { ..clean(8972), is_complete: false },
+    Gist { ..troubled, limit: none },
+    troubled,
+    Gist { ..troubled, limit: 8972 },
+    Gist { ..clean(8972), has_warning: true },
+    clean(8972),
+  ])
+  expect sweep.summary() == """
+    Port 1: failed.
+    Port 2: failed.
+    Port 3: failed.
+    Port 4: unsettled.
+    Port 5: low, limit 1472.
+    Port 6: fell, limit 8972.
+    Port 7: lossy, limit 8972.
+    Port 8: ok, limit 8972.
+    Flows ok: 1 of 8.
+    """
+}
+
+test "the target is the highest limit, even of a flow that fell or is lossy, but not one that failed" {
+  (other, target) = each(
+    (clean(1400), 1472),
+    (clean(8972), 8972),
+    (Gist { ..clean(8972), has_fall: true }, 8972),
+    (Gist { ..clean(8972), has_warning: true }, 8972),
+    (Gist { ..clean(8972), is_minimum_dropped: true }, 1472),
+    (Gist { ..clean(8972), is_complete: false }, 1472),
+  )
+  expect sweep_of([clean(1472), other]).target == target
+  expect sweep_of([other, clean(1472)]).target == target
+}
+
+test "an expected size is the target, though a flow carries more" {
+  expect sweep_of([clean(1472), clean(8972)], 1472).is_all_ok()
+  expect not sweep_of([clean(1472), clean(8972)], 1473).is_all_ok()
+}
+
+test "a sweep that found no limit isn't ok" {
+  sweep = sweep_of([none, Gist { ..clean(1472), limit: none }])
+  expect not sweep.is_all_ok() and sweep.summary().ends_with("Flows ok: 0 of 2.")
+}

@@ -1,0 +1,42 @@
+// What one download of a sweep shows about its flow.
+import /share/wire { Gist, PacketSize }
+import ./flows { SourcePort }
+
+// One download. It has no gist if the whole file or the report didn't arrive.
+pub data Look { port: SourcePort, gist: Gist? }
+
+pub type Verdict =
+  | failed
+  | unsettled
+  | low(limit: PacketSize)
+  | fell(limit: PacketSize)
+  | lossy(limit: PacketSize)
+  | ok(limit: PacketSize)
+
+// With no target, no limit is low.
+pub fn Look.verdict(self, target: PacketSize?) -> Verdict {
+  gist = @gist else return :failed
+  if not gist.is_complete or gist.is_minimum_dropped { return :failed }
+  limit = gist.limit else return :unsettled
+  if target is some(size) and limit < size { return :low(limit) }
+  if gist.has_fall { return :fell(limit) }
+  if gist.has_warning { :lossy(limit) } else { :ok(limit) }
+}
+
+pub fn Verdict.limit(self) -> PacketSize? {
+  match self {
+    :failed | :unsettled => none
+    :low(limit) | :fell(limit) | :lossy(limit) | :ok(limit) => limit
+  }
+}
+
+pub fn Verdict.describe(self) -> Text {
+  match self {
+    :failed => "failed"
+    :unsettled => "unsettled"
+    :low(limit) => "low, limit {limit}"
+    :fell(limit) => "fell, limit {limit}"
+    :lossy(limit) => "lossy, limit {limit}"
+    :ok(limit) => "ok, limit {limit}"
+  }
+}
