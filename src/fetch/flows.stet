@@ -4,7 +4,10 @@ import net
 import settings
 import sockets { SocketError }
 
-pub type SourcePort = Int where 1 <= it <= 65_535
+pub const highest_port = 65_535
+
+pub type SourcePort = Int where 1 <= it <= highest_port
+pub type FlowCount = Int where 1 <= it <= 256
 
 // The port is held for as long as this is, so nothing else can take it between two downloads.
 pub type Flow { pub readonly port: SourcePort, pub readonly socket: net.Socket }
@@ -58,12 +61,15 @@ fn bind(address: Addr, wanted: SourcePort?) -> Flow {
   Flow { port: LocalPort.of_socket(socket) else panic("a bound socket has a port"), socket }
 }
 
-// Opens a flow from each of these ports, all to one address. The system chooses where there's none.
-pub fn open(server: settings.Peer, ports: [SourcePort?]) -> List<Flow> {
+// Opens flows from `first` and the ports after it, or else from the system's choice. A name may
+// stand for several addresses, but they all go to one.
+pub fn open(server: settings.Peer, first: SourcePort?, count: FlowCount) -> List<Flow> {
+  require if first is some(number) { number + count - 1 <= highest_port }
+
   address = find_address(server) else fail Failure.unreachable(server.host)
   var flows = List<Flow>()
-  for wanted in ports {
-    flow = bind(address, wanted)
+  for index in 0..count {
+    flow = bind(address, first.map(number => SourcePort(number + index)))
     if not connect(flow.socket, address, server) { fail Failure.unreachable(server.host) }
     flows.push(flow)
   }

@@ -1,14 +1,19 @@
-// fetch --server HOST:PORT [--out FILE] [--minimum SIZE] [--maximum SIZE] [--source-port P] NAME
+// fetch --server HOST:PORT [--out FILE] [--minimum SIZE] [--maximum SIZE]
+//       [--source-port P] [--flows N] [--expect SIZE] NAME
 //
-// Downloads a file from the server, and prints its report on the path between them.
+// Downloads a file from the server, and prints its report on the path between them. A sweep
+// does that from several ports, to find the one bad link in a bundle.
 import cli
 import io
 import net
 import settings
 import sockets
-import /share/wire { PacketSize, Request, Sizes }
-import ./flows { SourcePort }
-import ./receiver { Outcome, Receiver }
+import tasks
+import /share/wire { Gist, PacketSize, Request, Sizes }
+import ./flows { Flow, FlowCount, SourcePort }
+import ./receiver { Receiver }
+import ./sweep { Sweep }
+import ./verdict { Look }
 
 // The claims about acknowledgments are on `send`, so nothing may reach the socket around it.
 claim never uses Udp.write except [Receiver.send]
@@ -20,10 +25,32 @@ data Options {
   out: cli.File?,              // where to save the file, which is otherwise thrown away
   minimum: PacketSize = 1200,  // the UDP payload that file data may always travel in
   maximum: PacketSize = 8972,  // the largest UDP payload to try
-  source_port: SourcePort?,    // the local port to download from
+  source_port: SourcePort?,    // the local port to download from, or a sweep's first
+  flow_count: FlowCount?,      // sweep: download this many times, each from a different port
+  expected: PacketSize?,       // sweep: the limit that every flow should reach
 }
 
-Options is cli.Cli { name as "NAME" }
+Options is cli.Cli {
+  name as "NAME",
+  source_port as "--source-port P",
+  flow_count as "--flows N",
+  expected as "--expect SIZE"
+}
+
+fn Options.mistake(self) -> LogLine? {
+  if @minimum > @maximum { return "--minimum is over --maximum" }
+  if @name.size > wire.max_name_size { return "NAME is too long" }
+  if @expected is some(size) and not (@minimum <= size <= @maximum) {
+    return "--expect has to be from --minimum to --maximum"
+  }
+
+  count = @flow_count else 1
+  if @source_port is some(first) and first + count - 1 > flows.highest_port {
+    return "the flows' ports would pass 65535"
+  }
+
+  if count > 1 and @out is not none { "--out needs a single flow" } else { none }
+}
 
 data Incomplete {}
 
@@ -41,7 +68,13 @@ fn printable(text: Str) -> Text {
   safe
 }
 
-fn download<E>(socket: net.Socket, request: Request, write: fn([u8]) fails E) {
+// Prints the heading with the report, once that has come.
+fn download<E>(
+  socket: net.Socket,
+  request: Request,
+  heading: Str,
+  write: fn([u8]) fails E,
+) -> Gist {
   // A failure is what stops `io.save_with` from saving part of a file.
   claim if succeeds {
     last Receiver.run returned outcome and outcome.has_whole_file
@@ -54,36 +87,70 @@ fn download<E>(socket: net.Socket, request: Request, write: fn([u8]) fails E) {
   }
 
   session.close()
-  Console.print(printable(outcome.report).trim_end())
+  Console.print(heading + printable(outcome.report).trim_end())
   if not outcome.has_whole_file { fail Incomplete {} }
+  outcome.gist
 }
 
-fn fetch(socket: net.Socket, request: Request, out: Path?) {
-  if out is some(path) {
-    io.save_with(path, write => download(socket, request, write))
-  } else {
-    download(socket, request, _ => {})
+fn fetch(socket: net.Socket, request: Request, out: Path?, heading: Str = "") -> Gist {
+  path = out else return download(socket, request, heading, _ => {})
+  var gist: Gist? = none
+  io.save_with(path, write => { gist = download(socket, request, heading, write) })
+  gist else panic("a file is only saved after its download")
+}
+
+// Only fails with what stops the whole sweep.
+fn look_at(flow: Flow, request: Request, out: Path?) -> Look {
+  heading = "From port {flow.port}:\n"
+  gist = fetch(flow.socket, request, out, heading) catch e {
+    match e {
+      Incomplete(_) => {}
+      receiver.Failure(reason) if reason is :silent | :long_report => {
+        Console.print("{heading}No report: {reason}.")
+      }
+      else => fail e
+    }
+
+    return Look { port: flow.port, gist: none }
   }
+
+  Look { port: flow.port, gist }
+}
+
+fn run_sweep(all: [Flow], request: Request, expected: PacketSize?, out: Path?) -> u8 {
+  var first = List<Look>()
+  for flow in all { first.push(look_at(flow, request, out)) }
+  sweep = Sweep.new(first, expected)
+
+  // A signal may have come too late to stop the last download.
+  if tasks.is_canceled() { fail receiver.Failure.interrupted }
+  Console.print(sweep.summary())
+  if sweep.is_all_ok() { 0 } else { 3 }
 }
 
 fn run() -> u8 {
   options = cli.read<Options>("fetch") catch e { return cli.report(e) }
-  Options { name, server, out, minimum, maximum, source_port } = options
-  if minimum > maximum {
-    return cli.report(cli.invalid("fetch", "--minimum is over --maximum"))
-  }
+  if options.mistake() is some(mistake) { return cli.report(cli.invalid("fetch", mistake)) }
 
-  if name.size > wire.max_name_size { return cli.report(cli.invalid("fetch", "NAME is too long")) }
-
+  Options { name, server, out, minimum, maximum, source_port, flow_count, expected } = options
   token = List.filled(wire.token_size, u8(0))
   request = Request { token, sizes: Sizes { minimum, maximum }, name }
   {
-    if source_port is none {
+    if flow_count is not none or expected is not none {
+      return run_sweep(
+        flows.open(server, source_port, flow_count else 1),
+        request,
+        expected,
+        out?.path(),
+      )
+    }
+
+    if source_port is not none {
+      _ = fetch(flows.open(server, source_port, 1)[0].socket, request, out?.path())
+    } else {
       :ok(socket) =
         Udp.connect(server.host, server.port) else fail flows.Failure.unreachable(server.host)
-      fetch(socket, request, out?.path())
-    } else {
-      fetch(flows.open(server, [source_port])[0].socket, request, out?.path())
+      _ = fetch(socket, request, out?.path())
     }
   } catch e {
     return io.report(1, "fetch: {e}")

@@ -1,0 +1,257 @@
+// Runs sweeps of the real client against the real server, through a relay that plays a bundle.
+import fake_net { Network }
+import net
+import tasks
+import server/scenarios { CommandResult, checkpoint, host, kill, main_host, wait }
+import /share/wire
+import ./fetch/main as fetch
+import ./main as server
+
+with scenarios
+
+fn contents(size: Size) -> List<u8> { List.filled_by(size, at => u8(at % 251)) }
+
+fn with_server(size: Size = 100_000, scenario: fn()) {
+  scenarios.run(
+    server.main,
+    settings: ["--listen", "0.0.0.0:8090", "--root", "files"],
+    files: [("files/file", contents(size))],
+    other_programs: _ => fetch.main(),
+    () => {
+      Network.set_faults(fake_net.no_faults)
+      scenario()
+    },
+  )
+}
+
+fn run_fetch(arguments: Str) -> CommandResult {
+  host("desk").run_command("--server server:8090 {arguments}", program: "fetch")
+}
+
+// A datagram from the server. Downloads count from 0, in the order that they began.
+type Packet { port: Int, download: Int, size: Int, is_probe: Bool }
+
+fn port_of(peer: net.Peer) -> Int { peer.endpoint()?.port else panic("a sender has a port") }
+
+fn relay(carries: fn(Packet) -> Bool) {
+  socket = net.listen_udp("0.0.0.0", 7070) catch _ { panic("the port is free") }
+  var callers = List<(u64, net.Peer)>()
+  loop {
+    var bytes = List<u8>()
+    :ok(size, sender) = Udp.receive(socket, edit bytes, wire.largest_size) else return
+    wire.Datagram { id, message } = wire.decode(bytes) else panic("nothing is damaged")
+    if port_of(sender) != 8090 {
+      callers.push_unique((id, sender))
+      _ = Udp.send(socket, "server", 8090, bytes)
+    } else if callers.find_where(caller => caller.0 == id) is some(download) {
+      caller = callers[download].1
+      if carries(Packet {
+        port: port_of(caller),
+        download,
+        size,
+        is_probe: message is :probe(_, _),
+      }) {
+        _ = Udp.reply(socket, caller, bytes)
+      }
+    }
+  }
+}
+
+fn sweep(arguments: Str, carries: fn(Packet) -> Bool) -> CommandResult {
+  desk = host("desk").start_command("--server relay:7070 file {arguments}", program: "fetch")
+  tasks.cancel_when(
+    () => host("relay").run_function(() => relay(carries)),
+    () => { _ = desk.wait_for_exit(1h) },
+  )
+  exit_code = desk.exit_code() else panic("the sweep has ended")
+  CommandResult { exit_code, stdout: desk.stdout(), stderr: desk.stderr() }
+}
+
+// The lines from the first that begins with "Port" to the end.
+fn summary(result: CommandResult) -> Text {
+  result.stdout.cut_text("\nPort ").1.map(rest => "Port {rest.trim_end()}") else ""
+}
+
+// The number after each place where this text is.
+fn ports_after(text: Str, start: Str) -> List<Int> {
+  text.split_text(start)[1..].filter_map(rest => rest.cut(':').0.to_int())
+}
+
+test "each flow has a port and a report of its own" {
+  with_server(() => {
+    since = checkpoint()
+    has_source_port = each(true, false)
+    result = run_fetch(
+      if has_source_port { "file --flows 3 --source-port 40000" } else { "file --flows 3" }
+    )
+    wait(1s)
+    served = since.output(on: main_host())
+    ports = ports_after(served, " to {host("desk").address()}:")
+    expect Set.of(ports).size == 3 and (ports == [40_000, 40_001, 40_002] or not has_source_port)
+
+    reports =
+      served.replace("\"file\" to {host("desk").address()}:", "From port ").replace("\n\n", "\n")
+    lines = ports.map(number => "Port {number}: ok, limit 8972.\n")
+    expect result == CommandResult { stdout: "{reports}{lines.join("")}Flows ok: 3 of 3.\n" }
+  })
+}
+
+test "flows that all have one limit are ok, unless more is expected" {
+  with_server(() => {
+    (option, verdict, ok_count, exit_code) = each(
+      ("", "ok", 2, 0),
+      ("--expect 1472", "ok", 2, 0),
+      ("--expect 1400", "ok", 2, 0),
+      ("--expect 1473", "low", 0, 3),
+    )
+    result = sweep("--flows 2 --source-port 40000 {option}", packet => packet.size <= 1472)
+    expect result.exit_code == exit_code and summary(result) == """
+      Port 40000: {verdict}, limit 1472.
+      Port 40001: {verdict}, limit 1472.
+      Flows ok: {ok_count} of 2.
+      """
+  })
+}
+
+test "a flow that shrinks isn't ok, but its file is saved" {
+  with_server(10_000_000, () => {
+    (expected, verdict) = each((1472, "fell"), (8972, "low"))
+    var carried = 0
+    result = sweep("--expect {expected} --source-port 40000 --out copy", packet => {
+      carried += packet.size
+      packet.size <= 1472 or carried < 5_000_000
+    })
+
+    expect result.stdout.contains("the limit is 8972 bytes")
+    expect summary(result) == "Port 40000: {verdict}, limit 1472.\nFlows ok: 0 of 1."
+    expect result.exit_code == 3 and host("desk").read_file_bytes("copy") == contents(10_000_000)
+  })
+}
+
+test "a flow that drops the minimum has failed, and only a whole file is saved" {
+  (size, ending, saved) = each<(Size, Str, Text?)>(
+    (0, "complete.", ""),
+    (100_000, "stopped, since the path drops even the agreed minimum.", none),
+  )
+  with_server(size, () => {
+    result = sweep("--expect 1200 --source-port 40000 --out copy", packet => packet.size <= 1100)
+    expect result.stdout.starts_with("From port 40000:\nDownload {ending}\n")
+    expect result.exit_code == 3 and summary(result) == "Port 40000: failed.\nFlows ok: 0 of 1."
+    expect host("desk").read_file("copy") == saved
+  })
+}
+
+test "a flow with no report has the reason in its place" {
+  with_server(() => {
+    expect sweep("--flows 1 --source-port 40000", _ => false) == CommandResult {
+      exit_code: 3,
+      stdout: """
+        From port 40000:
+        No report: nothing came from the server for 30s.
+        Port 40000: failed.
+        Flows ok: 0 of 1.
+
+        """,
+    }
+  })
+}
+
+test "a search that didn't finish is unsettled, though it had named a limit" {
+  with_server(1_000_000, () => {
+    // From halfway through, only one packet of each trial arrives, so no review can end.
+    var carried = 0, probes = 0
+    result = sweep("--expect 1200 --source-port 40000", packet => {
+      carried += packet.size
+      if packet.is_probe { probes += 1 }
+      carried < 500_000 or not packet.is_probe or probes % 3 == 1
+    })
+
+    expect result.stdout.contains("the limit is 8972") and result.stdout.contains("didn't finish.")
+    expect result.exit_code == 3 and summary(result) == "Port 40000: unsettled.\nFlows ok: 0 of 1."
+  })
+}
+
+test "bad options send nothing" {
+  with_server(() => {
+    options = each(
+      "--flows 0",
+      "--flows 257",
+      "--source-port 0",
+      "--flows 2 --source-port 65535",
+      "--expect 1199",
+      "--expect 8973",
+      "--minimum 1300 --expect 1299",
+      "--maximum 1300 --expect 1301",
+      "--flows 2 --out copy",
+    )
+    result = run_fetch("file {options}")
+    expect result.exit_code == 2 and result.stdout == "" and Udp.write never called
+  })
+}
+
+test "options at the ends of their ranges are taken" {
+  with_server(() => {
+    options = each(
+      "--flows 2 --source-port 65534",
+      "--flows 1 --source-port 65535 --out copy",
+      "--maximum 9000 --expect 9000",
+      "--minimum 512 --expect 512",
+    )
+    expect run_fetch("file {options}").exit_code == 0
+  })
+}
+
+test "a refusal stops a sweep" {
+  with_server(() => {
+    expect run_fetch("missing --flows 3")
+      == CommandResult { exit_code: 1, stderr: "fetch: there's no such file\n" }
+    sent = Udp.reply.calls.filter_map(call => wire.decode(call.args.bytes)?.message)
+    expect sent.count(message => message is :refusal(_)) == 1
+  })
+}
+
+test "a port that can't be had stops a sweep before it begins" {
+  with_server(() => {
+    _holder = host("desk").run_function(() => net.listen_udp("0.0.0.0", 40_001))
+    expect run_fetch("file --flows 3 --source-port 40000")
+      == CommandResult { exit_code: 1, stderr: "fetch: port 40001 is in use\n" }
+  })
+}
+
+test "a sweep stops with no summary once nothing is listening" {
+  with_server(() => {
+    (result, _) = tasks.all(
+      () => run_fetch("file --flows 3 --source-port 40000"),
+      () => {
+        wait(3s)
+        kill()
+      },
+    )
+    expect result.exit_code == 1
+      and result.stderr == "fetch: nothing is listening at that address\n"
+    expect ports_after(result.stdout, "From port ") == [40_000, 40_001] and summary(result) == ""
+  })
+}
+
+test "Ctrl-C ends the whole sweep, and tells the server" {
+  with_server(() => {
+    since = checkpoint()
+    desk = host("desk").start_command("--server server:8090 file --flows 3", program: "fetch")
+    wait(3s)
+    desk.signal(:int)
+    expect desk.wait_for_exit(1s) == 130
+      and desk.stderr() == "fetch: the download was interrupted\n"
+    expect desk.stdout().count("From port") == 1 and not desk.stdout().contains("Flows ok")
+    wait(1s)
+    served = since.output(on: main_host())
+    expect served.count("Download ") == 2 and served.contains("Download stopped early.")
+  })
+}
+
+test "sweeps that run at once keep to their own ports" {
+  with_server(() => {
+    results = tasks.map_index(3, _ => run_fetch("file --flows 2"))
+    expect results.all(result => result.exit_code == 0)
+    expect Set.of(results.flat_map(result => ports_after(result.stdout, "From port "))).size == 6
+  })
+}
