@@ -96,6 +96,94 @@ test "each flow has a port and a report of its own" {
   })
 }
 
+test "the ports that are bad twice are named" {
+  with_server(() => {
+    result = sweep("--flows 3 --source-port 40000", packet => {
+      packet.port == 40_000 or (packet.port == 40_001 and packet.size <= 1472)
+    })
+
+    expect ports_after(result.stdout, "From port ")
+      == [40_000, 40_001, 40_002, 40_001, 40_002, 40_000]
+    expect result.exit_code == 3 and summary(result) == """
+      Port 40000: ok, limit 8972.
+      Port 40001: low, limit 1472.
+      Port 40002: failed.
+      Port 40001 again: low, limit 1472.
+      Port 40002 again: failed.
+      Port 40000 again: ok, limit 8972.
+      Flows ok: 1 of 3.
+      Bad twice, while port 40000 stayed ok: 40001, 40002.
+      """
+  })
+}
+
+test "the second look is from the very ports that the system chose" {
+  with_server(() => {
+    var seen = List<Int>()
+    result = sweep("--flows 3", packet => {
+      if packet.download == seen.size { seen.push(packet.port) }
+      packet.port != seen[0] or packet.size <= 1472
+    })
+
+    expect seen[3..] == seen[..2] and ports_after(result.stdout, "From port ") == seen
+    expect result.exit_code == 3
+    expect summary(result).ends_with("Bad twice, while port {seen[1]} stayed ok: {seen[0]}.")
+  })
+}
+
+test "no port is blamed if the whole path shrank" {
+  with_server(() => {
+    result =
+      sweep("--flows 3 --source-port 40000", packet => packet.download == 0 or packet.size <= 1472)
+    expect result.exit_code == 3 and summary(result) == """
+      Port 40000: ok, limit 8972.
+      Port 40001: low, limit 1472.
+      Port 40002: low, limit 1472.
+      Port 40001 again: low, limit 1472.
+      Port 40002 again: low, limit 1472.
+      Port 40000 again: low, limit 1472.
+      Flows ok: 1 of 3.
+      The fault didn't follow the flow.
+      """
+  })
+}
+
+test "no port is blamed for a fault that passed, but the sweep isn't ok" {
+  with_server(() => {
+    result =
+      sweep("--flows 3 --source-port 40000", packet => packet.download != 1 or packet.size <= 1472)
+    expect result.exit_code == 3 and summary(result) == """
+      Port 40000: ok, limit 8972.
+      Port 40001: low, limit 1472.
+      Port 40002: ok, limit 8972.
+      Port 40001 again: ok, limit 8972.
+      Port 40000 again: ok, limit 8972.
+      Flows ok: 2 of 3.
+      The fault didn't follow the flow.
+      """
+  })
+}
+
+test "a flow that drops every second large packet is lossy" {
+  with_server(() => {
+    var large = 0
+    result = sweep("--flows 2 --source-port 40000", packet => {
+      if packet.port != 40_001 or packet.size <= 1472 { return true }
+      large += 1
+      large % 2 == 1
+    })
+
+    expect result.exit_code == 3 and summary(result) == """
+      Port 40000: ok, limit 8972.
+      Port 40001: lossy, limit 8972.
+      Port 40001 again: lossy, limit 8972.
+      Port 40000 again: ok, limit 8972.
+      Flows ok: 1 of 2.
+      Bad twice, while port 40000 stayed ok: 40001.
+      """
+  })
+}
+
 test "flows that all have one limit are ok, unless more is expected" {
   with_server(() => {
     (option, verdict, ok_count, exit_code) = each(

@@ -39,8 +39,11 @@ def server(address):
 
 
 @contextmanager
-def relay(carries, loss):
-    """`carries(datagram, n)` says whether the server's datagram passes, once n bytes have."""
+def relay(carries, loss, only_port=None):
+    """`carries(datagram, n)` says whether the server's datagram passes, once n bytes have.
+
+    With `only_port`, the caller's other ports have a clean path.
+    """
     front, back = (socket.socket(socket.AF_INET, socket.SOCK_DGRAM) for _ in range(2))
     front.bind(("127.0.0.1", 0))
     back.connect(("127.0.0.1", PORT))
@@ -56,7 +59,7 @@ def relay(carries, loss):
                 if ready is front:
                     caller = sender
                     back.send(datagram)
-                elif carries(datagram, sent):
+                elif only_port not in (None, caller[1]) or carries(datagram, sent):
                     sent += len(datagram)
                     front.sendto(datagram, caller)
 
@@ -206,6 +209,20 @@ with server(ADDRESS):
     assert not os.path.exists("mixed")
 
     finish(start(ADDRESS, "link"), exit_code=1)
+
+    # A sweep finds the one flow whose link drops big packets.
+    good = free_ports(2)
+    sweep = ["small", "--flows", "2", "--source-port", str(good)]
+    with relay(link(lambda sent: 1472), loss=0, only_port=good + 1) as address:
+        report = finish(start(address, *sweep), exit_code=3)
+    assert report.endswith(f"Bad twice, while port {good} stayed ok: {good + 1}.\n"), report
+
+    # It doesn't share a port, even with a program that's willing to.
+    with socket.socket(socket.AF_INET, socket.SOCK_DGRAM) as holder:
+        holder.setsockopt(socket.SOL_SOCKET, socket.SO_REUSEADDR, 1)
+        holder.setsockopt(socket.SOL_SOCKET, socket.SO_REUSEPORT, 1)
+        holder.bind(("127.0.0.1", good + 1))
+        assert finish(start(ADDRESS, *sweep), exit_code=1) == ""
 
     # A client that's told to stop leaves no part of the file behind.
     for number in [signal.SIGINT, signal.SIGTERM, signal.SIGHUP]:

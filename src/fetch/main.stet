@@ -120,7 +120,8 @@ fn look_at(flow: Flow, request: Request, out: Path?) -> Look {
 fn run_sweep(all: [Flow], request: Request, expected: PacketSize?, out: Path?) -> u8 {
   var first = List<Look>()
   for flow in all { first.push(look_at(flow, request, out)) }
-  sweep = Sweep.new(first, expected)
+  var sweep = Sweep.new(first, expected)
+  for at in sweep.second_look() { sweep.add_again(look_at(all[at], request, out)) }
 
   // A signal may have come too late to stop the last download.
   if tasks.is_canceled() { fail receiver.Failure.interrupted }

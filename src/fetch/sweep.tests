@@ -56,3 +56,31 @@ test "a sweep that found no limit isn't ok" {
   sweep = sweep_of([none, Gist { ..clean(1472), limit: none }])
   expect not sweep.is_all_ok() and sweep.summary().ends_with("Flows ok: 0 of 2.")
 }
+
+// The end of the summary, where the second look finds these limits.
+fn last_line(first: [PacketSize], again: [PacketSize]) -> Text {
+  var sweep = sweep_of(first.map(limit => some(clean(limit))))
+  places = sweep.second_look()
+  expect places.size == again.size
+  for index, at in places {
+    sweep.add_again(Look { port: at + 1, gist: clean(again[index]) })
+  }
+
+  sweep.summary().lines().last() else panic("a summary has lines")
+}
+
+test last_line {
+  [1472, 1472], []                             => "Flows ok: 2 of 2."
+  [1400, 1472, 1472, 1400], [1400, 1400, 1472] => "Bad twice, while port 2 stayed ok: 1, 4."
+  [1400, 1472, 1472, 1400], [1472, 1400, 1472] => "Bad twice, while port 2 stayed ok: 4."
+  [1400, 1472], [1472, 1472]                   => "The fault didn't follow the flow."
+  [1400, 1472], [1400, 1400]                   => "The fault didn't follow the flow."
+  [1400, 1472], [1472, 1400]                   => "The fault didn't follow the flow."
+}
+
+test "a larger limit in the second look doesn't move the target" {
+  expect last_line([1400, 1472], [1472, 8972]) == "The fault didn't follow the flow."
+  expect last_line([1400, 1472], [8972, 1472]) == "The fault didn't follow the flow."
+  expect last_line([1400, 1400, 1472], [8972, 1400, 1472])
+    == "Bad twice, while port 3 stayed ok: 2."
+}
