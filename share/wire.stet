@@ -100,17 +100,37 @@ fn Message.kind(self) -> Kind {
 }
 
 // The rules rest on these messages, so their format is proved. The others' is only tested.
-spec fn has_layout(message: Message) -> Bool { message is :piece(_, _, _) | :probe(_, _) | :ack(_) }
+spec fn has_layout(message: Message) -> Bool {
+  message is :piece(_, _, _) | :probe(_, _) | :report(_, _) | :ack(_)
+}
 
 spec fn word(number: Int) -> List<u8> { big_endian_bytes(number, 8) }
 
 spec fn words(numbers: [Size]) -> List<u8> { numbers.flat_map(number => word(number)) }
+
+spec fn gist_layout(gist: Gist) -> List<u8> {
+  [
+    flag(gist.is_complete),
+    flag(gist.is_minimum_dropped),
+    flag(gist.has_fall),
+    flag(gist.has_warning),
+  ] + big_endian_bytes(gist.limit else 0, 2)
+}
+
+spec fn part_layout(part: ReportPart) -> List<u8> {
+  word(part.file_size)
+    + gist_layout(part.gist)
+    + word(part.text_size)
+    + word(part.offset)
+    + part.bytes
+}
 
 // The bytes of such a message, up to its checksum.
 spec fn layout(id: u64, message: Message) -> List<u8> {
   [message.kind().code] + word(Int(id)) + match message {
     :piece(number, offset, contents) => word(number) + word(offset) + contents
     :probe(number, size) => word(number) + padding[..size - small_size]
+    :report(number, part) => word(number) + part_layout(part)
     :ack(numbers) => words(numbers)
     else => []
   }
@@ -167,6 +187,8 @@ fn flag(is_set: Bool) -> u8 {
 }
 
 fn put_gist(edit bytes: List<u8>, gist: Gist) {
+  claim bytes == old bytes + gist_layout(gist)
+
   bytes.push(flag(gist.is_complete))
   bytes.push(flag(gist.is_minimum_dropped))
   bytes.push(flag(gist.has_fall))
@@ -195,7 +217,7 @@ pub fn decode(bytes: [u8]) -> Datagram? {
   if fields.is_at_end() { datagram } else { none }
 }
 
-// Pieces, probes and acknowledgments are read just as they were written.
+// Pieces, probes, reports and acknowledgments are read just as they were written.
 pub proof fn reads_back(id: u64, message: Message) {
   require has_layout(message)
   claim decode(encode(id, message)) == Datagram { id, message }
@@ -251,6 +273,10 @@ fn read_request(edit fields: cursor.Cursor) -> Request {
 }
 
 fn read_report_part(edit fields: cursor.Cursor) -> ReportPart {
+  claim every sent: ReportPart {
+    if old fields.rest == part_layout(sent) { succeeds and result == sent and fields.rest == [] }
+  }
+
   file_size = read_size(edit fields)
   gist = read_gist(edit fields)
   text_size = read_size(edit fields)
@@ -259,6 +285,12 @@ fn read_report_part(edit fields: cursor.Cursor) -> ReportPart {
 }
 
 fn read_gist(edit fields: cursor.Cursor) -> Gist {
+  claim every sent: Gist {
+    if (old fields.rest).starts_with(gist_layout(sent)) {
+      succeeds and result == sent and old fields.rest == gist_layout(sent) + fields.rest
+    }
+  }
+
   is_complete = read_flag(edit fields)
   is_minimum_dropped = read_flag(edit fields)
   has_fall = read_flag(edit fields)

@@ -45,6 +45,23 @@ fn Report.last_limit(self) -> PacketSize? {
 }
 
 pub fn Report.gist(self) -> Gist {
+  // It hides no bad news, and its limit is the last that the report names.
+  claim every entry in @entries {
+    match entry.finding {
+      :fall(_) => result.has_fall
+      :minimum_dropped(_) => result.is_minimum_dropped
+      :limit(_, _) => true
+    }
+  }
+
+  claim if result.limit is some(size) {
+    @unsettled_limit is none and any at, entry in @entries {
+      entry.finding is :limit(named, _)
+        and named == size
+        and every later in at + 1..@entries.size { @entries[later].finding is not :limit(_, _) }
+    }
+  }
+
   Gist {
     is_complete: @ending == :complete,
     is_minimum_dropped: @entries.any(entry => entry.finding is :minimum_dropped(_)),

@@ -45,6 +45,15 @@ fn find_address(server: settings.Peer) -> Addr? {
 }
 
 fn bind(address: Addr, wanted: SourcePort?) -> Flow {
+  // It asks for no other port, and the flow has the one that the system says its socket has.
+  claim before Datagrams.bind(_, _, number) { number.number() == (wanted else 0) }
+  claim if succeeds {
+    last Datagrams.bind returned :done
+      and last LocalPort.of_socket(socket) returned some(number)
+      and number == result.port
+      and identical(socket, result.socket)
+  }
+
   socket = match new_socket(address) {
     :ok(socket) => socket
     :failed(reason) => fail Failure.no_port(wanted, reason)
@@ -65,6 +74,15 @@ fn bind(address: Addr, wanted: SourcePort?) -> Flow {
 // stand for several addresses, but they all go to one.
 pub fn open(server: settings.Peer, first: SourcePort?, count: FlowCount) -> List<Flow> {
   require if first is some(number) { number + count - 1 <= highest_port }
+  claim if succeeds { result.size == count }
+
+  // package.stet can't say this: it only connects to an address that the server's name stands for.
+  claim before connect(_, address, peer) {
+    identical(peer, server)
+      and any Dns.lookup(name) returned :ok(addresses) {
+        identical(name, server.host) and addresses.has(address)
+      }
+  }
 
   address = find_address(server) else fail Failure.unreachable(server.host)
   var flows = List<Flow>()

@@ -77,7 +77,7 @@ fn download<E>(
 ) -> Gist {
   // A failure is what stops `io.save_with` from saving part of a file.
   claim if succeeds {
-    last Receiver.run returned outcome and outcome.has_whole_file
+    last Receiver.run returned outcome and outcome.has_whole_file and result == outcome.gist
   }
 
   var session = Receiver.new(socket, request)
@@ -101,6 +101,14 @@ fn fetch(socket: net.Socket, request: Request, out: Path?, heading: Str = "") ->
 
 // Only fails with what stops the whole sweep.
 fn look_at(flow: Flow, request: Request, out: Path?) -> Look {
+  // The look is of one new download from that flow's socket, and has the gist of its report.
+  claim Receiver.run.calls.size <= 1
+  claim before Receiver.new(socket, _) { identical(socket, flow.socket) }
+  claim if succeeds { result.port == flow.port }
+  claim if succeeds and result.gist is some(gist) {
+    last Receiver.run returned outcome and outcome.has_whole_file and gist == outcome.gist
+  }
+
   heading = "From port {flow.port}:\n"
   gist = fetch(flow.socket, request, out, heading) catch e {
     match e {
@@ -117,11 +125,48 @@ fn look_at(flow: Flow, request: Request, out: Path?) -> Look {
   Look { port: flow.port, gist }
 }
 
+spec fn are_downloads(looks: [Look]) -> Bool {
+  look_at.calls.size == looks.size and every at, look in looks { look_at.calls[at].result == look }
+}
+
 fn run_sweep(all: [Flow], request: Request, expected: PacketSize?, out: Path?) -> u8 {
+  // The summary is of just the downloads that were made, in their order.
+  claim before Sweep.summary(sweep) { are_downloads(sweep.first + sweep.again) }
+
+  // It only exits with 0 if each flow had a download that was ok.
+  claim if succeeds and result == 0 {
+    every flow in all {
+      any look_at(_, _, _) returned look { look.port == flow.port and look.shows_ok(expected) }
+    }
+  }
+
+  // With no size expected, it never exits with 0 if one flow carried less than another.
+  claim if succeeds and result == 0 and expected is none {
+    every call in look_at.calls {
+      every other in look_at.calls { call.result?.gist?.limit == other.result?.gist?.limit }
+    }
+  }
+
   var first = List<Look>()
-  for flow in all { first.push(look_at(flow, request, out)) }
+  for done, flow in all {
+    invariant first.size == done and are_downloads(first)
+    invariant every at, look in first { look.port == all[at].port }
+
+    first.push(look_at(flow, request, out))
+  }
+
   var sweep = Sweep.new(first, expected)
-  for at in sweep.second_look() { sweep.add_again(look_at(all[at], request, out)) }
+  prove if expected is none and sweep.is_all_ok() {
+    every look in sweep.first { look.gist?.limit == sweep.target }
+  }
+
+  places = sweep.second_look()
+  for done, place in places {
+    invariant sweep.again.size == done and are_downloads(sweep.first + sweep.again)
+    invariant every at, look in sweep.again { look.port == sweep.first[places[at]].port }
+
+    sweep.add_again(look_at(all[place], request, out))
+  }
 
   // A signal may have come too late to stop the last download.
   if tasks.is_canceled() { fail receiver.Failure.interrupted }

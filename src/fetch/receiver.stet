@@ -159,7 +159,9 @@ fn Receiver.handle<E>(edit self, message: Message, write: fn([u8]) fails E) -> O
   }
 
   claim if succeeds and result is some(outcome) {
-    message is :report(_, part) and outcome.has_whole_file == (@file.delivered == part.file_size)
+    message is :report(_, part)
+      and outcome.gist == part.gist
+      and outcome.has_whole_file == (@file.delivered == part.file_size)
   }
 
   @received = proof_only(@received + [message])
@@ -189,6 +191,14 @@ pub fn Receiver.run<E>(edit self, write: fn([u8]) fails E) -> Outcome {
     if succeeds and result.has_whole_file and was_sent(old @id, contents) {
       @file.output == contents
     }
+  }
+
+  // The gist came in a report that has this download's id.
+  claim if succeeds {
+    last wire.decode returned some(datagram)
+      and datagram.id == old @id
+      and datagram.message is :report(_, part)
+      and result.gist == part.gist
   }
 
   var bytes = List<u8>()

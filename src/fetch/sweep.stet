@@ -13,17 +13,41 @@ pub type Sweep {
 type Blame { good: SourcePort, bad: List<SourcePort> }
 
 pub fn Sweep.new(take first: List<Look>, expected: PacketSize?) -> Sweep {
+  claim result.first == first and result.again == []
+  claim if expected is not none { result.target == expected }
+
+  // Unless less is expected, no limit that was found is above the target.
+  claim if expected is none {
+    every look in first {
+      if look.verdict(none).limit() is some(limit) { result.target is some(size) and limit <= size }
+    }
+  }
+
+  claim if expected is none {
+    every look in first {
+      if look.shows_ok(result.target) { look.gist?.limit == result.target }
+    }
+  }
+
   highest = first.filter_map(look => look.verdict(none).limit()).max()
   Sweep { target: expected else highest, first }
 }
 
 fn Sweep.is_ok(self, look: Look) -> Bool { look.verdict(@target) is :ok(_) }
 
-pub fn Sweep.is_all_ok(self) -> Bool { @first.all(look => @is_ok(look)) }
+pub fn Sweep.is_all_ok(self) -> Bool {
+  claim result == every look in @first { look.shows_ok(@target) }
+
+  @first.all(look => @is_ok(look))
+}
 
 // Which flows to download from again, as places in `first`. The last is one that was ok, which
 // shows whether the whole path has changed meanwhile.
 pub fn Sweep.second_look(self) -> List<Size> {
+  claim every at in result { at < @first.size }
+  claim if @is_all_ok() { result == [] }
+  claim every index, at in result { @first[at].shows_ok(@target) == (index == result.size - 1) }
+
   good = @first.find_where(look => @is_ok(look)) else return []
   var places = List<Size>()
   for at, look in @first {
@@ -35,14 +59,54 @@ pub fn Sweep.second_look(self) -> List<Size> {
 
 pub fn Sweep.add_again(edit self, look: Look) { @again.push(look) }
 
+spec fn Sweep.has_bad(self, looks: [Look], number: Int) -> Bool {
+  any look in looks { look.port == number and not look.shows_ok(@target) }
+}
+
+spec fn Sweep.has_good(self, looks: [Look], number: Int) -> Bool {
+  any look in looks { look.port == number and look.shows_ok(@target) }
+}
+
+// Any second look was from ports that had been bad, and lastly from one that had been ok.
+pub spec fn Sweep.is_finished(self) -> Bool {
+  every index, look in @again {
+    if index == @again.size - 1 {
+      @has_good(@first, look.port)
+    } else {
+      @has_bad(@first, look.port)
+    }
+  }
+}
+
 // Returns none if the fault didn't follow the flow.
 fn Sweep.blame(self) -> Blame? {
+  proved require @is_finished()
+
+  // Each port was bad in both rounds. The good one was ok in the first, and in the last download.
+  claim if result is some(Blame { good, bad }) {
+    @has_good(@first, good)
+      and @again.last() is some(latest)
+      and latest.port == good
+      and latest.shows_ok(@target)
+      and not bad.is_empty()
+      and every number in bad { @has_bad(@first, number) and @has_bad(@again, number) }
+  }
+
+  // If the last download was ok, no port that was bad again is left out.
+  claim if @again.last() is some(latest) and latest.shows_ok(@target) {
+    every look in @again {
+      look.shows_ok(@target) or (result is some(blame) and blame.bad.has(look.port))
+    }
+  }
+
   last = try @again.last()
   bad = @again.filter(look => not @is_ok(look)).map(look => look.port)
   if bad.is_empty() or not @is_ok(last) { none } else { Blame { good: last.port, bad } }
 }
 
 pub fn Sweep.summary(self) -> Text {
+  proved require @is_finished()
+
   var text = ""
   for look in @first {
     text += "Port {look.port}: {look.verdict(@target).describe()}.\n"

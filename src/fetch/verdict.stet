@@ -13,8 +13,20 @@ pub type Verdict =
   | lossy(limit: PacketSize)
   | ok(limit: PacketSize)
 
+// Its own report shows a complete download that reached the target, with nothing wrong.
+pub spec fn Look.shows_ok(self, target: PacketSize?) -> Bool {
+  @gist is some(gist)
+    and gist.is_complete
+    and not (gist.is_minimum_dropped or gist.has_fall or gist.has_warning)
+    and gist.limit is some(limit)
+    and limit >= (target else 0)
+}
+
 // With no target, no limit is low.
 pub fn Look.verdict(self, target: PacketSize?) -> Verdict {
+  claim (result is :ok(_)) == @shows_ok(target)
+  claim if result.limit() is some(limit) { @gist?.limit == limit }
+
   gist = @gist else return :failed
   if not gist.is_complete or gist.is_minimum_dropped { return :failed }
   limit = gist.limit else return :unsettled
