@@ -343,3 +343,16 @@ test "sweeps that run at once keep to their own ports" {
     expect Set.of(results.flat_map(result => ports_after(result.stdout, "From port "))).size == 6
   })
 }
+
+test "the largest sweep looks again at each bad flow, up to the last port" {
+  with_server(0, () => {
+    result = sweep(
+      "--flows 256 --source-port 65280",
+      packet => packet.port % 64 != 63 or packet.size <= 1472,
+    )
+    expect result.exit_code == 3
+      and summary(result).ends_with(
+        "Flows ok: 252 of 256.\nBad twice, while port 65280 stayed ok: 65343, 65407, 65471, 65535."
+      )
+  })
+}
