@@ -17,7 +17,7 @@ It needs Linux. Build both programs, serve a folder, and download a file:
 Without `--out`, the file is thrown away. `--minimum` (1200) is the size that data may always travel
 in, and `--maximum` (8972) is the largest to try. Sizes are UDP payloads, from 512 to 65,507 bytes.
 Only the direction from the server to the caller is measured. Anyone who can reach the port can read
-the folder, and nothing is encrypted.
+the folder, and nothing is encrypted. The protocol has no versions, so build both ends together.
 
 Both ends print the report. This one is from a link that shrank halfway through:
 
@@ -34,6 +34,63 @@ Both ends print the report. This one is from a link that shrank halfway through:
       8 packets of 1472 bytes, sent beside those probes, arrived.
       The caller then acknowledged a packet of 1472 bytes.
     Last check: 0 of 100 probes of 1472 bytes were lost, and 0 of the 200 small packets beside them.
+
+## Sweeping a bundle
+A flow's addresses and ports pick its member of a bundle, so one download tests one member.
+`--source-port P` downloads from that local port. `--flows N` makes a *sweep* of up to 256 downloads,
+one at a time, from P, P+1 and so on, or else from ports that the system chooses:
+
+    tmp/fetch --server 127.0.0.1:7070 test.bin --flows 3 --source-port 40000
+
+Each report is printed under a line such as "From port 40000:". If some flows are ok and some aren't,
+a *second look* downloads again from each that wasn't, and then from the first that was. The summary
+comes last. Here one member dropped packets over 1472 bytes, and another dropped everything:
+
+    Port 40000: ok, limit 8972.
+    Port 40001: low, limit 1472.
+    Port 40002: failed.
+    Port 40001 again: low, limit 1472.
+    Port 40002 again: failed.
+    Port 40000 again: ok, limit 8972.
+    Flows ok: 1 of 3.
+    Bad twice, while port 40000 stayed ok: 40001, 40002.
+
+If no port was bad twice, or the good one didn't stay ok, the last line is "The fault didn't follow
+the flow." A download gets the first verdict that applies:
+
+| Verdict | Meaning |
+|-|-|
+| failed | The whole file or the report didn't arrive, the download stopped, or the minimum didn't get through |
+| unsettled | The search didn't finish |
+| low | Its last limit is below the target |
+| fell | Some size stopped getting through |
+| lossy | Its last check has the warning |
+| ok | None of those |
+
+The *target* is `--expect SIZE`, or else the highest last limit in the first N downloads, leaving out
+the failed and the unsettled. So without `--expect`, flows that all have the same low limit are all ok.
+`--expect` alone makes a sweep of one flow. `--out` needs a single flow, and saves a whole file whatever
+the verdict.
+
+A sweep exits with 0 if its first N downloads were all ok, and else with 3. A refusal, nothing listening
+or a port that can't be had stops it with 1 and no summary. Each download takes at least two seconds,
+and one that hears nothing takes 30.
+
+**A sweep can miss a member.** If flows fall on M members evenly and at random, N flows all miss a
+given one with a chance of (1 − 1/M)^N. A real hash may spread consecutive ports better or worse,
+and one that ignores ports puts every flow on the same member.
+
+| Members | 4 flows | 8 | 16 | 32 | 64 | Flows for under 1% |
+|-|-|-|-|-|-|-|
+| 2 | 6% | 0.4% | under 0.1% | under 0.1% | under 0.1% | 7 |
+| 4 | 32% | 10% | 1% | under 0.1% | under 0.1% | 17 |
+| 8 | 59% | 34% | 12% | 1.4% | under 0.1% | 35 |
+| 16 | 77% | 60% | 36% | 13% | 1.6% | 72 |
+
+**A NAT may change the port.** `fetch` names its own ports, but a bundle beyond a NAT goes by the NAT's,
+which are those that the server prints. A NAT also forgets an idle port, sometimes within 30 seconds,
+and may give it another number next time. A second look or a later run can then take another member,
+and a real fault may not seem to follow the flow. Check that the server printed the same port both times.
 
 ## How it works
 Each probe goes out between two small packets, with "don't fragment" set. If only the probe is lost,
@@ -66,7 +123,8 @@ A download that stops before or during those trials has neither the count nor th
 | src/last_check.stet | The 100 trials at the end, and when they call for a warning |
 | src/sender.stet, ledger.stet, window.stet, round_trip.stet | Resending, recutting and congestion |
 | src/history.stet | A download's packets and what counts as evidence, for the claims |
-| src/fetch/ | The client |
+| src/fetch/main.stet, receiver.stet, reassembly.stet | The client, and its side of a download |
+| src/fetch/flows.stet, verdict.stet, sweep.stet | A sweep's ports, its verdicts and its summary |
 
 ## What can still fool it
 Limits and warnings are both a matter of odds. These figures are from simulated paths.
@@ -111,11 +169,14 @@ The server:
 - Each piece holds the bytes that were read at the offset it's labeled with. However pieces are lost
   and recut, the server only finds a download complete once every byte was in an acknowledged piece.
   The earliest bytes that are waiting are always sent first.
+- Beside its text, a report has a *gist*, which a sweep judges. A gist leaves out no fall and no dropped
+  minimum. If it has a limit, the search finished and that's the last one found. That the gist which is
+  sent agrees with the text in every way, such as the warning, is only tested.
 - A request is only admitted if its token was accepted for its address and id, and its download is only
   sent to that address. Which tokens are accepted is only tested.
 
 Between them:
-- Pieces, probes and acknowledgments are read just as they were written.
+- Pieces, probes, reports and acknowledgments are read just as they were written.
 
 The client:
 - It only acknowledges a piece that it has kept. Each such piece is written or is still held, and it
@@ -124,6 +185,13 @@ The client:
   a download that succeeds has written exactly that file, however the pieces overlap, repeat or are
   reordered. The proof stops at the function that it writes to. Saving the whole file or nothing is
   only tested.
+- A sweep only calls a download ok if the whole file came, and the gist of its own report shows a
+  complete download that reached the target, with no dropped minimum, no fall and no warning.
+- A sweep's result is only 0 if every flow had a download that was ok. With no size expected, they also
+  all had the same limit. That this becomes the exit code is only tested.
+- A port is only found bad twice if two downloads on its own socket weren't ok, and the good port was ok
+  both in the first round and in the last download of all. A flow's port is the one that the system
+  gave for its socket. Printing the summary is only tested.
 
 ## What's only tested
 - That the search finds the exact limit and that downloads finish, on simulated paths with loss,
@@ -132,6 +200,8 @@ The client:
   withholds packets. With 10% loss, eight strikes in a row come by chance about once in a hundred
   million series.
 - That a busy port gets no false limit, which falls mention one, and how long the last check takes.
+- Which verdict a download gets if it isn't ok, that a second look leaves no bad flow out and is in
+  order, and what stops a sweep. `slow/largest_sweep.py` runs 256 flows, and isn't part of the gate.
 - That a probe's padding can't be compressed.
 - The report's text and its other figures, the other messages' format, and ignoring damaged datagrams.
 - Passing an acknowledgment from the socket to its own download, and noticing that a file has changed.
