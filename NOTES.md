@@ -6,6 +6,8 @@
 - **What's the verdict if the whole file came, but the report says that the download stopped?**
   `failed`. The server never heard that the file arrived, and there was no last check, so nothing
   shows that the flow isn't lossy.
+- **May `--server` be a name in a sweep, or with `--source-port`?** Yes. That needs `fetch`'s limit in
+  package.stet to be `may connect to anything`. With numeric addresses alone, it could be `$--server`.
 
 ## Decided by the owner
 - **Which protocol?** It names none, so this project has its own, and a client for it.
