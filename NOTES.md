@@ -1,13 +1,9 @@
 # Notes
 
 ## Open questions
-- **Is a file "whole" if its report never comes?** No, so `--out` doesn't save it, even in a sweep.
-  Only the report gives the file's size, and says that it didn't change on the way.
-- **What's the verdict if the whole file came, but the report says that the download stopped?**
-  `failed`. The server never heard that the file arrived, and there was no last check, so nothing
-  shows that the flow isn't lossy.
-- **May `--server` be a name in a sweep, or with `--source-port`?** Yes. That needs `fetch`'s limit in
-  package.stet to be `may connect to anything`. With numeric addresses alone, it could be `$--server`.
+- **May a file travel in its starting size before this flow has confirmed it?** No, rule 1 outranks
+  that. The file waits for one probe of that size to be acknowledged, which takes a round trip. On a
+  flow that doesn't carry the size, the file starts in the minimum instead.
 
 ## Decided by the owner
 - **Which protocol?** It names none, so this project has its own, and a client for it.
@@ -26,6 +22,13 @@
   can get the warning, which names a rate limit.
 - **What is "the size in use" when the search gives up at a fall?** The minimum, so a busy port's last
   check is often of that size, and may have no warning.
+- **Is a file "whole" if its report never comes?** No, so `--out` doesn't save it, even in a sweep.
+  Only the report gives the file's size, and says that it didn't change on the way.
+- **What's the verdict if the whole file came, but the report says that the download stopped?**
+  `failed`. The server never heard that the file arrived, and there was no last check, so nothing
+  shows that the flow isn't lossy.
+- **May `--server` be a name in a sweep, or with `--source-port`?** No, that's a bad option. It has to
+  be a numeric IPv4 or IPv6 address, which also makes a flow repeatable.
 
 ## Rules that must always hold
 1. File data never travels in a size that hasn't been confirmed, apart from the agreed minimum.
@@ -45,6 +48,9 @@
 12. A download is only called ok on its own evidence, and a sweep only exits with 0 if every flow was ok.
 13. A port is only named as bad twice if two downloads from that very port weren't ok, and the good
     port was ok afterwards.
+14. On a path with a steady limit and no other loss, the starting size never changes the limit that's
+    reported, or the verdict.
+15. `fetch` can only connect to `--server`.
 
 ## Other rules
 - The report waits for the search and the last check, but its time is that of the file alone. Five
@@ -75,13 +81,16 @@
 - A server on an IPv6 address refuses IPv4 callers, since it couldn't stop their probes from being
   fragmented. Run a second one, on another port, for IPv4.
 - A probe that's too big for the server's own link counts as lost, and a finding says so.
-- Links in the folder aren't followed, and a name has at most 463 bytes.
+- Links in the folder aren't followed, and a name has at most 461 bytes.
 - A datagram that's damaged, cut short or not of this protocol gets no answer.
 - `fetch` saves the whole file or nothing. It exits with 2 for a bad option, and outside a sweep with
   1 if it didn't get the file. At Ctrl-C it tells the server, which prints the evidence so far.
 - A sweep takes all of its ports before it sends anything, and holds them until it ends. It never
   uses another port in place of one that it can't have.
-- A sweep looks up the server's name once, so all of its flows go to one address.
+- A sweep's download has a starting size: `--expect`, or else the last limit of the latest download that
+  was neither failed nor unsettled, in a second look too. Its file and its search both begin there.
+- The file stops waiting for its starting size once the search tries another size, or a trial ends
+  after five seconds. A starting size that never got through isn't a fall.
 - In a sweep, a download with no report has "No report:" and the reason on standard output. What stops
   the whole sweep goes to standard error.
 - Ctrl-C ends the whole sweep, with no summary.
