@@ -6,9 +6,6 @@ limits src/main.stet
   may read $--root
 
 limits src/fetch/main.stet
-  // It only connects to --server. But a socket with a chosen port has to be given a numeric address,
-  // and `$--server` would deny the one that a name stands for.
-  may connect to anything
-  only src/fetch/flows may use net.any_host
+  may connect to $--server
   may listen on 0.0.0.0:anything, [::]:anything
   may edit $--out

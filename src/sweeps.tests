@@ -25,7 +25,7 @@ fn with_server(size: Size = 100_000, scenario: fn()) {
 }
 
 fn run_fetch(arguments: Str) -> CommandResult {
-  host("desk").run_command("--server server:8090 {arguments}", program: "fetch")
+  host("desk").run_command("--server {main_host().address()}:8090 {arguments}", program: "fetch")
 }
 
 // A datagram from the server. Downloads count from 0, in the order that they began.
@@ -58,7 +58,8 @@ fn relay(carries: fn(Packet) -> Bool) {
 }
 
 fn sweep(arguments: Str, carries: fn(Packet) -> Bool) -> CommandResult {
-  desk = host("desk").start_command("--server relay:7070 file {arguments}", program: "fetch")
+  address = host("relay").address()
+  desk = host("desk").start_command("--server {address}:7070 file {arguments}", program: "fetch")
   tasks.cancel_when(
     () => host("relay").run_function(() => relay(carries)),
     () => { _ = desk.wait_for_exit(1h) },
@@ -277,6 +278,20 @@ test "bad options send nothing" {
   })
 }
 
+test "the server may only be a name if no flow is chosen" {
+  with_server(() => {
+    name = each("server", "localhost", "127.0.0.1.example")
+    option = each("--flows 1", "--flows 2", "--expect 1472", "--source-port 40000")
+    result = host("desk").run_command("--server {name}:8090 file {option}", program: "fetch")
+    expect result.exit_code == 2 and result.stdout == ""
+    expect result.stderr.contains("give --server a numeric IPv4 or IPv6 address")
+    expect Udp.write never called and Dns.lookup never called
+
+    expect run_fetch("file {option}").exit_code == 0
+    expect host("desk").run_command("--server server:8090 file", program: "fetch").exit_code == 0
+  })
+}
+
 test "options at the ends of their ranges are taken" {
   with_server(() => {
     options = each(
@@ -324,7 +339,8 @@ test "a sweep stops with no summary once nothing is listening" {
 test "Ctrl-C ends the whole sweep, and tells the server" {
   with_server(() => {
     since = checkpoint()
-    desk = host("desk").start_command("--server server:8090 file --flows 3", program: "fetch")
+    desk = host("desk")
+      .start_command("--server {main_host().address()}:8090 file --flows 3", program: "fetch")
     wait(3s)
     desk.signal(:int)
     expect desk.wait_for_exit(1s) == 130

@@ -24,6 +24,10 @@ fn run_fetch(machine: Str, arguments: Str) -> CommandResult {
   host(machine).run_command("--server server:8090 {arguments}", program: "fetch")
 }
 
+fn run_by_address(arguments: Str) -> CommandResult {
+  host("desk").run_command("--server {main_host().address()}:8090 {arguments}", program: "fetch")
+}
+
 test "callers who download at once each get the file and a report" {
   with_server(() => {
     results = tasks.map_index(3, i => run_fetch("desk-{i}", "big --out copy"))
@@ -89,7 +93,7 @@ test "a download comes from the port that's asked for, and only prints its repor
   with_server(() => {
     since = checkpoint()
     number = each(1, 40_000, 65_535)
-    result = run_fetch("desk", "big --source-port {number} --out copy")
+    result = run_by_address("big --source-port {number} --out copy")
     expect result.exit_code == 0 and host("desk").read_file_bytes("copy") == contents()
     wait(1s)
     expect since.output(on: main_host())
@@ -101,7 +105,7 @@ test "a port that another program has is named, and no other is used" {
   with_server(() => {
     since = checkpoint()
     _holder = host("desk").run_function(() => net.listen_udp("0.0.0.0", 40_000))
-    expect run_fetch("desk", "big --source-port 40000")
+    expect run_by_address("big --source-port 40000")
       == CommandResult { exit_code: 1, stderr: "fetch: port 40000 is in use\n" }
     expect since.output(on: main_host()) == ""
   })
@@ -109,6 +113,6 @@ test "a port that another program has is named, and no other is used" {
 
 test "a source port has to be in range" {
   with_server(() => {
-    expect run_fetch("desk", "big --source-port {each(0, 65_536)}").exit_code == 2
+    expect run_by_address("big --source-port {each(0, 65_536)}").exit_code == 2
   })
 }

@@ -8,34 +8,15 @@ import re
 import select
 import signal
 import socket
-import subprocess
 import threading
 import time
 import zlib
 from collections import Counter
 from contextlib import contextmanager
 
-SERVER = os.environ["PROGRAM"]
-FETCH = os.path.join(os.environ["BIN"], "fetch")
-PORT = int(os.environ["PORT"])
-ADDRESS = f"127.0.0.1:{PORT}"
+from programs import ADDRESS, PORT, finish, free_ports, has_ipv6, server, start
+
 PIECE = 4  # the first byte of a datagram of file data
-
-
-@contextmanager
-def server(address):
-    with open("server.log", "w") as log:
-        command = [SERVER, "--listen", address, "--root", "files"]
-        process = subprocess.Popen(command, stdout=subprocess.PIPE, text=True)
-        copier = threading.Thread(target=log.writelines, args=(process.stdout,))
-        try:
-            assert process.stdout.readline().startswith("listening on")
-            copier.start()
-            yield
-        finally:
-            process.terminate()
-            assert process.wait(10) == 0
-        copier.join()
 
 
 @contextmanager
@@ -113,53 +94,12 @@ def overwrite_partway(path):
     return carries
 
 
-def start(address, *arguments):
-    command = [FETCH, "--server", address, *arguments]
-    return subprocess.Popen(command, stdout=subprocess.PIPE, text=True)
-
-
-def finish(process, exit_code=0, timeout=120):
-    try:
-        report = process.communicate(timeout=timeout)[0]
-    finally:
-        process.kill()
-    assert process.returncode == exit_code, report
-    return report
-
-
 def limits(report):
     return [int(size) for size in re.findall(r"the limit is (\d+) bytes", report)]
 
 
 def is_copied(name, copy):
     return filecmp.cmp(f"files/{name}", copy, shallow=False)
-
-
-def free_ports(count):
-    """Returns the first of so many in a row, below those that the system hands out."""
-    while True:
-        first = random.randrange(20_000, 30_000)
-        try:
-            for port in range(first, first + count):
-                with socket.socket(socket.AF_INET, socket.SOCK_DGRAM) as holder:
-                    holder.bind(("", port))
-            return first
-        except OSError:
-            pass
-
-
-def served():
-    """The callers of the last server's downloads."""
-    with open("server.log") as log:
-        return re.findall(r'^\S+ to "?(\S+?)"?:$', log.read(), re.MULTILINE)
-
-
-def has_ipv6():
-    try:
-        socket.socket(socket.AF_INET6, socket.SOCK_DGRAM).bind(("::1", 0))
-        return True
-    except OSError:
-        return False
 
 
 os.mkdir("files")
@@ -251,10 +191,3 @@ if has_ipv6():
         report = finish(start(f"[::1]:{PORT}", "small", "--maximum", "65507"))
         assert limits(report) == [int(mtu.read()) - 48], report
         assert "own system refused to send" in report, report
-
-# A download comes from the port that's asked for, however the server is named.
-for name, host in [("localhost", "127.0.0.1")] + [("[::1]", "[::1]")] * has_ipv6():
-    port = free_ports(1)
-    with server(f"{host}:{PORT}"):
-        report = finish(start(f"{name}:{PORT}", "small", "--source-port", str(port)))
-    assert report.startswith("Download complete.") and served() == [f"{host}:{port}"], served()

@@ -25,25 +25,6 @@ Failure is Shown {
   }
 }
 
-fn new_socket(address: Addr) -> Datagrams.open {
-  Datagrams.open(if address is :v4(_) { :ipv4 } else { :ipv6 })
-}
-
-// This sends nothing. A socket that's already bound can't be connected by name.
-fn connect(socket: net.Socket, address: Addr, server: settings.Peer) -> Bool {
-  Datagrams.connect(socket, net.any_host("{address}"), server.port) is :done
-}
-
-// The first of the server's addresses that there's a route to.
-fn find_address(server: settings.Peer) -> Addr? {
-  :ok(addresses) = Dns.lookup(server.host) else return none
-  for address in addresses {
-    if new_socket(address) is :ok(socket) and connect(socket, address, server) { return address }
-  }
-
-  none
-}
-
 fn bind(address: Addr, wanted: SourcePort?) -> Flow {
   // It asks for no other port, and the flow has the one that the system says its socket has.
   claim before Datagrams.bind(_, _, number) { number.number() == (wanted else 0) }
@@ -54,7 +35,7 @@ fn bind(address: Addr, wanted: SourcePort?) -> Flow {
       and identical(socket, result.socket)
   }
 
-  socket = match new_socket(address) {
+  socket = match Datagrams.open(if address is :v4(_) { :ipv4 } else { :ipv6 }) {
     :ok(socket) => socket
     :failed(reason) => fail Failure.no_port(wanted, reason)
   }
@@ -70,25 +51,22 @@ fn bind(address: Addr, wanted: SourcePort?) -> Flow {
   Flow { port: LocalPort.of_socket(socket) else panic("a bound socket has a port"), socket }
 }
 
-// Opens flows from `first` and the ports after it, or else from the system's choice. A name may
-// stand for several addresses, but they all go to one.
+// Opens flows from `first` and the ports after it, or else from the system's choice. This sends
+// nothing. A socket that's already bound can't be connected by name.
 pub fn open(server: settings.Peer, first: SourcePort?, count: FlowCount) -> List<Flow> {
   require if first is some(number) { number + count - 1 <= highest_port }
   claim if succeeds { result.size == count }
 
-  // package.stet can't say this: it only connects to an address that the server's name stands for.
-  claim before connect(_, address, peer) {
-    identical(peer, server)
-      and any Dns.lookup(name) returned :ok(addresses) {
-        identical(name, server.host) and addresses.has(address)
-      }
+  claim before Datagrams.connect(_, host, number) {
+    identical(host, server.host) and identical(number, server.port)
   }
 
-  address = find_address(server) else fail Failure.unreachable(server.host)
+  address = addr.parse(server.host) else panic("a name is refused as a bad option")
   var flows = List<Flow>()
   for index in 0..count {
     flow = bind(address, first.map(number => SourcePort(number + index)))
-    if not connect(flow.socket, address, server) { fail Failure.unreachable(server.host) }
+    :done = Datagrams.connect(flow.socket, server.host, server.port)
+      else fail Failure.unreachable(server.host)
     flows.push(flow)
   }
 

@@ -3,6 +3,7 @@
 //
 // Downloads a file from the server, and prints its report on the path between them. A sweep
 // does that from several ports, to find the one bad link in a bundle.
+import addr
 import cli
 import io
 import net
@@ -37,11 +38,17 @@ Options is cli.Cli {
   expected as "--expect SIZE"
 }
 
+fn Options.is_sweep(self) -> Bool { @flow_count is not none or @expected is not none }
+
 fn Options.mistake(self) -> LogLine? {
   if @minimum > @maximum { return "--minimum is over --maximum" }
   if @name.size > wire.max_name_size { return "NAME is too long" }
   if @expected is some(size) and not (@minimum <= size <= @maximum) {
     return "--expect has to be from --minimum to --maximum"
+  }
+
+  if (@is_sweep() or @source_port is not none) and addr.parse(@server.host) is none {
+    return "give --server a numeric IPv4 or IPv6 address to use --source-port, --flows or --expect"
   }
 
   count = @flow_count else 1
@@ -182,7 +189,7 @@ fn run() -> u8 {
   token = List.filled(wire.token_size, u8(0))
   request = Request { token, sizes: Sizes { minimum, maximum }, name }
   {
-    if flow_count is not none or expected is not none {
+    if options.is_sweep() {
       return run_sweep(
         flows.open(server, source_port, flow_count else 1),
         request,
