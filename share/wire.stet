@@ -30,14 +30,16 @@ fn noise(size: Size) -> List<u8> {
   bytes
 }
 
-pub const max_name_size = smallest_size - (header_size + token_size + 4 + checksum_size)
+pub const max_name_size = smallest_size - (header_size + token_size + 6 + checksum_size)
 
 pub type PacketSize = Int where smallest_size <= it <= largest_size
 pub type ProbeSize = Int where small_size <= it <= largest_size
 pub type Token = List<u8> where it.size == token_size
 
-// File data may always travel in `minimum` bytes, and no probe is larger than `maximum`.
-pub data Sizes { minimum: PacketSize, maximum: PacketSize } where minimum <= maximum
+// File data may always travel in `minimum` bytes, and no probe is larger than `maximum`. The search
+// begins at `start`, which has to be confirmed like any other size.
+pub data Sizes { minimum: PacketSize, maximum: PacketSize, start: PacketSize? = none }
+  where minimum <= (start else minimum) <= maximum
 
 // A first request has a token of zeros, which makes it at least as long as the challenge to it.
 pub data Request { token: Token, sizes: Sizes, name: Text }
@@ -153,6 +155,7 @@ pub fn encode(id: u64, message: Message) -> List<u8> {
       bytes.extend(request.token)
       bytes.put_be16(u16(request.sizes.minimum))
       bytes.put_be16(u16(request.sizes.maximum))
+      put_optional_size(edit bytes, request.sizes.start)
       bytes.extend(request.name)
     }
     :challenge(token) => bytes.extend(token)
@@ -193,7 +196,11 @@ fn put_gist(edit bytes: List<u8>, gist: Gist) {
   bytes.push(flag(gist.is_minimum_dropped))
   bytes.push(flag(gist.has_fall))
   bytes.push(flag(gist.has_warning))
-  bytes.put_be16(if gist.limit is some(size) { u16(size) } else { 0 })
+  put_optional_size(edit bytes, gist.limit)
+}
+
+fn put_optional_size(edit bytes: List<u8>, optional: PacketSize?) {
+  bytes.put_be16(if optional is some(size) { u16(size) } else { 0 })
 }
 
 fn put_sizes(edit bytes: List<u8>, numbers: [Size]) {
@@ -267,9 +274,10 @@ fn read_request(edit fields: cursor.Cursor) -> Request {
   token = fields.bytes(token_size)
   minimum = PacketSize.of(fields.be16()) else fail Malformed {}
   maximum = PacketSize.of(fields.be16()) else fail Malformed {}
-  if minimum > maximum { fail Malformed {} }
+  start = read_optional_size(edit fields)
+  if not (minimum <= (start else minimum) <= maximum) { fail Malformed {} }
   name = fields.bytes(fields.remaining()).utf8() else fail Malformed {}
-  Request { token, sizes: Sizes { minimum, maximum }, name }
+  Request { token, sizes: Sizes { minimum, maximum, start }, name }
 }
 
 fn read_report_part(edit fields: cursor.Cursor) -> ReportPart {
@@ -295,10 +303,14 @@ fn read_gist(edit fields: cursor.Cursor) -> Gist {
   is_minimum_dropped = read_flag(edit fields)
   has_fall = read_flag(edit fields)
   has_warning = read_flag(edit fields)
-  size = fields.be16()
-  limit = PacketSize.of(size)
-  if limit is none and size != 0 { fail Malformed {} }
+  limit = read_optional_size(edit fields)
   Gist { is_complete, is_minimum_dropped, has_fall, has_warning, limit }
+}
+
+fn read_optional_size(edit fields: cursor.Cursor) -> PacketSize? {
+  size = fields.be16()
+  if size == 0 { return none }
+  PacketSize.of(size) else fail Malformed {}
 }
 
 fn read_flag(edit fields: cursor.Cursor) -> Bool {

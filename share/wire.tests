@@ -49,17 +49,28 @@ test "no fields make the reader panic" (kind: u8, fields: List<u8>) {
 }
 
 test "a request's sizes have to be in range and in order" {
-  (minimum, maximum, is_valid) = each(
-    (512, 65_507, true),
-    (1200, 1200, true),
-    (511, 1200, false),
-    (1200, 65_508, false),
-    (1201, 1200, false),
+  (minimum, maximum, start, is_valid) = each(
+    (512, 65_507, 0, true),
+    (1200, 1200, 0, true),
+    (511, 1200, 0, false),
+    (1200, 65_508, 0, false),
+    (1201, 1200, 0, false),
+    (1200, 1472, 1200, true),
+    (1200, 1472, 1472, true),
+    (1200, 1472, 1, false),
+    (1200, 1472, 1199, false),
+    (1200, 1472, 1473, false),
   )
   var body = concat([[u8(1)], [u8(0); 8 + token_size]])
   body.put_be16(u16(minimum))
   body.put_be16(u16(maximum))
+  body.put_be16(u16(start))
   expect (decode(with_checksum(body)) is not none) == is_valid
+}
+
+test "a request with the longest name fits in the smallest packet" (token: Token, sizes: Sizes) {
+  request = Request { token, sizes, name: "n".repeat(max_name_size) }
+  expect max_name_size == 461 and encode(1, :request(request)).size == smallest_size
 }
 
 // A compressor works by finding runs that repeat, and bytes that are commoner than others.

@@ -464,3 +464,71 @@ test "the last check follows a search that ran out of time" {
   expect report.ending == :complete and report.unsettled_limit == 1200 and report.elapsed == 0s
   expect report.render().ends_with(last_check_line(1200, 100, 100) + warning)
 }
+
+fn starting_at(start: PathLimit) -> Sizes { Sizes { ..paths.usual_sizes, start } }
+
+test "a search that starts at the limit tries no other size but its edge" (limit: PathLimit) {
+  outcome = paths.run(Path { limits: [(0s, limit)], delay: 40ms }, 100_000, starting_at(limit))
+  expect outcome.limits() == [limit] and outcome.report.entries[0].at < 3s
+  expect outcome.probes.all(probe => limit <= probe.size <= limit + 1)
+}
+
+test "the starting size never changes the limit or the gist" (
+  limit: PathLimit,
+  start: PathLimit,
+  distance: Distance,
+  lag_ms: LagMs,
+) {
+  path = Path { limits: [(0s, limit)], delay: distance.delay, lag: 1ms * lag_ms }
+  size = each(0, 100_000)
+  outcome = paths.run(path, size, starting_at(start))
+  expect outcome.has_file and outcome.has_report and outcome.limits() == [limit]
+  expect outcome.report.gist() == paths.run(path, size).report.gist()
+}
+
+test "nor does one that's next to the limit, the minimum or the maximum" {
+  path = Path {
+    limits: [(0s, each(0, 600, 1199, 1200, 1201, 1472, 8971, 8972, 9000))],
+    delay: each(40ms, 2s),
+  }
+
+  size = each(0, 500, 20_000)
+  start = each(1200, 1201, 1202, 1471, 1472, 1473, 8971, 8972)
+  outcome = paths.run(path, size, starting_at(start))
+  plain = paths.run(path, size)
+  expect outcome.limits() == plain.limits() and outcome.report.gist() == plain.report.gist()
+  expect outcome.has_file == plain.has_file and outcome.has_report == plain.has_report
+}
+
+test "a path that never changes has one finding, whatever its bottleneck and starting size" (
+  bottleneck: Bottleneck,
+  other: PathLimit?,
+  kilobytes: Kilobytes,
+) {
+  sizes = starting_at(other else bottleneck.limit)
+  outcome = paths.run(bottleneck.path(), kilobytes * 1000, sizes)
+  expect outcome.has_file and outcome.limits() == [bottleneck.limit]
+  expect outcome.report.entries.size == 1 and outcome.report.unsettled_limit is none
+}
+
+test "ordinary loss doesn't make the starting size a limit" (
+  limit: PathLimit,
+  start: PathLimit,
+  seed: u64,
+) {
+  path = Path { limits: [(0s, limit)], loss_percent: 10, jitter: 3ms, seed }
+  outcome = paths.run(path, 60_000, starting_at(start))
+  expect outcome.has_file and outcome.limits() == [limit] and outcome.falls().is_empty()
+}
+
+test "a busy port doesn't make the starting size a limit" {
+  path = busy_port(each(120, 150), each(1, 2, 3))
+  outcome = paths.run(path, 200_000, starting_at(each(1200, 1472, 4000, 8972)))
+  expect outcome.has_file and outcome.limits().filter(limit => limit != 8972) == []
+}
+
+test "a starting size that got through can fall like any other" {
+  path = Path { limits: [(0s, 4000), (4s, 1472)] }
+  outcome = paths.run(path, 5_000_000, starting_at(each(1200, 1472, 4000)))
+  expect outcome.has_file and outcome.falls() == [4000] and outcome.limits().last() == 1472
+}

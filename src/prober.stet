@@ -6,6 +6,8 @@
 // through. A busy port has no edge, so the search gives up once its *patience* runs out, or if
 // the limit keeps falling on an *erratic* path.
 //
+// If the caller gave a *starting size*, the search tries that first, and then its edge.
+//
 // A *check* is a series at the limit itself. One runs when file data or a witness goes missing, and
 // another before a limit is reported. Only a check can lower the limit, and then it falls to the
 // minimum, since whatever was confirmed in between was confirmed on the old path.
@@ -156,7 +158,12 @@ pub spec fn Prober.has_bounded(self, finding: Finding, number: Int) -> Bool {
 
 pub fn Prober.new(sizes: Sizes) -> Prober {
   var prober = Prober { sizes, limit: sizes.minimum, ceiling: sizes.maximum + 1 }
-  prober.search_on()
+  if sizes.start is some(size) and size > sizes.minimum {
+    prober.search_at(size)
+  } else {
+    prober.search_on()
+  }
+
   prober
 }
 
@@ -167,7 +174,13 @@ pub fn Prober.is_idle(self) -> Bool { @stage is :settled | :given_up and @check 
 
 fn Prober.search_on(edit self) {
   if @limit == @sizes.maximum { return @confirm(none) }
-  size = if @ceiling > @sizes.maximum { @sizes.maximum } else { (@limit + @ceiling + 1) / 2 }
+  if @limit == @sizes.start { return @search_at(@limit + 1) }
+  @search_at(if @ceiling > @sizes.maximum { @sizes.maximum } else { (@limit + @ceiling + 1) / 2 })
+}
+
+fn Prober.search_at(edit self, size: PacketSize) {
+  proved require @limit < size <= @sizes.maximum
+
   @stage = :searching(Series.new(size, is_edge: size == @limit + 1))
 }
 
