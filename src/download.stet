@@ -18,6 +18,10 @@ const max_entries = 10_000
 // In this time even a 1 Mbit/s policer makes room for the largest probe.
 const rest = 1s
 
+// The file waits for its starting size to be confirmed. But trials can be unclear for ever, and no
+// round trip takes longer than this.
+const max_start_wait = 5s
+
 pub type Packet =
   | piece(number: Size, span: Span)  // these bytes of the file
   // the probe, between small packets that have the numbers on either side of its own, and then
@@ -144,6 +148,10 @@ pub fn Download.new(file_size: Size, sizes: Sizes, header_size: Int) -> Download
   Download { header_size, file: Sender.new(file_size), prober: Prober.new(sizes) }
 }
 
+fn Download.is_file_waiting(self, now: Duration) -> Bool {
+  @file.ledger.first_unsent == 0 and now < max_start_wait and @prober.is_trying_start()
+}
+
 // Returns none if there's nothing to send before the next acknowledgment or `wake_at`.
 pub fn Download.next_packet(edit self, now: Duration) -> Packet? {
   claim if result is some(:piece(number, span)) {
@@ -173,6 +181,8 @@ pub fn Download.next_packet(edit self, now: Duration) -> Packet? {
   } else if @prober.next_probe(number + 1, now) is some(probe) {
     @next_number += if probe.has_witness_behind { 3 } else { 2 }
     :trial(probe)
+  } else if @is_file_waiting(now) {
+    return none
   } else {
     span = try @file.cut(number, @prober.limit - wire.piece_overhead, now)
     @sent_bytes += span.size()

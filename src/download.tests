@@ -532,3 +532,45 @@ test "a starting size that got through can fall like any other" {
   outcome = paths.run(path, 5_000_000, starting_at(each(1200, 1472, 4000)))
   expect outcome.has_file and outcome.falls() == [4000] and outcome.limits().last() == 1472
 }
+
+test "the file travels in its starting size from the first byte, and then in nothing smaller" (
+  one: PathLimit,
+  other: PathLimit,
+) {
+  start = min(one, other)
+  path = Path { limits: [(0s, each(start, max(one, other)))], delay: each(500us, 40ms, 2400ms) }
+  sent = paths.run(path, 100_000, starting_at(start)).piece_sizes
+  expect sent[0] == start and sent[..sent.size - 1].all(size => size >= start)
+}
+
+test "the file waits for its starting size though a probe or two are lost" {
+  start = each(1201, 1472, 8972)
+  var path = Path { limits: [(0s, start)] }
+  for index in 0..3 {
+    outcome = paths.run(path, 100_000, starting_at(start))
+    expect outcome.piece_sizes[0] == start
+    path.lost_numbers.push(outcome.probes[index].number)
+  }
+}
+
+test "a starting size that's too big carries no data, and the file soon starts without it" {
+  (limit, start) = each((1200, 1201), (1472, 1473), (1472, 8972))
+  outcome = paths.run(Path { limits: [(0s, limit)], delay: 40ms }, 100_000, starting_at(start))
+  expect outcome.piece_sizes[0] == 1200 and outcome.piece_sizes.all(size => size <= limit)
+  expect outcome.report.resent_bytes == 0 and outcome.report.elapsed < 3s
+}
+
+test "the file doesn't wait for ever on trials that are unclear" {
+  // This caller acknowledges nothing but each trial's first small packet.
+  var transfer = Download.new(100_000, starting_at(1472), 28), now = 0s
+  while transfer.file.ledger.first_unsent == 0 {
+    expect now < 5s
+    now += 100ms
+    transfer.advance(now)
+    while transfer.next_packet(now) is some(:trial(probe)) {
+      transfer.acknowledge([probe.number - 1], now)
+    }
+  }
+
+  expect now == 5s and transfer.file.ledger.first_unsent == 1200 - wire.piece_overhead
+}

@@ -39,6 +39,7 @@ pub data Outcome {
   probes: List<Probe>,
   acknowledged: Set<Int>,  // the numbers that the server had heard when it wrote the report
   largest_piece: Int,      // the largest packet of file data that arrived
+  piece_sizes: List<Int>,  // the packets that the file was first sent in, before any recutting
 }
 
 type Ack { at: Duration, numbers: List<Size> }
@@ -141,6 +142,7 @@ pub fn run(path: Path, file_size: Size, sizes: Sizes = usual_sizes) -> Outcome {
   var link = Link { path, rng: random.new(path.seed) }
   var pieces = List<(Int, Int)>(), report_parts = List<(Int, Int)>()
   var probe_sizes = Map<Int, Int>(), confirmed: Int = sizes.minimum, limit: Int = sizes.minimum
+  var piece_sizes = List<Int>(), reached = 0
   var probes = List<Probe>(), acknowledged = Set<Int>(), is_reported = false
   loop {
     transfer.advance(now)
@@ -158,6 +160,8 @@ pub fn run(path: Path, file_size: Size, sizes: Sizes = usual_sizes) -> Outcome {
         :piece(number, span) => {
           size = span.size() + wire.piece_overhead
           expect size <= confirmed
+          if span.end > reached { piece_sizes.push(size) }
+          reached = max(reached, span.end)
           if link.carry(number, size, now) { pieces.push((span.start, span.end)) }
         }
         :trial(probe) => {
@@ -195,6 +199,7 @@ pub fn run(path: Path, file_size: Size, sizes: Sizes = usual_sizes) -> Outcome {
   Outcome {
     report: transfer.report(now),
     largest_piece: pieces.map(((start, end)) => end - start + wire.piece_overhead).max() else 0,
+    piece_sizes,
     ended_at: now,
     probes,
     acknowledged,

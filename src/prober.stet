@@ -172,6 +172,11 @@ pub fn Prober.is_settled(self) -> Bool { @stage is :settled and @check is none }
 // Whether there's nothing to probe, with or without a limit to report.
 pub fn Prober.is_idle(self) -> Bool { @stage is :settled | :given_up and @check is none }
 
+// A check means that even the minimum is in doubt, and holds up the search.
+pub fn Prober.is_trying_start(self) -> Bool {
+  @check is none and @stage is :searching(search) and search.size == @sizes.start
+}
+
 fn Prober.search_on(edit self) {
   if @limit == @sizes.maximum { return @confirm(none) }
   if @limit == @sizes.start { return @search_at(@limit + 1) }
