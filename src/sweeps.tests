@@ -1,5 +1,5 @@
 // Runs sweeps of the real client against the real server, through a relay that plays a bundle.
-import fake_net { Network }
+import fake_net { Faults, Network }
 import net
 import tasks
 import server/scenarios { CommandResult, checkpoint, host, kill, main_host, wait }
@@ -29,7 +29,7 @@ fn run_fetch(arguments: Str) -> CommandResult {
 }
 
 // A datagram from the server. Downloads count from 0, in the order that they began.
-type Packet { port: Int, download: Int, size: Int, is_probe: Bool }
+type Packet { port: Int, download: Int, size: Int, is_probe: Bool, is_piece: Bool }
 
 fn port_of(peer: net.Peer) -> Int { peer.endpoint()?.port else panic("a sender has a port") }
 
@@ -50,6 +50,7 @@ fn relay(carries: fn(Packet) -> Bool) {
         download,
         size,
         is_probe: message is :probe(_, _),
+        is_piece: message is :piece(_, _, _),
       }) {
         _ = Udp.reply(socket, caller, bytes)
       }
@@ -370,5 +371,122 @@ test "the largest sweep looks again at each bad flow, up to the last port" {
       and summary(result).ends_with(
         "Flows ok: 252 of 256.\nBad twice, while port 65280 stayed ok: 65343, 65407, 65471, 65535."
       )
+  })
+}
+
+// A sweep's result, and the size of each packet of file data that was sent, by download.
+type Watched { result: CommandResult, pieces: List<List<Int>> }
+
+// The round trip takes 80 ms, since it crosses the network four times.
+fn watch(arguments: Str, limit: fn(Packet) -> Int) -> Watched {
+  Network.set_faults(Faults { min_datagram_delay_ms: 20, max_datagram_delay_ms: 20 })
+  var pieces = List<List<Int>>()
+  result = sweep(arguments, packet => {
+    pieces.grow_to(packet.download + 1, [])
+    if packet.is_piece { pieces[packet.download].push(packet.size) }
+    packet.size <= limit(packet)
+  })
+
+  Watched { result, pieces }
+}
+
+fn Watched.first_sizes(self) -> List<Int> { @pieces.map(sizes => sizes[0]) }
+
+fn Watched.report(self, download: Int) -> Text {
+  @result.stdout.split_text("From port ")[download + 1]
+}
+
+fn Watched.seconds_to_limit(self, download: Int) -> F64 {
+  @report(download).split_text("\nAt ")[1].cut(' ').0.to_float() else panic("a finding has a time")
+}
+
+test "later flows start at the limit that the first one found" {
+  with_server(() => {
+    watched = watch("--flows 3", _ => 1472)
+    expect watched.pieces[0][0] == 1200 and watched.seconds_to_limit(0) > 5.0
+    for download in [1, 2] {
+      expect watched.pieces[download] == List.filled(69, 1472) + [462]
+      expect watched.seconds_to_limit(download) < 3.0
+      expect watched.report(download).contains("""
+        the limit is 1472 bytes (IP packet 1500).
+          8 probes of 1473 bytes were lost, each between two small packets that arrived.
+          8 packets of 1472 bytes, sent beside those probes, arrived.
+          The caller then acknowledged a packet of 1472 bytes.
+        Last check:
+        """)
+    }
+
+    expect watched.result.exit_code == 0 and summary(watched.result).count(": ok, limit 1472.") == 3
+  })
+}
+
+test "a small file travels in the largest size, if that's expected" {
+  with_server(() => {
+    watched = watch("--expect 8972", _ => 8972)
+    expect watched.pieces == [List.filled(11, 8972) + [1656]]
+    expect watched.result.exit_code == 0 and summary(watched.result).contains(": ok, limit 8972.")
+  })
+}
+
+test "every flow starts at the expected size, though one carries more" {
+  with_server(() => {
+    watched = watch(
+      "--flows 2 --source-port 40000 --expect 1472",
+      packet => if packet.port == 40_000 { 8972 } else { 1472 },
+    )
+    expect watched.first_sizes() == [1472, 1472] and watched.seconds_to_limit(1) < 3.0
+    expect watched.result.exit_code == 0 and summary(watched.result) == """
+      Port 40000: ok, limit 8972.
+      Port 40001: ok, limit 1472.
+      Flows ok: 2 of 2.
+      """
+  })
+}
+
+test "a limit above the expected size is found, and no data travels below that size" {
+  with_server(() => {
+    expected = each(1400, 1200)
+    watched = watch("--expect {expected}", _ => 1472)
+    sizes = watched.pieces[0]
+    expect sizes[..sizes.size - 1].min() == expected
+    expect watched.result.exit_code == 0 and summary(watched.result).contains(": ok, limit 1472.")
+  })
+}
+
+test "a failed download gives no starting size, and a second look has one" {
+  with_server(() => {
+    watched = watch("--flows 2 --source-port 40000", packet => if packet.download == 0 {
+      1100
+    } else {
+      1472
+    })
+
+    expect watched.first_sizes() == [1200, 1200, 1472, 1472] and watched.seconds_to_limit(1) > 5.0
+    expect watched.result.exit_code == 3 and summary(watched.result) == """
+      Port 40000: failed.
+      Port 40001: ok, limit 1472.
+      Port 40000 again: ok, limit 1472.
+      Port 40001 again: ok, limit 1472.
+      Flows ok: 1 of 2.
+      The fault didn't follow the flow.
+      """
+  })
+}
+
+test "the starting size follows a low flow and a second look, and is never sent unconfirmed" {
+  with_server(() => {
+    limits = [8972, 1400, 1472, 8972]
+    watched = watch("--flows 2 --source-port 40000", packet => limits[packet.download])
+    expect watched.first_sizes() == [1200, 1200, 1400, 1472]
+    for download, sizes in watched.pieces { expect sizes.all(size => size <= limits[download]) }
+    expect not watched.result.stdout.contains("stopped getting through")
+    expect summary(watched.result) == """
+      Port 40000: ok, limit 8972.
+      Port 40001: low, limit 1400.
+      Port 40001 again: low, limit 1472.
+      Port 40000 again: ok, limit 8972.
+      Flows ok: 1 of 2.
+      Bad twice, while port 40000 stayed ok: 40001.
+      """
   })
 }

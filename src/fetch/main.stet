@@ -13,7 +13,7 @@ import tasks
 import /share/wire { Gist, PacketSize, Request, Sizes }
 import ./flows { Flow, FlowCount, SourcePort }
 import ./receiver { Receiver }
-import ./sweep { Sweep }
+import ./sweep { Sweep, next_sizes }
 import ./verdict { Look }
 
 // The claims about acknowledgments are on `send`, so nothing may reach the socket around it.
@@ -159,7 +159,8 @@ fn run_sweep(all: [Flow], request: Request, expected: PacketSize?, out: Path?) -
     invariant first.size == done and are_downloads(first)
     invariant every at, look in first { look.port == all[at].port }
 
-    first.push(look_at(flow, request, out))
+    sizes = next_sizes(request.sizes, expected, first)
+    first.push(look_at(flow, Request { ..request, sizes }, out))
   }
 
   var sweep = Sweep.new(first, expected)
@@ -172,7 +173,8 @@ fn run_sweep(all: [Flow], request: Request, expected: PacketSize?, out: Path?) -
     invariant sweep.again.size == done and are_downloads(sweep.first + sweep.again)
     invariant every at, look in sweep.again { look.port == sweep.first[places[at]].port }
 
-    sweep.add_again(look_at(all[place], request, out))
+    sizes = next_sizes(request.sizes, expected, copy sweep.first + copy sweep.again)
+    sweep.add_again(look_at(all[place], Request { ..request, sizes }, out))
   }
 
   // A signal may have come too late to stop the last download.

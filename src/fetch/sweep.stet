@@ -1,5 +1,6 @@
-// Judges the downloads of a sweep, and words its summary. It does no input or output.
-import /share/wire { PacketSize }
+// Gives a sweep's downloads their starting sizes, judges them, and words its summary. It does no
+// input or output.
+import /share/wire { PacketSize, Sizes }
 import ./flows { SourcePort }
 import ./verdict { Look }
 
@@ -11,6 +12,15 @@ pub type Sweep {
 
 // These ports were bad twice, while that one stayed ok.
 type Blame { good: SourcePort, bad: List<SourcePort> }
+
+// The sizes to ask for in the download that follows those.
+pub fn next_sizes(sizes: Sizes, expected: PacketSize?, earlier: [Look]) -> Sizes {
+  limits = earlier.filter_map(look => look.verdict(none).limit())
+  start = expected else limits.last() else return sizes
+
+  // Only a faulty server reports a limit outside the range that it was given.
+  if sizes.minimum <= start <= sizes.maximum { Sizes { ..sizes, start } } else { sizes }
+}
 
 pub fn Sweep.new(take first: List<Look>, expected: PacketSize?) -> Sweep {
   claim result.first == first and result.again == []

@@ -84,3 +84,31 @@ test "a larger limit in the second look doesn't move the target" {
   expect last_line([1400, 1400, 1472], [8972, 1400, 1472])
     == "Bad twice, while port 3 stayed ok: 2."
 }
+
+fn start_after(gists: [Gist?], expected: PacketSize? = none) -> PacketSize? {
+  looks = gists.map(gist => Look { port: 1, gist })
+  next_sizes(Sizes { minimum: 1200, maximum: 8972 }, expected, looks).start
+}
+
+test "the starting size is the latest limit, of a download that was neither failed nor unsettled" {
+  (latest, start) = each<(Gist?, Int)>(
+    (clean(1400), 1400),
+    (clean(8972), 8972),
+    (Gist { ..clean(1400), has_fall: true }, 1400),
+    (Gist { ..clean(8972), has_warning: true }, 8972),
+    (Gist { ..clean(8972), is_minimum_dropped: true }, 1472),
+    (Gist { ..clean(8972), is_complete: false }, 1472),
+    (Gist { ..clean(8972), limit: none }, 1472),
+    (none, 1472),
+  )
+  expect start_after([clean(4000), clean(1472), latest]) == start
+  expect start_after([clean(4000), clean(1472), latest], expected: 1300) == 1300
+}
+
+test "there's no starting size until a limit is found" {
+  expect start_after([]) is none and start_after([none]) is none
+}
+
+test "a limit that the server shouldn't have reported is no starting size" {
+  expect start_after([clean(each(1199, 8973))]) is none
+}
