@@ -80,6 +80,7 @@ pub spec fn History.bears_out(self, finding: Finding, sizes: Sizes) -> Bool {
     :limit(size, none) => size == sizes.maximum
       and any number in @acknowledged { @has_size(number, size) }
     :limit(size, some(too_big)) => too_big.size == size + 1
+      and size < sizes.maximum
       and @has_strikes(too_big)
       and (every struck in too_big.struck { @has_witness(struck, size) })
       and any number in @acknowledged {
@@ -88,6 +89,36 @@ pub spec fn History.bears_out(self, finding: Finding, sizes: Sizes) -> Bool {
     :fall(tally) => tally.size > sizes.minimum and @has_strikes(tally)
     :minimum_dropped(tally) => tally.size == sizes.minimum and @has_strikes(tally)
   }
+}
+
+// The path carries just the packets of up to `limit` bytes, and keeps a trial's in order.
+pub spec fn History.has_steady_limit(self, limit: Int) -> Bool {
+  every number, content in @sent {
+    match content {
+      :probe(size) if size > limit => not @acknowledged.has(number)
+      :probe(size) => if @is_trial(number, size) and @acknowledged.has(number + 1) {
+        @acknowledged.has(number)
+      } else {
+        true
+      }
+      :piece(span) =>
+        span.end - span.start + wire.piece_overhead <= limit or not @acknowledged.has(number)
+      :report(_) => true
+    }
+  }
+}
+
+// On such a path only one limit can be borne out, wherever the search started.
+pub proof fn only_the_real_limit_is_found(
+  history: History,
+  finding: Finding,
+  sizes: Sizes,
+  limit: Int,
+) {
+  require history.has_steady_limit(limit), history.bears_out(finding, sizes)
+  claim if finding is :limit(size, _) { size == min(limit, sizes.maximum) }
+
+  if finding is :limit(size, some(too_big)) { prove history.is_trial(too_big.struck[0], size + 1) }
 }
 
 // The latest packets are those probes' trials, one after another and all of this size.

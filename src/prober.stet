@@ -151,6 +151,7 @@ pub spec fn Prober.has_bounded(self, finding: Finding, number: Int) -> Bool {
   finding is :limit(size, too_big) and size == @limit and match too_big {
     none => size == @sizes.maximum
     some(tally) => tally.size == size + 1
+      and size < @sizes.maximum
       and @has_struck_out(tally)
       and every struck in tally.struck { struck < number and @has_witness(struck) }
   }

@@ -15,6 +15,8 @@ type Blame { good: SourcePort, bad: List<SourcePort> }
 
 // The sizes to ask for in the download that follows those.
 pub fn next_sizes(sizes: Sizes, expected: PacketSize?, earlier: [Look]) -> Sizes {
+  claim result.minimum == sizes.minimum and result.maximum == sizes.maximum
+
   limits = earlier.filter_map(look => look.verdict(none).limit())
   start = expected else limits.last() else return sizes
 
