@@ -117,8 +117,6 @@ pub proof fn only_the_real_limit_is_found(
 ) {
   require history.has_steady_limit(limit), history.bears_out(finding, sizes)
   claim if finding is :limit(size, _) { size == min(limit, sizes.maximum) }
-
-  if finding is :limit(size, some(too_big)) { prove history.is_trial(too_big.struck[0], size + 1) }
 }
 
 // The latest packets are those probes' trials, one after another and all of this size.
