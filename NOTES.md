@@ -4,6 +4,9 @@
 - **May a file travel in its starting size before this flow has confirmed it?** No, rule 1 outranks
   that. The file waits for one probe of that size to be acknowledged, which takes a round trip. On a
   flow that doesn't carry the size, the file starts in the minimum instead.
+- **Does rule 14 cover a path whose queue takes the round trip past 5 seconds?** No, that counts as too
+  slow, as decided below. Such a download may stall with a starting size and finish without one, or the
+  reverse. Packets of 34,000 bytes at 240 kbit/s are enough for that.
 
 ## Decided by the owner
 - **Which protocol?** It names none, so this project has its own, and a client for it.
@@ -87,10 +90,8 @@
   1 if it didn't get the file. At Ctrl-C it tells the server, which prints the evidence so far.
 - A sweep takes all of its ports before it sends anything, and holds them until it ends. It never
   uses another port in place of one that it can't have.
-- A sweep's download has a starting size: `--expect`, or else the last limit of the latest download that
-  was neither failed nor unsettled, in a second look too. Its file and its search both begin there.
-- The file stops waiting for its starting size once the search tries another size, or a trial ends
-  after five seconds. A starting size that never got through isn't a fall.
+- The file stops waiting for its starting size once the search tries another size or checks the minimum,
+  or when a trial ends over five seconds into the download. A size that never got through isn't a fall.
 - In a sweep, a download with no report has "No report:" and the reason on standard output. What stops
   the whole sweep goes to standard error.
 - Ctrl-C ends the whole sweep, with no summary.

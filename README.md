@@ -42,6 +42,9 @@ one at a time, from P, P+1 and so on, or else from ports that the system chooses
 
     tmp/fetch --server 127.0.0.1:7070 test.bin --flows 3 --source-port 40000
 
+With `--source-port`, `--flows` or `--expect`, the server has to be a numeric address, such as
+`127.0.0.1:7070` or `[::1]:7070`.
+
 Each report is printed under a line such as "From port 40000:". If some flows are ok and some aren't,
 a *second look* downloads again from each that wasn't, and then from the first that was. The summary
 comes last. Here one member dropped packets over 1472 bytes, and another dropped everything:
@@ -71,6 +74,12 @@ The *target* is `--expect SIZE`, or else the highest last limit in the first N d
 the failed and the unsettled. So without `--expect`, flows that all have the same low limit are all ok.
 `--expect` alone makes a sweep of one flow. `--out` needs a single flow, and saves a whole file whatever
 the verdict.
+
+Each download has a *starting size*: `--expect`, or else the last limit of the latest download that was
+neither failed nor unsettled, if there's been one. The server probes that size first, and the file waits
+a round trip for the answer, so it travels in that size from its first byte. The search then tries one
+byte more. With a round trip of 80 ms, it names a limit of 1472 in just over two seconds instead of six.
+A flow with another limit is searched as usual, and if that's lower, its file starts in the minimum.
 
 A sweep exits with 0 if its first N downloads were all ok, and else with 3. A refusal, nothing listening
 or a port that can't be had stops it with 1 and no summary. Each download takes at least two seconds,
@@ -124,7 +133,7 @@ A download that stops before or during those trials has neither the count nor th
 | src/sender.stet, ledger.stet, window.stet, round_trip.stet | Resending, recutting and congestion |
 | src/history.stet | A download's packets and what counts as evidence, for the claims |
 | src/fetch/main.stet, receiver.stet, reassembly.stet | The client, and its side of a download |
-| src/fetch/flows.stet, verdict.stet, sweep.stet | A sweep's ports, its verdicts and its summary |
+| src/fetch/flows.stet, verdict.stet, sweep.stet | A sweep's ports, its verdicts, and its starting sizes and summary |
 
 ## What can still fool it
 Limits and warnings are both a matter of odds. These figures are from simulated paths.
@@ -132,6 +141,8 @@ Limits and warnings are both a matter of odds. These figures are from simulated 
   through busy ports. A link that drops half of its large packets gave one in 1,500, and a fault that
   drops in step with the trials could do it more often. One that drops nine in ten of the packets
   over some size can be reported as a limit there, and so can a delay of over a second for large packets.
+  A starting size at the very edge of such a fault shortens the odds. A link that drops half of the
+  packets over 1472 bytes gave a limit of 1472, with no warning, in 17 of 6,000 downloads that started there.
 - **A real limit is missed** if packets of that size seldom arrive. At a 100 Mbit/s port that's offered
   150, a limit of 1472 was always found, one of 3000 about nine times in ten, and one of 6000 hardly ever.
 - **A fall** needs no edge, so a busy port causes them. One that's followed by a real lower limit
@@ -162,6 +173,9 @@ The server:
 - A limit below the caller's maximum is never reported unless each of its lost probes had a witness: a
   packet of exactly the limit that was sent just before its trial or just after, and acknowledged.
   That's by the order of packets. Nothing is proved about the time between them.
+- If a path carries just the packets up to some size, and a probe's acknowledgment never comes after that
+  of the small packet behind it, then no limit can be named but that size or a lower `--maximum`.
+  That holds for any starting size. That a limit is named at all is only tested.
 - The server finds a download complete only with a last check. Its figures count just the packets of the
   last 100 trials that were unacknowledged when the report was written. Those trials are all of the size
   in use, and change neither it nor the findings. Whether a warning is due follows from the two figures,
@@ -193,6 +207,8 @@ The client:
   both in the first round and in the last download of all. A flow's port is the one that the system
   gave for its socket. Printing the summary is only tested.
 
+`fetch` can only connect to `--server`. That's a limit in package.stet, which is checked on every call.
+
 ## What's only tested
 - That the search finds the exact limit and that downloads finish, on simulated paths with loss,
   reordering, outages, full queues, busy ports, policers from 1 Mbit/s, large packets that lag by up
@@ -202,6 +218,8 @@ The client:
 - That a busy port gets no false limit, which falls mention one, and how long the last check takes.
 - Which verdict a download gets if it isn't ok, that a second look leaves no bad flow out and is in
   order, and what stops a sweep. `slow/largest_sweep.py` runs 256 flows, and isn't part of the gate.
+- Which starting size a download gets, that the file travels in it from the first byte, how quick the
+  search is then, and that a steady path gets the same verdict from any starting size.
 - That a probe's padding can't be compressed.
 - The report's text and its other figures, the other messages' format, and ignoring damaged datagrams.
 - Passing an acknowledgment from the socket to its own download, and noticing that a file has changed.
