@@ -155,7 +155,8 @@ Limits and warnings are both a matter of odds. These figures are from simulated 
 
 ## What's proved
 The server and the client are proved separately. To the server, a packet has arrived if the caller
-acknowledged it, and is lost if it hasn't yet. Nothing is proved about why a packet was lost.
+acknowledged it, and is lost if it hasn't yet. Nothing is proved about why a packet was lost, or that
+a fault is noticed. So a report with no fall and no warning, or an "ok", doesn't prove a path healthy.
 
 The server:
 - No datagram of file data is larger than the limit. The limit is the agreed minimum, or the size of
@@ -173,9 +174,9 @@ The server:
 - A limit below the caller's maximum is never reported unless each of its lost probes had a witness: a
   packet of exactly the limit that was sent just before its trial or just after, and acknowledged.
   That's by the order of packets. Nothing is proved about the time between them.
-- If a path carries just the packets up to some size, and a probe's acknowledgment never comes after that
-  of the small packet behind it, then no limit can be named but that size or a lower `--maximum`.
-  That holds for any starting size. That a limit is named at all is only tested.
+- On a steady path, no limit can be named but the real one, or `--maximum` if that's lower, whatever the
+  starting size. *Steady* means that it drops every packet over one size and nothing else, and that no
+  probe is acknowledged later than the small packet behind it. That a limit is named at all is only tested.
 - The server finds a download complete only with a last check. Its figures count just the packets of the
   last 100 trials that were unacknowledged when the report was written. Those trials are all of the size
   in use, and change neither it nor the findings. Whether a warning is due follows from the two figures,
@@ -183,9 +184,10 @@ The server:
 - Each piece holds the bytes that were read at the offset it's labeled with. However pieces are lost
   and recut, the server only finds a download complete once every byte was in an acknowledged piece.
   The earliest bytes that are waiting are always sent first.
-- Beside its text, a report has a *gist*, which a sweep judges. A gist leaves out no fall and no dropped
-  minimum. If it has a limit, the search finished and that's the last one found. That the gist which is
-  sent agrees with the text in every way, such as the warning, is only tested.
+- Beside its text, a report has a *gist*, the few facts that a sweep judges it by. The gist leaves out no
+  fall or dropped minimum that's in the report. If it has a limit, that's the report's last, and the
+  report has the search as finished. Whether it shows a stopped download or a warning is only tested, and
+  so is that the server sends this very gist.
 - A request is only admitted if its token was accepted for its address and id, and its download is only
   sent to that address. Which tokens are accepted is only tested.
 
@@ -202,12 +204,14 @@ The client:
 - A sweep only calls a download ok if the whole file came, and the gist of its own report shows a
   complete download that reached the target, with no dropped minimum, no fall and no warning.
 - A sweep's result is only 0 if every flow had a download that was ok. With no size expected, they also
-  all had the same limit. That this becomes the exit code is only tested.
+  all had the same limit. That an ok second look can't make up for a bad first download is only tested,
+  and so is that the result becomes the exit code.
 - A port is only found bad twice if two downloads on its own socket weren't ok, and the good port was ok
   both in the first round and in the last download of all. A flow's port is the one that the system
   gave for its socket. Printing the summary is only tested.
 
-`fetch` can only connect to `--server`. That's a limit in package.stet, which is checked on every call.
+`fetch` can only connect to `--server`, though it may listen on any local port. That's set in
+package.stet, and is checked on every call.
 
 ## What's only tested
 - That the search finds the exact limit and that downloads finish, on simulated paths with loss,
