@@ -64,16 +64,23 @@ def drop_every_second_large():
 
 
 def withhold_first_piece():
-    """Drops the file's first piece until the client's 64 MiB are full, and it refuses others."""
-    times_sent = Counter()
+    """Drops the file's first piece until the client's 64 MiB are full, and it refuses others.
+
+    A refused piece shows by being sent over and over. It may lie anywhere in the file, since the
+    client can fill up before a lost piece has been sent again.
+    """
+    sizes, times_sent = Counter(), Counter()
 
     def carries(datagram, sent):
         if datagram[0] != PIECE:
             return True
         offset = int.from_bytes(datagram[17:25], "big")
-        if offset > 63 << 20:
+        if offset == 0:
+            return max(times_sent.values(), default=0) >= 3
+        sizes[offset] = max(sizes[offset], len(datagram))
+        if times_sent or sum(sizes.values()) > 63 << 20:
             times_sent[offset] += 1
-        return offset > 0 or max(times_sent.values(), default=0) >= 3
+        return True
 
     return carries
 
