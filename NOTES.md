@@ -1,12 +1,7 @@
 # Notes
 
 ## Open questions
-- **May a file travel in its starting size before this flow has confirmed it?** No, rule 1 outranks
-  that. The file waits for one probe of that size to be acknowledged, which takes a round trip. On a
-  flow that doesn't carry the size, the file starts in the minimum instead.
-- **Does rule 14 cover a path whose queue takes the round trip past 5 seconds?** No, that counts as too
-  slow, as decided below. Such a download may stall with a starting size and finish without one, or the
-  reverse. Packets of 34,000 bytes at 240 kbit/s are enough for that.
+None.
 
 ## Decided by the owner
 - **Which protocol?** It names none, so this project has its own, and a client for it.
@@ -18,7 +13,8 @@
 - **Are callers trusted?** Yes, once they've shown their address. One that acknowledges what it never
   got is sent data at the server's full speed, and 16 addresses can hold every download's place.
 - **How slow may a path be?** A round trip has to take under 5 seconds, or the download stalls.
-- **Is every fall reported?** Not one that's over within about a second.
+- **Is every fall reported?** On an otherwise clean path, every one that holds up the file for two
+  seconds plus five round trips. Shorter ones may be missed.
 - **May a delay read as a limit?** Yes, one of over a second for large packets alone.
 - **Is a slow link a "healthy path"?** Not for the last check's three seconds. A hundred probes of
   8972 bytes need about 3 Mbit/s to fit in them, so a slower link takes longer. A policer that slow
@@ -32,13 +28,24 @@
   shows that the flow isn't lossy.
 - **May `--server` be a name in a sweep, or with `--source-port`?** No, that's a bad option. It has to
   be a numeric IPv4 or IPv6 address, which also makes a flow repeatable.
+- **May a file travel in its starting size before this flow has confirmed it?** No, rule 1 outranks
+  that. The file waits for one probe of that size to be acknowledged, which takes a round trip. On a
+  flow that doesn't carry the size, the file starts in the minimum instead.
+- **Does rule 14 cover a path whose queue takes the round trip past 5 seconds?** No, that counts as too
+  slow, as decided above. Such a download may stall with a starting size and finish without one, or the
+  reverse. Packets of 34,000 bytes at 240 kbit/s are enough for that.
+- **Does "ok" say anything of ordinary loss or outages?** No.
+- **Is a fall during the last check named?** No, it's only counted.
+- **May a starting size hide a link that drops only some larger packets?** Yes.
+- **Must a limit be found where one member of two is dead?** No, "unsettled" will do.
 
 ## Rules that must always hold
 1. File data never travels in a size that hasn't been confirmed, apart from the agreed minimum.
 2. One lost probe never lowers the limit.
 3. Recutting leaves every byte at its original offset, with none skipped.
-4. Ordinary loss isn't blamed on size: a lost probe only counts if the small packets on both sides
-   of it arrived. The last trial before a finding follows a second in which the download sent nothing.
+4. Ordinary loss isn't blamed on size, whether it comes at random or in turn. A lost probe only counts
+   if the small packets on both sides of it arrived. The last trial before a finding follows a second
+   in which the download sent nothing.
 5. A download ends with the evidence for each limit that was found.
 6. Nobody can aim a download at someone else's address, or fetch a file from outside the folder.
 7. No two packets of a download have the same number.
@@ -54,6 +61,7 @@
 14. On a path with a steady limit and no other loss, the starting size never changes the limit that's
     reported, or the verdict.
 15. `fetch` can only connect to `--server`.
+16. A download is never ok if its own report names a limit below the target.
 
 ## Other rules
 - The report waits for the search and the last check, but its time is that of the file alone. Five
