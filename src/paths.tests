@@ -24,12 +24,21 @@ pub data Path {
   // Other senders offer the queue this share of its speed, in 1500-byte packets at random times.
   load_percent: Int = 0,
   fault: Fault? = none,
+  bundle: Bundle? = none,
   lost_numbers: List<Int> = [],  // These packets are dropped.
   seed: u64 = 1,
 }
 
 // What a half-broken link drops of the packets over 1472 bytes.
 pub type Fault = every_second | at_random(percent: Int)
+
+// It gives the server's datagrams to its members in turn, and the bad one drops those over `limit`.
+pub data Bundle { members: Int, bad: Int, limit: Int }
+
+// The challenge came before the packet numbered 0.
+fn Bundle.drops(self, number: Int, size: Int) -> Bool {
+  (number + 1) % @members == @bad and size > @limit
+}
 
 pub data Outcome {
   report: Report,
@@ -91,6 +100,7 @@ fn Link.carry(edit self, number: Size, size: Int, now: Duration) -> Bool {
   (_, limit) = @path.limits.last_where(((from, _)) => from <= now) else panic("no limit at 0s")
   @carry_others(now)
   if @path.lost_numbers.has(number) { return false }
+  if @path.bundle is some(bundle) and bundle.drops(number, size) { return false }
   if size > limit and not @path.is_queue_first { return false }
   if not @has_room(size, now) or @is_lost() or @is_hit_by_fault(size) { return false }
   @enqueue(size, now)
