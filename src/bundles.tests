@@ -16,3 +16,17 @@ test "a member of two, three or four that drops large packets gets the warning" 
   expect outcome.has_file and outcome.report.losses?.size == 8972
   expect outcome.report.gist().has_warning
 }
+
+type Members = Int where 2 <= it <= 16
+type Kilobytes = Int where 0 <= it <= 200
+
+test "the last check counts a bad member's share of the probes, in any bundle" (
+  members: Members,
+  kilobytes: Kilobytes,
+  seed: u64,
+) {
+  // The minimum is too big for that member, so the last check is too, whatever the search finds.
+  path = path_through(Bundle { members, bad: each(0..members), limit: 1000 }, seed)
+  losses = paths.run(path, kilobytes * 1000).report.losses else panic("there was no last check")
+  expect (F64(losses.probes) - 100.0 / F64(members)).abs() <= 2.0 and losses.small == 0
+}
