@@ -29,10 +29,12 @@ pub type Packet =
   | trial(Probe)
   | witness(number: Size, size: PacketSize)  // one that goes ahead of its trial
   | report(number: Size, span: Span)         // these bytes of the report's text
+  // a small packet that only takes a turn, in case the path is a bundle whose members take turns
+  | spacer(number: Size)
 
 spec fn Packet.first_number(self) -> Int {
   match self {
-    :piece(number, _) | :witness(number, _) | :report(number, _) => number
+    :piece(number, _) | :witness(number, _) | :report(number, _) | :spacer(number) => number
     :trial(probe) => probe.number - 1
   }
 }
@@ -49,6 +51,7 @@ spec fn Packet.contents(self) -> [Content] {
     ]
     :trial(probe) => [:probe(wire.small_size), :probe(probe.size), :probe(wire.small_size)]
     :report(_, span) => [:report(span)]
+    :spacer(_) => [:spacer]
   }
 }
 
@@ -110,10 +113,11 @@ pub type Download {
   }
   claim every number, span in @file.ledger.in_flight { @history.is_piece(number, span) }
   claim if @closing is none and @last_check is some(check) {
-    @history.ends_with_trials(check.probes, check.size)
-      and every number in @next_number - 3 * check.probes.size..@next_number {
+    @history.ends_with_trials(check.probes, check.size) and every probe in check.probes {
+      every number in probe - 1..probe + 2 {
         check.awaited.has(number) == not @history.acknowledged.has(number)
       }
+    }
   }
 
   claim every method { @file.ledger.size == old @file.ledger.size }
@@ -170,6 +174,8 @@ pub fn Download.next_packet(edit self, now: Duration) -> Packet? {
   number = @next_number
   packet: Packet = if edit @closing is some(closing) {
     :report(number, try closing.sender.cut(number, wire.smallest_size - wire.report_overhead, now))
+  } else if @last_check is some(check) and check.needs_spacer(number) {
+    :spacer(number)
   } else if edit @last_check is some(check) {
     probe = try check.next_probe(number + 1, edit @round_trip, now)
     @next_number += 2

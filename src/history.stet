@@ -6,7 +6,7 @@ import ./ledger { Span }
 import ./prober { Finding }
 import ./series { Tally }
 
-pub spec type Content = probe(size: Int) | piece(Span) | report(Span)
+pub spec type Content = probe(size: Int) | piece(Span) | report(Span) | spacer
 
 // A packet's number is its place in `sent`, so no two packets have the same one.
 pub spec data History { sent: List<Content> = [], acknowledged: List<Int> = [] }
@@ -34,7 +34,8 @@ pub spec fn History.is_piece(self, number: Int, span: Span) -> Bool {
 // The message has this number, and holds what the history says that packet did.
 pub spec fn History.describes(self, number: Int, message: Message) -> Bool {
   0 <= number < @sent.size and match message {
-    :probe(own, size) => own == number and @sent[number] == :probe(size)
+    :probe(own, size) => own == number
+      and (@sent[number] == :probe(size) or (@sent[number] == :spacer and size == wire.small_size))
     :piece(own, offset, bytes) => own == number
       and @sent[number] is :piece(span)
       and span.start == offset
@@ -70,7 +71,7 @@ pub spec fn History.has_size(self, number: Int, size: Int) -> Bool {
   0 <= number < @sent.size and match @sent[number] {
     :probe(own) => own == size
     :piece(span) => span.end - span.start + wire.piece_overhead == size
-    :report(_) => false
+    :report(_) | :spacer => false
   }
 }
 
@@ -103,7 +104,7 @@ pub spec fn History.has_steady_limit(self, limit: Int) -> Bool {
       }
       :piece(span) =>
         span.end - span.start + wire.piece_overhead <= limit or not @acknowledged.has(number)
-      :report(_) => true
+      :report(_) | :spacer => true
     }
   }
 }
@@ -119,14 +120,23 @@ pub proof fn only_the_real_limit_is_found(
   claim if finding is :limit(size, _) { size == min(limit, sizes.maximum) }
 }
 
-// The latest packets are those probes' trials, one after another and all of this size.
+// The latest packets are those probes' trials, one after another and all of this size, and spacers.
 pub spec fn History.ends_with_trials(self, probes: [Int], size: Int) -> Bool {
   every at, probe in probes {
-    probe == @sent.size - 3 * (probes.size - at) + 1 and @is_trial(probe, size)
+    @is_trial(probe, size)
+      and @has_only_spacers(
+        probe + 2,
+        if at + 1 < probes.size { probes[at + 1] - 1 } else { @sent.size },
+      )
   }
 }
 
-// The last 300 packets were 100 trials, and the figures count those that weren't acknowledged.
+spec fn History.has_only_spacers(self, start: Int, end: Int) -> Bool {
+  0 <= start <= end <= @sent.size and every number in start..end { @sent[number] == :spacer }
+}
+
+// The last packets were 100 trials, and the figures count those of theirs that weren't
+// acknowledged.
 pub spec fn History.has_lost(self, losses: Losses, probes: [Int]) -> Bool {
   probes.size == 100
     and @ends_with_trials(probes, losses.size)

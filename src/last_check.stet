@@ -14,6 +14,10 @@ const interval = 20ms
 // overflow a slow link's queue, and count their own doing.
 const max_missing = 5
 
+// A trial is three packets, so in a bundle of three, six or nine that take turns, a run of trials
+// only probes a third of the members. A spacer after this many moves on to the next third.
+const run_length = 34
+
 // Large packets may take this much longer than small ones.
 const max_lag = 1s
 
@@ -64,6 +68,11 @@ pub fn LastCheck.deadline(self, round_trip: RoundTrip) -> Duration {
 
 pub fn LastCheck.is_over(self, round_trip: RoundTrip, now: Duration) -> Bool {
   @probes.size == trial_count and now >= @deadline(round_trip)
+}
+
+// Whether the packet `number` should be a spacer.
+pub fn LastCheck.needs_spacer(self, number: Size) -> Bool {
+  @probes.size % run_length == 0 and @probes.last() == number - 2
 }
 
 // Starts a trial if one is due. Its probe gets `number`.

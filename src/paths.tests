@@ -184,6 +184,7 @@ pub fn run(path: Path, file_size: Size, sizes: Sizes = usual_sizes) -> Outcome {
           if probe.has_witness_behind { _ = link.carry(probe.number + 2, probe.size - 1, now) }
         }
         :witness(number, size) => _ = link.carry(number, size, now)
+        :spacer(number) => _ = link.carry(number, wire.small_size, now)
         :report(number, span) => {
           is_reported = true
           size = span.size() + wire.report_overhead

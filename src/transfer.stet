@@ -105,6 +105,7 @@ fn Transfer.send_next(self, edit state: Download, opened: Version, now: Duration
   match packet {
     :piece(number, span) => @send_piece(state, number, span)
     :witness(number, size) => _ = @send(:probe(number, size))
+    :spacer(number) => _ = @send(:probe(number, wire.small_size))
     :trial(probe) => {
       if not @send_trial(probe) { state.note_refusal(probe.number) }
       if probe.has_witness_behind { _ = @send(:probe(probe.number + 2, probe.size - 1)) }

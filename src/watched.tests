@@ -105,7 +105,9 @@ test "what really leaves the server bears out its report" {
     expect capture.report.contains("8 packets of 1202 bytes, sent beside those probes, arrived.")
     expect witnesses == List.filled(8, 1202)
 
-    last_check = capture.packets.filter(seen => seen.message is not :report(_, _)).last_items(300)
+    var last_check =
+      copy capture.packets.filter(seen => seen.message is not :report(_, _)).last_items(302)
+    for trials in [34, 68] { expect last_check.remove(3 * trials).is_small() }  // the two spacers
     for at, seen in last_check {
       expect seen.size == if at % 3 == 1 { 1202 } else { wire.small_size }
     }
