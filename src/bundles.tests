@@ -1,8 +1,5 @@
 // Downloads through a round-robin bundle, whose losses can keep step with the trials.
-import /share/wire { Sizes }
-import ./paths { Bundle, Path }
-
-const expecting_8972 = Sizes { ..paths.usual_sizes, start: 8972 }
+import ./paths { Bundle, Path, starting_at }
 
 // The round trip is 20 ms, and the links are fast.
 fn path_through(bundle: Bundle, seed: u64) -> Path {
@@ -12,7 +9,7 @@ fn path_through(bundle: Bundle, seed: u64) -> Path {
 test "a member of two, three or four that drops large packets gets the warning" (seed: u64) {
   members = each(2, 3, 4)
   path = path_through(Bundle { members, bad: each(0..members), limit: 1472 }, seed)
-  outcome = paths.run(path, 3_000_000, expecting_8972)
+  outcome = paths.run(path, 3_000_000, starting_at(8972))
   expect outcome.has_file and outcome.report.losses?.size == 8972
   expect outcome.report.gist().has_warning
 }

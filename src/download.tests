@@ -1,4 +1,4 @@
-import ./paths { Outcome, Path }
+import ./paths { Outcome, Path, starting_at }
 
 type LossPercent = Int where 0 <= it <= 25
 type Kilobytes = Int where 0 <= it <= 2000
@@ -464,8 +464,6 @@ test "the last check follows a search that ran out of time" {
   expect report.ending == :complete and report.unsettled_limit == 1200 and report.elapsed == 0s
   expect report.render().ends_with(last_check_line(1200, 100, 100) + warning)
 }
-
-fn starting_at(start: PathLimit) -> Sizes { Sizes { ..paths.usual_sizes, start } }
 
 test "a search that starts at the limit tries no other size but its edge" (limit: PathLimit) {
   outcome = paths.run(Path { limits: [(0s, limit)], delay: 40ms }, 100_000, starting_at(limit))

@@ -2,6 +2,7 @@
 import random
 import /share/wire { Gist, PacketSize, Sizes }
 import ./download { Download }
+import ./fetch/verdict { Look }
 import ./report { Report }
 import ./series { Probe }
 
@@ -49,6 +50,12 @@ pub data Outcome {
   acknowledged: Set<Int>,  // the numbers that the server had heard when it wrote the report
   largest_piece: Int,      // the largest packet of file data that arrived
   piece_sizes: List<Int>,  // the packets that the file was first sent in, before any recutting
+}
+
+// What a sweep would say of this download.
+pub fn Outcome.verdict(self, target: PacketSize) -> Text {
+  gist = if @has_file and @has_report { some(@report.gist()) } else { none }
+  Look { port: 1, gist }.verdict(target).describe()
 }
 
 type Ack { at: Duration, numbers: List<Size> }
@@ -146,6 +153,8 @@ fn gist_of(text: Str) -> Gist {
 }
 
 pub const usual_sizes = Sizes { minimum: 1200, maximum: 8972 }
+
+pub fn starting_at(start: PacketSize) -> Sizes { Sizes { ..usual_sizes, start } }
 
 pub fn run(path: Path, file_size: Size, sizes: Sizes = usual_sizes) -> Outcome {
   var transfer = Download.new(file_size, sizes, 28), now = 0s
