@@ -1,4 +1,5 @@
 // Downloads through a path whose limit falls for a while, and then comes back.
+import /share/wire { Sizes }
 import ./paths { Path, starting_at }
 
 const fall_of_8972 = """
@@ -21,4 +22,55 @@ test "a fall of two and a half seconds is reported, behind a queue that the file
   outcome = paths.run(path, 30_000_000, starting_at(8972))
   expect outcome.report.render().contains(fall_of_8972)
   expect outcome.verdict(8972) == "fell, limit 8972"
+}
+
+type PathLimit = Int where 1201 <= it <= 8972
+type Percent = Int where 0 <= it <= 100
+
+table Distance | round_trip: Duration {
+  local        | 1ms
+  regional     | 20ms
+  continental  | 80ms
+  overseas     | 300ms
+  satellite    | 1s
+  farthest     | 4s
+}
+
+// Whether the path's next fall is reported, if it ends once it has held up the file for just two
+// seconds and five round trips. One that comes after the file holds up nothing.
+fn reports_fall(path: Path, from: Duration, sizes: Sizes) -> Bool {
+  var falling = copy path
+  falling.limits.push((from, 1200))
+  lasting = paths.run(falling, 2_000_000, sizes)
+  held_at = lasting.oversized_at.first_where(at => at >= from) else return true
+  falling.limits.push((held_at + 2s + path.delay * 10, path.limits[0].1))
+  paths.run(falling, 2_000_000, sizes).report.gist().has_fall
+}
+
+// It carries 4 Mbit/s.
+fn clean_path(limit: PathLimit, distance: Distance) -> Path {
+  Path {
+    limits: [(0s, limit)],
+    delay: distance.round_trip / 2,
+    bytes_per_ms: 500,
+    queue_bytes: 40_000,
+  }
+}
+
+test "every fall that holds up the file for two seconds and five round trips is reported" (
+  limit: PathLimit,
+  has_start: Bool,
+  percent: Percent,
+) {
+  distance = each(Distance.all)
+  from = distance.round_trip + (4s + distance.round_trip * 20) * percent / 100
+  sizes = if has_start { starting_at(limit) } else { paths.usual_sizes }
+  expect reports_fall(clean_path(each(limit, 8972), distance), from, sizes)
+}
+
+test "a fall is reported though it follows a short one" (percent: Percent) {
+  distance = each(Distance.local, :regional, :continental)
+  var path = clean_path(8972, distance)
+  path.limits.extend([(1s, 1200), (1.1s, 8972)])
+  expect reports_fall(path, 1.6s + 8ms * percent, starting_at(8972))
 }

@@ -3,7 +3,7 @@ import random
 import /share/wire { Gist, PacketSize, Sizes }
 import ./download { Download }
 import ./fetch/verdict { Look }
-import ./report { Report }
+import ./report { Entry, Report }
 import ./series { Probe }
 
 pub data Path {
@@ -48,8 +48,9 @@ pub data Outcome {
   ended_at: Duration,
   probes: List<Probe>,
   acknowledged: Set<Int>,  // the numbers that the server had heard when it wrote the report
-  largest_piece: Int,      // the largest packet of file data that arrived
+  largest_piece: Int,  // the largest packet of file data that arrived
   piece_sizes: List<Int>,  // the packets that the file was first sent in, before any recutting
+  oversized_at: List<Duration>,  // when each piece was sent that was over the path's limit
 }
 
 // What a sweep would say of this download.
@@ -102,9 +103,13 @@ fn Link.carry_others(edit self, now: Duration) {
   }
 }
 
+fn Path.limit_at(self, now: Duration) -> Int {
+  @limits.last_where(((from, _)) => from <= now)?.1 else panic("no limit at 0s")
+}
+
 // Returns whether the packet arrives.
 fn Link.carry(edit self, number: Size, size: Int, now: Duration) -> Bool {
-  (_, limit) = @path.limits.last_where(((from, _)) => from <= now) else panic("no limit at 0s")
+  limit = @path.limit_at(now)
   @carry_others(now)
   if @path.lost_numbers.has(number) { return false }
   if @path.bundle is some(bundle) and bundle.drops(number, size) { return false }
@@ -136,6 +141,14 @@ fn fills(spans: [(Int, Int)], size: Int) -> Bool {
   reached == size
 }
 
+type SentTrial { size: Int, at: Duration, is_rested: Bool }
+
+// Whether the finding's last trial followed a second in which nothing was sent.
+fn follows_rest(entry: Entry, trials: [SentTrial]) -> Bool {
+  :limit(_, some(tally)) | :fall(tally) | :minimum_dropped(tally) = entry.finding else return true
+  trials.last_where(trial => trial.size == tally.size and trial.at < entry.at)?.is_rested == true
+}
+
 // What a person would take from the report's text.
 fn gist_of(text: Str) -> Gist {
   limits = text.split_text("the limit is ")[1..].filter_map(rest => rest.cut(' ').0.to_int())
@@ -161,8 +174,9 @@ pub fn run(path: Path, file_size: Size, sizes: Sizes = usual_sizes) -> Outcome {
   var link = Link { path, rng: random.new(path.seed) }
   var pieces = List<(Int, Int)>(), report_parts = List<(Int, Int)>()
   var probe_sizes = Map<Int, Int>(), confirmed: Int = sizes.minimum, limit: Int = sizes.minimum
-  var piece_sizes = List<Int>(), reached = 0
+  var piece_sizes = List<Int>(), reached = 0, oversized_at = List<Duration>()
   var probes = List<Probe>(), acknowledged = Set<Int>(), is_reported = false
+  var sent_at = 0s, is_rested = false, trials = List<SentTrial>()
   loop {
     transfer.advance(now)
     if transfer.is_over(now) { break }
@@ -175,11 +189,23 @@ pub fn run(path: Path, file_size: Size, sizes: Sizes = usual_sizes) -> Outcome {
 
     limit = transfer.prober.limit
     while transfer.next_packet(now) is some(packet) {
+      if packet is :trial(probe) {
+        trials.push(SentTrial {
+          size: probe.size,
+          at: now,
+          is_rested: is_rested or now >= sent_at + 1s,
+        })
+      }
+
+      // A witness that goes ahead belongs to its trial.
+      is_rested = packet is :witness(_, _) and now >= sent_at + 1s
+      sent_at = now
       match packet {
         :piece(number, span) => {
           size = span.size() + wire.piece_overhead
           expect size <= confirmed
           if span.end > reached { piece_sizes.push(size) }
+          if size > path.limit_at(now) { oversized_at.push(now) }
           reached = max(reached, span.end)
           if link.carry(number, size, now) { pieces.push((span.start, span.end)) }
         }
@@ -215,11 +241,13 @@ pub fn run(path: Path, file_size: Size, sizes: Sizes = usual_sizes) -> Outcome {
     }
   }
 
+  expect transfer.report(now).entries.all(entry => follows_rest(entry, trials))
   expect transfer.report_gist() == gist_of(transfer.report_text())
   Outcome {
     report: transfer.report(now),
     largest_piece: pieces.map(((start, end)) => end - start + wire.piece_overhead).max() else 0,
     piece_sizes,
+    oversized_at,
     ended_at: now,
     probes,
     acknowledged,
