@@ -1,7 +1,8 @@
 # Notes
 
 ## Open questions
-None.
+- **Do a fall's "five round trips" include the wait in a queue?** Yes, as the limit of 5 seconds does.
+  That only matters once the file keeps a queue of about 150 ms or more filled.
 
 ## Decided by the owner
 - **Which protocol?** It names none, so this project has its own, and a client for it.
@@ -78,8 +79,9 @@ None.
 - A settled limit is tested again every 30 seconds, and after the file, and a search that gave up is
   tried again then. Only a change is reported.
 - Where witnesses are lost, a limit takes up to 16 strikes, and its evidence gives the last eight.
-- Lost data or witnesses have the limit probed at most once a second, so that those probes can't
-  starve the file.
+- Lost data or witnesses only have the limit probed once a timeout and a second have passed since it
+  last was, so that those probes can't starve the file. A file that then stands still for 200 ms has it
+  probed early, but not again until it has moved.
 - Lost bytes are sent again earliest first, since `fetch` refuses pieces that come early once it
   holds 64 MiB of them.
 - A download stops after 30 seconds of silence, 5 minutes in which no more of the file is

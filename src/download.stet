@@ -180,14 +180,12 @@ pub fn Download.next_packet(edit self, now: Duration) -> Packet? {
     probe = try check.next_probe(number + 1, edit @round_trip, now)
     @next_number += 2
     :trial(probe)
-  } else if @prober.quiet_until(@rested_at) is some(until) and now < until {
-    return none
-  } else if @prober.next_witness(number, now) is some(size) {
+  } else if @prober.next_witness(number, @rested_at, now) is some(size) {
     :witness(number, size)
-  } else if @prober.next_probe(number + 1, now) is some(probe) {
+  } else if @prober.next_probe(number + 1, @rested_at, now) is some(probe) {
     @next_number += if probe.has_witness_behind { 3 } else { 2 }
     :trial(probe)
-  } else if @is_file_waiting(now) {
+  } else if @prober.needs_quiet() or @is_file_waiting(now) {
     return none
   } else {
     span = try @file.cut(number, @prober.limit - wire.piece_overhead, now)
@@ -304,7 +302,9 @@ pub fn Download.advance(edit self, now: Duration) {
 fn Download.advance_search(edit self, now: Duration) {
   proved require @last_check is none, @closing is none
 
-  if @file.take_back_lost(edit @round_trip, now) is some(number) { @prober.note_loss(number, now) }
+  if @file.take_back_lost(edit @round_trip, now) is some(number) {
+    @prober.note_loss(number, @round_trip, now)
+  }
 
   if @prober.advance(edit @round_trip, now) is some(finding) { @record(finding, now) }
 
@@ -391,7 +391,7 @@ pub fn Download.wake_at(self) -> Duration {
   } else {
     packets =
       min(@file.deadline(@round_trip) else forever, @prober.deadline(@round_trip) else forever)
-    min(min(packets, @review_at), @prober.quiet_until(@rested_at) else @prober.search_due_at())
+    min(min(packets, @review_at), @prober.due_at(@rested_at))
   }
 
   min(@give_up_at(), deadline else forever)

@@ -151,21 +151,21 @@ test "the report has the evidence for each limit" {
   path = Path { limits: [(0s, 9000), (500ms, 4000), (6s, 1472)], queue_bytes: 30_000 }
   expect paths.run(path, 5_000_000).report.render() == """
     Download complete.
-    5,000,000 of 5,000,000 bytes were acknowledged in 10.976 s, and 622,196 were sent again.
+    5,000,000 of 5,000,000 bytes were acknowledged in 10.553 s, and 544,440 were sent again.
     At 0.040 s, byte 29,596: the limit is 8972 bytes (IP packet 9000).
       The caller asked for nothing larger.
       The caller then acknowledged a packet of 8972 bytes.
-    At 2.390 s, byte 521,461: 8972 bytes (IP packet 9000) stopped getting through.
+    At 2.226 s, byte 521,461: 8972 bytes (IP packet 9000) stopped getting through.
       8 probes of 8972 bytes were lost, each between two small packets that arrived.
       26,829 unacknowledged bytes were recut.
-    At 5.578 s, byte 2,638,469: the limit is 4000 bytes (IP packet 4028).
+    At 5.330 s, byte 2,547,136: the limit is 4000 bytes (IP packet 4028).
       8 probes of 4001 bytes were lost, each between two small packets that arrived.
       8 packets of 4000 bytes, sent beside those probes, arrived.
       The caller then acknowledged a packet of 4000 bytes.
-    At 7.985 s, byte 3,114,989: 4000 bytes (IP packet 4028) stopped getting through.
+    At 7.742 s, byte 3,273,829: 4000 bytes (IP packet 4028) stopped getting through.
       8 probes of 4000 bytes were lost, each between two small packets that arrived.
       43,681 unacknowledged bytes were recut.
-    At 10.785 s, byte 4,838,107: the limit is 1472 bytes (IP packet 1500).
+    At 10.468 s, byte 4,939,499: the limit is 1472 bytes (IP packet 1500).
       8 probes of 1473 bytes were lost, each between two small packets that arrived.
       8 packets of 1472 bytes, sent beside those probes, arrived.
       The caller then acknowledged a packet of 1472 bytes.
@@ -246,6 +246,15 @@ test "probes don't starve the file where there's only room for one large packet"
 
   outcome = paths.run(path, 1_000_000)
   expect outcome.has_file and outcome.report.elapsed < 10s
+}
+
+test "nor do they where the round trip, or a check, takes longer than the time between checks" {
+  far = Path { bytes_per_ms: 1250, queue_bytes: 10_000, delay: each(500ms, 2s) }
+  expect paths.run(far, 200_000).has_file
+
+  policed = Path { bytes_per_ms: 125, queue_bytes: 70_000, delay: 500us, is_policed: true }
+  outcome = paths.run(policed, 2_000_000, Sizes { minimum: 1200, maximum: 65_507 })
+  expect outcome.has_file and outcome.report.elapsed < 2m
 }
 
 test "the file keeps moving through any bottleneck" (bottleneck: Bottleneck) {

@@ -38,12 +38,12 @@ table Distance | round_trip: Duration {
 
 // Whether the path's next fall is reported, if it ends once it has held up the file for just two
 // seconds and five round trips. One that comes after the file holds up nothing.
-fn reports_fall(path: Path, from: Duration, sizes: Sizes) -> Bool {
+fn reports_fall(path: Path, from: Duration, sizes: Sizes, queue_wait: Duration = 0s) -> Bool {
   var falling = copy path
   falling.limits.push((from, 1200))
   lasting = paths.run(falling, 2_000_000, sizes)
   held_at = lasting.oversized_at.first_where(at => at >= from) else return true
-  falling.limits.push((held_at + 2s + path.delay * 10, path.limits[0].1))
+  falling.limits.push((held_at + 2s + (path.delay * 2 + queue_wait) * 5, path.limits[0].1))
   paths.run(falling, 2_000_000, sizes).report.gist().has_fall
 }
 
@@ -73,4 +73,10 @@ test "a fall is reported though it follows a short one" (percent: Percent) {
   var path = clean_path(8972, distance)
   path.limits.extend([(1s, 1200), (1.1s, 8972)])
   expect reports_fall(path, 1.6s + 8ms * percent, starting_at(8972))
+}
+
+test "behind a deep queue, the wait in it counts as part of the round trip" (percent: Percent) {
+  path = Path { delay: 10ms, bytes_per_ms: each(125, 500), queue_bytes: each(100_000, 400_000) }
+  queue_wait = 1ms * path.queue_bytes / path.bytes_per_ms
+  expect reports_fall(path, 20ms + 40ms * percent, starting_at(8972), queue_wait)
 }

@@ -34,8 +34,15 @@ const full_patience = 48
 const max_edge_interval = 1s
 const max_head_start = 100ms
 
-// A check's probes can crowd out the data behind them, and that loss would start the next check.
+// A check's probes can crowd out the data behind them, and that loss would start the next check. So
+// the file has this long to itself, once that data has timed out.
 const check_interval = 1s
+
+// A fall has to be caught within two seconds and five round trips. So a file that stands still this
+// long after a loss gets an early check. And once a check seems to be failing, its trials are at
+// most this far apart, even if the earlier ones are still pending.
+const max_standstill = 200ms
+const max_trial_interval = 50ms
 
 pub type Finding =
   | limit(size: PacketSize, too_big: Tally?)  // There's no tally if it's the caller's maximum.
@@ -55,6 +62,9 @@ type Patience = Int where 1 <= it <= full_patience
 // it.
 type Course = steady | fallen | erratic
 
+// A check that doesn't wait for the interval. The file has to move again before there's another.
+type EarlyCheck = allowed | due(at: Duration) | used
+
 pub type Prober {
   pub readonly sizes: Sizes,
   pub readonly limit: PacketSize,
@@ -64,9 +74,10 @@ pub type Prober {
   is_reported: Bool = false,  // The limit hasn't changed since it was reported.
   patience: Patience = full_patience,
   course: Course = :steady,
-  next_edge_at: Duration = 0s,   // No trial of an edge starts before this.
-  next_check_at: Duration = 0s,  // Lost data starts no check before this.
-  newest_full_size: Int = -1,    // the newest acknowledged piece that was as large as the limit
+  next_edge_at: Duration = 0s,      // No trial of an edge starts before this.
+  checked_at: Duration = -forever,  // when a check last sent a trial
+  early_check: EarlyCheck = :allowed,
+  newest_full_size: Int = -1,  // the newest acknowledged piece that was as large as the limit
 
   // The probes that were sent since the limit last fell, and the numbers acknowledged since then.
   pub readonly probed: ProofOnly<List<Probe>> = proof_only([]),
@@ -113,9 +124,11 @@ pub type Prober {
   claim every pub method except [next_witness, next_probe] { @witnesses == old @witnesses }
   claim every pub method except [acknowledge_probe, advance] { @heard == old @heard }
 
-  // One lost probe never lowers the limit. It takes a check that had struck out seven others.
+  // One lost probe never lowers the limit. It takes a check with eight that are struck or pending.
   claim every pub method {
-    if @limit < old @limit { old @check is some(check) and check.struck.size >= 7 }
+    if @limit < old @limit {
+      old @check is some(check) and check.struck.size + check.pending.size >= 8
+    }
   }
 
 spec fn was_probed(probed: [Probe], number: Int, size: Int) -> Bool {
@@ -208,51 +221,80 @@ fn Prober.confirm(edit self, take too_big: Series?) {
     @limit == @sizes.maximum
   }
 
+  // A check has to follow the edge's strikes. Otherwise one that has begun keeps its own.
+  if too_big is not none or @check is none { @check = Series.new(@limit) }
   @stage = :confirming(too_big)
-  @check = Series.new(@limit)
 }
 
-fn is_last_trial_due(trials: Series) -> Bool {
-  trials.trial is none
-    and trials.struck.size == strikes_to_conclude - 1
-    and not trials.is_in_doubt()
+// Whether its next trial is the last, unless one that's pending turns out to be no strike.
+fn is_last_trial_next(trials: Series) -> Bool {
+  trials.struck.size + trials.pending.size == strikes_to_conclude - 1 and not trials.is_in_doubt()
 }
 
 // A review that strikes out finds nothing new, so it needn't hold up the file.
 fn Prober.search_needs_rest(self) -> Bool {
-  @stage is :searching(search) and is_last_trial_due(search) and not @is_reported
+  @stage is :searching(search) and is_last_trial_next(search) and not @is_reported
 }
+
+fn Prober.check_needs_rest(self) -> Bool { @check is some(check) and is_last_trial_next(check) }
 
 fn Prober.is_witness_ahead(self) -> Bool {
   @stage is :searching(search) and search.next_witness is :sent(_)
 }
 
-// Nothing may be sent before this, so that the path is rested, or so that no other packet comes
+// Whether the file has to wait, so that the path is rested, or so that no other packet comes
 // between a witness and its trial.
-pub fn Prober.quiet_until(self, rested_at: Duration) -> Duration? {
-  if @is_witness_ahead() { return @next_edge_at }
-  needs_rest = @search_needs_rest() or (@check is some(check) and is_last_trial_due(check))
-  if needs_rest { rested_at } else { none }
+pub fn Prober.needs_quiet(self) -> Bool {
+  @is_witness_ahead() or @search_needs_rest() or @check_needs_rest()
 }
 
-// Whether the path was kept quiet for the search.
-fn Prober.search_goes_first(self) -> Bool { @is_witness_ahead() or @search_needs_rest() }
+// When the check's next trial may start.
+fn Prober.check_due_at(self, rested_at: Duration) -> Duration {
+  check = @check else return if @early_check is :due(at) { at } else { forever }
+  if @is_witness_ahead() { return forever }
+  if is_last_trial_next(check) {
+    return if check.likely_strikes() == strikes_to_conclude - 1 { rested_at } else { forever }
+  }
+
+  latest = check.pending.last() else return 0s
+  has_enough = check.struck.size + check.pending.size >= strikes_to_conclude
+  if has_enough or check.likely_strikes() == 0 {
+    forever
+  } else {
+    latest.sent_at + max_trial_interval
+  }
+}
 
 // When the search's next trial may start. That of an edge waits for a check, whose probes would
 // take the room that it needs.
-pub fn Prober.search_due_at(self) -> Duration {
+fn Prober.search_due_at(self, rested_at: Duration) -> Duration {
   :searching(search) = @stage else return forever
-  if search.trial is not none { return forever }
-  if not search.is_edge or @search_goes_first() { return 0s }
-  if @check is none { @next_edge_at } else { forever }
+  if not search.pending.is_empty() { return forever }
+  if @is_witness_ahead() { return @next_edge_at }
+  if not search.is_edge {
+    return if @check_needs_rest() { forever } else { 0s }
+  }
+
+  if @check is not none { return forever }
+  if @search_needs_rest() { rested_at } else { @next_edge_at }
+}
+
+// When the next witness or trial may be sent, if nothing else is sent first.
+pub fn Prober.due_at(self, rested_at: Duration) -> Duration {
+  min(@check_due_at(rested_at), @search_due_at(rested_at))
 }
 
 // Returns a size if a witness is due to go ahead of its trial, as the packet `number`.
-pub fn Prober.next_witness(edit self, number: Size, now: Duration) -> PacketSize? {
+pub fn Prober.next_witness(
+  edit self,
+  number: Size,
+  rested_at: Duration,
+  now: Duration,
+) -> PacketSize? {
   claim @witnesses
     == old @witnesses + if result is some(size) { [Probe { number, size }] } else { [] }
 
-  if now >= @search_due_at()
+  if now >= @search_due_at(rested_at)
       and edit @stage is :searching(search)
       and search.next_witness == :ahead {
     search.start_witness(number, now)
@@ -265,7 +307,7 @@ pub fn Prober.next_witness(edit self, number: Size, now: Duration) -> PacketSize
 }
 
 // Starts a trial if one is due. Its probe gets `number`.
-pub fn Prober.next_probe(edit self, number: Size, now: Duration) -> Probe? {
+pub fn Prober.next_probe(edit self, number: Size, rested_at: Duration, now: Duration) -> Probe? {
   proved require not @heard.has(number), every probe in @probed { probe.number < number }
   claim if result is some(probe) {
     probe.number == number and probe.size <= @sizes.maximum and @probed == old @probed + [probe]
@@ -281,13 +323,14 @@ pub fn Prober.next_probe(edit self, number: Size, now: Duration) -> Probe? {
         and witness.size == probe.size - 1)
   }
 
-  if not @search_goes_first() and edit @check is some(check) and check.trial is none {
+  if now >= @check_due_at(rested_at) and edit @check is some(check) {
     probe = check.start_trial(number, now)
+    @checked_at = now
     @probed = proof_only(@probed + [probe])
     return probe
   }
 
-  if now >= @search_due_at() and edit @stage is :searching(search) and search.trial is none {
+  if now >= @search_due_at(rested_at) and edit @stage is :searching(search) {
     probe = search.start_trial(number, now)
     if probe.has_witness_behind {
       witness = Probe { number: number + 2, size: @limit }
@@ -359,6 +402,7 @@ pub fn Prober.acknowledge_piece(edit self, number: Size, size: Int) -> Finding? 
 
   if size != @limit { return none }
   @newest_full_size = max(@newest_full_size, number)
+  @early_check = :allowed
   if not (@check?.began_before(number) else false) { return none }
   @check = none
   @settle()
@@ -376,10 +420,13 @@ fn Prober.settle(edit self) -> Finding? {
 }
 
 // A piece or a witness is missing. That's ordinary if a later piece of the full size has arrived.
-pub fn Prober.note_loss(edit self, number: Int, now: Duration) {
-  if @check is not none or number <= @newest_full_size or now < @next_check_at { return }
-  @check = Series.new(@limit)
-  @next_check_at = now + check_interval
+pub fn Prober.note_loss(edit self, number: Int, round_trip: RoundTrip, now: Duration) {
+  if @check is not none or number <= @newest_full_size { return }
+  if now >= @checked_at + round_trip.timeout + check_interval {
+    @check = Series.new(@limit)
+  } else if @early_check == :allowed {
+    @early_check = :due(now + max_standstill)
+  }
 }
 
 fn judge(edit trials: Series, edit round_trip: RoundTrip, now: Duration) -> Trial? {
@@ -389,9 +436,9 @@ fn judge(edit trials: Series, edit round_trip: RoundTrip, now: Duration) -> Tria
   trial
 }
 
-fn Prober.note_edge_trial(edit self, trial: Trial, now: Duration) {
+fn Prober.note_edge_trial(edit self, trial: Trial, round_trip: RoundTrip, now: Duration) {
   if trial.is_doubt() {
-    @note_loss(trial.probe, now)
+    @note_loss(trial.probe, round_trip, now)
     if @patience > 1 { @patience -= 1 } else { @stage = :given_up }
   }
 
@@ -419,11 +466,14 @@ pub fn Prober.advance(edit self, edit round_trip: RoundTrip, now: Duration) -> F
       and (old self).has_struck_out(tally)
   }
 
-  if edit @check is some(check) { _ = judge(edit check, edit round_trip, now) }
+  if edit @check is some(check) {
+    while judge(edit check, edit round_trip, now) is not none {}
+  }
+
   if edit @stage is :searching(search)
       and judge(edit search, edit round_trip, now) is some(trial)
       and search.is_edge {
-    @note_edge_trial(trial, now)
+    @note_edge_trial(trial, round_trip, now)
   }
 
   if @check is some(check) and check.struck.size >= strikes_to_conclude {
@@ -431,6 +481,11 @@ pub fn Prober.advance(edit self, edit round_trip: RoundTrip, now: Duration) -> F
   }
 
   @narrow()
+  if @early_check is :due(at) and now >= at {
+    @early_check = :used
+    if @check is none { @check = Series.new(@limit) }
+  }
+
   none
 }
 
@@ -467,8 +522,8 @@ fn Prober.fail_check(edit self, tally: Tally) -> Finding {
 
 // When the next trial will be overdue.
 pub fn Prober.deadline(self, round_trip: RoundTrip) -> Duration? {
-  var earliest = @check?.trial?.sent_at
-  if @stage is :searching(search) and search.trial is some(trial) {
+  var earliest = @check?.pending.first()?.sent_at
+  if @stage is :searching(search) and search.pending.first() is some(trial) {
     earliest = min(earliest else trial.sent_at, trial.sent_at)
   }
 

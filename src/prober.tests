@@ -7,7 +7,7 @@ type Trip {
 
 // Sends the next trial, acknowledges the packets that arrive, and waits out the rest.
 fn Trip.run_trial(edit self, leader: Bool, probe: Bool, trailer: Bool) {
-  sent = @prober.next_probe(@number, @now) else panic("no trial was due")
+  sent = @prober.next_probe(@number, 0s, @now) else panic("no trial was due")
   if leader { _ = @prober.acknowledge_companion(sent.number - 1) }
   if probe { _ = @prober.acknowledge_probe(sent.number) }
   if trailer { _ = @prober.acknowledge_companion(sent.number + 1) }
@@ -22,7 +22,7 @@ fn in_doubt() -> Trip {
   var trip = Trip { prober: Prober.new(Sizes { minimum: 1200, maximum: 9000 }) }
   for _ in 0..2 { trip.run_trial(true, true, true) }
   expect trip.prober.is_settled() and trip.prober.limit == 9000
-  trip.prober.note_loss(15, trip.now)
+  trip.prober.note_loss(15, trip.round_trip, trip.now)
   trip
 }
 
@@ -61,6 +61,14 @@ test "one probe or full-size piece that arrives clears the strikes" {
   expect trip.prober.is_settled() and trip.prober.limit == 9000
 }
 
+test "a review doesn't clear a check's strikes" {
+  var trip = in_doubt()
+  for _ in 0..7 { trip.run_trial(true, false, true) }
+  trip.prober.review()
+  trip.run_trial(true, false, true)
+  expect trip.prober.limit == 1200
+}
+
 test "a probe from before a fall confirms nothing after it" {
   var trip = in_doubt()
   for _ in 0..8 { trip.run_trial(true, false, true) }
@@ -71,7 +79,7 @@ test "a probe from before a fall confirms nothing after it" {
 test "a size isn't reported as too big if one of its probes turns up late" {
   var trip = Trip { prober: Prober.new(Sizes { minimum: 1200, maximum: 1201 }) }
   for _ in 0..8 { trip.run_trial(true, false, true) }
-  check = trip.prober.next_probe(trip.number, trip.now) else panic("the limit wasn't checked")
+  check = trip.prober.next_probe(trip.number, 0s, trip.now) else panic("the limit wasn't checked")
   expect check.size == 1200
 
   expect trip.prober.acknowledge_probe(each(1, 71)) is none
@@ -87,7 +95,7 @@ test "a second fall only gives up the search if a size got through after a strik
   trip.run_trial(true, true, true)
   expect trip.prober.limit == 5100
 
-  trip.prober.note_loss(trip.number, trip.now)
+  trip.prober.note_loss(trip.number, trip.round_trip, trip.now)
   for _ in 0..8 { trip.run_trial(true, false, true) }
   expect trip.prober.limit == 1200 and not trip.prober.is_settled()
   expect trip.prober.is_idle() == is_erratic

@@ -51,7 +51,7 @@ pub type Series {
   pub readonly struck: List<Int> = [],       // those that were strikes
   pub readonly witnesses: Set<Int> = Set(),  // the numbers of all that were sent
   pub readonly next_witness: WitnessTurn = :behind,
-  pub readonly trial: Trial? = none,
+  pub readonly pending: List<Trial> = [],  // those that haven't been judged, oldest first
   pub readonly heard: ProofOnly<List<Int>> = proof_only([]),  // every acknowledged number
   awaited: Map<Int, Duration> = Map(),  // when each unacknowledged small packet or witness was sent
   first_probe: Size? = none,
@@ -66,7 +66,10 @@ pub type Series {
   }
   claim every probe in @struck { @struck.count(each => each == probe) == 1 }
   claim if @first_probe is some(first) { @probes.has(first) }
-  claim if @trial is some(trial) {
+  claim every j in 0..@pending.size {
+    every i in 0..j { @pending[i].probe != @pending[j].probe }
+  }
+  claim every trial in @pending {
     @probes.has(trial.probe)
       and not @struck.has(trial.probe)
       and (not trial.has_leader or @heard.has(trial.probe - 1))
@@ -77,7 +80,7 @@ pub type Series {
   claim not @is_edge or every probe in @struck { is_witnessed(probe, @witnesses, @heard) }
   claim every number in @witnesses { @awaited.has(number) or @heard.has(number) }
   claim if @next_witness is :sent(number) { @witnesses.has(number) }
-  claim if @is_edge and @trial is some(trial) {
+  claim not @is_edge or every trial in @pending {
     trial.witness is some(witness)
       and @witnesses.has(witness)
       and is_beside(witness, trial.probe)
@@ -115,7 +118,7 @@ pub fn Series.start_witness(edit self, number: Size, now: Duration) {
 }
 
 pub fn Series.start_trial(edit self, probe: Size, now: Duration) -> Probe {
-  require @trial is none, not @probes.has(probe)
+  require not @probes.has(probe)
 
   var trial = Trial { probe, sent_at: now }
   if @next_witness is :sent(number) and number == probe - 2 {
@@ -132,7 +135,7 @@ pub fn Series.start_trial(edit self, probe: Size, now: Duration) -> Probe {
   @awaited[probe + 1] = now
   @first_probe = @first_probe else probe
   @next_witness = :behind
-  @trial = trial
+  @pending.push(trial)
   Probe { number: probe, size: @size, has_witness_behind: trial.witness == probe + 2 }
 }
 
@@ -157,7 +160,7 @@ pub fn Series.acknowledge_companion(edit self, number: Size) -> Duration? {
   claim @heard == old @heard + [Int(number)]
 
   @heard = proof_only(@heard + [Int(number)])
-  if edit @trial is some(trial) {
+  for edit trial in @pending {
     if number == trial.probe - 1 { trial.has_leader = true }
     if number == trial.probe + 1 { trial.has_trailer = true }
     if trial.witness == number { trial.has_witness = true }
@@ -169,12 +172,16 @@ pub fn Series.acknowledge_companion(edit self, number: Size) -> Duration? {
 // Whether the next strike will be set aside.
 pub fn Series.is_in_doubt(self) -> Bool { @set_aside < min(@doubts, max_set_aside) }
 
-// Ends the trial if its probe is overdue, and returns it.
-pub fn Series.judge(edit self, timeout: Duration, now: Duration) -> Trial? {
-  trial = copy try @trial
-  if now < trial.sent_at + timeout { return none }
+// Its strikes, and the pending trials that have only their probe still missing.
+pub fn Series.likely_strikes(self) -> Int {
+  @struck.size + @pending.count(trial => trial.has_leader and trial.has_trailer)
+}
 
-  @trial = none
+// Ends the oldest trial if its probe is overdue, and returns it.
+pub fn Series.judge(edit self, timeout: Duration, now: Duration) -> Trial? {
+  if now < (try @pending.first()).sent_at + timeout { return none }
+
+  trial = @pending.remove(0)
   if trial.is_doubt() { @doubts += 1 }
   if not trial.has_leader or not trial.has_trailer {
     @unclear += 1
