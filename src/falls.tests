@@ -1,5 +1,5 @@
 // Downloads through a path whose limit falls for a while, and then comes back.
-import /share/wire { Sizes }
+import /share/wire { PacketSize, Sizes }
 import ./paths { Path, starting_at }
 
 const fall_of_8972 = """
@@ -22,6 +22,17 @@ test "a fall of two and a half seconds is reported, behind a queue that the file
   outcome = paths.run(path, 30_000_000, starting_at(8972))
   expect outcome.report.render().contains(fall_of_8972)
   expect outcome.verdict(8972) == "fell, limit 8972"
+}
+
+test "a download that begins during a fall is only ok if no more than that was expected" {
+  (start, target, verdict) = each<(PacketSize?, PacketSize, Str)>(
+    (8972, 8972, "rose, limit 8972"),
+    (none, 8972, "rose, limit 8972"),
+    (1472, 1472, "ok, limit 8972"),
+  )
+  path = Path { limits: [(0s, 1472), (20s, 9000)], delay: 10ms, bytes_per_ms: 1250 }
+  expect paths.run(path, 30_000_000, Sizes { ..paths.usual_sizes, start }).verdict(target)
+    == verdict
 }
 
 type PathLimit = Int where 1201 <= it <= 8972

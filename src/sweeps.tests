@@ -166,6 +166,29 @@ test "no port is blamed for a fault that passed, but the sweep isn't ok" {
   })
 }
 
+test "a flow whose limit rose isn't ok, and gets a second look" {
+  with_server(() => {
+    var began_at: MonotonicTime? = none
+    result = sweep("--flows 2 --source-port 40000 --expect 8972", packet => {
+      if packet.download != 1 { return true }
+      now = Clock.monotonic()
+      began_at = began_at else now
+
+      // This file is small, so it's held back until the fault has ended.
+      now >= (began_at else now) + 20s or (packet.size <= 1472 and not packet.is_piece)
+    })
+
+    expect result.exit_code == 3 and summary(result) == """
+      Port 40000: ok, limit 8972.
+      Port 40001: rose, limit 8972.
+      Port 40001 again: ok, limit 8972.
+      Port 40000 again: ok, limit 8972.
+      Flows ok: 1 of 2.
+      The fault didn't follow the flow.
+      """
+  })
+}
+
 test "a flow that drops every second large packet is lossy" {
   with_server(() => {
     var large = 0
