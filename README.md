@@ -68,6 +68,7 @@ the flow." A download gets the first verdict that applies:
 | low | Its last limit is below the target |
 | fell | Some size stopped getting through |
 | lossy | Its last check has the warning |
+| rose | Its report names an earlier limit that's below the target |
 | ok | None of those |
 
 The *target* is `--expect SIZE`, or else the highest last limit in the first N downloads, leaving out

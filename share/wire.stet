@@ -12,7 +12,7 @@ pub const token_size = 32
 
 const header_size = 9
 const checksum_size = 4
-const gist_size = 6
+const gist_size = 8
 
 // How much of such a packet isn't the file, or the report's text.
 pub const piece_overhead = header_size + 16 + checksum_size
@@ -59,7 +59,8 @@ pub data Gist {
   is_minimum_dropped: Bool,
   has_fall: Bool,
   has_warning: Bool,
-  limit: PacketSize?,  // the last that was found, or none if the search didn't finish
+  limit: PacketSize?,         // the last that was found, or none if the search didn't finish
+  lowest_limit: PacketSize?,  // of all that the report names
 }
 
 // Some of the report's text, which follows the file.
@@ -116,7 +117,9 @@ spec fn gist_layout(gist: Gist) -> List<u8> {
     flag(gist.is_minimum_dropped),
     flag(gist.has_fall),
     flag(gist.has_warning),
-  ] + big_endian_bytes(gist.limit else 0, 2)
+  ]
+    + big_endian_bytes(gist.limit else 0, 2)
+    + big_endian_bytes(gist.lowest_limit else 0, 2)
 }
 
 spec fn part_layout(part: ReportPart) -> List<u8> {
@@ -197,6 +200,7 @@ fn put_gist(edit bytes: List<u8>, gist: Gist) {
   bytes.push(flag(gist.has_fall))
   bytes.push(flag(gist.has_warning))
   put_optional_size(edit bytes, gist.limit)
+  put_optional_size(edit bytes, gist.lowest_limit)
 }
 
 fn put_optional_size(edit bytes: List<u8>, optional: PacketSize?) {
@@ -304,7 +308,8 @@ fn read_gist(edit fields: cursor.Cursor) -> Gist {
   has_fall = read_flag(edit fields)
   has_warning = read_flag(edit fields)
   limit = read_optional_size(edit fields)
-  Gist { is_complete, is_minimum_dropped, has_fall, has_warning, limit }
+  lowest_limit = read_optional_size(edit fields)
+  Gist { is_complete, is_minimum_dropped, has_fall, has_warning, limit, lowest_limit }
 }
 
 fn read_optional_size(edit fields: cursor.Cursor) -> PacketSize? {

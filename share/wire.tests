@@ -18,6 +18,7 @@ test "the format, worked by hand" {
     has_fall: true,
     has_warning: false,
     limit: 1472,
+    lowest_limit: 1400,
   }
 
   (message, hex) = each<(Message, Text)>(
@@ -28,8 +29,8 @@ test "the format, worked by hand" {
     (:probe(2, 21), "08 0000000000000001 0000000000000002 3b160a4c"),
     (
       :report(2, ReportPart { file_size: 3, gist, text_size: 4, offset: 2, bytes: "hi" }),
-      "05 0000000000000001 0000000000000002 0000000000000003 01000100 05c0"
-        + "0000000000000004 0000000000000002 6869 641353d5",
+      "05 0000000000000001 0000000000000002 0000000000000003 01000100 05c0 0578"
+        + "0000000000000004 0000000000000002 6869 6969d53c",
     ),
     (:ack([2, 258]), "06 0000000000000001 0000000000000002 0000000000000102 b9e7e870"),
   )

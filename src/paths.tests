@@ -162,6 +162,7 @@ fn gist_of(text: Str) -> Gist {
     } else {
       none
     },
+    lowest_limit: limits.min().map(size => PacketSize(size)),
   }
 }
 

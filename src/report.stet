@@ -36,6 +36,12 @@ pub data Report {
   losses: Losses?,        // those of the last check, if it was finished
 }
 
+fn Report.lowest_limit(self) -> PacketSize? {
+  @entries
+    .filter_map(entry => if entry.finding is :limit(size, _) { some(size) } else { none })
+    .min()
+}
+
 fn Report.last_limit(self) -> PacketSize? {
   for entry in reverse @entries {
     if entry.finding is :limit(size, _) { return size }
@@ -50,7 +56,7 @@ pub fn Report.gist(self) -> Gist {
     match entry.finding {
       :fall(_) => result.has_fall
       :minimum_dropped(_) => result.is_minimum_dropped
-      :limit(_, _) => true
+      :limit(size, _) => result.lowest_limit is some(lowest) and lowest <= size
     }
   }
 
@@ -68,6 +74,7 @@ pub fn Report.gist(self) -> Gist {
     has_fall: @entries.any(entry => entry.finding is :fall(_)),
     has_warning: @losses is some(losses) and losses.needs_warning(),
     limit: if @unsettled_limit is none { @last_limit() } else { none },
+    lowest_limit: @lowest_limit(),
   }
 }
 

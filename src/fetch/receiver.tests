@@ -10,6 +10,7 @@ const gist = Gist {
   has_fall: true,
   has_warning: false,
   limit: 1200,
+  lowest_limit: 1400,
 }
 
 type Ends { server: net.Socket, client: net.Socket }

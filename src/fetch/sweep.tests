@@ -1,8 +1,17 @@
 import /share/wire { Gist }
 
 fn clean(limit: PacketSize) -> Gist {
-  Gist { is_complete: true, is_minimum_dropped: false, has_fall: false, has_warning: false, limit }
+  Gist {
+    is_complete: true,
+    is_minimum_dropped: false,
+    has_fall: false,
+    has_warning: false,
+    limit,
+    lowest_limit: limit,
+  }
 }
+
+const risen = Gist { ..clean(8972), lowest_limit: 1472 }
 
 // The flows' ports count from 1.
 fn sweep_of(gists: [Gist?], expected: PacketSize? = none) -> Sweep {
@@ -18,7 +27,8 @@ test "a download gets the first verdict that applies" {
     Gist { ..troubled, limit: none },
     troubled,
     Gist { ..troubled, limit: 8972 },
-    Gist { ..clean(8972), has_warning: true },
+    Gist { ..risen, has_warning: true },
+    risen,
     clean(8972),
   ])
   expect sweep.summary() == """
@@ -29,8 +39,9 @@ test "a download gets the first verdict that applies" {
     Port 5: low, limit 1472.
     Port 6: fell, limit 8972.
     Port 7: lossy, limit 8972.
-    Port 8: ok, limit 8972.
-    Flows ok: 1 of 8.
+    Port 8: rose, limit 8972.
+    Port 9: ok, limit 8972.
+    Flows ok: 1 of 9.
     """
 }
 
@@ -40,6 +51,7 @@ test "the target is the highest limit, even of a flow that fell or is lossy, but
     (clean(8972), 8972),
     (Gist { ..clean(8972), has_fall: true }, 8972),
     (Gist { ..clean(8972), has_warning: true }, 8972),
+    (risen, 8972),
     (Gist { ..clean(8972), is_minimum_dropped: true }, 1472),
     (Gist { ..clean(8972), is_complete: false }, 1472),
   )
@@ -50,6 +62,11 @@ test "the target is the highest limit, even of a flow that fell or is lossy, but
 test "an expected size is the target, though a flow carries more" {
   expect sweep_of([clean(1472), clean(8972)], 1472).is_all_ok()
   expect not sweep_of([clean(1472), clean(8972)], 1473).is_all_ok()
+}
+
+test "a limit that rose is only held against a flow if it was below the target" {
+  expect sweep_of([risen], 1472).is_all_ok()
+  expect not sweep_of([risen], each(1473, 8972)).is_all_ok() and not sweep_of([risen]).is_all_ok()
 }
 
 test "a sweep that found no limit isn't ok" {
@@ -96,6 +113,7 @@ test "the starting size is the latest limit, of a download that was neither fail
     (clean(8972), 8972),
     (Gist { ..clean(1400), has_fall: true }, 1400),
     (Gist { ..clean(8972), has_warning: true }, 8972),
+    (risen, 8972),
     (Gist { ..clean(8972), is_minimum_dropped: true }, 1472),
     (Gist { ..clean(8972), is_complete: false }, 1472),
     (Gist { ..clean(8972), limit: none }, 1472),

@@ -11,6 +11,7 @@ pub type Verdict =
   | low(limit: PacketSize)
   | fell(limit: PacketSize)
   | lossy(limit: PacketSize)
+  | rose(limit: PacketSize)
   | ok(limit: PacketSize)
 
 // Its own report shows a complete download that reached the target, with nothing wrong.
@@ -20,6 +21,7 @@ pub spec fn Look.shows_ok(self, target: PacketSize?) -> Bool {
     and not (gist.is_minimum_dropped or gist.has_fall or gist.has_warning)
     and gist.limit is some(limit)
     and limit >= (target else 0)
+    and (gist.lowest_limit else limit) >= (target else 0)
 }
 
 // With no target, no limit is low.
@@ -32,13 +34,18 @@ pub fn Look.verdict(self, target: PacketSize?) -> Verdict {
   limit = gist.limit else return :unsettled
   if target is some(size) and limit < size { return :low(limit) }
   if gist.has_fall { return :fell(limit) }
-  if gist.has_warning { :lossy(limit) } else { :ok(limit) }
+  if gist.has_warning { return :lossy(limit) }
+  if target is some(size) and gist.lowest_limit is some(lowest) and lowest < size {
+    return :rose(limit)
+  }
+
+  :ok(limit)
 }
 
 pub fn Verdict.limit(self) -> PacketSize? {
   match self {
     :failed | :unsettled => none
-    :low(limit) | :fell(limit) | :lossy(limit) | :ok(limit) => limit
+    :low(limit) | :fell(limit) | :lossy(limit) | :rose(limit) | :ok(limit) => limit
   }
 }
 
@@ -49,6 +56,7 @@ pub fn Verdict.describe(self) -> Text {
     :low(limit) => "low, limit {limit}"
     :fell(limit) => "fell, limit {limit}"
     :lossy(limit) => "lossy, limit {limit}"
+    :rose(limit) => "rose, limit {limit}"
     :ok(limit) => "ok, limit {limit}"
   }
 }
