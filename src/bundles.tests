@@ -1,5 +1,6 @@
 // Downloads through a round-robin bundle, whose losses can keep step with the trials.
-import ./paths { Bundle, Path, starting_at }
+import /share/wire { Sizes }
+import ./paths { Bundle, Outcome, Path, starting_at }
 
 // The round trip is 20 ms, and the links are fast.
 fn path_through(bundle: Bundle, seed: u64) -> Path {
@@ -26,4 +27,19 @@ test "the last check counts a bad member's share of the probes, in any bundle" (
   path = path_through(Bundle { members, bad: each(0..members), limit: 1000 }, seed)
   losses = paths.run(path, kilobytes * 1000).report.losses else panic("there was no last check")
   expect (F64(losses.probes) - 100.0 / F64(members)).abs() <= 2.0 and losses.small == 0
+}
+
+// The whole file came, and the report has that limit, with no other finding and no warning.
+fn only_finds(outcome: Outcome, limit: Int) -> Bool {
+  outcome.verdict(1200) == "ok, limit {limit}" and outcome.report.entries.size == 1
+}
+
+test "a dead member isn't taken for a limit, a fall or a dropped minimum" (seed: u64) {
+  (members, size, sizes) = each(
+    (4, 10_000, starting_at(1472)),
+    (3, 100, starting_at(8972)),
+    (3, 100_000, Sizes { minimum: 8972, maximum: 8972 }),
+  )
+  path = path_through(Bundle { members, bad: each(0..members), limit: 0 }, seed)
+  expect only_finds(paths.run(path, size, sizes), 8972)
 }
