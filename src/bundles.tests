@@ -43,3 +43,16 @@ test "a dead member isn't taken for a limit, a fall or a dropped minimum" (seed:
   path = path_through(Bundle { members, bad: each(0..members), limit: 0 }, seed)
   expect only_finds(paths.run(path, size, sizes), 8972)
 }
+
+type AnySize = Int where 1200 <= it <= 8972
+
+test "loss that comes in turn is never blamed on size" (
+  kilobytes: Kilobytes,
+  start: AnySize?,
+  seed: u64,
+) {
+  members = each(2..=8)
+  path = path_through(Bundle { members, bad: each(0..members), limit: 0 }, seed)
+  sizes = Sizes { minimum: each(1200, start else 8972), maximum: 8972, start }
+  expect only_finds(paths.run(path, each(100, kilobytes * 1000), sizes), 8972)
+}
