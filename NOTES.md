@@ -79,7 +79,7 @@
 - A settled limit is tested again every 30 seconds, and after the file, and a search that gave up is
   tried again then. Only a change is reported.
 - Where witnesses are lost, a limit takes up to 16 strikes, and its evidence gives the last eight.
-- Lost data or witnesses only have the limit probed once a timeout and a second have passed since it
+- Lost data or witnesses only have the limit probed once a round trip and a second have passed since it
   last was, so that those probes can't starve the file. A file that then stands still for 200 ms has it
   probed early, but not again until it has moved.
 - Lost bytes are sent again earliest first, since `fetch` refuses pieces that come early once it

@@ -422,7 +422,7 @@ fn Prober.settle(edit self) -> Finding? {
 // A piece or a witness is missing. That's ordinary if a later piece of the full size has arrived.
 pub fn Prober.note_loss(edit self, number: Int, round_trip: RoundTrip, now: Duration) {
   if @check is not none or number <= @newest_full_size { return }
-  if now >= @checked_at + round_trip.timeout + check_interval {
+  if now >= @checked_at + round_trip.overtaken_timeout + check_interval {
     @check = Series.new(@limit)
   } else if @early_check == :allowed {
     @early_check = :due(now + max_standstill)

@@ -61,6 +61,16 @@ test "one probe or full-size piece that arrives clears the strikes" {
   expect trip.prober.is_settled() and trip.prober.limit == 9000
 }
 
+test "a timeout that has backed off doesn't put off the next check" {
+  var trip = in_doubt()
+  trip.round_trip.measure(20ms)
+  checked_at = trip.now
+  trip.run_trial(true, true, true)
+  for _ in 0..8 { trip.round_trip.back_off() }
+  trip.prober.note_loss(trip.number, trip.round_trip, checked_at + 1.1s)
+  expect trip.prober.check is not none
+}
+
 test "a review doesn't clear a check's strikes" {
   var trip = in_doubt()
   for _ in 0..7 { trip.run_trial(true, false, true) }
