@@ -56,3 +56,15 @@ test "loss that comes in turn is never blamed on size" (
   sizes = Sizes { minimum: each(1200, start else 8972), maximum: 8972, start }
   expect only_finds(paths.run(path, each(100, kilobytes * 1000), sizes), 8972)
 }
+
+fn with_dead_member(members: Int, limit: Int, seed: u64) -> Path {
+  path = path_through(Bundle { members, bad: each(0..members), limit: 0 }, seed)
+  Path { ..path, limits: [(0s, limit)] }
+}
+
+test "a limit of 1472 is found within 30 seconds, though one member of three or four is dead" (
+  seed: u64,
+) {
+  outcome = paths.run(with_dead_member(each(3, 4), 1472, seed), 100_000)
+  expect only_finds(outcome, 1472) and outcome.ended_at < 30s
+}
