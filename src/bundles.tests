@@ -68,3 +68,36 @@ test "a limit of 1472 is found within 30 seconds, though one member of three or 
   outcome = paths.run(with_dead_member(each(3, 4), 1472, seed), 100_000)
   expect only_finds(outcome, 1472) and outcome.ended_at < 30s
 }
+
+test "a dead member of three or more hides no limit" (
+  limit: AnySize,
+  kilobytes: Kilobytes,
+  start: AnySize?,
+  seed: u64,
+) {
+  path = with_dead_member(each(3..=8), limit, seed)
+  outcome = paths.run(path, kilobytes * 1000, Sizes { ..paths.usual_sizes, start })
+  expect only_finds(outcome, limit) and outcome.ended_at < 1m
+}
+
+test "nor a fall that lasts" (limit: AnySize, seed: u64) {
+  var path = with_dead_member(each(3..=8), 8972, seed)
+  path.limits.push((1s, limit - 1))
+  outcome = paths.run(path, 2_000_000, Sizes { minimum: 1199, maximum: 8972, start: 8972 })
+  expect outcome.verdict(1199) == "fell, limit {limit - 1}"
+}
+
+// A witness is two packets from its probe, so the two always take the same member.
+test "one of two leaves the search unsettled, and nothing is blamed on size" (
+  limit: AnySize,
+  kilobytes: Kilobytes,
+  seed: u64,
+) {
+  outcome = paths.run(with_dead_member(2, limit - 1, seed), kilobytes * 1000, Sizes {
+    minimum: 1199,
+    maximum: 8972,
+  })
+
+  expect outcome.verdict(1199) == "unsettled" and outcome.report.entries.is_empty()
+  expect not outcome.report.gist().has_warning
+}
