@@ -1,5 +1,6 @@
 // One download, from its first packet to its report. It does no input or output: it's told what was
 // acknowledged and what time it is, and says what to send. Times are counted from its start.
+import random
 import /share/wire { Gist, PacketSize, Sizes }
 import ./history { Content, History }
 import ./last_check { LastCheck }
@@ -21,6 +22,10 @@ const rest = 1s
 // The file waits for its starting size to be confirmed. But trials can be unclear for ever, and no
 // round trip takes longer than this.
 const max_start_wait = 5s
+
+// A trial that has to be repeated is followed by up to this many spacers, at random. Otherwise the
+// trials could keep step with a bundle, and all meet its bad member in the same way.
+const max_spacers = 5
 
 pub type Packet =
   | piece(number: Size, span: Span)  // these bytes of the file
@@ -59,6 +64,8 @@ pub type Download {
   header_size: Int,
   pub readonly file: Sender,
   pub readonly prober: Prober,
+  rng: random.Rng,
+  spacers_due: Size = 0,
   entries: List<Entry> = [],
   round_trip: RoundTrip = RoundTrip.new(),
   next_number: Size = 0,  // No number is used twice, even for the same bytes.
@@ -148,8 +155,13 @@ type Closing {
   history: ProofOnly<History>,
 }
 
-pub fn Download.new(file_size: Size, sizes: Sizes, header_size: Int) -> Download {
-  Download { header_size, file: Sender.new(file_size), prober: Prober.new(sizes) }
+pub fn Download.new(file_size: Size, sizes: Sizes, header_size: Int, seed: u64) -> Download {
+  Download {
+    header_size,
+    file: Sender.new(file_size),
+    prober: Prober.new(sizes),
+    rng: random.new(seed),
+  }
 }
 
 fn Download.is_file_waiting(self, now: Duration) -> Bool {
@@ -180,10 +192,14 @@ pub fn Download.next_packet(edit self, now: Duration) -> Packet? {
     probe = try check.next_probe(number + 1, edit @round_trip, now)
     @next_number += 2
     :trial(probe)
+  } else if @spacers_due > 0 {
+    @spacers_due -= 1
+    :spacer(number)
   } else if @prober.next_witness(number, @rested_at, now) is some(size) {
     :witness(number, size)
   } else if @prober.next_probe(number + 1, @rested_at, now) is some(probe) {
     @next_number += if probe.has_witness_behind { 3 } else { 2 }
+    if probe.is_repeat { @spacers_due = @rng.between(0, max_spacers) }
     :trial(probe)
   } else if @prober.needs_quiet() or @is_file_waiting(now) {
     return none

@@ -84,7 +84,7 @@ test "a download outlasts a short outage, and gives up on a long one" {
 }
 
 test "a caller can't keep a download open by acknowledging nothing new" {
-  var transfer = Download.new(1000, paths.usual_sizes, 28), now = 0s
+  var transfer = Download.new(1000, paths.usual_sizes, 28, 1), now = 0s
   while not transfer.is_over(now) {
     now += 10s
     transfer.acknowledge([1 << 40], now)
@@ -151,21 +151,21 @@ test "the report has the evidence for each limit" {
   path = Path { limits: [(0s, 9000), (500ms, 4000), (6s, 1472)], queue_bytes: 30_000 }
   expect paths.run(path, 5_000_000).report.render() == """
     Download complete.
-    5,000,000 of 5,000,000 bytes were acknowledged in 10.553 s, and 544,440 were sent again.
+    5,000,000 of 5,000,000 bytes were acknowledged in 10.542 s, and 515,490 were sent again.
     At 0.040 s, byte 29,596: the limit is 8972 bytes (IP packet 9000).
       The caller asked for nothing larger.
       The caller then acknowledged a packet of 8972 bytes.
     At 2.226 s, byte 521,461: 8972 bytes (IP packet 9000) stopped getting through.
       8 probes of 8972 bytes were lost, each between two small packets that arrived.
       26,829 unacknowledged bytes were recut.
-    At 5.330 s, byte 2,547,136: the limit is 4000 bytes (IP packet 4028).
+    At 5.264 s, byte 2,491,672: the limit is 4000 bytes (IP packet 4028).
       8 probes of 4001 bytes were lost, each between two small packets that arrived.
       8 packets of 4000 bytes, sent beside those probes, arrived.
       The caller then acknowledged a packet of 4000 bytes.
-    At 7.742 s, byte 3,273,829: 4000 bytes (IP packet 4028) stopped getting through.
+    At 7.724 s, byte 3,246,162: 4000 bytes (IP packet 4028) stopped getting through.
       8 probes of 4000 bytes were lost, each between two small packets that arrived.
-      43,681 unacknowledged bytes were recut.
-    At 10.468 s, byte 4,939,499: the limit is 1472 bytes (IP packet 1500).
+      23,826 unacknowledged bytes were recut.
+    At 10.450 s, byte 4,932,910: the limit is 1472 bytes (IP packet 1500).
       8 probes of 1473 bytes were lost, each between two small packets that arrived.
       8 packets of 1472 bytes, sent beside those probes, arrived.
       The caller then acknowledged a packet of 1472 bytes.
@@ -207,7 +207,7 @@ test "the file and the last limit are right however the path changes" (
 }
 
 test "a limit that never stops changing ends the download before its report grows too long" {
-  var transfer = Download.new(1000, paths.usual_sizes, 28)
+  var transfer = Download.new(1000, paths.usual_sizes, 28, 1)
   for index in 0..max_entries {
     transfer.advance(0s)
     expect transfer.closing is none
@@ -219,7 +219,7 @@ test "a limit that never stops changing ends the download before its report grow
 }
 
 test "acknowledging a probe before it's sent confirms nothing" {
-  var transfer = Download.new(100_000, paths.usual_sizes, 28)
+  var transfer = Download.new(100_000, paths.usual_sizes, 28, 1)
   transfer.acknowledge([0, 1, 2], 0s)
   expect transfer.next_packet(0s) == :trial(Probe { number: 1, size: 8972 })
   transfer.advance(1ms)
@@ -459,10 +459,10 @@ test "a download that stops before or during the last check has no count and no 
 
 test "the last check follows a search that ran out of time" {
   // This caller acknowledges nothing but each trial's first small packet.
-  var transfer = Download.new(0, paths.usual_sizes, 28), now = 0s
+  var transfer = Download.new(0, paths.usual_sizes, 28, 1), now = 0s
   while transfer.closing is none {
-    while transfer.next_packet(now) is some(:trial(probe)) {
-      transfer.acknowledge([probe.number - 1], now)
+    while transfer.next_packet(now) is some(packet) {
+      if packet is :trial(probe) { transfer.acknowledge([probe.number - 1], now) }
     }
 
     now += 1s
@@ -569,13 +569,13 @@ test "a starting size that's too big carries no data, and the file soon starts w
 
 test "the file doesn't wait for ever on trials that are unclear" {
   // This caller acknowledges nothing but each trial's first small packet.
-  var transfer = Download.new(100_000, starting_at(1472), 28), now = 0s
+  var transfer = Download.new(100_000, starting_at(1472), 28, 1), now = 0s
   while transfer.file.ledger.first_unsent == 0 {
     expect now < 5s
     now += 100ms
     transfer.advance(now)
-    while transfer.next_packet(now) is some(:trial(probe)) {
-      transfer.acknowledge([probe.number - 1], now)
+    while transfer.next_packet(now) is some(packet) and packet is not :piece(_, _) {
+      if packet is :trial(probe) { transfer.acknowledge([probe.number - 1], now) }
     }
   }
 

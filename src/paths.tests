@@ -171,7 +171,7 @@ pub const usual_sizes = Sizes { minimum: 1200, maximum: 8972 }
 pub fn starting_at(start: PacketSize) -> Sizes { Sizes { ..usual_sizes, start } }
 
 pub fn run(path: Path, file_size: Size, sizes: Sizes = usual_sizes) -> Outcome {
-  var transfer = Download.new(file_size, sizes, 28), now = 0s
+  var transfer = Download.new(file_size, sizes, 28, ~path.seed), now = 0s
   var link = Link { path, rng: random.new(path.seed) }
   var pieces = List<(Int, Int)>(), report_parts = List<(Int, Int)>()
   var probe_sizes = Map<Int, Int>(), confirmed: Int = sizes.minimum, limit: Int = sizes.minimum

@@ -12,7 +12,12 @@ import /share/wire { PacketSize }
 // each doubt, up to this many, a later strike is set aside.
 const max_set_aside = 8
 
-pub data Probe { number: Size, size: PacketSize, has_witness_behind: Bool = false }
+pub data Probe {
+  number: Size,
+  size: PacketSize,
+  has_witness_behind: Bool = false,
+  is_repeat: Bool = false,
+}
 
 // The small packets have the numbers on either side of `probe`.
 pub data Trial {
@@ -130,13 +135,14 @@ pub fn Series.start_trial(edit self, probe: Size, now: Duration) -> Probe {
     @awaited[probe + 2] = now
   }
 
+  is_repeat = not @probes.is_empty()
   _ = @probes.add(probe)
   @awaited[probe - 1] = now
   @awaited[probe + 1] = now
   @first_probe = @first_probe else probe
   @next_witness = :behind
   @pending.push(trial)
-  Probe { number: probe, size: @size, has_witness_behind: trial.witness == probe + 2 }
+  Probe { number: probe, size: @size, has_witness_behind: trial.witness == probe + 2, is_repeat }
 }
 
 pub fn Series.began_before(self, number: Size) -> Bool {

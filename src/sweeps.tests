@@ -272,11 +272,12 @@ test "a flow with no report has the reason in its place" {
 test "a search that didn't finish is unsettled, though it had named a limit" {
   with_server(1_000_000, () => {
     // From halfway through, only one packet of each trial arrives, so no review can end.
-    var carried = 0, probes = 0
+    var carried = 0, follows_probe = false
     result = sweep("--expect 1200 --source-port 40000", packet => {
       carried += packet.size
-      if packet.is_probe { probes += 1 }
-      carried < 500_000 or not packet.is_probe or probes % 3 == 1
+      is_large_probe = packet.is_probe and packet.size > wire.small_size
+      is_trailer = replace(edit follows_probe, is_large_probe)
+      carried < 500_000 or not (is_large_probe or is_trailer)
     })
 
     expect result.stdout.contains("the limit is 8972") and result.stdout.contains("didn't finish.")

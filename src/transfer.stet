@@ -184,7 +184,8 @@ fn Transfer.drive(self, edit state: Download, opened: Version, started: Monotoni
 pub fn Transfer.run(self, name: Str, sizes: Sizes) {
   opened = @version()
   started = Clock.monotonic()
-  var state = Download.new(opened.size, sizes, header_size(@lease.key.caller))
+  seed = Random.bytes(8).be64(0) else panic("eight bytes make a number")
+  var state = Download.new(opened.size, sizes, header_size(@lease.key.caller), seed)
   @drive(edit state, opened, started) catch e {
     // The caller is refused, even if the report that it was being sent says otherwise.
     @print_report(name, Report {
