@@ -195,6 +195,8 @@ pub fn Download.next_packet(edit self, now: Duration) -> Packet? {
   } else if @spacers_due > 0 {
     @spacers_due -= 1
     :spacer(number)
+  } else if @prober.needs_spacer(number) {
+    :spacer(number)
   } else if @prober.next_witness(number, @rested_at, now) is some(size) {
     :witness(number, size)
   } else if @prober.next_probe(number + 1, @rested_at, now) is some(probe) {

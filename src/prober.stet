@@ -14,7 +14,8 @@
 //
 // A full queue or a policer drops large packets and passes small ones, just as a limit does, and
 // the download may be what's filling it. So the last trial before a new finding needs a *rested*
-// path.
+// path. A bundle's dead member could take every probe and none of their small packets. So if
+// they've all been in step, *spacers* go before that rest, until the last one won't be.
 import /share/wire { PacketSize, Sizes }
 import ./round_trip { RoundTrip }
 import ./series { Probe, Series, Tally, Trial }
@@ -246,6 +247,16 @@ fn Prober.is_witness_ahead(self) -> Bool {
 // between a witness and its trial.
 pub fn Prober.needs_quiet(self) -> Bool {
   @is_witness_ahead() or @search_needs_rest() or @check_needs_rest()
+}
+
+// Whether the packet `number` should be a spacer.
+pub fn Prober.needs_spacer(self, number: Size) -> Bool {
+  if @is_witness_ahead() { return false }
+  if @check is some(check) {
+    return is_last_trial_next(check) and check.is_in_step(number)
+  }
+
+  @search_needs_rest() and @stage is :searching(search) and search.is_in_step(number)
 }
 
 // When the check's next trial may start.

@@ -60,6 +60,7 @@ pub type Series {
   pub readonly heard: ProofOnly<List<Int>> = proof_only([]),  // every acknowledged number
   awaited: Map<Int, Duration> = Map(),  // when each unacknowledged small packet or witness was sent
   first_probe: Size? = none,
+  stride: Int = 0,  // the largest number that divides the distance between any two probes
   unclear: Size = 0,
   refused: Size = 0,
   doubts: Size = 0,
@@ -140,9 +141,18 @@ pub fn Series.start_trial(edit self, probe: Size, now: Duration) -> Probe {
   @awaited[probe - 1] = now
   @awaited[probe + 1] = now
   @first_probe = @first_probe else probe
+  @stride = @stride_with(probe)
   @next_witness = :behind
   @pending.push(trial)
   Probe { number: probe, size: @size, has_witness_behind: trial.witness == probe + 2, is_repeat }
+}
+
+fn Series.stride_with(self, probe: Int) -> Int { @stride.gcd(probe - (@first_probe else probe)) }
+
+// Whether one member of a round-robin bundle could take all of its probes, if the next trial began
+// with the packet `number`.
+pub fn Series.is_in_step(self, number: Size) -> Bool {
+  @stride_with(number + if @next_witness == :ahead { 2 } else { 1 }) > 1
 }
 
 pub fn Series.began_before(self, number: Size) -> Bool {
