@@ -63,6 +63,12 @@ def drop_every_second_large():
     return lambda datagram, sent: len(datagram) <= 1472 or next(turns)
 
 
+def bundle_of_three(bad_limit, limit):
+    """Its members take turns, and one of them has a limit of its own."""
+    turns = itertools.cycle([bad_limit, limit, limit])
+    return lambda datagram, sent: len(datagram) <= next(turns)
+
+
 def withhold_first_piece():
     """Drops the file's first piece until the client's 64 MiB are full, and it refuses others.
 
@@ -110,7 +116,7 @@ def is_copied(name, copy):
 
 
 os.mkdir("files")
-for name, size in [("small", 2_000_000), ("medium", 30_000_000), ("large", 80_000_000)]:
+for name, size in [("tiny", 100_000), ("small", 2_000_000), ("medium", 30_000_000), ("large", 80_000_000)]:
     with open(f"files/{name}", "wb") as file:
         file.write(os.urandom(size))
 with open("files/huge", "wb") as file:
@@ -135,6 +141,14 @@ with server(ADDRESS):
         report = finish(start(address, "small", "--out", "copy"))
     assert "50 of 100 probes of 8972 bytes were lost, and 0 of the 200" in report, report
     assert "Warning: large packets" in report and is_copied("small", "copy")
+
+    # So does one member of a bundle. A dead one gets none, and doesn't hide the others' limit.
+    with relay(bundle_of_three(1472, 8972), loss=0) as address:
+        report = finish(start(address, "small", "--expect", "8972"), exit_code=3)
+    assert "lossy, limit 8972." in report, report
+    with relay(bundle_of_three(0, 1472), loss=0) as address:
+        report = finish(start(address, "tiny", "--flows", "1"))
+    assert limits(report) == [1472] and "ok, limit 1472." in report, report
 
     # A link that compresses carries no larger a probe than it would of real data.
     with relay(lambda data, sent: min(len(data), len(zlib.compress(data))) <= 1472, 0) as address:
