@@ -3,6 +3,8 @@
 ## Open questions
 - **Do a fall's "five round trips" include the wait in a queue?** Yes, as the limit of 5 seconds does.
   That only matters once the file keeps a queue of about 150 ms or more filled.
+- **Should one bad member of seven or eight get the warning?** It loses under 15 points, and that rule
+  is unchanged. So with eight the flow is ok, and only the last check's count shows it.
 
 ## Decided by the owner
 - **Which protocol?** It names none, so this project has its own, and a client for it.

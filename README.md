@@ -108,7 +108,9 @@ that's a *strike* against its size. If a small packet is lost too, it's ordinary
 counted. A limit is reported after eight strikes at one byte more. When file data goes missing, the
 limit itself is probed, and eight strikes drop it to the minimum, from where the search starts again.
 A busy queue or policer also drops large packets first, so the download pauses for a second before
-the eighth trial of each finding.
+the eighth trial of each finding. Once a fall seems likely, its trials don't wait for each other. So on
+an otherwise clean path, every fall that holds up the file for two seconds plus five round trips is
+reported. A shorter one may be missed.
 
 That doesn't empty a port that others keep busy. But a real limit has an *edge*: one size arrives
 where one byte more doesn't. So each of a limit's eight strikes needs a *witness*, a packet of exactly
@@ -124,6 +126,11 @@ above the small packets', the report ends with:
 
 A download that stops before or during those trials has neither the count nor the warning.
 
+A *round-robin* bundle gives packets to its members in turn, so trials could keep step with it, and all
+meet a bad member in the same way. *Spacers* prevent that. They're small packets that only take a turn.
+Up to five, at random, follow each repeated trial. More go before a finding's last trial if its probes
+would otherwise all be in step, and two shift the last check so that each member gets its share.
+
 | File | Its job |
 |-|-|
 | share/wire.stet | The protocol's datagrams |
@@ -133,17 +140,18 @@ A download that stops before or during those trials has neither the count nor th
 | src/last_check.stet | The 100 trials at the end, and when they call for a warning |
 | src/sender.stet, ledger.stet, window.stet, round_trip.stet | Resending, recutting and congestion |
 | src/history.stet | A download's packets and what counts as evidence, for the claims |
+| src/end_to_end.stet | A claim that runs from the server's report to the client's verdict |
 | src/fetch/main.stet, receiver.stet, reassembly.stet | The client, and its side of a download |
 | src/fetch/flows.stet, verdict.stet, sweep.stet | A sweep's ports, its verdicts, and its starting sizes and summary |
 
 ## What can still fool it
 Limits and warnings are both a matter of odds. These figures are from simulated paths.
-- **A false limit** needs witnesses that arrive while every probe is lost. None came in 5,400 downloads
-  through busy ports. A link that drops half of its large packets gave one in 1,500, and a fault that
-  drops in step with the trials could do it more often. One that drops nine in ten of the packets
+- **A false limit** needs witnesses that arrive while every probe is lost. None came in 3,200 downloads
+  through busy ports, or in 6,000 through a link that drops half of its large packets, though it can. A
+  fault that keeps time with the trials could do it more often. One that drops nine in ten of the packets
   over some size can be reported as a limit there, and so can a delay of over a second for large packets.
   A starting size at the very edge of such a fault shortens the odds. A link that drops half of the
-  packets over 1472 bytes gave a limit of 1472, with no warning, in 17 of 6,000 downloads that started there.
+  packets over 1472 bytes gave a limit of 1472, with no warning, in 22 of 6,000 downloads that started there.
 - **A real limit is missed** if packets of that size seldom arrive. At a 100 Mbit/s port that's offered
   150, a limit of 1472 was always found, one of 3000 about nine times in ten, and one of 6000 hardly ever.
 - **A fall** needs no edge, so a busy port causes them. One that's followed by a real lower limit
@@ -153,6 +161,31 @@ Limits and warnings are both a matter of odds. These figures are from simulated 
   always. Read the count for those. The last check only sees one size, for those few seconds.
 - **A false warning** comes about once in 500 downloads where a quarter of all packets are lost, and once
   in 100 at 40%.
+
+### Round-robin bundles
+Each figure is from 1,000 simulated downloads, with one bad member and a round trip of 20 ms. The
+download has the bundle to itself.
+
+| Members | 2 | 3 | 4 | 5 | 6 | 7 | 8 |
+|-|-|-|-|-|-|-|-|
+| One drops large packets: the warning comes | 100% | 100% | 100% | 100% | 100% | 68% | 0% |
+| The last check's lost probes | 50 | 32–34 | 24–26 | 19–21 | 16–17 | 13–15 | 12–13 |
+| One is dead: a false finding or warning | 0% | 0% | 0% | 0% | 0% | 0% | 0% |
+| One is dead: a limit of 1472 is named within 30 s | 0% | 100% | 100% | 100% | 100% | 100% | 100% |
+| That download's usual time | 23 s | 11 s | 11 s | 8 s | 8 s | 7 s | 7 s |
+
+One member of seven or eight loses less than the warning's 15 points, so read the count. If one of two
+is dead, a witness always shares its probe's fate, and the search for a real limit ends unsettled. With
+three or four, a long search can pass 30 seconds, though none of these did.
+
+Other traffic takes turns too. If it comes between the trials at random, each probe's member is down to
+chance, and these are the odds by calculation. Traffic that keeps time with the trials can be worse.
+
+| Members | 2 | 3 | 4 | 5 | 6 | 7 | 8 |
+|-|-|-|-|-|-|-|-|
+| One drops large packets: the warning comes | 100% | 100% | 99.5% | 92% | 71% | 46% | 26% |
+| One is dead: a false warning | 6.7% | 1.7% | 0.9% | 0.5% | 0.2% | 0.1% | 0.1% |
+| One is dead: eight strikes in a row, one series in | 256 | 6,561 | 65,536 | 390,625 | 1.7 million | 5.8 million | 17 million |
 
 ## What's proved
 The server and the client are proved separately. To the server, a packet has arrived if the caller
@@ -186,14 +219,15 @@ The server:
   and recut, the server only finds a download complete once every byte was in an acknowledged piece.
   The earliest bytes that are waiting are always sent first.
 - Beside its text, a report has a *gist*, the few facts that a sweep judges it by. The gist leaves out no
-  fall or dropped minimum that's in the report. If it has a limit, that's the report's last, and the
-  report has the search as finished. Whether it shows a stopped download or a warning is only tested, and
+  fall or dropped minimum that's in the report, and no limit there is below the one that it gives as the
+  lowest. If it has a last limit, that's the report's, and the report has the search as finished. Whether it shows a stopped download or a warning is only tested, and
   so is that the server sends this very gist.
 - A request is only admitted if its token was accepted for its address and id, and its download is only
   sent to that address. Which tokens are accepted is only tested.
 
 Between them:
 - Pieces, probes, reports and acknowledgments are read just as they were written.
+- A download that's judged by its report's gist is never ok if that report names a limit below the target.
 
 The client:
 - It only acknowledges a piece that it has kept. Each such piece is written or is still held, and it
@@ -220,6 +254,11 @@ package.stet, and is checked on every call.
   to a second and changing limits, and on real sockets through a relay that loses, compresses or
   withholds packets. With 10% loss, eight strikes in a row come by chance about once in a hundred
   million series.
+- That a fall of two seconds plus five round trips is reported, and that a second's pause comes before
+  each finding's last trial.
+- That a round-robin bundle's dead member gives no false finding and hides no limit, and that the last
+  check counts a bad member's share. `slow/faulty_flows.py` runs bundles and falls on real sockets,
+  with delays and queues, and isn't part of the gate.
 - That a busy port gets no false limit, which falls mention one, and how long the last check takes.
 - Which verdict a download gets if it isn't ok, that a second look leaves no bad flow out and is in
   order, and what stops a sweep. `slow/largest_sweep.py` runs 256 flows, and isn't part of the gate.
