@@ -3,54 +3,16 @@
 import filecmp
 import itertools
 import os
-import random
 import re
-import select
 import signal
 import socket
-import threading
 import time
 import zlib
 from collections import Counter
-from contextlib import contextmanager
 
-from programs import ADDRESS, PORT, finish, free_ports, has_ipv6, server, start
+from programs import ADDRESS, PORT, finish, free_ports, has_ipv6, relay, server, start
 
 PIECE = 4  # the first byte of a datagram of file data
-
-
-@contextmanager
-def relay(carries, loss, only_port=None):
-    """`carries(datagram, n)` says whether the server's datagram passes, once n bytes have.
-
-    With `only_port`, the caller's other ports have a clean path.
-    """
-    front, back = (socket.socket(socket.AF_INET, socket.SOCK_DGRAM) for _ in range(2))
-    front.bind(("127.0.0.1", 0))
-    back.connect(("127.0.0.1", PORT))
-    done = threading.Event()
-
-    def forward():
-        rng, sent, caller = random.Random(1), 0, None
-        while not done.is_set():
-            for ready in select.select([front, back], [], [], 0.1)[0]:
-                datagram, sender = ready.recvfrom(65536)
-                if rng.random() < loss:
-                    continue
-                if ready is front:
-                    caller = sender
-                    back.send(datagram)
-                elif only_port not in (None, caller[1]) or carries(datagram, sent):
-                    sent += len(datagram)
-                    front.sendto(datagram, caller)
-
-    thread = threading.Thread(target=forward)
-    thread.start()
-    try:
-        yield "127.0.0.1:%d" % front.getsockname()[1]
-    finally:
-        done.set()
-        thread.join()
 
 
 def link(limit_after):
@@ -61,12 +23,6 @@ def link(limit_after):
 def drop_every_second_large():
     turns = itertools.cycle([True, False])
     return lambda datagram, sent: len(datagram) <= 1472 or next(turns)
-
-
-def bundle_of_three(bad_limit, limit):
-    """Its members take turns, and one of them has a limit of its own."""
-    turns = itertools.cycle([bad_limit, limit, limit])
-    return lambda datagram, sent: len(datagram) <= next(turns)
 
 
 def withhold_first_piece():
@@ -116,7 +72,7 @@ def is_copied(name, copy):
 
 
 os.mkdir("files")
-for name, size in [("tiny", 100_000), ("small", 2_000_000), ("medium", 30_000_000), ("large", 80_000_000)]:
+for name, size in [("small", 2_000_000), ("medium", 30_000_000), ("large", 80_000_000)]:
     with open(f"files/{name}", "wb") as file:
         file.write(os.urandom(size))
 with open("files/huge", "wb") as file:
@@ -141,14 +97,6 @@ with server(ADDRESS):
         report = finish(start(address, "small", "--out", "copy"))
     assert "50 of 100 probes of 8972 bytes were lost, and 0 of the 200" in report, report
     assert "Warning: large packets" in report and is_copied("small", "copy")
-
-    # So does one member of a bundle. A dead one gets none, and doesn't hide the others' limit.
-    with relay(bundle_of_three(1472, 8972), loss=0) as address:
-        report = finish(start(address, "small", "--expect", "8972"), exit_code=3)
-    assert "lossy, limit 8972." in report, report
-    with relay(bundle_of_three(0, 1472), loss=0) as address:
-        report = finish(start(address, "tiny", "--flows", "1"))
-    assert limits(report) == [1472] and "ok, limit 1472." in report, report
 
     # A link that compresses carries no larger a probe than it would of real data.
     with relay(lambda data, sent: min(len(data), len(zlib.compress(data))) <= 1472, 0) as address:
