@@ -71,6 +71,9 @@ the flow." A download gets the first verdict that applies:
 | rose | Its report names an earlier limit that's below the target |
 | ok | None of those |
 
+One bad member of a round-robin bundle of eight leaves a flow ok. It loses 12 or 13 of the last check's
+100 probes, and the warning needs 15, so read the count too.
+
 The *target* is `--expect SIZE`, or else the highest last limit in the first N downloads, leaving out
 the failed and the unsettled. So without `--expect`, flows that all have the same low limit are all ok.
 `--expect` alone makes a sweep of one flow. `--out` needs a single flow, and saves a whole file whatever
@@ -102,6 +105,16 @@ which are those that the server prints. A NAT also forgets an idle port, sometim
 and may give it another number next time. A second look or a later run can then take another member,
 and a real fault may not seem to follow the flow. Check that the server printed the same port both times.
 
+## Known limits
+- "ok" says nothing of ordinary loss or outages.
+- A fall during the last check is only counted among its lost probes, and isn't named.
+- A starting size can hide a link that drops only some of the larger packets.
+- One late probe slows the rest of a download. With one that was 0.9 seconds late, a download of
+  14 seconds took 49.
+- A late probe may not confirm its size once the search has moved on. That only costs time.
+- Losing half of the acknowledgments can make a download much slower, or fail it.
+- If the caller vanishes, the server's report may say "The search didn't finish", though it had.
+
 ## How it works
 Each probe goes out between two small packets, with "don't fragment" set. If only the probe is lost,
 that's a *strike* against its size. If a small packet is lost too, it's ordinary loss and isn't
@@ -110,7 +123,7 @@ limit itself is probed, and eight strikes drop it to the minimum, from where the
 A busy queue or policer also drops large packets first, so the download pauses for a second before
 the eighth trial of each finding. Once a fall seems likely, its trials don't wait for each other. So on
 an otherwise clean path, every fall that holds up the file for two seconds plus five round trips is
-reported. A shorter one may be missed.
+reported. Those round trips include any wait in a queue. A shorter fall may be missed.
 
 That doesn't empty a port that others keep busy. But a real limit has an *edge*: one size arrives
 where one byte more doesn't. So each of a limit's eight strikes needs a *witness*, a packet of exactly
