@@ -3,19 +3,11 @@ import sim
 import tasks
 import server/scenarios { checkpoint, main_host, send_sigterm, udp_connect_to, wait, write_bytes }
 import /share/wire { Message, Request, Sizes, Token }
+import ./machines { with_server }
 
 with scenarios
 
 const no_token: Token = List.filled(wire.token_size, u8(0))
-
-fn with_server(address: Str = "127.0.0.1:8090", scenario: fn()) {
-  scenarios.run(
-    main,
-    settings: ["--listen", address, "--root", "files"],
-    files: [("files/small", "hello"), ("files/inner/empty", ""), ("secret", "x")],
-    scenario,
-  )
-}
 
 fn request(name: Str, token: Token = no_token) -> Message {
   :request(Request { token, sizes: Sizes { minimum: 1200, maximum: 1200 }, name })
@@ -91,7 +83,7 @@ test "only files inside the folder can be asked for" {
 }
 
 test "an IPv6 socket refuses an IPv4 caller, whose probes it would fragment" {
-  with_server("[::]:8090", () => { expect begin("ann", 1) == :refusal(:needs_ipv6) })
+  with_server(address: "[::]:8090", () => { expect begin("ann", 1) == :refusal(:needs_ipv6) })
 }
 
 test "what isn't a request gets no answer" {

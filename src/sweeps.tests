@@ -4,29 +4,9 @@ import net
 import tasks
 import server/scenarios { CommandResult, checkpoint, host, kill, main_host, wait }
 import /share/wire
-import ./fetch/main as fetch
-import ./main as server
+import ./machines { contents, run_fetch, run_fetch_by_name, with_server }
 
 with scenarios
-
-fn contents(size: Size) -> List<u8> { List.filled_by(size, at => u8(at % 251)) }
-
-fn with_server(size: Size = 100_000, scenario: fn()) {
-  scenarios.run(
-    server.main,
-    settings: ["--listen", "0.0.0.0:8090", "--root", "files"],
-    files: [("files/file", contents(size))],
-    other_programs: _ => fetch.main(),
-    () => {
-      Network.set_faults(fake_net.no_faults)
-      scenario()
-    },
-  )
-}
-
-fn run_fetch(arguments: Str) -> CommandResult {
-  host("desk").run_command("--server {main_host().address()}:8090 {arguments}", program: "fetch")
-}
 
 // A datagram from the server. Downloads count from 0, in the order that they began.
 type Packet { port: Int, download: Int, size: Int, is_probe: Bool, is_piece: Bool }
@@ -313,7 +293,7 @@ test "the server may only be a name if no flow is chosen" {
     expect Udp.write never called and Dns.lookup never called
 
     expect run_fetch("file {option}").exit_code == 0
-    expect host("desk").run_command("--server server:8090 file", program: "fetch").exit_code == 0
+    expect run_fetch_by_name("file").exit_code == 0
   })
 }
 

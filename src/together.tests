@@ -3,34 +3,13 @@ import fake_net { Faults, Network }
 import net
 import tasks
 import server/scenarios { CommandResult, checkpoint, host, kill, main_host, wait }
-import ./fetch/main as fetch
-import ./main as server
+import ./machines { contents, run_fetch, run_fetch_by_name, with_server }
 
 with scenarios
 
-fn contents() -> List<u8> { List.filled_by(100_000, at => u8(at % 251)) }
-
-fn with_server(scenario: fn()) {
-  scenarios.run(
-    server.main,
-    settings: ["--listen", "0.0.0.0:8090", "--root", "files"],
-    files: [("files/big", contents()), ("files/empty", "")],
-    other_programs: _ => fetch.main(),
-    scenario,
-  )
-}
-
-fn run_fetch(machine: Str, arguments: Str) -> CommandResult {
-  host(machine).run_command("--server server:8090 {arguments}", program: "fetch")
-}
-
-fn run_by_address(arguments: Str) -> CommandResult {
-  host("desk").run_command("--server {main_host().address()}:8090 {arguments}", program: "fetch")
-}
-
 test "callers who download at once each get the file and a report" {
   with_server(() => {
-    results = tasks.map_index(3, i => run_fetch("desk-{i}", "big --out copy"))
+    results = tasks.map_index(3, i => run_fetch_by_name("file --out copy", "desk-{i}"))
     for i, result in results {
       expect result.exit_code == 0 and result.stdout.contains("100,000 of 100,000 bytes")
       expect host("desk-{i}").read_file_bytes("copy") == contents()
@@ -46,14 +25,14 @@ test "the file is intact though datagrams are lost, repeated and reordered" {
       max_datagram_delay_ms: 20,
     })
 
-    expect run_fetch("desk", "big --out copy").exit_code == 0
+    expect run_fetch_by_name("file --out copy").exit_code == 0
     expect host("desk").read_file_bytes("copy") == contents()
   })
 }
 
 test "an empty file is saved" {
   with_server(() => {
-    expect run_fetch("desk", "empty --out copy").exit_code == 0
+    expect run_fetch_by_name("inner/empty --out copy").exit_code == 0
     expect host("desk").read_file("copy") == ""
   })
 }
@@ -61,7 +40,7 @@ test "an empty file is saved" {
 test "a refusal is explained, and leaves the old copy alone" {
   with_server(() => {
     host("desk").write_file("copy", "old")
-    result = run_fetch("desk", "missing --out copy")
+    result = run_fetch_by_name("missing --out copy")
     expect result.exit_code == 1 and result.stderr == "fetch: there's no such file\n"
     expect host("desk").read_file("copy") == "old"
   })
@@ -71,7 +50,7 @@ test "nothing is saved if the server dies partway" {
   with_server(() => {
     Network.set_faults(Faults { min_datagram_delay_ms: 100, max_datagram_delay_ms: 100 })
     (result, _) = tasks.all(
-      () => run_fetch("desk", "big --out copy"),
+      () => run_fetch_by_name("file --out copy"),
       () => {
         wait(600ms)
         kill()
@@ -85,7 +64,7 @@ test "nothing is saved if the server dies partway" {
 test "sizes that the protocol doesn't allow are refused" {
   with_server(() => {
     sizes = each("--minimum 511", "--maximum 65508", "--minimum 1400 --maximum 1399")
-    expect run_fetch("desk", "big {sizes}").exit_code == 2
+    expect run_fetch_by_name("file {sizes}").exit_code == 2
   })
 }
 
@@ -93,11 +72,11 @@ test "a download comes from the port that's asked for, and only prints its repor
   with_server(() => {
     since = checkpoint()
     number = each(1, 40_000, 65_535)
-    result = run_by_address("big --source-port {number} --out copy")
+    result = run_fetch("file --source-port {number} --out copy")
     expect result.exit_code == 0 and host("desk").read_file_bytes("copy") == contents()
     wait(1s)
     expect since.output(on: main_host())
-      == "\"big\" to {host("desk").address()}:{number}:\n{result.stdout}\n"
+      == "\"file\" to {host("desk").address()}:{number}:\n{result.stdout}\n"
   })
 }
 
@@ -105,7 +84,7 @@ test "a port that another program has is named, and no other is used" {
   with_server(() => {
     since = checkpoint()
     _holder = host("desk").run_function(() => net.listen_udp("0.0.0.0", 40_000))
-    expect run_by_address("big --source-port 40000")
+    expect run_fetch("file --source-port 40000")
       == CommandResult { exit_code: 1, stderr: "fetch: port 40000 is in use\n" }
     expect since.output(on: main_host()) == ""
   })
@@ -113,6 +92,6 @@ test "a port that another program has is named, and no other is used" {
 
 test "a source port has to be in range" {
   with_server(() => {
-    expect run_by_address("big --source-port {each(0, 65_536)}").exit_code == 2
+    expect run_fetch("file --source-port {each(0, 65_536)}").exit_code == 2
   })
 }

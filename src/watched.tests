@@ -3,13 +3,12 @@
 import fake_net { Network }
 import server/scenarios { udp_connect_to, write_bytes }
 import /share/wire { Message, Request, Sizes }
-import ./main as server
+import ./machines { contents, with_server }
 
 with scenarios
 
+const file_size = 60_000
 const sizes = Sizes { minimum: 1200, maximum: 1204 }
-
-fn contents() -> List<u8> { List.filled_by(60_000, at => u8(at % 251)) }
 
 type Seen { message: Message, size: Int, has_arrived: Bool }
 
@@ -49,15 +48,6 @@ fn download(limit_at: fn(Int) -> Int) -> Capture {
   }
 }
 
-fn with_server(scenario: fn()) {
-  scenarios.run(
-    server.main,
-    settings: ["--listen", "127.0.0.1:8090", "--root", "files"],
-    files: [("files/file", contents())],
-    scenario,
-  )
-}
-
 fn Seen.is_small(self) -> Bool { @message is :probe(_, _) and @size == wire.small_size }
 
 fn Seen.is_probe(self) -> Bool { @message is :probe(_, _) and not @is_small() }
@@ -78,9 +68,10 @@ fn Capture.is_witness(self, at: Int) -> Bool {
 }
 
 test "what really leaves the server bears out its report" {
-  with_server(() => {
+  with_server(file_size, () => {
+    original = contents(file_size)
     capture = download(reached => if reached < 30_000 { 9000 } else { 1202 })
-    var confirmed: Int = sizes.minimum, file = List.filled(contents().size, u8(255))
+    var confirmed: Int = sizes.minimum, file = List.filled(file_size, u8(255))
     var witnesses = List<Int>()
     for at, seen in capture.packets {
       if seen.is_probe() {
@@ -90,13 +81,13 @@ test "what really leaves the server bears out its report" {
       }
 
       :piece(_, offset, bytes) = seen.message else continue
-      expect seen.size <= confirmed and bytes == contents()[offset..offset + bytes.size]
+      expect seen.size <= confirmed and bytes == original[offset..offset + bytes.size]
       if seen.has_arrived {
         for index, byte in bytes { file[offset + index] = byte }
       }
     }
 
-    expect file == contents()
+    expect file == original
     expect capture.report.contains(
       "1204 bytes (IP packet 1232) stopped getting through.\n  8 probes"
     )
