@@ -1,5 +1,6 @@
 // Downloads through a round-robin bundle, whose losses can keep step with the trials.
 import /share/wire { Sizes }
+import ./inputs { Kilobytes, PathLimit }
 import ./paths { Bundle, Outcome, Path, starting_at }
 
 // The round trip is 20 ms, and the links are fast.
@@ -16,11 +17,11 @@ test "a member of two, three or four that drops large packets gets the warning" 
 }
 
 type Members = Int where 2 <= it <= 16
-type Kilobytes = Int where 0 <= it <= 200
+type FewKilobytes = Kilobytes where it <= 200
 
 test "the last check counts a bad member's share of the probes, in any bundle" (
   members: Members,
-  kilobytes: Kilobytes,
+  kilobytes: FewKilobytes,
   seed: u64,
 ) {
   // The minimum is too big for that member, so the last check is too, whatever the search finds.
@@ -44,11 +45,9 @@ test "a dead member isn't taken for a limit, a fall or a dropped minimum" (seed:
   expect only_finds(paths.run(path, size, sizes), 8972)
 }
 
-type AnySize = Int where 1200 <= it <= 8972
-
 test "loss that comes in turn is never blamed on size" (
-  kilobytes: Kilobytes,
-  start: AnySize?,
+  kilobytes: FewKilobytes,
+  start: PathLimit?,
   seed: u64,
 ) {
   members = each(2..=8)
@@ -76,9 +75,9 @@ test "a limit of 1472 is found within 30 seconds, though one member of three or 
 }
 
 test "a dead member of three or more hides no limit" (
-  limit: AnySize,
-  kilobytes: Kilobytes,
-  start: AnySize?,
+  limit: PathLimit,
+  kilobytes: FewKilobytes,
+  start: PathLimit?,
   seed: u64,
 ) {
   path = with_dead_member(each(3..=8), limit, seed)
@@ -86,7 +85,7 @@ test "a dead member of three or more hides no limit" (
   expect only_finds(outcome, limit) and outcome.ended_at < 1m
 }
 
-test "nor a fall that lasts" (limit: AnySize, seed: u64) {
+test "nor a fall that lasts" (limit: PathLimit, seed: u64) {
   var path = with_dead_member(each(3..=8), 8972, seed)
   path.limits.push((1s, limit - 1))
   outcome = paths.run(path, 2_000_000, Sizes { minimum: 1199, maximum: 8972, start: 8972 })
@@ -98,8 +97,8 @@ test "nor a fall that lasts" (limit: AnySize, seed: u64) {
 
 // A witness is two packets from its probe, so the two always take the same member.
 test "one of two leaves the search unsettled, and nothing is blamed on size" (
-  limit: AnySize,
-  kilobytes: Kilobytes,
+  limit: PathLimit,
+  kilobytes: FewKilobytes,
   seed: u64,
 ) {
   outcome = paths.run(with_dead_member(2, limit - 1, seed), kilobytes * 1000, Sizes {

@@ -1,58 +1,8 @@
-import ./paths { Outcome, Path, starting_at }
+import ./inputs { Bottleneck, Kilobytes, LagMs, LossPercent, PathLimit, UsualDistance, busy_port }
+import ./paths { Path, starting_at }
 
-type LossPercent = Int where 0 <= it <= 25
-type Kilobytes = Int where 0 <= it <= 2000
 type LoadPercent = Int where 80 <= it <= 160
 type FaultPercent = Int where 0 <= it <= 60
-type LagMs = Int where 0 <= it <= 1000
-type PathLimit = Int where 1200 <= it <= 8972
-
-// A path that only loses what its bottleneck has no room for. An idle one has room for any trial.
-type Bottleneck {
-  limit: PathLimit,
-  speed: Speed,
-  queue: Queue,
-  distance: Distance,
-  is_policed: Bool,
-  is_queue_first: Bool,
-}
-
-table Speed | bytes_per_ms: Int {
-  slow      | 125
-  medium    | 1250
-  fast      | 12_500
-}
-
-table Queue   | bytes: Int {
-  one_packet  | 10_000
-  two_packets | 20_000
-  deep        | 64_000
-}
-
-table Distance | delay: Duration {
-  local        | 500us
-  regional     | 10ms
-  overseas     | 150ms
-}
-
-fn Bottleneck.path(self) -> Path {
-  Path {
-    limits: [(0s, @limit)],
-    bytes_per_ms: @speed.bytes_per_ms,
-    queue_bytes: @queue.bytes,
-    delay: @distance.delay,
-    is_policed: @is_policed,
-    is_queue_first: @is_queue_first,
-  }
-}
-
-fn Outcome.limits(self) -> List<Int> {
-  @report.entries.filter_map(entry => if entry.finding is :limit(size, _) { size } else { none })
-}
-
-fn Outcome.falls(self) -> List<Int> {
-  @report.entries.filter_map(entry => if entry.finding is :fall(tally) { tally.size } else { none })
-}
 
 test "a clean path carries each byte once, and then the report" {
   size = each(0, 1, 1171, 1172, 100_000)
@@ -317,18 +267,13 @@ test "large packets that are only slower than small ones aren't taken for lost" 
 
 test "the file and the limit are right if large packets lag by up to a second" (
   limit: PathLimit,
-  distance: Distance,
+  distance: UsualDistance,
   lag_ms: LagMs,
 ) {
-  path = Path { limits: [(0s, limit)], delay: distance.delay, lag: 1ms * lag_ms }
+  path = Path { limits: [(0s, limit)], delay: distance.delay(), lag: 1ms * lag_ms }
   outcome = paths.run(path, each(0, 100_000))
   expect outcome.has_file and outcome.has_report and outcome.limits() == [limit]
   expect outcome.report.entries.size == 1 and outcome.report.unsettled_limit is none
-}
-
-// A 100 Mbit/s port, so each percent of load is 1 Mbit/s.
-fn busy_port(load_percent: Int, seed: u64) -> Path {
-  Path { bytes_per_ms: 12_500, queue_bytes: 128_000, load_percent, seed }
 }
 
 test "a busy port isn't taken for a limit" {
@@ -442,8 +387,11 @@ test "the warning needs 15 percentage points, and the last check never moves the
   expect outcome.report.render() == findings + ending
 }
 
-test "a probe of the last check that's only late isn't lost" (lag_ms: LagMs, distance: Distance) {
-  report = paths.run(Path { lag: 1ms * lag_ms, delay: distance.delay }, 0).report
+test "a probe of the last check that's only late isn't lost" (
+  lag_ms: LagMs,
+  distance: UsualDistance,
+) {
+  report = paths.run(Path { lag: 1ms * lag_ms, delay: distance.delay() }, 0).report
   expect report.render().ends_with(last_check_line(8972, 0, 0))
 }
 
@@ -483,10 +431,10 @@ test "a search that starts at the limit tries no other size but its edge" (limit
 test "the starting size never changes the limit or the gist" (
   limit: PathLimit,
   start: PathLimit,
-  distance: Distance,
+  distance: UsualDistance,
   lag_ms: LagMs,
 ) {
-  path = Path { limits: [(0s, limit)], delay: distance.delay, lag: 1ms * lag_ms }
+  path = Path { limits: [(0s, limit)], delay: distance.delay(), lag: 1ms * lag_ms }
   size = each(0, 100_000)
   outcome = paths.run(path, size, starting_at(start))
   expect outcome.has_file and outcome.has_report and outcome.limits() == [limit]

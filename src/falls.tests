@@ -1,5 +1,6 @@
 // Downloads through a path whose limit falls for a while, and then comes back.
 import /share/wire { PacketSize, Sizes }
+import ./inputs { Distance, PathLimit }
 import ./paths { Path, starting_at }
 
 const fall_of_8972 = """
@@ -35,17 +36,8 @@ test "a download that begins during a fall is only ok if no more than that was e
     == verdict
 }
 
-type PathLimit = Int where 1201 <= it <= 8972
+type AboveMinimum = PathLimit where it > 1200
 type Percent = Int where 0 <= it <= 100
-
-table Distance | round_trip: Duration {
-  local        | 1ms
-  regional     | 20ms
-  continental  | 80ms
-  overseas     | 300ms
-  satellite    | 1s
-  farthest     | 4s
-}
 
 // Whether the path's next fall is reported, if it ends once it has held up the file for just two
 // seconds and five round trips. One that comes after the file holds up nothing.
@@ -59,17 +51,12 @@ fn reports_fall(path: Path, from: Duration, sizes: Sizes, queue_wait: Duration =
 }
 
 // It carries 4 Mbit/s.
-fn clean_path(limit: PathLimit, distance: Distance) -> Path {
-  Path {
-    limits: [(0s, limit)],
-    delay: distance.round_trip / 2,
-    bytes_per_ms: 500,
-    queue_bytes: 40_000,
-  }
+fn clean_path(limit: AboveMinimum, distance: Distance) -> Path {
+  Path { limits: [(0s, limit)], delay: distance.delay(), bytes_per_ms: 500, queue_bytes: 40_000 }
 }
 
 test "every fall that holds up the file for two seconds and five round trips is reported" (
-  limit: PathLimit,
+  limit: AboveMinimum,
   has_start: Bool,
   percent: Percent,
 ) {

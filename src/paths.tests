@@ -53,6 +53,14 @@ pub data Outcome {
   oversized_at: List<Duration>,  // when each piece was sent that was over the path's limit
 }
 
+pub fn Outcome.limits(self) -> List<Int> {
+  @report.entries.filter_map(entry => if entry.finding is :limit(size, _) { size } else { none })
+}
+
+pub fn Outcome.falls(self) -> List<Int> {
+  @report.entries.filter_map(entry => if entry.finding is :fall(tally) { tally.size } else { none })
+}
+
 // What a sweep would say of this download.
 pub fn Outcome.verdict(self, target: PacketSize) -> Text {
   gist = if @has_file and @has_report { some(@report.gist()) } else { none }
