@@ -1,8 +1,8 @@
 import ./inputs { Bottleneck, Kilobytes, LagMs, LossPercent, PathLimit, UsualDistance, busy_port }
-import ./paths { Path, starting_at }
+import ./paths { Path }
+import ./wording { last_check_line, warning }
 
 type LoadPercent = Int where 80 <= it <= 160
-type FaultPercent = Int where 0 <= it <= 60
 
 test "a clean path carries each byte once, and then the report" {
   size = each(0, 1, 1171, 1172, 100_000)
@@ -318,93 +318,6 @@ test "however busy the port, the only limit that's named is the path's own" (
   expect outcome.limits().has(limit) or outcome.report.unsettled_limit is not none
 }
 
-const warning = "Warning: large packets are lost more often than small ones. A faulty link, a busy port or a rate limit can do this.\n"
-
-fn last_check_line(size: Int, probes: Int, small: Int) -> Text {
-  "Last check: {probes} of 100 probes of {size} bytes were lost, and {small} of the 200 small packets beside them.\n"
-}
-
-test "a link that drops every second large packet gets a warning" {
-  outcome = paths.run(Path { fault: :every_second }, each(0, 1_000_000))
-  expect outcome.has_file and outcome.has_report and outcome.limits() == [8972]
-  expect outcome.report.render().ends_with(last_check_line(8972, 50, 0) + warning)
-}
-
-test "whatever a path loses, the report ends with what became of the last 100 trials" (
-  limit: PathLimit,
-  fault_percent: FaultPercent,
-  loss_percent: LossPercent,
-  lag_ms: LagMs,
-  seed: u64,
-) {
-  path = Path {
-    limits: [(0s, limit)],
-    fault: :at_random(fault_percent),
-    loss_percent,
-    jitter: 3ms,
-    lag: 1ms * lag_ms,
-    seed,
-  }
-
-  outcome = paths.run(path, 30_000)
-  trials = outcome.probes.last_items(100)
-  size = trials[0].size
-  probes = trials.count(probe => not outcome.acknowledged.has(probe.number))
-  small =
-    trials.sum(probe => [-1, 1].count(side => not outcome.acknowledged.has(probe.number + side)))
-  line = last_check_line(size, probes, small)
-  is_warned = F64(probes) - F64(small) / 2.0 >= 15.0
-  expect outcome.report.render().ends_with(if is_warned { line + warning } else { line })
-  expect trials.all(probe => probe.size == size)
-  expect (outcome.report.unsettled_limit else outcome.limits().last()) == size
-}
-
-test "a healthy path loses nothing in the last check, which takes under three seconds" {
-  path = Path { delay: each(100us, 40ms), jitter: each(0s, 5ms) }
-  outcome = paths.run(path, each(0, 1_000_000))
-  report = outcome.report
-  expect outcome.limits() == [8972] and report.entries.size == 1
-  expect report.render().ends_with("a packet of 8972 bytes.\n" + last_check_line(8972, 0, 0))
-  expect outcome.ended_at - max(report.elapsed, report.entries[0].at) < 3s
-}
-
-test "the last check doesn't get a warning by filling a queue itself" (bottleneck: Bottleneck) {
-  report = paths.run(Path { ..bottleneck.path(), is_policed: false }, 0).report
-  expect report.losses is some(losses) and losses.probes <= 5
-}
-
-test "the warning needs 15 percentage points, and the last check never moves the limit" {
-  (probes, small, is_warned) =
-    each((15, 0, true), (14, 0, false), (20, 10, true), (20, 11, false), (100, 0, true))
-  clean = paths.run(Path {}, 100_000)
-  numbers = clean.probes.last_items(100).map(probe => Int(probe.number))
-  lost_numbers = numbers.last_items(probes) + numbers.last_items(small).map(number => number + 1)
-  outcome = paths.run(Path { lost_numbers }, 100_000)
-  expect outcome.has_report and outcome.report.ending == :complete
-
-  findings = clean.report.render().trim_suffix(last_check_line(8972, 0, 0))
-  ending = last_check_line(8972, probes, small) + if is_warned { warning } else { "" }
-  expect outcome.report.render() == findings + ending
-}
-
-test "a probe of the last check that's only late isn't lost" (
-  lag_ms: LagMs,
-  distance: UsualDistance,
-) {
-  report = paths.run(Path { lag: 1ms * lag_ms, delay: distance.delay() }, 0).report
-  expect report.render().ends_with(last_check_line(8972, 0, 0))
-}
-
-test "a download that stops before or during the last check has no count and no warning" {
-  (limits, ending) = each<(List<(Duration, Int)>, Ending)>(
-    ([(0s, 1100)], :minimum_dropped),
-    ([(0s, 9000), (1s, 0)], :silent),
-  )
-  report = paths.run(Path { limits }, 100_000).report
-  expect report.ending == ending
-  expect not report.render().contains("Last check") and not report.render().contains("Warning")
-}
-
 test "the last check follows a search that ran out of time" {
   // This caller acknowledges nothing but each trial's first small packet.
   var transfer = Download.new(0, paths.usual_sizes, 28, 1), now = 0s
@@ -420,112 +333,4 @@ test "the last check follows a search that ran out of time" {
   report = transfer.report(now)
   expect report.ending == :complete and report.unsettled_limit == 1200 and report.elapsed == 0s
   expect report.render().ends_with(last_check_line(1200, 100, 100) + warning)
-}
-
-test "a search that starts at the limit tries no other size but its edge" (limit: PathLimit) {
-  outcome = paths.run(Path { limits: [(0s, limit)], delay: 40ms }, 100_000, starting_at(limit))
-  expect outcome.limits() == [limit] and outcome.report.entries[0].at < 3s
-  expect outcome.probes.all(probe => limit <= probe.size <= limit + 1)
-}
-
-test "the starting size never changes the limit or the gist" (
-  limit: PathLimit,
-  start: PathLimit,
-  distance: UsualDistance,
-  lag_ms: LagMs,
-) {
-  path = Path { limits: [(0s, limit)], delay: distance.delay(), lag: 1ms * lag_ms }
-  size = each(0, 100_000)
-  outcome = paths.run(path, size, starting_at(start))
-  expect outcome.has_file and outcome.has_report and outcome.limits() == [limit]
-  expect outcome.report.gist() == paths.run(path, size).report.gist()
-}
-
-test "nor does one that's next to the limit, the minimum or the maximum" {
-  path = Path {
-    limits: [(0s, each(0, 600, 1199, 1200, 1201, 1472, 8971, 8972, 9000))],
-    delay: each(40ms, 2s),
-  }
-
-  size = each(0, 500, 20_000)
-  start = each(1200, 1201, 1202, 1471, 1472, 1473, 8971, 8972)
-  outcome = paths.run(path, size, starting_at(start))
-  plain = paths.run(path, size)
-  expect outcome.limits() == plain.limits() and outcome.report.gist() == plain.report.gist()
-  expect outcome.has_file == plain.has_file and outcome.has_report == plain.has_report
-}
-
-test "a path that never changes has one finding, whatever its bottleneck and starting size" (
-  bottleneck: Bottleneck,
-  other: PathLimit?,
-  kilobytes: Kilobytes,
-) {
-  sizes = starting_at(other else bottleneck.limit)
-  outcome = paths.run(bottleneck.path(), kilobytes * 1000, sizes)
-  expect outcome.has_file and outcome.limits() == [bottleneck.limit]
-  expect outcome.report.entries.size == 1 and outcome.report.unsettled_limit is none
-}
-
-test "ordinary loss doesn't make the starting size a limit" (
-  limit: PathLimit,
-  start: PathLimit,
-  seed: u64,
-) {
-  path = Path { limits: [(0s, limit)], loss_percent: 10, jitter: 3ms, seed }
-  outcome = paths.run(path, 60_000, starting_at(start))
-  expect outcome.has_file and outcome.limits() == [limit] and outcome.falls().is_empty()
-}
-
-test "a busy port doesn't make the starting size a limit" {
-  path = busy_port(each(120, 150), each(1, 2, 3))
-  outcome = paths.run(path, 200_000, starting_at(each(1200, 1472, 4000, 8972)))
-  expect outcome.has_file and outcome.limits().filter(limit => limit != 8972) == []
-}
-
-test "a starting size that got through can fall like any other" {
-  path = Path { limits: [(0s, 4000), (4s, 1472)] }
-  outcome = paths.run(path, 5_000_000, starting_at(each(1200, 1472, 4000)))
-  expect outcome.has_file and outcome.falls() == [4000] and outcome.limits().last() == 1472
-}
-
-test "the file travels in its starting size from the first byte, and then in nothing smaller" (
-  one: PathLimit,
-  other: PathLimit,
-) {
-  start = min(one, other)
-  path = Path { limits: [(0s, each(start, max(one, other)))], delay: each(500us, 40ms, 2400ms) }
-  sent = paths.run(path, 100_000, starting_at(start)).piece_sizes
-  expect sent[0] == start and sent[..sent.size - 1].all(size => size >= start)
-}
-
-test "the file waits for its starting size though a probe or two are lost" {
-  start = each(1201, 1472, 8972)
-  var path = Path { limits: [(0s, start)] }
-  for index in 0..3 {
-    outcome = paths.run(path, 100_000, starting_at(start))
-    expect outcome.piece_sizes[0] == start
-    path.lost_numbers.push(outcome.probes[index].number)
-  }
-}
-
-test "a starting size that's too big carries no data, and the file soon starts without it" {
-  (limit, start) = each((1200, 1201), (1472, 1473), (1472, 8972))
-  outcome = paths.run(Path { limits: [(0s, limit)], delay: 40ms }, 100_000, starting_at(start))
-  expect outcome.piece_sizes[0] == 1200 and outcome.piece_sizes.all(size => size <= limit)
-  expect outcome.report.resent_bytes == 0 and outcome.report.elapsed < 3s
-}
-
-test "the file doesn't wait for ever on trials that are unclear" {
-  // This caller acknowledges nothing but each trial's first small packet.
-  var transfer = Download.new(100_000, starting_at(1472), 28, 1), now = 0s
-  while transfer.file.ledger.first_unsent == 0 {
-    expect now < 5s
-    now += 100ms
-    transfer.advance(now)
-    while transfer.next_packet(now) is some(packet) and packet is not :piece(_, _) {
-      if packet is :trial(probe) { transfer.acknowledge([probe.number - 1], now) }
-    }
-  }
-
-  expect now == 5s and transfer.file.ledger.first_unsent == 1200 - wire.piece_overhead
 }
