@@ -11,7 +11,7 @@ test "a message reads back as it was written" (id: u64, message: Message) {
   expect decode(encode(id, message)) == Datagram { id, message }
 }
 
-test "the format, worked by hand" {
+test "messages have the bytes that were worked out by hand" {
   gist = Gist {
     is_complete: true,
     is_minimum_dropped: false,

@@ -33,7 +33,7 @@ test "probes don't starve the file where there's only room for one large packet"
   expect outcome.has_file and outcome.report.elapsed < 10s
 }
 
-test "nor do they where the round trip, or a check, takes longer than the time between checks" {
+test "probes don't starve the file where the round trip is long, or a policer is slow" {
   far = Path { bytes_per_ms: 1250, queue_bytes: 10_000, delay: each(500ms, 2s) }
   expect paths.run(far, 200_000).has_file
 

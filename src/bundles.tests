@@ -8,7 +8,9 @@ fn path_through(bundle: Bundle, seed: u64) -> Path {
   Path { bundle, delay: 10ms, bytes_per_ms: 125_000, queue_bytes: 10_000_000, seed }
 }
 
-test "a member of two, three or four that drops large packets gets the warning" (seed: u64) {
+test "a bundle of two, three or four gets the warning if one member drops large packets" (
+  seed: u64,
+) {
   members = each(2, 3, 4)
   path = path_through(Bundle { members, bad: each(0..members), limit: 1472 }, seed)
   outcome = paths.run(path, 3_000_000, starting_at(8972))
@@ -85,7 +87,7 @@ test "a dead member of three or more hides no limit" (
   expect only_finds(outcome, limit) and outcome.ended_at < 1m
 }
 
-test "nor a fall that lasts" (limit: PathLimit, seed: u64) {
+test "a dead member of three or more hides no lasting fall" (limit: PathLimit, seed: u64) {
   var path = with_dead_member(each(3..=8), 8972, seed)
   path.limits.push((1s, limit - 1))
   outcome = paths.run(path, 2_000_000, Sizes { minimum: 1199, maximum: 8972, start: 8972 })
@@ -96,7 +98,7 @@ test "nor a fall that lasts" (limit: PathLimit, seed: u64) {
 }
 
 // A witness is two packets from its probe, so the two always take the same member.
-test "one of two leaves the search unsettled, and nothing is blamed on size" (
+test "a dead member of two leaves the search unsettled, and nothing is blamed on size" (
   limit: PathLimit,
   kilobytes: FewKilobytes,
   seed: u64,

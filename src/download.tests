@@ -28,15 +28,15 @@ test "a download outlasts a short outage, and gives up on a long one" {
 }
 
 test "a caller can't keep a download open by acknowledging nothing new" {
-  var transfer = Download.new(1000, paths.usual_sizes, 28, 1), now = 0s
-  while not transfer.is_over(now) {
+  var download = Download.new(1000, paths.usual_sizes, 28, 1), now = 0s
+  while not download.is_over(now) {
     now += 10s
-    transfer.acknowledge([1 << 40], now)
-    transfer.advance(now)
-    while transfer.next_packet(now) is not none {}
+    download.acknowledge([1 << 40], now)
+    download.advance(now)
+    while download.next_packet(now) is not none {}
   }
 
-  expect transfer.report(now).ending == :stalled and now == 10m
+  expect download.report(now).ending == :stalled and now == 10m
 }
 
 test "a path that drops the minimum ends the download, and the caller is told" {
@@ -46,26 +46,26 @@ test "a path that drops the minimum ends the download, and the caller is told" {
 }
 
 test "a limit that never stops changing ends the download before its report grows too long" {
-  var transfer = Download.new(1000, paths.usual_sizes, 28, 1)
+  var download = Download.new(1000, paths.usual_sizes, 28, 1)
   for index in 0..max_entries {
-    transfer.advance(0s)
-    expect transfer.closing is none
-    transfer.record(:limit(1200 + index % 2, none), 0s)
+    download.advance(0s)
+    expect download.closing is none
+    download.record(:limit(1200 + index % 2, none), 0s)
   }
 
-  transfer.advance(0s)
-  expect transfer.report(0s).ending == :unstable
+  download.advance(0s)
+  expect download.report(0s).ending == :unstable
 }
 
 test "acknowledging a probe before it's sent confirms nothing" {
-  var transfer = Download.new(100_000, paths.usual_sizes, 28, 1)
-  transfer.acknowledge([0, 1, 2], 0s)
-  expect transfer.next_packet(0s) == :trial(Probe { number: 1, size: 8972 })
-  transfer.advance(1ms)
-  expect transfer.prober.limit == 1200
+  var download = Download.new(100_000, paths.usual_sizes, 28, 1)
+  download.acknowledge([0, 1, 2], 0s)
+  expect download.next_packet(0s) == :trial(Probe { number: 1, size: 8972 })
+  download.advance(1ms)
+  expect download.prober.limit == 1200
 
-  transfer.acknowledge([1], 2ms)
-  expect transfer.prober.limit == 8972
+  download.acknowledge([1], 2ms)
+  expect download.prober.limit == 8972
 }
 
 test "a report that cuts the search short gives the size that was in use" {
@@ -84,17 +84,17 @@ test "a file that fits is complete, though the minimum doesn't get through" {
 
 test "the last check follows a search that ran out of time" {
   // This caller acknowledges nothing but each trial's first small packet.
-  var transfer = Download.new(0, paths.usual_sizes, 28, 1), now = 0s
-  while transfer.closing is none {
-    while transfer.next_packet(now) is some(packet) {
-      if packet is :trial(probe) { transfer.acknowledge([probe.number - 1], now) }
+  var download = Download.new(0, paths.usual_sizes, 28, 1), now = 0s
+  while download.closing is none {
+    while download.next_packet(now) is some(packet) {
+      if packet is :trial(probe) { download.acknowledge([probe.number - 1], now) }
     }
 
     now += 1s
-    transfer.advance(now)
+    download.advance(now)
   }
 
-  report = transfer.report(now)
+  report = download.report(now)
   expect report.ending == :complete and report.unsettled_limit == 1200 and report.elapsed == 0s
   expect report.render().ends_with(last_check_line(1200, 100, 100) + warning)
 }

@@ -132,7 +132,7 @@ test "a fall is reported though it follows a short one" (percent: Percent) {
   expect reports_fall(path, 1.6s + 8ms * percent, starting_at(8972))
 }
 
-test "behind a deep queue, the wait in it counts as part of the round trip" (percent: Percent) {
+test "the wait in a deep queue counts as part of a fall's five round trips" (percent: Percent) {
   path = Path { delay: 10ms, bytes_per_ms: each(125, 500), queue_bytes: each(100_000, 400_000) }
   queue_wait = 1ms * path.queue_bytes / path.bytes_per_ms
   expect reports_fall(path, 20ms + 40ms * percent, starting_at(8972), queue_wait)

@@ -23,7 +23,7 @@ test "the starting size never changes the limit or the gist" (
   expect outcome.report.gist() == paths.run(path, size).report.gist()
 }
 
-test "nor does one that's next to the limit, the minimum or the maximum" {
+test "a starting size next to the limit, the minimum or the maximum changes no result" {
   path = Path {
     limits: [(0s, each(0, 600, 1199, 1200, 1201, 1472, 8971, 8972, 9000))],
     delay: each(40ms, 2s),
@@ -99,15 +99,15 @@ test "a starting size that's too big carries no data, and the file soon starts w
 
 test "the file doesn't wait for ever on trials that are unclear" {
   // This caller acknowledges nothing but each trial's first small packet.
-  var transfer = Download.new(100_000, starting_at(1472), 28, 1), now = 0s
-  while transfer.file.ledger.first_unsent == 0 {
+  var download = Download.new(100_000, starting_at(1472), 28, 1), now = 0s
+  while download.file.ledger.first_unsent == 0 {
     expect now < 5s
     now += 100ms
-    transfer.advance(now)
-    while transfer.next_packet(now) is some(packet) and packet is not :piece(_, _) {
-      if packet is :trial(probe) { transfer.acknowledge([probe.number - 1], now) }
+    download.advance(now)
+    while download.next_packet(now) is some(packet) and packet is not :piece(_, _) {
+      if packet is :trial(probe) { download.acknowledge([probe.number - 1], now) }
     }
   }
 
-  expect now == 5s and transfer.file.ledger.first_unsent == 1200 - wire.piece_overhead
+  expect now == 5s and download.file.ledger.first_unsent == 1200 - wire.piece_overhead
 }
