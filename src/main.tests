@@ -251,3 +251,15 @@ test "a server that can't turn off fragmentation doesn't start" {
     expect result.exit_code == 1 and result.stderr.contains("can't turn off fragmentation")
   })
 }
+
+test "a server doesn't start if its folder is missing, or another has its port" {
+  with_server(() => {
+    (options, exit_code, reason) = each(
+      ("--listen 0.0.0.0:8091 --root missing", 2, "no such file or folder"),
+      ("--listen 0.0.0.0:8090 --root files", 1, "the address is already in use"),
+    )
+    result = main_host().run_command(options)
+    expect result.exit_code == exit_code and result.stderr.contains(reason)
+    expect not (result.stdout + result.stderr).contains("listening on")
+  })
+}

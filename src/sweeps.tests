@@ -5,6 +5,7 @@ import tasks
 import server/scenarios { CommandResult, checkpoint, host, kill, main_host, wait }
 import /share/wire
 import ./machines { contents, run_fetch, run_fetch_by_name, with_server }
+import ./wording { last_check_line }
 
 with scenarios
 
@@ -186,6 +187,25 @@ test "a flow that drops every second large packet is lossy" {
       Flows ok: 1 of 2.
       Bad twice, while port 40000 stayed ok: 40001.
       """
+  })
+}
+
+test "one member of five that drops large packets makes a flow lossy, but one of eight leaves it ok" {
+  (members, counts, verdict, exit_code) =
+    each<(Int, List<Int>, Str, Int)>((5, [19, 20, 21], "lossy", 3), (8, [12, 13], "ok", 0))
+  with_server(() => {
+    // The round trip takes 20 ms, since it crosses the network four times.
+    Network.set_faults(Faults { min_datagram_delay_ms: 5, max_datagram_delay_ms: 5 })
+    var turn = each(0..members)
+    result = sweep("--expect 8972 --source-port 40000", packet => {
+      turn += 1
+      turn % members != 0 or packet.size <= 1472
+    })
+
+    expect counts.any(lost => result.stdout.contains(last_check_line(8972, lost, 0)))
+    expect result.stdout.contains("Warning") == (verdict == "lossy")
+    expect result.exit_code == exit_code
+      and summary(result).starts_with("Port 40000: {verdict}, limit 8972.")
   })
 }
 

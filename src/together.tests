@@ -37,6 +37,38 @@ test "an empty file is saved" {
   })
 }
 
+test "a file in a subfolder is fetched in one size, if the minimum is the maximum" {
+  with_server(() => {
+    main_host().write_file("files/inner/a b.bin", contents())
+    result = run_fetch("'inner/a b.bin' --minimum 1472 --maximum 1472 --out copy")
+    expect result.exit_code == 0 and host("desk").read_file_bytes("copy") == contents()
+    expect result.stdout.count("\nAt ") == 1 and result.stdout.contains("""
+      the limit is 1472 bytes (IP packet 1500).
+        The caller asked for nothing larger.
+      """)
+  })
+}
+
+test "a name of 461 bytes is looked for, and one of 462 is a bad option" {
+  with_server(() => {
+    name = "a/".repeat(230) + "b"
+    expect run_fetch(name)
+      == CommandResult { exit_code: 1, stderr: "fetch: there's no such file\n" }
+
+    longer = run_fetch("{name}b")
+    expect longer.exit_code == 2 and longer.stdout == ""
+    expect longer.stderr.contains("NAME is too long")
+  })
+}
+
+test "there's no report if the folder to save in is missing" {
+  with_server(() => {
+    result = run_fetch("file --out missing/copy")
+    expect result.exit_code == 1 and result.stdout == ""
+    expect result.stderr.contains("no such file or folder")
+  })
+}
+
 test "a refusal is explained, and leaves the old copy alone" {
   with_server(() => {
     host("desk").write_file("copy", "old")
