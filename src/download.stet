@@ -407,8 +407,7 @@ pub fn Download.wake_at(self) -> Duration {
   } else if @last_check is some(check) {
     check.deadline(@round_trip)
   } else {
-    packets =
-      min(@file.deadline(@round_trip) else forever, @prober.deadline(@round_trip) else forever)
+    packets = min(@file.deadline(@round_trip) else forever, @prober.deadline(@round_trip))
     min(min(packets, @review_at), @prober.due_at(@rested_at))
   }
 

@@ -8,9 +8,8 @@
 //
 // If the caller gave a *starting size*, the search tries that first, and then its edge.
 //
-// A *check* is a series at the limit itself. One runs when file data or a witness goes missing, and
-// another before a limit is reported. Only a check can lower the limit, and then it falls to the
-// minimum, since whatever was confirmed in between was confirmed on the old path.
+// Only a failed verification can lower the limit, and then it falls to the minimum, since whatever
+// was confirmed in between was confirmed on the old path.
 //
 // A full queue or a policer drops large packets and passes small ones, just as a limit does, and
 // the download may be what's filling it. So the last trial before a new finding needs a *rested*
@@ -18,12 +17,10 @@
 // they've all been in step, *spacers* go before that rest, until the last one won't be.
 import /share/wire { PacketSize, Sizes }
 import ./round_trip { RoundTrip }
-import ./series { Probe, Series, Tally, Trial }
+import ./series { Probe, Series, Tally, Trial, strikes_to_conclude }
+import ./verifier { Verifier }
 
 const strikes_to_narrow = 3
-
-// If a tenth of all packets are lost, this many strikes come by chance once in a hundred million.
-const strikes_to_conclude = 8
 
 // Each doubt costs one. So a real edge is usually found in time, even if two witnesses in three are
 // lost.
@@ -35,16 +32,6 @@ const full_patience = 48
 const max_edge_interval = 1s
 const max_head_start = 100ms
 
-// A check's probes can crowd out the data behind them, and that loss would start the next check. So
-// the file has this long to itself, once that data has timed out.
-const check_interval = 1s
-
-// A fall has to be caught within two seconds and five round trips. So a file that stands still this
-// long after a loss gets an early check. And once a check seems to be failing, its trials are at
-// most this far apart, even if the earlier ones are still pending.
-const max_standstill = 200ms
-const max_trial_interval = 50ms
-
 pub type Finding =
   | limit(size: PacketSize, too_big: Tally?)  // There's no tally if it's the caller's maximum.
   | fall(Tally)                               // A confirmed size stopped getting through.
@@ -52,7 +39,7 @@ pub type Finding =
 
 type Stage =
   | searching(Series)
-  | confirming(too_big: Series?)  // The limit is reported once a check has passed.
+  | confirming(too_big: Series?)  // The limit is reported once a verification has passed.
   | settled
   | given_up
 
@@ -63,22 +50,16 @@ type Patience = Int where 1 <= it <= full_patience
 // it.
 type Course = steady | fallen | erratic
 
-// A check that doesn't wait for the interval. The file has to move again before there's another.
-type EarlyCheck = allowed | due(at: Duration) | used
-
 pub type Prober {
   pub readonly sizes: Sizes,
   pub readonly limit: PacketSize,
   ceiling: Int,  // the smallest size that seems too big
   stage: Stage = :settled,
-  pub readonly check: Series? = none,
+  pub readonly verifier: Verifier = Verifier.new(),
   is_reported: Bool = false,  // The limit hasn't changed since it was reported.
   patience: Patience = full_patience,
   course: Course = :steady,
-  next_edge_at: Duration = 0s,      // No trial of an edge starts before this.
-  checked_at: Duration = -forever,  // when a check last sent a trial
-  early_check: EarlyCheck = :allowed,
-  newest_full_size: Int = -1,  // the newest acknowledged piece that was as large as the limit
+  next_edge_at: Duration = 0s,  // No trial of an edge starts before this.
 
   // The probes that were sent since the limit last fell, and the numbers acknowledged since then.
   pub readonly probed: ProofOnly<List<Probe>> = proof_only([]),
@@ -96,8 +77,8 @@ pub type Prober {
     every other in @probed { probe.number != other.number or probe.size == other.size }
   }
 
-  claim if @check is some(check) {
-    check.size == @limit and is_unanswered(check, @probed, @heard)
+  claim if @verifier.trials is some(verification) {
+    verification.size == @limit and is_unanswered(verification, @probed, @heard)
   }
   claim if @stage is :searching(search) | :confirming(some(search)) {
     @limit < search.size <= @sizes.maximum and is_unanswered(search, @probed, @heard)
@@ -108,15 +89,15 @@ pub type Prober {
     search.is_edge == (search.size == @limit + 1)
       and every number in search.witnesses { was_probed(@witnesses, number, @limit) }
   }
-  claim if @check is some(check) { not check.is_edge }
+  claim if @verifier.trials is some(verification) { not verification.is_edge }
 
   claim if @stage is :confirming(none) { @limit == @sizes.maximum }
   claim if @stage is :confirming(some(too_big)) {
     too_big.size == @limit + 1 and too_big.struck.size >= 8
   }
-  claim if @stage is :confirming(some(too_big)) and @check is some(check) {
+  claim if @stage is :confirming(some(too_big)) and @verifier.trials is some(verification) {
     every number in too_big.probes {
-      every later in check.probes { number < later }
+      every later in verification.probes { number < later }
     }
   }
 
@@ -125,10 +106,12 @@ pub type Prober {
   claim every pub method except [next_witness, next_probe] { @witnesses == old @witnesses }
   claim every pub method except [acknowledge_probe, advance] { @heard == old @heard }
 
-  // One lost probe never lowers the limit. It takes a check with eight that are struck or pending.
+  // One lost probe never lowers the limit. It takes a verification with eight that are struck or
+  // pending.
   claim every pub method {
     if @limit < old @limit {
-      old @check is some(check) and check.struck.size + check.pending.size >= 8
+      old @verifier.trials is some(verification)
+        and verification.struck.size + verification.pending.size >= 8
     }
   }
 
@@ -182,14 +165,14 @@ pub fn Prober.new(sizes: Sizes) -> Prober {
   prober
 }
 
-pub fn Prober.is_settled(self) -> Bool { @stage is :settled and @check is none }
+pub fn Prober.is_settled(self) -> Bool { @stage is :settled and @verifier.trials is none }
 
 // Whether there's nothing to probe, with or without a limit to report.
-pub fn Prober.is_idle(self) -> Bool { @stage is :settled | :given_up and @check is none }
+pub fn Prober.is_idle(self) -> Bool { @stage is :settled | :given_up and @verifier.trials is none }
 
-// A check means that even the minimum is in doubt, and holds up the search.
+// A verification means that even the minimum is in doubt, and holds up the search.
 pub fn Prober.is_trying_start(self) -> Bool {
-  @check is none and @stage is :searching(search) and search.size == @sizes.start
+  @verifier.trials is none and @stage is :searching(search) and search.size == @sizes.start
 }
 
 fn Prober.search_on(edit self) {
@@ -222,22 +205,20 @@ fn Prober.confirm(edit self, take too_big: Series?) {
     @limit == @sizes.maximum
   }
 
-  // A check has to follow the edge's strikes. Otherwise one that has begun keeps its own.
-  if too_big is not none or @check is none { @check = Series.new(@limit) }
+  // A verification has to follow the edge's strikes. Otherwise one that has begun keeps its own.
+  if too_big is not none { @verifier.stop() }
+  @verifier.start(@limit)
   @stage = :confirming(too_big)
-}
-
-// Whether its next trial is the last, unless one that's pending turns out to be no strike.
-fn is_last_trial_next(trials: Series) -> Bool {
-  trials.struck.size + trials.pending.size == strikes_to_conclude - 1 and not trials.is_in_doubt()
 }
 
 // A review that strikes out finds nothing new, so it needn't hold up the file.
 fn Prober.search_needs_rest(self) -> Bool {
-  @stage is :searching(search) and is_last_trial_next(search) and not @is_reported
+  @stage is :searching(search) and search.is_last_trial_next() and not @is_reported
 }
 
-fn Prober.check_needs_rest(self) -> Bool { @check is some(check) and is_last_trial_next(check) }
+fn Prober.verification_needs_rest(self) -> Bool {
+  @verifier.trials is some(verification) and verification.is_last_trial_next()
+}
 
 fn Prober.is_witness_ahead(self) -> Bool {
   @stage is :searching(search) and search.next_witness is :sent(_)
@@ -246,53 +227,41 @@ fn Prober.is_witness_ahead(self) -> Bool {
 // Whether the file has to wait, so that the path is rested, or so that no other packet comes
 // between a witness and its trial.
 pub fn Prober.needs_quiet(self) -> Bool {
-  @is_witness_ahead() or @search_needs_rest() or @check_needs_rest()
+  @is_witness_ahead() or @search_needs_rest() or @verification_needs_rest()
 }
 
 // Whether the packet `number` should be a spacer.
 pub fn Prober.needs_spacer(self, number: Size) -> Bool {
   if @is_witness_ahead() { return false }
-  if @check is some(check) {
-    return is_last_trial_next(check) and check.is_in_step(number)
+  if @verifier.trials is some(verification) {
+    return verification.is_last_trial_next() and verification.is_in_step(number)
   }
 
   @search_needs_rest() and @stage is :searching(search) and search.is_in_step(number)
 }
 
-// When the check's next trial may start.
-fn Prober.check_due_at(self, rested_at: Duration) -> Duration {
-  check = @check else return if @early_check is :due(at) { at } else { forever }
-  if @is_witness_ahead() { return forever }
-  if is_last_trial_next(check) {
-    return if check.likely_strikes() == strikes_to_conclude - 1 { rested_at } else { forever }
-  }
-
-  latest = check.pending.last() else return 0s
-  has_enough = check.struck.size + check.pending.size >= strikes_to_conclude
-  if has_enough or check.likely_strikes() == 0 {
-    forever
-  } else {
-    latest.sent_at + max_trial_interval
-  }
+// When the verification's next trial may start.
+fn Prober.verification_due_at(self, rested_at: Duration) -> Duration {
+  if @is_witness_ahead() { forever } else { @verifier.due_at(rested_at) }
 }
 
-// When the search's next trial may start. That of an edge waits for a check, whose probes would
-// take the room that it needs.
+// When the search's next trial may start. That of an edge waits for a verification, whose probes
+// would take the room that it needs.
 fn Prober.search_due_at(self, rested_at: Duration) -> Duration {
   :searching(search) = @stage else return forever
   if not search.pending.is_empty() { return forever }
   if @is_witness_ahead() { return @next_edge_at }
   if not search.is_edge {
-    return if @check_needs_rest() { forever } else { 0s }
+    return if @verification_needs_rest() { forever } else { 0s }
   }
 
-  if @check is not none { return forever }
+  if @verifier.trials is not none { return forever }
   if @search_needs_rest() { rested_at } else { @next_edge_at }
 }
 
 // When the next witness or trial may be sent, if nothing else is sent first.
 pub fn Prober.due_at(self, rested_at: Duration) -> Duration {
-  min(@check_due_at(rested_at), @search_due_at(rested_at))
+  min(@verification_due_at(rested_at), @search_due_at(rested_at))
 }
 
 // Returns a size if a witness is due to go ahead of its trial, as the packet `number`.
@@ -334,9 +303,7 @@ pub fn Prober.next_probe(edit self, number: Size, rested_at: Duration, now: Dura
         and witness.size == probe.size - 1)
   }
 
-  if now >= @check_due_at(rested_at) and edit @check is some(check) {
-    probe = check.start_trial(number, now)
-    @checked_at = now
+  if now >= @verification_due_at(rested_at) and @verifier.start_trial(number, now) is some(probe) {
     @probed = proof_only(@probed + [probe])
     return probe
   }
@@ -356,7 +323,7 @@ pub fn Prober.next_probe(edit self, number: Size, rested_at: Duration, now: Dura
 }
 
 pub fn Prober.note_refusal(edit self, number: Size) {
-  if edit @check is some(check) { check.note_refusal(number) }
+  @verifier.note_refusal(number)
   if edit @stage is :searching(search) { search.note_refusal(number) }
 }
 
@@ -364,10 +331,7 @@ pub fn Prober.note_refusal(edit self, number: Size) {
 pub fn Prober.acknowledge_companion(edit self, number: Size) -> Duration? {
   proved require @heard.has(number)
 
-  if edit @check is some(check) and check.acknowledge_companion(number) is some(sent_at) {
-    return sent_at
-  }
-
+  if @verifier.acknowledge_companion(number) is some(sent_at) { return sent_at }
   if edit @stage is :searching(search) { search.acknowledge_companion(number) } else { none }
 }
 
@@ -381,15 +345,15 @@ pub fn Prober.acknowledge_probe(edit self, number: Size) -> Finding? {
     @has_bounded(finding, number) and was_probed(@probed, number, @limit)
   }
 
-  // A probe that arrives clears all the strikes of its check.
-  claim if old @check is some(check) and check.probes.has(number) {
-    @check is none and @limit == old @limit
+  // A probe that arrives clears all the strikes of its verification.
+  claim if old @verifier.trials is some(verification) and verification.probes.has(number) {
+    @verifier.trials is none and @limit == old @limit
   }
 
   @heard = proof_only(@heard + [Int(number)])
-  if @check is some(check) and check.is_passed_by(number) {
-    @course = @course.after_passing(check)
-    @check = none
+  if @verifier.trials is some(verification) and verification.is_passed_by(number) {
+    @course = @course.after_passing(verification)
+    @verifier.stop()
     return @settle()
   }
 
@@ -398,7 +362,7 @@ pub fn Prober.acknowledge_probe(edit self, number: Size) -> Finding? {
     @course = @course.after_passing(search)
     @limit = search.size
     @is_reported = false
-    @check = none
+    @verifier.stop()
     @stage = :settled
     if @limit >= @ceiling { @ceiling = @sizes.maximum + 1 }
     @search_on()
@@ -407,19 +371,18 @@ pub fn Prober.acknowledge_probe(edit self, number: Size) -> Finding? {
   none
 }
 
-// File data that was sent during a check is as good as a probe, if it's as large.
+// File data that was sent during a verification is as good as a probe, if it's as large.
 pub fn Prober.acknowledge_piece(edit self, number: Size, size: Int) -> Finding? {
   claim if result is some(finding) { @has_bounded(finding, number) and size == @limit }
 
   if size != @limit { return none }
-  @newest_full_size = max(@newest_full_size, number)
-  @early_check = :allowed
-  if not (@check?.began_before(number) else false) { return none }
-  @check = none
+  @verifier.note_full_piece(number)
+  if not (@verifier.trials?.began_before(number) else false) { return none }
+  @verifier.stop()
   @settle()
 }
 
-// Reports the limit, if that was only waiting for a check to pass.
+// Reports the limit, if that was only waiting for a verification to pass.
 fn Prober.settle(edit self) -> Finding? {
   :confirming(too_big) = @stage else return none
   finding: Finding = :limit(@limit, too_big?.tally())
@@ -430,21 +393,9 @@ fn Prober.settle(edit self) -> Finding? {
   finding
 }
 
-// A piece or a witness is missing. That's ordinary if a later piece of the full size has arrived.
+// A piece of the file is missing.
 pub fn Prober.note_loss(edit self, number: Int, round_trip: RoundTrip, now: Duration) {
-  if @check is not none or number <= @newest_full_size { return }
-  if now >= @checked_at + round_trip.overtaken_timeout + check_interval {
-    @check = Series.new(@limit)
-  } else if @early_check == :allowed {
-    @early_check = :due(now + max_standstill)
-  }
-}
-
-fn judge(edit trials: Series, edit round_trip: RoundTrip, now: Duration) -> Trial? {
-  trial = try trials.judge(round_trip.timeout, now)
-  if trial.has_leader and trial.has_trailer { round_trip.note_strike(trial.probe, trial.sent_at) }
-  if not trial.has_leader and not trial.has_trailer { round_trip.back_off() }
-  trial
+  @verifier.note_loss(number, @limit, round_trip, now)
 }
 
 fn Prober.note_edge_trial(edit self, trial: Trial, round_trip: RoundTrip, now: Duration) {
@@ -477,26 +428,19 @@ pub fn Prober.advance(edit self, edit round_trip: RoundTrip, now: Duration) -> F
       and (old self).has_struck_out(tally)
   }
 
-  if edit @check is some(check) {
-    while judge(edit check, edit round_trip, now) is not none {}
-  }
-
+  @verifier.judge(edit round_trip, now)
   if edit @stage is :searching(search)
-      and judge(edit search, edit round_trip, now) is some(trial)
+      and search.end_overdue(edit round_trip, now) is some(trial)
       and search.is_edge {
     @note_edge_trial(trial, round_trip, now)
   }
 
-  if @check is some(check) and check.struck.size >= strikes_to_conclude {
-    return @fail_check(check.tally())
+  if @verifier.trials is some(verification) and verification.struck.size >= strikes_to_conclude {
+    return @fail_verification(verification.tally())
   }
 
   @narrow()
-  if @early_check is :due(at) and now >= at {
-    @early_check = :used
-    if @check is none { @check = Series.new(@limit) }
-  }
-
+  @verifier.start_if_stuck(@limit, now)
   none
 }
 
@@ -511,8 +455,8 @@ fn Prober.narrow(edit self) {
   if is_last { @confirm(search) } else { @search_on() }
 }
 
-fn Prober.fail_check(edit self, tally: Tally) -> Finding {
-  @check = none
+fn Prober.fail_verification(edit self, tally: Tally) -> Finding {
+  @verifier.stop()
   @stage = :settled
   if @limit == @sizes.minimum { return :minimum_dropped(tally) }
 
@@ -531,12 +475,8 @@ fn Prober.fail_check(edit self, tally: Tally) -> Finding {
   :fall(tally)
 }
 
-// When the next trial will be overdue.
-pub fn Prober.deadline(self, round_trip: RoundTrip) -> Duration? {
-  var earliest = @check?.pending.first()?.sent_at
-  if @stage is :searching(search) and search.pending.first() is some(trial) {
-    earliest = min(earliest else trial.sent_at, trial.sent_at)
-  }
-
-  (try earliest) + round_trip.timeout
+// When `advance` next has something to do.
+pub fn Prober.deadline(self, round_trip: RoundTrip) -> Duration {
+  searched = if @stage is :searching(search) { search.deadline(round_trip) } else { forever }
+  min(searched, @verifier.deadline(round_trip))
 }

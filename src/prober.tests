@@ -61,17 +61,17 @@ test "one probe or full-size piece that arrives clears the strikes" {
   expect trip.prober.is_settled() and trip.prober.limit == 9000
 }
 
-test "a timeout that has backed off doesn't put off the next check" {
+test "a timeout that has backed off doesn't put off the next verification" {
   var trip = in_doubt()
   trip.round_trip.measure(20ms)
-  checked_at = trip.now
+  probed_at = trip.now
   trip.run_trial(true, true, true)
   for _ in 0..8 { trip.round_trip.back_off() }
-  trip.prober.note_loss(trip.number, trip.round_trip, checked_at + 1.1s)
-  expect trip.prober.check is not none
+  trip.prober.note_loss(trip.number, trip.round_trip, probed_at + 1.1s)
+  expect trip.prober.verifier.trials is not none
 }
 
-test "a review doesn't clear a check's strikes" {
+test "a review doesn't clear a verification's strikes" {
   var trip = in_doubt()
   for _ in 0..7 { trip.run_trial(true, false, true) }
   trip.prober.review()
@@ -89,11 +89,12 @@ test "a probe from before a fall confirms nothing after it" {
 test "a size isn't reported as too big if one of its probes turns up late" {
   var trip = Trip { prober: Prober.new(Sizes { minimum: 1200, maximum: 1201 }) }
   for _ in 0..8 { trip.run_trial(true, false, true) }
-  check = trip.prober.next_probe(trip.number, 0s, trip.now) else panic("the limit wasn't checked")
-  expect check.size == 1200
+  verification =
+    trip.prober.next_probe(trip.number, 0s, trip.now) else panic("the limit wasn't verified")
+  expect verification.size == 1200
 
   expect trip.prober.acknowledge_probe(each(1, 71)) is none
-  expect trip.prober.acknowledge_probe(check.number) is none
+  expect trip.prober.acknowledge_probe(verification.number) is none
   expect trip.prober.limit == 1201
 }
 

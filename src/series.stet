@@ -7,6 +7,10 @@
 // than the probe, and a strike needs that to arrive too. A trial that's no strike even though its
 // witness went ahead of it is a *doubt*.
 import /share/wire { PacketSize }
+import ./round_trip { RoundTrip }
+
+// If a tenth of all packets are lost, this many strikes come by chance once in a hundred million.
+pub const strikes_to_conclude = 8
 
 // Where both sizes are often lost, it's about an even chance which of them arrives next. So for
 // each doubt, up to this many, a later strike is set aside.
@@ -186,7 +190,12 @@ pub fn Series.acknowledge_companion(edit self, number: Size) -> Duration? {
 }
 
 // Whether the next strike will be set aside.
-pub fn Series.is_in_doubt(self) -> Bool { @set_aside < min(@doubts, max_set_aside) }
+fn Series.is_in_doubt(self) -> Bool { @set_aside < min(@doubts, max_set_aside) }
+
+// Whether its next trial is the last, unless one that's pending turns out to be no strike.
+pub fn Series.is_last_trial_next(self) -> Bool {
+  @struck.size + @pending.size == strikes_to_conclude - 1 and not @is_in_doubt()
+}
 
 // Its strikes, and the pending trials that have only their probe still missing.
 pub fn Series.likely_strikes(self) -> Int {
@@ -194,7 +203,7 @@ pub fn Series.likely_strikes(self) -> Int {
 }
 
 // Ends the oldest trial if its probe is overdue, and returns it.
-pub fn Series.judge(edit self, timeout: Duration, now: Duration) -> Trial? {
+fn Series.judge(edit self, timeout: Duration, now: Duration) -> Trial? {
   if now < (try @pending.first()).sent_at + timeout { return none }
 
   trial = @pending.remove(0)
@@ -210,4 +219,17 @@ pub fn Series.judge(edit self, timeout: Duration, now: Duration) -> Trial? {
   }
 
   trial
+}
+
+// The same, but it goes by the round trip's timeout, and lets that learn from the trial.
+pub fn Series.end_overdue(edit self, edit round_trip: RoundTrip, now: Duration) -> Trial? {
+  trial = try @judge(round_trip.timeout, now)
+  if trial.has_leader and trial.has_trailer { round_trip.note_strike(trial.probe, trial.sent_at) }
+  if not trial.has_leader and not trial.has_trailer { round_trip.back_off() }
+  trial
+}
+
+// When the next trial will be overdue.
+pub fn Series.deadline(self, round_trip: RoundTrip) -> Duration {
+  if @pending.first() is some(trial) { trial.sent_at + round_trip.timeout } else { forever }
 }
