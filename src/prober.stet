@@ -1,12 +1,5 @@
-// Decides which sizes to probe, and holds the limit: the largest size that file data may travel in.
-//
-// The *search* tries the maximum, and then halves the range between the limit and the smallest size
-// that seems too big. Those verdicts are quick, since a wrong one only misleads the search. It ends
-// with a long series at the edge, one byte over the limit, and starts again if that size gets
-// through. A busy port has no edge, so the search gives up once its *patience* runs out, or if
-// the limit keeps falling on an *erratic* path.
-//
-// If the caller gave a *starting size*, the search tries that first, and then its edge.
+// Holds the limit: the largest size that file data may travel in. The search tries sizes above it,
+// and a probe of one that's acknowledged raises it. The verifier tries the limit itself.
 //
 // Only a failed verification can lower the limit, and then it falls to the minimum, since whatever
 // was confirmed in between was confirmed on the old path.
@@ -17,56 +10,27 @@
 // they've all been in step, *spacers* go before that rest, until the last one won't be.
 import /share/wire { PacketSize, Sizes }
 import ./round_trip { RoundTrip }
-import ./series { Probe, Series, Tally, Trial, strikes_to_conclude }
+import ./search { Search }
+import ./series { Probe, Series, Tally, strikes_to_conclude }
 import ./verifier { Verifier }
-
-const strikes_to_narrow = 3
-
-// Each doubt costs one. So a real edge is usually found in time, even if two witnesses in three are
-// lost.
-const full_patience = 48
-
-// A slow link has no room for large packets that come quickly. So as patience runs down, the trials
-// of an edge get further apart, and a witness that goes ahead gets more of a start, up to these
-// times.
-const max_edge_interval = 1s
-const max_head_start = 100ms
 
 pub type Finding =
   | limit(size: PacketSize, too_big: Tally?)  // There's no tally if it's the caller's maximum.
   | fall(Tally)                               // A confirmed size stopped getting through.
   | minimum_dropped(Tally)
 
-type Stage =
-  | searching(Series)
-  | confirming(too_big: Series?)  // The limit is reported once a verification has passed.
-  | settled
-  | given_up
-
-type Patience = Int where 1 <= it <= full_patience
-
-// What the limit has done since the last edge or review. It's erratic if it fell, and then a size
-// got through that had a strike. Such a size may only have been lucky, and the file would crawl in
-// it.
-type Course = steady | fallen | erratic
-
 pub type Prober {
   pub readonly sizes: Sizes,
   pub readonly limit: PacketSize,
-  ceiling: Int,  // the smallest size that seems too big
-  stage: Stage = :settled,
-  pub readonly verifier: Verifier = Verifier.new(),
-  is_reported: Bool = false,  // The limit hasn't changed since it was reported.
-  patience: Patience = full_patience,
-  course: Course = :steady,
-  next_edge_at: Duration = 0s,  // No trial of an edge starts before this.
+  search: Search,
+  verifier: Verifier = Verifier.new(),
 
   // The probes that were sent since the limit last fell, and the numbers acknowledged since then.
   pub readonly probed: ProofOnly<List<Probe>> = proof_only([]),
   pub readonly heard: ProofOnly<List<Int>> = proof_only([]),
   pub readonly witnesses: ProofOnly<List<Probe>> = proof_only([]),  // all that were sent
 }
-  claim @sizes.minimum <= @limit <= @sizes.maximum and @limit < @ceiling
+  claim @sizes.minimum <= @limit <= @sizes.maximum and @limit < @search.ceiling
 
   // The limit is the agreed minimum, or the size of a probe that the caller has acknowledged.
   claim @limit == @sizes.minimum
@@ -80,22 +44,22 @@ pub type Prober {
   claim if @verifier.trials is some(verification) {
     verification.size == @limit and is_unanswered(verification, @probed, @heard)
   }
-  claim if @stage is :searching(search) | :confirming(some(search)) {
-    @limit < search.size <= @sizes.maximum and is_unanswered(search, @probed, @heard)
+  claim if @search.stage is :trying(trials) | :found(some(trials)) {
+    @limit < trials.size <= @sizes.maximum and is_unanswered(trials, @probed, @heard)
   }
 
   // A search at one byte over the limit has witnesses of exactly the limit.
-  claim if @stage is :searching(search) | :confirming(some(search)) {
-    search.is_edge == (search.size == @limit + 1)
-      and every number in search.witnesses { was_probed(@witnesses, number, @limit) }
+  claim if @search.stage is :trying(trials) | :found(some(trials)) {
+    trials.is_edge == (trials.size == @limit + 1)
+      and every number in trials.witnesses { was_probed(@witnesses, number, @limit) }
   }
   claim if @verifier.trials is some(verification) { not verification.is_edge }
 
-  claim if @stage is :confirming(none) { @limit == @sizes.maximum }
-  claim if @stage is :confirming(some(too_big)) {
+  claim if @search.stage is :found(none) { @limit == @sizes.maximum }
+  claim if @search.stage is :found(some(too_big)) {
     too_big.size == @limit + 1 and too_big.struck.size >= 8
   }
-  claim if @stage is :confirming(some(too_big)) and @verifier.trials is some(verification) {
+  claim if @search.stage is :found(some(too_big)) and @verifier.trials is some(verification) {
     every number in too_big.probes {
       every later in verification.probes { number < later }
     }
@@ -155,108 +119,64 @@ pub spec fn Prober.has_bounded(self, finding: Finding, number: Int) -> Bool {
 }
 
 pub fn Prober.new(sizes: Sizes) -> Prober {
-  var prober = Prober { sizes, limit: sizes.minimum, ceiling: sizes.maximum + 1 }
-  if sizes.start is some(size) and size > sizes.minimum {
-    prober.search_at(size)
-  } else {
-    prober.search_on()
-  }
-
+  var prober = Prober { sizes, limit: sizes.minimum, search: Search.new(sizes) }
+  prober.verify_if_found()
   prober
 }
 
-pub fn Prober.is_settled(self) -> Bool { @stage is :settled and @verifier.trials is none }
+pub fn Prober.is_settled(self) -> Bool { @search.stage is :settled and @verifier.trials is none }
 
 // Whether there's nothing to probe, with or without a limit to report.
-pub fn Prober.is_idle(self) -> Bool { @stage is :settled | :given_up and @verifier.trials is none }
+pub fn Prober.is_idle(self) -> Bool {
+  @search.stage is :settled | :given_up and @verifier.trials is none
+}
 
 // A verification means that even the minimum is in doubt, and holds up the search.
 pub fn Prober.is_trying_start(self) -> Bool {
-  @verifier.trials is none and @stage is :searching(search) and search.size == @sizes.start
+  @verifier.trials is none and @search.stage is :trying(trials) and trials.size == @sizes.start
 }
 
-fn Prober.search_on(edit self) {
-  if @limit == @sizes.maximum { return @confirm(none) }
-  if @limit == @sizes.start { return @search_at(@limit + 1) }
-  @search_at(if @ceiling > @sizes.maximum { @sizes.maximum } else { (@limit + @ceiling + 1) / 2 })
-}
-
-fn Prober.search_at(edit self, size: PacketSize) {
-  proved require @limit < size <= @sizes.maximum
-
-  @stage = :searching(Series.new(size, is_edge: size == @limit + 1))
-}
-
-// Searches again, since nothing else would show that the path has grown, or its port is less busy.
 pub fn Prober.review(edit self) {
-  @patience = full_patience
-  @course = :steady
-  if @stage is :settled | :given_up { @search_on() }
+  @search.review(@limit, @sizes)
+  @verify_if_found()
 }
 
 // The path may have shrunk since the limit was last seen to arrive.
-fn Prober.confirm(edit self, take too_big: Series?) {
-  proved require if too_big is some(series) {
-    @stage is :searching(search)
-      and identical(search, series)
-      and series.size == @limit + 1
-      and series.struck.size >= 8
-  } else {
-    @limit == @sizes.maximum
-  }
-
-  // A verification has to follow the edge's strikes. Otherwise one that has begun keeps its own.
-  if too_big is not none { @verifier.stop() }
-  @verifier.start(@limit)
-  @stage = :confirming(too_big)
-}
-
-// A review that strikes out finds nothing new, so it needn't hold up the file.
-fn Prober.search_needs_rest(self) -> Bool {
-  @stage is :searching(search) and search.is_last_trial_next() and not @is_reported
+fn Prober.verify_if_found(edit self) {
+  if @search.stage is :found(_) { @verifier.start(@limit) }
 }
 
 fn Prober.verification_needs_rest(self) -> Bool {
   @verifier.trials is some(verification) and verification.is_last_trial_next()
 }
 
-fn Prober.is_witness_ahead(self) -> Bool {
-  @stage is :searching(search) and search.next_witness is :sent(_)
-}
-
 // Whether the file has to wait, so that the path is rested, or so that no other packet comes
 // between a witness and its trial.
 pub fn Prober.needs_quiet(self) -> Bool {
-  @is_witness_ahead() or @search_needs_rest() or @verification_needs_rest()
+  @search.is_witness_ahead() or @search.needs_rest() or @verification_needs_rest()
 }
 
 // Whether the packet `number` should be a spacer.
 pub fn Prober.needs_spacer(self, number: Size) -> Bool {
-  if @is_witness_ahead() { return false }
+  if @search.is_witness_ahead() { return false }
   if @verifier.trials is some(verification) {
     return verification.is_last_trial_next() and verification.is_in_step(number)
   }
 
-  @search_needs_rest() and @stage is :searching(search) and search.is_in_step(number)
+  @search.needs_rest() and @search.stage is :trying(trials) and trials.is_in_step(number)
 }
 
 // When the verification's next trial may start.
 fn Prober.verification_due_at(self, rested_at: Duration) -> Duration {
-  if @is_witness_ahead() { forever } else { @verifier.due_at(rested_at) }
+  if @search.is_witness_ahead() { forever } else { @verifier.due_at(rested_at) }
 }
 
 // When the search's next trial may start. That of an edge waits for a verification, whose probes
 // would take the room that it needs.
 fn Prober.search_due_at(self, rested_at: Duration) -> Duration {
-  :searching(search) = @stage else return forever
-  if not search.pending.is_empty() { return forever }
-  if @is_witness_ahead() { return @next_edge_at }
-  if not search.is_edge {
-    return if @verification_needs_rest() { forever } else { 0s }
-  }
-
-  if @verifier.trials is not none { return forever }
-  if @search_needs_rest() { rested_at } else { @next_edge_at }
+  is_edge = @search.stage is :trying(trials) and trials.is_edge
+  is_in_way = if is_edge { @verifier.trials is not none } else { @verification_needs_rest() }
+  if is_in_way and not @search.is_witness_ahead() { forever } else { @search.due_at(rested_at) }
 }
 
 // When the next witness or trial may be sent, if nothing else is sent first.
@@ -274,12 +194,8 @@ pub fn Prober.next_witness(
   claim @witnesses
     == old @witnesses + if result is some(size) { [Probe { number, size }] } else { [] }
 
-  if now >= @search_due_at(rested_at)
-      and edit @stage is :searching(search)
-      and search.next_witness == :ahead {
-    search.start_witness(number, now)
+  if now >= @search_due_at(rested_at) and @search.start_witness(number, now) {
     @witnesses = proof_only(@witnesses + [Probe { number, size: @limit }])
-    @next_edge_at = now + max_head_start / @patience
     return @limit
   }
 
@@ -308,8 +224,7 @@ pub fn Prober.next_probe(edit self, number: Size, rested_at: Duration, now: Dura
     return probe
   }
 
-  if now >= @search_due_at(rested_at) and edit @stage is :searching(search) {
-    probe = search.start_trial(number, now)
+  if now >= @search_due_at(rested_at) and @search.start_trial(number, now) is some(probe) {
     if probe.has_witness_behind {
       witness = Probe { number: number + 2, size: @limit }
       @witnesses = proof_only(@witnesses + [witness])
@@ -324,19 +239,14 @@ pub fn Prober.next_probe(edit self, number: Size, rested_at: Duration, now: Dura
 
 pub fn Prober.note_refusal(edit self, number: Size) {
   @verifier.note_refusal(number)
-  if edit @stage is :searching(search) { search.note_refusal(number) }
+  @search.note_refusal(number)
 }
 
 // Returns when the packet was sent, if it's a small one or a witness that was awaited.
 pub fn Prober.acknowledge_companion(edit self, number: Size) -> Duration? {
   proved require @heard.has(number)
 
-  if @verifier.acknowledge_companion(number) is some(sent_at) { return sent_at }
-  if edit @stage is :searching(search) { search.acknowledge_companion(number) } else { none }
-}
-
-fn Course.after_passing(self, trials: Series) -> Course {
-  if self == :fallen and not trials.struck.is_empty() { :erratic } else { self }
+  @verifier.acknowledge_companion(number) else @search.acknowledge_companion(number)
 }
 
 pub fn Prober.acknowledge_probe(edit self, number: Size) -> Finding? {
@@ -352,20 +262,15 @@ pub fn Prober.acknowledge_probe(edit self, number: Size) -> Finding? {
 
   @heard = proof_only(@heard + [Int(number)])
   if @verifier.trials is some(verification) and verification.is_passed_by(number) {
-    @course = @course.after_passing(verification)
+    @search.note_pass(had_strike: not verification.struck.is_empty())
     @verifier.stop()
     return @settle()
   }
 
-  // Until a size has been reported as too big, even a late probe shows that it isn't.
-  if @stage is :searching(search) | :confirming(some(search)) and search.is_passed_by(number) {
-    @course = @course.after_passing(search)
-    @limit = search.size
-    @is_reported = false
+  if @search.acknowledge_probe(number, @sizes) is some(size) {
+    @limit = size
     @verifier.stop()
-    @stage = :settled
-    if @limit >= @ceiling { @ceiling = @sizes.maximum + 1 }
-    @search_on()
+    @verify_if_found()
   }
 
   none
@@ -384,27 +289,15 @@ pub fn Prober.acknowledge_piece(edit self, number: Size, size: Int) -> Finding? 
 
 // Reports the limit, if that was only waiting for a verification to pass.
 fn Prober.settle(edit self) -> Finding? {
-  :confirming(too_big) = @stage else return none
+  :found(too_big) = @search.stage else return none
   finding: Finding = :limit(@limit, too_big?.tally())
-  @stage = :settled
-  @is_reported = true
-  @patience = full_patience
-  if @limit < @sizes.maximum { @course = :steady }
+  @search.settle()
   finding
 }
 
 // A piece of the file is missing.
 pub fn Prober.note_loss(edit self, number: Int, round_trip: RoundTrip, now: Duration) {
   @verifier.note_loss(number, @limit, round_trip, now)
-}
-
-fn Prober.note_edge_trial(edit self, trial: Trial, round_trip: RoundTrip, now: Duration) {
-  if trial.is_doubt() {
-    @note_loss(trial.probe, round_trip, now)
-    if @patience > 1 { @patience -= 1 } else { @stage = :given_up }
-  }
-
-  @next_edge_at = trial.sent_at + max_edge_interval / @patience
 }
 
 // Ends the trials that are overdue, and acts on their verdicts.
@@ -429,54 +322,37 @@ pub fn Prober.advance(edit self, edit round_trip: RoundTrip, now: Duration) -> F
   }
 
   @verifier.judge(edit round_trip, now)
-  if edit @stage is :searching(search)
-      and search.end_overdue(edit round_trip, now) is some(trial)
-      and search.is_edge {
-    @note_edge_trial(trial, round_trip, now)
-  }
+  if @search.judge(edit round_trip, now) is some(doubt) { @note_loss(doubt, round_trip, now) }
 
   if @verifier.trials is some(verification) and verification.struck.size >= strikes_to_conclude {
     return @fail_verification(verification.tally())
   }
 
-  @narrow()
+  // A verification has to follow the edge's strikes, so one that's under way begins again.
+  if @search.narrow(@limit, @sizes) {
+    @verifier.stop()
+    @verifier.start(@limit)
+  }
+
   @verifier.start_if_stuck(@limit, now)
   none
 }
 
-fn Prober.narrow(edit self) {
-  :searching(search) = @stage else return
-  tally = search.tally()
-  is_last = tally.size == @limit + 1
-  needed = if is_last { strikes_to_conclude } else { strikes_to_narrow }
-  if tally.strikes < needed { return }
-
-  @ceiling = tally.size
-  if is_last { @confirm(search) } else { @search_on() }
-}
-
 fn Prober.fail_verification(edit self, tally: Tally) -> Finding {
   @verifier.stop()
-  @stage = :settled
-  if @limit == @sizes.minimum { return :minimum_dropped(tally) }
-
-  @ceiling = @limit
-  @limit = @sizes.minimum
-  @is_reported = false
-  @probed = proof_only([])
-  @heard = proof_only([])
-  if @course == :erratic {
-    @stage = :given_up
-  } else {
-    @course = :fallen
-    @search_on()
+  if @limit == @sizes.minimum {
+    @search.stop()
+    return :minimum_dropped(tally)
   }
 
+  @search.start_over(@limit, @sizes)
+  @limit = @sizes.minimum
+  @probed = proof_only([])
+  @heard = proof_only([])
   :fall(tally)
 }
 
 // When `advance` next has something to do.
 pub fn Prober.deadline(self, round_trip: RoundTrip) -> Duration {
-  searched = if @stage is :searching(search) { search.deadline(round_trip) } else { forever }
-  min(searched, @verifier.deadline(round_trip))
+  min(@search.deadline(round_trip), @verifier.deadline(round_trip))
 }
