@@ -324,7 +324,8 @@ fn Download.advance_search(edit self, now: Duration) {
     @prober.note_loss(number, @round_trip, now)
   }
 
-  if @prober.advance(edit @round_trip, now) is some(finding) { @record(finding, now) }
+  @prober.judge(edit @round_trip, now)
+  if @prober.advance(now) is some(finding) { @record(finding, now) }
 
   // A search that has given up is reviewed as a limit is.
   if @review_at == forever and @prober.is_idle() { @plan_review(now) }

@@ -70,14 +70,14 @@ pub type Prober {
   claim every pub method except [next_witness, next_probe] { @witnesses == old @witnesses }
   claim every pub method except [acknowledge_probe, advance] { @heard == old @heard }
 
-  // One lost probe never lowers the limit. It takes a verification with eight that are struck or
-  // pending.
+  // One lost probe never lowers the limit. It takes a verification that had struck out eight before
+  // the call, and no method but `advance` acts on that.
   claim every pub method {
     if @limit < old @limit {
-      old @verifier.trials is some(verification)
-        and verification.struck.size + verification.pending.size >= 8
+      old @verifier.trials is some(verification) and verification.struck.size >= 8
     }
   }
+  claim every pub method except [advance] { @limit >= old @limit }
 
 spec fn was_probed(probed: [Probe], number: Int, size: Int) -> Bool {
   any probe in probed { probe.number == number and probe.size == size }
@@ -300,8 +300,14 @@ pub fn Prober.note_loss(edit self, number: Int, round_trip: RoundTrip, now: Dura
   @verifier.note_loss(number, @limit, round_trip, now)
 }
 
-// Ends the trials that are overdue, and acts on their verdicts.
-pub fn Prober.advance(edit self, edit round_trip: RoundTrip, now: Duration) -> Finding? {
+// Ends the trials that are overdue.
+pub fn Prober.judge(edit self, edit round_trip: RoundTrip, now: Duration) {
+  @verifier.judge(edit round_trip, now)
+  if @search.judge(edit round_trip, now) is some(doubt) { @note_loss(doubt, round_trip, now) }
+}
+
+// Acts on the strikes so far. Call it after `judge`.
+pub fn Prober.advance(edit self, now: Duration) -> Finding? {
   // Each fall is reported with its evidence, and withdraws all that was confirmed.
   claim (@limit != old @limit) == (result is some(:fall(_)))
   claim if result is some(:fall(tally)) {
@@ -320,9 +326,6 @@ pub fn Prober.advance(edit self, edit round_trip: RoundTrip, now: Duration) -> F
       and (finding is :minimum_dropped(_)) == (tally.size == @sizes.minimum)
       and (old self).has_struck_out(tally)
   }
-
-  @verifier.judge(edit round_trip, now)
-  if @search.judge(edit round_trip, now) is some(doubt) { @note_loss(doubt, round_trip, now) }
 
   if @verifier.trials is some(verification) and verification.struck.size >= strikes_to_conclude {
     return @fail_verification(verification.tally())
@@ -352,7 +355,7 @@ fn Prober.fail_verification(edit self, tally: Tally) -> Finding {
   :fall(tally)
 }
 
-// When `advance` next has something to do.
+// When `judge` or `advance` next has something to do.
 pub fn Prober.deadline(self, round_trip: RoundTrip) -> Duration {
   min(@search.deadline(round_trip), @verifier.deadline(round_trip))
 }

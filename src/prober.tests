@@ -14,7 +14,8 @@ fn Trip.run_trial(edit self, leader: Bool, probe: Bool, trailer: Bool) {
   if sent.has_witness_behind { _ = @prober.acknowledge_companion(sent.number + 2) }
   @number += 10
   @now += 1m
-  _ = @prober.advance(edit @round_trip, @now)
+  @prober.judge(edit @round_trip, @now)
+  _ = @prober.advance(@now)
 }
 
 // The limit has settled at 9000, and then a piece has gone missing.
