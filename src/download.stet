@@ -1,78 +1,34 @@
 // One download, from its first packet to its report. It does no input or output: it's told what was
 // acknowledged and what time it is, and says what to send. Times are counted from its start.
-import random
-import /share/wire { Gist, PacketSize, Sizes }
-import ./history { Content, History }
+import /share/wire { Gist, Sizes }
+import ./history { History }
 import ./last_check { LastCheck }
-import ./ledger { Span }
+import ./ledger
+import ./packet { Packet }
 import ./prober { Finding, Prober }
 import ./report { Ending, Entry, Report }
 import ./round_trip { RoundTrip }
 import ./sender { Sender }
-import ./series { Probe }
 
 const max_silence = 30s
 const max_stall = 5m
 const review_interval = 30s
 const max_entries = 10_000
 
-// In this time even a 1 Mbit/s policer makes room for the largest probe.
-const rest = 1s
-
 // The file waits for its starting size to be confirmed. But trials can be unclear for ever, and no
 // round trip takes longer than this.
 const max_start_wait = 5s
-
-// A trial that has to be repeated is followed by up to this many spacers, at random. Otherwise the
-// trials could keep step with a bundle, and all meet its bad member in the same way.
-const max_spacers = 5
-
-pub type Packet =
-  | piece(number: Size, span: Span)  // these bytes of the file
-  // the probe, between small packets that have the numbers on either side of its own, and then
-  // any witness that goes behind
-  | trial(Probe)
-  | witness(number: Size, size: PacketSize)  // one that goes ahead of its trial
-  | report(number: Size, span: Span)         // these bytes of the report's text
-  // a small packet that only takes a turn, in case the path is a bundle whose members take turns
-  | spacer(number: Size)
-
-spec fn Packet.first_number(self) -> Int {
-  match self {
-    :piece(number, _) | :witness(number, _) | :report(number, _) | :spacer(number) => number
-    :trial(probe) => probe.number - 1
-  }
-}
-
-spec fn Packet.contents(self) -> [Content] {
-  match self {
-    :piece(_, span) => [:piece(span)]
-    :witness(_, size) => [:probe(size)]
-    :trial(probe) if probe.has_witness_behind => [
-      :probe(wire.small_size),
-      :probe(probe.size),
-      :probe(wire.small_size),
-      :probe(probe.size - 1),
-    ]
-    :trial(probe) => [:probe(wire.small_size), :probe(probe.size), :probe(wire.small_size)]
-    :report(_, span) => [:report(span)]
-    :spacer(_) => [:spacer]
-  }
-}
 
 pub type Download {
   header_size: Int,
   pub readonly file: Sender,
   pub readonly prober: Prober,
-  rng: random.Rng,
-  spacers_due: Size = 0,
   entries: List<Entry> = [],
   round_trip: RoundTrip = RoundTrip.new(),
   next_number: Size = 0,  // No number is used twice, even for the same bytes.
   pub readonly history: ProofOnly<History> = proof_only(History {}),
   sent_bytes: Int = 0,
   acknowledged_bytes: Int = 0,
-  rested_at: Duration = 0s,  // when the path will be rested, if nothing more is sent
   heard_at: Duration = 0s,
   progressed_at: Duration = 0s,
   review_at: Duration = forever,
@@ -156,16 +112,18 @@ type Closing {
 }
 
 pub fn Download.new(file_size: Size, sizes: Sizes, header_size: Int, seed: u64) -> Download {
-  Download {
-    header_size,
-    file: Sender.new(file_size),
-    prober: Prober.new(sizes),
-    rng: random.new(seed),
-  }
+  Download { header_size, file: Sender.new(file_size), prober: Prober.new(sizes, seed) }
 }
 
 fn Download.is_file_waiting(self, now: Duration) -> Bool {
   @file.ledger.first_unsent == 0 and now < max_start_wait and @prober.is_trying_start()
+}
+
+fn Download.next_piece(edit self, number: Size, now: Duration) -> Packet? {
+  if @prober.holds_file() or @is_file_waiting(now) { return none }
+  span = try @file.cut(number, @prober.limit - wire.piece_overhead, now)
+  @sent_bytes += span.size()
+  :piece(number, span)
 }
 
 // Returns none if there's nothing to send before the next acknowledgment or `wake_at`.
@@ -186,33 +144,15 @@ pub fn Download.next_packet(edit self, now: Duration) -> Packet? {
   number = @next_number
   packet: Packet = if edit @closing is some(closing) {
     :report(number, try closing.sender.cut(number, wire.smallest_size - wire.report_overhead, now))
-  } else if @last_check is some(check) and check.needs_spacer(number) {
-    :spacer(number)
   } else if edit @last_check is some(check) {
-    probe = try check.next_probe(number + 1, edit @round_trip, now)
-    @next_number += 2
-    :trial(probe)
-  } else if @spacers_due > 0 {
-    @spacers_due -= 1
-    :spacer(number)
-  } else if @prober.needs_spacer(number) {
-    :spacer(number)
-  } else if @prober.next_witness(number, @rested_at, now) is some(size) {
-    :witness(number, size)
-  } else if @prober.next_probe(number + 1, @rested_at, now) is some(probe) {
-    @next_number += if probe.has_witness_behind { 3 } else { 2 }
-    if probe.is_repeat { @spacers_due = @rng.between(0, max_spacers) }
-    :trial(probe)
-  } else if @prober.needs_quiet() or @is_file_waiting(now) {
-    return none
+    try check.next_packet(number, edit @round_trip, now)
   } else {
-    span = try @file.cut(number, @prober.limit - wire.piece_overhead, now)
-    @sent_bytes += span.size()
-    :piece(number, span)
+    sent = try (@prober.next_packet(number, now) else @next_piece(number, now))
+    @prober.note_sent(now)
+    sent
   }
 
-  @next_number += 1
-  @rested_at = now + rest
+  @next_number = packet.next_number()
   @history = proof_only(@history.with_sent(packet.contents()))
   packet
 }
@@ -408,8 +348,7 @@ pub fn Download.wake_at(self) -> Duration {
   } else if @last_check is some(check) {
     check.deadline(@round_trip)
   } else {
-    packets = min(@file.deadline(@round_trip) else forever, @prober.deadline(@round_trip))
-    min(min(packets, @review_at), @prober.due_at(@rested_at))
+    min(min(@file.deadline(@round_trip) else forever, @prober.wake_at(@round_trip)), @review_at)
   }
 
   min(@give_up_at(), deadline else forever)

@@ -1,6 +1,7 @@
 // How a download delivers its file, and how it ends.
 import ./inputs { LossPercent }
 import ./paths { Path }
+import ./series { Probe }
 import ./wording { last_check_line, warning }
 
 test "a clean path carries each byte once, and then the report" {

@@ -1,6 +1,7 @@
 // The trials that end a download, all at the size in use. One probe that arrives confirms a size,
 // so the search can't see a link that only drops some large packets. These trials are just counted.
 import /share/wire { PacketSize }
+import ./packet { Packet }
 import ./round_trip { RoundTrip }
 import ./series { Probe }
 
@@ -70,28 +71,25 @@ pub fn LastCheck.is_over(self, round_trip: RoundTrip, now: Duration) -> Bool {
   @probes.size == trial_count and now >= @deadline(round_trip)
 }
 
-// Whether the packet `number` should be a spacer.
-pub fn LastCheck.needs_spacer(self, number: Size) -> Bool {
-  @probes.size % run_length == 0 and @probes.last() == number - 2
-}
-
-// Starts a trial if one is due. Its probe gets `number`.
-pub fn LastCheck.next_probe(
+// Returns the trial or spacer that's due, if either is. Its first packet gets `number`.
+pub fn LastCheck.next_packet(
   edit self,
   number: Size,
   edit round_trip: RoundTrip,
   now: Duration,
-) -> Probe? {
+) -> Packet? {
+  if @probes.size % run_length == 0 and @probes.last() == number - 2 { return :spacer(number) }
   if @probes.size == trial_count or now < @deadline(round_trip) { return none }
 
   // An outage shouldn't use up the trials.
   if @is_held_up() { round_trip.back_off() }
-  @probes.push(number)
-  @awaited[number - 1] = now
-  @awaited[number] = now
-  @awaited[number + 1] = now
+  probe = number + 1
+  @probes.push(probe)
+  @awaited[probe - 1] = now
+  @awaited[probe] = now
+  @awaited[probe + 1] = now
   @sent_at = now
-  Probe { number, size: @size }
+  :trial(Probe { number: probe, size: @size })
 }
 
 // Returns when the packet was sent, or none if it wasn't awaited.

@@ -1,7 +1,7 @@
 // Plays a simulated path: which packets get through it, and when their acknowledgments come back.
 import random
 import /share/wire
-import ./download { Packet }
+import ./packet { Packet }
 import ./paths { Bundle, Path }
 
 // The challenge came before the packet numbered 0.

@@ -1,8 +1,9 @@
 // Runs a download over a simulated path. A link plays the path, and a referee checks the rules.
 import /share/wire { PacketSize, Sizes }
-import ./download { Download, Packet }
+import ./download { Download }
 import ./fetch/verdict { Look }
 import ./links { Link }
+import ./packet { Packet }
 import ./referee { Referee }
 import ./report { Report }
 import ./series { Probe }

@@ -1,14 +1,12 @@
 // Holds the limit: the largest size that file data may travel in. The search tries sizes above it,
-// and a probe of one that's acknowledged raises it. The verifier tries the limit itself.
+// and a probe of one that's acknowledged raises it. The verifier tries the limit itself, and the
+// pacer decides when either of them may send.
 //
 // Only a failed verification can lower the limit, and then it falls to the minimum, since whatever
 // was confirmed in between was confirmed on the old path.
-//
-// A full queue or a policer drops large packets and passes small ones, just as a limit does, and
-// the download may be what's filling it. So the last trial before a new finding needs a *rested*
-// path. A bundle's dead member could take every probe and none of their small packets. So if
-// they've all been in step, *spacers* go before that rest, until the last one won't be.
 import /share/wire { PacketSize, Sizes }
+import ./pacer { Pacer }
+import ./packet { Packet }
 import ./round_trip { RoundTrip }
 import ./search { Search }
 import ./series { Probe, Series, Tally, strikes_to_conclude }
@@ -24,6 +22,7 @@ pub type Prober {
   pub readonly limit: PacketSize,
   search: Search,
   verifier: Verifier = Verifier.new(),
+  pacer: Pacer,
 
   // The probes that were sent since the limit last fell, and the numbers acknowledged since then.
   pub readonly probed: ProofOnly<List<Probe>> = proof_only([]),
@@ -66,8 +65,8 @@ pub type Prober {
   }
 
   claim every pub method { @sizes == old @sizes }
-  claim every pub method except [next_probe, advance] { @probed == old @probed }
-  claim every pub method except [next_witness, next_probe] { @witnesses == old @witnesses }
+  claim every pub method except [next_packet, advance] { @probed == old @probed }
+  claim every pub method except [next_packet] { @witnesses == old @witnesses }
   claim every pub method except [acknowledge_probe, advance] { @heard == old @heard }
 
   // One lost probe never lowers the limit. It takes a verification that had struck out eight before
@@ -118,8 +117,14 @@ pub spec fn Prober.has_bounded(self, finding: Finding, number: Int) -> Bool {
   }
 }
 
-pub fn Prober.new(sizes: Sizes) -> Prober {
-  var prober = Prober { sizes, limit: sizes.minimum, search: Search.new(sizes) }
+pub fn Prober.new(sizes: Sizes, seed: u64) -> Prober {
+  var prober = Prober {
+    sizes,
+    limit: sizes.minimum,
+    search: Search.new(sizes),
+    pacer: Pacer.new(seed),
+  }
+
   prober.verify_if_found()
   prober
 }
@@ -133,7 +138,7 @@ pub fn Prober.is_idle(self) -> Bool {
 
 // A verification means that even the minimum is in doubt, and holds up the search.
 pub fn Prober.is_trying_start(self) -> Bool {
-  @verifier.trials is none and @search.stage is :trying(trials) and trials.size == @sizes.start
+  @verifier.trials is none and @search.trials() is some(trials) and trials.size == @sizes.start
 }
 
 pub fn Prober.review(edit self) {
@@ -146,96 +151,49 @@ fn Prober.verify_if_found(edit self) {
   if @search.stage is :found(_) { @verifier.start(@limit) }
 }
 
-fn Prober.verification_needs_rest(self) -> Bool {
-  @verifier.trials is some(verification) and verification.is_last_trial_next()
-}
+pub fn Prober.holds_file(self) -> Bool { @pacer.plan(@search, @verifier).holds_file }
 
-// Whether the file has to wait, so that the path is rested, or so that no other packet comes
-// between a witness and its trial.
-pub fn Prober.needs_quiet(self) -> Bool {
-  @search.is_witness_ahead() or @search.needs_rest() or @verification_needs_rest()
-}
-
-// Whether the packet `number` should be a spacer.
-pub fn Prober.needs_spacer(self, number: Size) -> Bool {
-  if @search.is_witness_ahead() { return false }
-  if @verifier.trials is some(verification) {
-    return verification.is_last_trial_next() and verification.is_in_step(number)
-  }
-
-  @search.needs_rest() and @search.stage is :trying(trials) and trials.is_in_step(number)
-}
-
-// When the verification's next trial may start.
-fn Prober.verification_due_at(self, rested_at: Duration) -> Duration {
-  if @search.is_witness_ahead() { forever } else { @verifier.due_at(rested_at) }
-}
-
-// When the search's next trial may start. That of an edge waits for a verification, whose probes
-// would take the room that it needs.
-fn Prober.search_due_at(self, rested_at: Duration) -> Duration {
-  is_edge = @search.stage is :trying(trials) and trials.is_edge
-  is_in_way = if is_edge { @verifier.trials is not none } else { @verification_needs_rest() }
-  if is_in_way and not @search.is_witness_ahead() { forever } else { @search.due_at(rested_at) }
-}
-
-// When the next witness or trial may be sent, if nothing else is sent first.
-pub fn Prober.due_at(self, rested_at: Duration) -> Duration {
-  min(@verification_due_at(rested_at), @search_due_at(rested_at))
-}
-
-// Returns a size if a witness is due to go ahead of its trial, as the packet `number`.
-pub fn Prober.next_witness(
-  edit self,
-  number: Size,
-  rested_at: Duration,
-  now: Duration,
-) -> PacketSize? {
-  claim @witnesses
-    == old @witnesses + if result is some(size) { [Probe { number, size }] } else { [] }
-
-  if now >= @search_due_at(rested_at) and @search.start_witness(number, now) {
-    @witnesses = proof_only(@witnesses + [Probe { number, size: @limit }])
-    return @limit
-  }
-
-  none
-}
-
-// Starts a trial if one is due. Its probe gets `number`.
-pub fn Prober.next_probe(edit self, number: Size, rested_at: Duration, now: Duration) -> Probe? {
-  proved require not @heard.has(number), every probe in @probed { probe.number < number }
-  claim if result is some(probe) {
-    probe.number == number and probe.size <= @sizes.maximum and @probed == old @probed + [probe]
+// Returns the trial, witness or spacer that's due, if any is. Its first packet gets `number`.
+pub fn Prober.next_packet(edit self, number: Size, now: Duration) -> Packet? {
+  proved require not @heard.has(number + 1), every probe in @probed { probe.number <= number }
+  claim result is not some(:piece(_, _) | :report(_, _))
+  claim if result is some(packet) { packet.first_number() == number }
+  claim if result is some(:trial(probe)) {
+    probe.size <= @sizes.maximum and @probed == old @probed + [probe]
   } else {
     @probed == old @probed
   }
 
-  claim every witness in @witnesses {
-    (old @witnesses).has(witness)
-      or (result is some(probe)
-        and probe.has_witness_behind
-        and witness.number == number + 2
-        and witness.size == probe.size - 1)
-  }
-
-  if now >= @verification_due_at(rested_at) and @verifier.start_trial(number, now) is some(probe) {
-    @probed = proof_only(@probed + [probe])
-    return probe
-  }
-
-  if now >= @search_due_at(rested_at) and @search.start_trial(number, now) is some(probe) {
-    if probe.has_witness_behind {
-      witness = Probe { number: number + 2, size: @limit }
-      @witnesses = proof_only(@witnesses + [witness])
+  claim @witnesses
+    == old @witnesses + match result {
+      some(:witness(_, size)) => [Probe { number, size }]
+      some(:trial(probe)) if probe.has_witness_behind => [
+        Probe { number: number + 3, size: probe.size - 1 },
+      ]
+      else => []
     }
 
-    @probed = proof_only(@probed + [probe])
-    return probe
+  probe = try match try @pacer.take_turn(@search, @verifier, number, now) {
+    :spacer => return :spacer(number)
+    :witness => {
+      @search.start_witness(number, now)
+      @witnesses = proof_only(@witnesses + [Probe { number, size: @limit }])
+      return :witness(number, @limit)
+    }
+    :verification => @verifier.start_trial(number + 1, now)
+    :search => @search.start_trial(number + 1, now)
   }
 
-  none
+  if probe.has_witness_behind {
+    @witnesses = proof_only(@witnesses + [Probe { number: number + 3, size: @limit }])
+  }
+
+  @probed = proof_only(@probed + [probe])
+  :trial(probe)
 }
+
+// Any packet puts off the path's rest, even one of the file.
+pub fn Prober.note_sent(edit self, now: Duration) { @pacer.note_sent(now) }
 
 pub fn Prober.note_refusal(edit self, number: Size) {
   @verifier.note_refusal(number)
@@ -355,7 +313,9 @@ fn Prober.fail_verification(edit self, tally: Tally) -> Finding {
   :fall(tally)
 }
 
-// When `judge` or `advance` next has something to do.
-pub fn Prober.deadline(self, round_trip: RoundTrip) -> Duration {
-  min(@search.deadline(round_trip), @verifier.deadline(round_trip))
+// When `judge`, `advance` or `next_packet` next has something to do.
+pub fn Prober.wake_at(self, round_trip: RoundTrip) -> Duration {
+  plan = @pacer.plan(@search, @verifier)
+  overdue_at = min(@search.deadline(round_trip), @verifier.deadline(round_trip))
+  min(overdue_at, min(plan.verify_at, plan.search_at))
 }

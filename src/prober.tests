@@ -1,18 +1,30 @@
 type Trip {
   prober: Prober,
   round_trip: RoundTrip = RoundTrip.new(),
-  number: Size = 1,
+  number: Size = 0,
+  probes: List<Size> = [],  // the numbers of those that were sent
   now: Duration = 0s,
+}
+
+// Sends the next trial, after any spacers.
+fn Trip.start_trial(edit self) -> Probe {
+  loop {
+    packet = @prober.next_packet(@number, @now) else panic("no trial was due")
+    @number = packet.next_number()
+    :trial(probe) = packet else continue
+    @probes.push(probe.number)
+    return probe
+  }
 }
 
 // Sends the next trial, acknowledges the packets that arrive, and waits out the rest.
 fn Trip.run_trial(edit self, leader: Bool, probe: Bool, trailer: Bool) {
-  sent = @prober.next_probe(@number, 0s, @now) else panic("no trial was due")
+  sent = @start_trial()
   if leader { _ = @prober.acknowledge_companion(sent.number - 1) }
   if probe { _ = @prober.acknowledge_probe(sent.number) }
   if trailer { _ = @prober.acknowledge_companion(sent.number + 1) }
   if sent.has_witness_behind { _ = @prober.acknowledge_companion(sent.number + 2) }
-  @number += 10
+  @number += 10  // These are left for the file's pieces.
   @now += 1m
   @prober.judge(edit @round_trip, @now)
   _ = @prober.advance(@now)
@@ -20,10 +32,10 @@ fn Trip.run_trial(edit self, leader: Bool, probe: Bool, trailer: Bool) {
 
 // The limit has settled at 9000, and then a piece has gone missing.
 fn in_doubt() -> Trip {
-  var trip = Trip { prober: Prober.new(Sizes { minimum: 1200, maximum: 9000 }) }
+  var trip = Trip { prober: Prober.new(Sizes { minimum: 1200, maximum: 9000 }, 1) }
   for _ in 0..2 { trip.run_trial(true, true, true) }
   expect trip.prober.is_settled() and trip.prober.limit == 9000
-  trip.prober.note_loss(15, trip.round_trip, trip.now)
+  trip.prober.note_loss(trip.number - 1, trip.round_trip, trip.now)
   trip
 }
 
@@ -46,17 +58,18 @@ test "probes that are lost along with a small packet never lower the limit" {
 
 test "one probe or full-size piece that arrives clears the strikes" {
   var trip = in_doubt()
+  lost = trip.number - 1
   for _ in 0..7 { trip.run_trial(true, false, true) }
 
   // An older piece, or a smaller one, shows nothing.
-  _ = trip.prober.acknowledge_piece(14, 9000)
-  _ = trip.prober.acknowledge_piece(25, 8999)
+  _ = trip.prober.acknowledge_piece(lost - 1, 9000)
+  _ = trip.prober.acknowledge_piece(trip.probes[2] + 4, 8999)
   expect not trip.prober.is_settled()
 
   if each(true, false) {
     trip.run_trial(true, true, true)
   } else {
-    _ = trip.prober.acknowledge_piece(26, 9000)
+    _ = trip.prober.acknowledge_piece(trip.probes[2] + 5, 9000)
   }
 
   expect trip.prober.is_settled() and trip.prober.limit == 9000
@@ -88,13 +101,12 @@ test "a probe from before a fall confirms nothing after it" {
 }
 
 test "a size isn't reported as too big if one of its probes turns up late" {
-  var trip = Trip { prober: Prober.new(Sizes { minimum: 1200, maximum: 1201 }) }
+  var trip = Trip { prober: Prober.new(Sizes { minimum: 1200, maximum: 1201 }, 1) }
   for _ in 0..8 { trip.run_trial(true, false, true) }
-  verification =
-    trip.prober.next_probe(trip.number, 0s, trip.now) else panic("the limit wasn't verified")
+  verification = trip.start_trial()
   expect verification.size == 1200
 
-  expect trip.prober.acknowledge_probe(each(1, 71)) is none
+  expect trip.prober.acknowledge_probe(trip.probes[each(0, 7)]) is none
   expect trip.prober.acknowledge_probe(verification.number) is none
   expect trip.prober.limit == 1201
 }

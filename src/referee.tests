@@ -1,6 +1,7 @@
 // Checks the rules from outside a download, by what it sends and what it's told.
 import /share/wire { Gist, PacketSize, Sizes }
-import ./download { Download, Packet }
+import ./download { Download }
+import ./packet { Packet }
 import ./report { Entry }
 
 pub type Referee {

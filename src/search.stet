@@ -79,6 +79,11 @@ pub fn Search.review(edit self, limit: PacketSize, sizes: Sizes) {
   if @stage is :settled | :given_up { @go_on(limit, sizes) }
 }
 
+// Those of the size that it's trying.
+pub fn Search.trials(self) -> read Series? {
+  if @stage is :trying(trials) { trials } else { none }
+}
+
 // A review that strikes out finds nothing new, so it needn't hold up the file.
 pub fn Search.needs_rest(self) -> Bool {
   @stage is :trying(trials) and trials.is_last_trial_next() and not @is_reported
@@ -96,13 +101,10 @@ pub fn Search.due_at(self, rested_at: Duration) -> Duration {
   if @needs_rest() and not @is_witness_ahead() { rested_at } else { @next_edge_at }
 }
 
-// Returns false unless the next trial's witness goes ahead of it, as the packet `number`.
-pub fn Search.start_witness(edit self, number: Size, now: Duration) -> Bool {
-  :trying(trials) = edit @stage else return false
-  if trials.next_witness != :ahead { return false }
-  trials.start_witness(number, now)
+// Records the witness that goes ahead of its next trial.
+pub fn Search.start_witness(edit self, number: Size, now: Duration) {
+  if edit @stage is :trying(trials) { trials.start_witness(number, now) }
   @next_edge_at = now + max_head_start / @patience
-  true
 }
 
 pub fn Search.start_trial(edit self, number: Size, now: Duration) -> Probe? {

@@ -16,12 +16,7 @@ pub const strikes_to_conclude = 8
 // each doubt, up to this many, a later strike is set aside.
 const max_set_aside = 8
 
-pub data Probe {
-  number: Size,
-  size: PacketSize,
-  has_witness_behind: Bool = false,
-  is_repeat: Bool = false,
-}
+pub data Probe { number: Size, size: PacketSize, has_witness_behind: Bool = false }
 
 // The small packets have the numbers on either side of `probe`.
 pub data Trial {
@@ -140,7 +135,6 @@ pub fn Series.start_trial(edit self, probe: Size, now: Duration) -> Probe {
     @awaited[probe + 2] = now
   }
 
-  is_repeat = not @probes.is_empty()
   _ = @probes.add(probe)
   @awaited[probe - 1] = now
   @awaited[probe + 1] = now
@@ -148,7 +142,7 @@ pub fn Series.start_trial(edit self, probe: Size, now: Duration) -> Probe {
   @stride = @stride_with(probe)
   @next_witness = :behind
   @pending.push(trial)
-  Probe { number: probe, size: @size, has_witness_behind: trial.witness == probe + 2, is_repeat }
+  Probe { number: probe, size: @size, has_witness_behind: trial.witness == probe + 2 }
 }
 
 fn Series.stride_with(self, probe: Int) -> Int { @stride.gcd(probe - (@first_probe else probe)) }
