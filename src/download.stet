@@ -68,11 +68,11 @@ pub type Download {
   }
 
   // The prober, the ledger and the last check go by what really happened.
-  claim every probe in @prober.probed { @history.is_trial(probe.number, probe.size) }
+  claim every sent in @prober.probed { @history.is_trial(sent.probe, sent.size) }
   claim every witness in @prober.witnesses { @history.has_size(witness.number, witness.size) }
   claim every number in @prober.heard { @history.acknowledged.has(number) }
-  claim @last_check is not none or @closing is not none or every probe in @prober.probed {
-    @prober.heard.has(probe.number) == @history.acknowledged.has(probe.number)
+  claim @last_check is not none or @closing is not none or every sent in @prober.probed {
+    @prober.heard.has(sent.probe) == @history.acknowledged.has(sent.probe)
   }
   claim every number, span in @file.ledger.in_flight { @history.is_piece(number, span) }
   claim if @closing is none and @last_check is some(check) {

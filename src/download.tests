@@ -1,7 +1,7 @@
 // How a download delivers its file, and how it ends.
 import ./inputs { LossPercent }
 import ./paths { Path }
-import ./series { Probe }
+import ./trial { Trial }
 import ./wording { last_check_line, warning }
 
 test "a clean path carries each byte once, and then the report" {
@@ -61,7 +61,7 @@ test "a limit that never stops changing ends the download before its report grow
 test "acknowledging a probe before it's sent confirms nothing" {
   var download = Download.new(100_000, paths.usual_sizes, 28, 1)
   download.acknowledge([0, 1, 2], 0s)
-  expect download.next_packet(0s) == :trial(Probe { number: 1, size: 8972 })
+  expect download.next_packet(0s) == :trial(Trial { probe: 1, size: 8972 })
   download.advance(1ms)
   expect download.prober.limit == 1200
 
@@ -88,7 +88,7 @@ test "the last check follows a search that ran out of time" {
   var download = Download.new(0, paths.usual_sizes, 28, 1), now = 0s
   while download.closing is none {
     while download.next_packet(now) is some(packet) {
-      if packet is :trial(probe) { download.acknowledge([probe.number - 1], now) }
+      if packet is :trial(trial) { download.acknowledge([trial.probe - 1], now) }
     }
 
     now += 1s

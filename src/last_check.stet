@@ -3,7 +3,7 @@
 import /share/wire { PacketSize }
 import ./packet { Packet }
 import ./round_trip { RoundTrip }
-import ./series { Probe }
+import ./trial { Trial, leader_of, probe_from, trailer_of }
 
 pub const trial_count = 100
 const warning_points = 15
@@ -46,15 +46,15 @@ pub fn LastCheck.losses(self) -> Losses {
   Losses {
     size: @size,
     probes: @probes.count(probe => @awaited.has(probe)),
-    small: @probes.count(probe => @awaited.has(probe - 1))
-      + @probes.count(probe => @awaited.has(probe + 1)),
+    small: @probes.count(probe => @awaited.has(leader_of(probe)))
+      + @probes.count(probe => @awaited.has(trailer_of(probe))),
   }
 }
 
 // Whether the next trial waits for an answer to the latest.
 fn LastCheck.is_held_up(self) -> Bool {
   latest = @probes.last() else return false
-  @losses().probes >= max_missing and @awaited.has(latest) and @awaited.has(latest + 1)
+  @losses().probes >= max_missing and @awaited.has(latest) and @awaited.has(trailer_of(latest))
 }
 
 // When the next trial is due, or after the last, when the count is final.
@@ -71,6 +71,12 @@ pub fn LastCheck.is_over(self, round_trip: RoundTrip, now: Duration) -> Bool {
   @probes.size == trial_count and now >= @deadline(round_trip)
 }
 
+// Whether the packet `number` comes straight after a run of trials.
+fn LastCheck.needs_spacer(self, number: Size) -> Bool {
+  latest = @probes.last() else return false
+  @probes.size % run_length == 0 and number == trailer_of(latest) + 1
+}
+
 // Returns the trial or spacer that's due, if either is. Its first packet gets `number`.
 pub fn LastCheck.next_packet(
   edit self,
@@ -78,18 +84,18 @@ pub fn LastCheck.next_packet(
   edit round_trip: RoundTrip,
   now: Duration,
 ) -> Packet? {
-  if @probes.size % run_length == 0 and @probes.last() == number - 2 { return :spacer(number) }
+  if @needs_spacer(number) { return :spacer(number) }
   if @probes.size == trial_count or now < @deadline(round_trip) { return none }
 
   // An outage shouldn't use up the trials.
   if @is_held_up() { round_trip.back_off() }
-  probe = number + 1
+  probe = probe_from(number)
   @probes.push(probe)
-  @awaited[probe - 1] = now
+  @awaited[leader_of(probe)] = now
   @awaited[probe] = now
-  @awaited[probe + 1] = now
+  @awaited[trailer_of(probe)] = now
   @sent_at = now
-  :trial(Probe { number: probe, size: @size })
+  :trial(Trial { probe, size: @size })
 }
 
 // Returns when the packet was sent, or none if it wasn't awaited.

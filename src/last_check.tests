@@ -29,15 +29,15 @@ test "whatever a path loses, the report ends with what became of the last 100 tr
   }
 
   outcome = paths.run(path, 30_000)
-  trials = outcome.probes.last_items(100)
+  trials = outcome.trials.last_items(100)
   size = trials[0].size
-  probes = trials.count(probe => not outcome.acknowledged.has(probe.number))
+  probes = trials.count(trial => not outcome.acknowledged.has(trial.probe))
   small =
-    trials.sum(probe => [-1, 1].count(side => not outcome.acknowledged.has(probe.number + side)))
+    trials.sum(trial => [-1, 1].count(side => not outcome.acknowledged.has(trial.probe + side)))
   line = last_check_line(size, probes, small)
   is_warned = F64(probes) - F64(small) / 2.0 >= 15.0
   expect outcome.report.render().ends_with(if is_warned { line + warning } else { line })
-  expect trials.all(probe => probe.size == size)
+  expect trials.all(trial => trial.size == size)
   expect (outcome.report.unsettled_limit else outcome.limits().last()) == size
 }
 
@@ -59,7 +59,7 @@ test "the warning needs 15 percentage points, and the last check never moves the
   (probes, small, is_warned) =
     each((15, 0, true), (14, 0, false), (20, 10, true), (20, 11, false), (100, 0, true))
   clean = paths.run(Path {}, 100_000)
-  numbers = clean.probes.last_items(100).map(probe => Int(probe.number))
+  numbers = clean.trials.last_items(100).map(trial => Int(trial.probe))
   lost_numbers = numbers.last_items(probes) + numbers.last_items(small).map(number => number + 1)
   outcome = paths.run(Path { lost_numbers }, 100_000)
   expect outcome.has_report and outcome.report.ending == :complete

@@ -84,13 +84,13 @@ pub fn Link.send(edit self, packet: Packet, now: Duration) -> Bool {
   match packet {
     :piece(number, span) => @carry(number, span.size() + wire.piece_overhead, now)
     :report(number, span) => @carry(number, span.size() + wire.report_overhead, now)
-    :witness(number, size) => @carry(number, size, now)
+    :witness(witness) => @carry(witness.number, witness.size, now)
     :spacer(number) => @carry(number, wire.small_size, now)
-    :trial(probe) => {
-      _ = @carry(probe.number - 1, wire.small_size, now)
-      has_arrived = @carry(probe.number, probe.size, now)
-      _ = @carry(probe.number + 1, wire.small_size, now)
-      if probe.has_witness_behind { _ = @carry(probe.number + 2, probe.size - 1, now) }
+    :trial(trial) => {
+      _ = @carry(trial.probe - 1, wire.small_size, now)
+      has_arrived = @carry(trial.probe, trial.size, now)
+      _ = @carry(trial.probe + 1, wire.small_size, now)
+      if trial.has_witness_behind { _ = @carry(trial.probe + 2, trial.size - 1, now) }
       has_arrived
     }
   }

@@ -6,7 +6,7 @@ import ./links { Link }
 import ./packet { Packet }
 import ./referee { Referee }
 import ./report { Report }
-import ./series { Probe }
+import ./trial { Trial }
 
 pub data Path {
   // From each time on, larger packets are dropped. A limit of 0 is an outage.
@@ -47,7 +47,7 @@ pub data Outcome {
   has_file: Bool,  // Every byte of the file reached the caller.
   has_report: Bool,
   ended_at: Duration,
-  probes: List<Probe>,
+  trials: List<Trial>,
   acknowledged: Set<Int>,  // the numbers that the server had heard when it wrote the report
   largest_piece: Int,  // the largest packet of file data that arrived
   piece_sizes: List<Int>,  // the packets that the file was first sent in, before any recutting
@@ -74,7 +74,7 @@ type Journal {
   report_parts: List<(Int, Int)> = [],  // and those of the report
   reached: Int = 0,                     // how much of the file has been sent
   is_reported: Bool = false,
-  probes: List<Probe> = [],
+  trials: List<Trial> = [],
   acknowledged: Set<Int> = Set(),
   piece_sizes: List<Int> = [],
   oversized_at: List<Duration> = [],
@@ -93,8 +93,8 @@ fn Journal.note_sent(edit self, packet: Packet, has_arrived: Bool, path: Path, n
       @is_reported = true
       if has_arrived { @report_parts.push((span.start, span.end)) }
     }
-    :trial(probe) => @probes.push(probe)
-    :witness(_, _) | :spacer(_) => {}
+    :trial(trial) => @trials.push(trial)
+    :witness(_) | :spacer(_) => {}
   }
 }
 
@@ -119,7 +119,7 @@ fn Journal.outcome(self, download: Download, file_size: Size, now: Duration) -> 
     has_file: fills(@pieces, file_size),
     has_report: fills(@report_parts, download.report_text().size),
     ended_at: now,
-    probes: @probes,
+    trials: @trials,
     acknowledged: @acknowledged,
     largest_piece: @pieces.map(((start, end)) => end - start + wire.piece_overhead).max() else 0,
     piece_sizes: @piece_sizes,

@@ -9,7 +9,8 @@ import ./pacer { Pacer }
 import ./packet { Packet }
 import ./round_trip { RoundTrip }
 import ./search { Search }
-import ./series { Probe, Series, Tally, strikes_to_conclude }
+import ./series { Series, Tally, strikes_to_conclude }
+import ./trial { Trial, Witness, probe_from }
 import ./verifier { Verifier }
 
 pub type Finding =
@@ -24,20 +25,20 @@ pub type Prober {
   verifier: Verifier = Verifier.new(),
   pacer: Pacer,
 
-  // The probes that were sent since the limit last fell, and the numbers acknowledged since then.
-  pub readonly probed: ProofOnly<List<Probe>> = proof_only([]),
+  // The trials that were sent since the limit last fell, and the numbers acknowledged since then.
+  pub readonly probed: ProofOnly<List<Trial>> = proof_only([]),
   pub readonly heard: ProofOnly<List<Int>> = proof_only([]),
-  pub readonly witnesses: ProofOnly<List<Probe>> = proof_only([]),  // all that were sent
+  pub readonly witnesses: ProofOnly<List<Witness>> = proof_only([]),  // all that were sent
 }
   claim @sizes.minimum <= @limit <= @sizes.maximum and @limit < @search.ceiling
 
   // The limit is the agreed minimum, or the size of a probe that the caller has acknowledged.
   claim @limit == @sizes.minimum
-    or any probe in @probed { probe.size == @limit and @heard.has(probe.number) }
+    or any sent in @probed { sent.size == @limit and @heard.has(sent.probe) }
 
   // Each number belongs to one size.
-  claim every probe in @probed {
-    every other in @probed { probe.number != other.number or probe.size == other.size }
+  claim every sent in @probed {
+    every other in @probed { sent.probe != other.probe or sent.size == other.size }
   }
 
   claim if @verifier.trials is some(verification) {
@@ -50,7 +51,7 @@ pub type Prober {
   // A search at one byte over the limit has witnesses of exactly the limit.
   claim if @search.stage is :trying(trials) | :found(some(trials)) {
     trials.is_edge == (trials.size == @limit + 1)
-      and every number in trials.witnesses { was_probed(@witnesses, number, @limit) }
+      and every number in trials.witnesses { was_witness(@witnesses, number, @limit) }
   }
   claim if @verifier.trials is some(verification) { not verification.is_edge }
 
@@ -78,12 +79,16 @@ pub type Prober {
   }
   claim every pub method except [advance] { @limit >= old @limit }
 
-spec fn was_probed(probed: [Probe], number: Int, size: Int) -> Bool {
-  any probe in probed { probe.number == number and probe.size == size }
+spec fn was_probed(probed: [Trial], number: Int, size: Int) -> Bool {
+  any sent in probed { sent.probe == number and sent.size == size }
+}
+
+spec fn was_witness(witnesses: [Witness], number: Int, size: Int) -> Bool {
+  any witness in witnesses { witness.number == number and witness.size == size }
 }
 
 // The series' probes were sent and none was acknowledged, but its small packets were.
-spec fn is_unanswered(trials: Series, probed: [Probe], heard: [Int]) -> Bool {
+spec fn is_unanswered(trials: Series, probed: [Trial], heard: [Int]) -> Bool {
   (every number in trials.probes {
     was_probed(probed, number, trials.size) and not heard.has(number)
   }) and (every number in trials.heard { heard.has(number) })
@@ -101,7 +106,7 @@ pub spec fn Prober.has_struck_out(self, tally: Tally) -> Bool {
 
 spec fn Prober.has_witness(self, probe: Int) -> Bool {
   any number in @heard {
-    series.is_beside(number, probe) and was_probed(@witnesses, number, @limit)
+    series.is_beside(number, probe) and was_witness(@witnesses, number, @limit)
   }
 }
 
@@ -155,41 +160,44 @@ pub fn Prober.holds_file(self) -> Bool { @pacer.plan(@search, @verifier).holds_f
 
 // Returns the trial, witness or spacer that's due, if any is. Its first packet gets `number`.
 pub fn Prober.next_packet(edit self, number: Size, now: Duration) -> Packet? {
-  proved require not @heard.has(number + 1), every probe in @probed { probe.number <= number }
+  proved require not @heard.has(number + 1), every sent in @probed { sent.probe <= number }
   claim result is not some(:piece(_, _) | :report(_, _))
   claim if result is some(packet) { packet.first_number() == number }
-  claim if result is some(:trial(probe)) {
-    probe.size <= @sizes.maximum and @probed == old @probed + [probe]
+  claim if result is some(:trial(sent)) {
+    sent.size <= @sizes.maximum and @probed == old @probed + [sent]
   } else {
     @probed == old @probed
   }
 
   claim @witnesses
     == old @witnesses + match result {
-      some(:witness(_, size)) => [Probe { number, size }]
-      some(:trial(probe)) if probe.has_witness_behind => [
-        Probe { number: number + 3, size: probe.size - 1 },
+      some(:witness(witness)) => [witness]
+      some(:trial(sent)) if sent.has_witness_behind => [
+        Witness { number: sent.probe + 2, size: sent.size - 1 },
       ]
       else => []
     }
 
-  probe = try match try @pacer.take_turn(@search, @verifier, number, now) {
-    :spacer => return :spacer(number)
+  match try @pacer.take_turn(@search, @verifier, number, now) {
+    :spacer => :spacer(number)
     :witness => {
+      witness = Witness { number, size: @limit }
       @search.start_witness(number, now)
-      @witnesses = proof_only(@witnesses + [Probe { number, size: @limit }])
-      return :witness(number, @limit)
+      @witnesses = proof_only(@witnesses + [witness])
+      :witness(witness)
     }
-    :verification => @verifier.start_trial(number + 1, now)
-    :search => @search.start_trial(number + 1, now)
+    :verification => {
+      sent = try @verifier.start_trial(probe_from(number), now)
+      @probed = proof_only(@probed + [sent])
+      :trial(sent)
+    }
+    :search => {
+      sent = try @search.start_trial(probe_from(number), now)
+      @probed = proof_only(@probed + [sent])
+      if sent.witness_behind() is some(witness) { @witnesses = proof_only(@witnesses + [witness]) }
+      :trial(sent)
+    }
   }
-
-  if probe.has_witness_behind {
-    @witnesses = proof_only(@witnesses + [Probe { number: number + 3, size: @limit }])
-  }
-
-  @probed = proof_only(@probed + [probe])
-  :trial(probe)
 }
 
 // Any packet puts off the path's rest, even one of the file.

@@ -7,23 +7,23 @@ type Trip {
 }
 
 // Sends the next trial, after any spacers.
-fn Trip.start_trial(edit self) -> Probe {
+fn Trip.start_trial(edit self) -> Trial {
   loop {
     packet = @prober.next_packet(@number, @now) else panic("no trial was due")
     @number = packet.next_number()
-    :trial(probe) = packet else continue
-    @probes.push(probe.number)
-    return probe
+    :trial(trial) = packet else continue
+    @probes.push(trial.probe)
+    return trial
   }
 }
 
 // Sends the next trial, acknowledges the packets that arrive, and waits out the rest.
 fn Trip.run_trial(edit self, leader: Bool, probe: Bool, trailer: Bool) {
   sent = @start_trial()
-  if leader { _ = @prober.acknowledge_companion(sent.number - 1) }
-  if probe { _ = @prober.acknowledge_probe(sent.number) }
-  if trailer { _ = @prober.acknowledge_companion(sent.number + 1) }
-  if sent.has_witness_behind { _ = @prober.acknowledge_companion(sent.number + 2) }
+  if leader { _ = @prober.acknowledge_companion(sent.probe - 1) }
+  if probe { _ = @prober.acknowledge_probe(sent.probe) }
+  if trailer { _ = @prober.acknowledge_companion(sent.probe + 1) }
+  if sent.has_witness_behind { _ = @prober.acknowledge_companion(sent.probe + 2) }
   @number += 10  // These are left for the file's pieces.
   @now += 1m
   @prober.judge(edit @round_trip, @now)
@@ -107,7 +107,7 @@ test "a size isn't reported as too big if one of its probes turns up late" {
   expect verification.size == 1200
 
   expect trip.prober.acknowledge_probe(trip.probes[each(0, 7)]) is none
-  expect trip.prober.acknowledge_probe(verification.number) is none
+  expect trip.prober.acknowledge_probe(verification.probe) is none
   expect trip.prober.limit == 1201
 }
 

@@ -41,21 +41,21 @@ pub fn Referee.judge_packet(edit self, packet: Packet, now: Duration) {
   match packet {
     :piece(_, span) => expect span.size() + wire.piece_overhead <= @confirmed
     :report(_, span) => expect span.size() + wire.report_overhead <= wire.smallest_size
-    :trial(probe) => {
-      expect probe.size <= @sizes.maximum
-      @probe_sizes[probe.number] = probe.size
+    :trial(trial) => {
+      expect trial.size <= @sizes.maximum
+      @probe_sizes[trial.probe] = trial.size
 
       // A witness that goes ahead belongs to its trial.
       @trials.push(SentTrial {
-        size: probe.size,
+        size: trial.size,
         at: now,
         is_rested: is_rested or @has_rested_witness,
       })
     }
-    :witness(_, _) | :spacer(_) => {}
+    :witness(_) | :spacer(_) => {}
   }
 
-  @has_rested_witness = packet is :witness(_, _) and is_rested
+  @has_rested_witness = packet is :witness(_) and is_rested
   @sent_at = now
 }
 

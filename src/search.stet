@@ -9,7 +9,8 @@
 // If the caller gave a *starting size*, the search tries that first, and then its edge.
 import /share/wire { PacketSize, Sizes }
 import ./round_trip { RoundTrip }
-import ./series { Probe, Series, strikes_to_conclude }
+import ./series { Series, strikes_to_conclude }
+import ./trial { Trial }
 
 const strikes_to_narrow = 3
 
@@ -107,8 +108,8 @@ pub fn Search.start_witness(edit self, number: Size, now: Duration) {
   @next_edge_at = now + max_head_start / @patience
 }
 
-pub fn Search.start_trial(edit self, number: Size, now: Duration) -> Probe? {
-  if edit @stage is :trying(trials) { trials.start_trial(number, now) } else { none }
+pub fn Search.start_trial(edit self, probe: Size, now: Duration) -> Trial? {
+  if edit @stage is :trying(trials) { trials.start_trial(probe, now) } else { none }
 }
 
 pub fn Search.note_refusal(edit self, number: Size) {

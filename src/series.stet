@@ -8,6 +8,7 @@
 // witness went ahead of it is a *doubt*.
 import /share/wire { PacketSize }
 import ./round_trip { RoundTrip }
+import ./trial { Trial, leader_of, probe_from, trailer_of, witness_ahead_of, witness_behind_of }
 
 // If a tenth of all packets are lost, this many strikes come by chance once in a hundred million.
 pub const strikes_to_conclude = 8
@@ -16,10 +17,8 @@ pub const strikes_to_conclude = 8
 // each doubt, up to this many, a later strike is set aside.
 const max_set_aside = 8
 
-pub data Probe { number: Size, size: PacketSize, has_witness_behind: Bool = false }
-
-// The small packets have the numbers on either side of `probe`.
-pub data Trial {
+// A trial that was sent, and which of the packets beside its probe have been acknowledged.
+pub data TrialState {
   probe: Size,
   sent_at: Duration,
   witness: Size? = none,
@@ -28,9 +27,9 @@ pub data Trial {
   has_witness: Bool = false,
 }
 
-fn Trial.is_witness_ahead(self) -> Bool { @witness is some(number) and number < @probe }
+fn TrialState.is_witness_ahead(self) -> Bool { @witness is some(number) and number < @probe }
 
-pub fn Trial.is_doubt(self) -> Bool {
+pub fn TrialState.is_doubt(self) -> Bool {
   @is_witness_ahead() and not (@has_witness and @has_leader and @has_trailer)
 }
 
@@ -55,7 +54,7 @@ pub type Series {
   pub readonly struck: List<Int> = [],       // those that were strikes
   pub readonly witnesses: Set<Int> = Set(),  // the numbers of all that were sent
   pub readonly next_witness: WitnessTurn = :behind,
-  pub readonly pending: List<Trial> = [],  // those that haven't been judged, oldest first
+  pub readonly pending: List<TrialState> = [],  // those that haven't been judged, oldest first
   pub readonly heard: ProofOnly<List<Int>> = proof_only([]),  // every acknowledged number
   awaited: Map<Int, Duration> = Map(),  // when each unacknowledged small packet or witness was sent
   first_probe: Size? = none,
@@ -122,27 +121,29 @@ pub fn Series.start_witness(edit self, number: Size, now: Duration) {
   @next_witness = :sent(number)
 }
 
-pub fn Series.start_trial(edit self, probe: Size, now: Duration) -> Probe {
+pub fn Series.start_trial(edit self, probe: Size, now: Duration) -> Trial {
   require not @probes.has(probe)
 
-  var trial = Trial { probe, sent_at: now }
-  if @next_witness is :sent(number) and number == probe - 2 {
-    trial.witness = number
-    trial.has_witness = not @awaited.has(number)
+  var state = TrialState { probe, sent_at: now }, sent = Trial { probe, size: @size }
+  if @next_witness is :sent(number) and number == witness_ahead_of(probe) {
+    state.witness = number
+    state.has_witness = not @awaited.has(number)
   } else if @is_edge {
-    trial.witness = probe + 2
-    _ = @witnesses.add(probe + 2)
-    @awaited[probe + 2] = now
+    number = witness_behind_of(probe)
+    sent.has_witness_behind = true
+    state.witness = number
+    _ = @witnesses.add(number)
+    @awaited[number] = now
   }
 
   _ = @probes.add(probe)
-  @awaited[probe - 1] = now
-  @awaited[probe + 1] = now
+  @awaited[leader_of(probe)] = now
+  @awaited[trailer_of(probe)] = now
   @first_probe = @first_probe else probe
   @stride = @stride_with(probe)
   @next_witness = :behind
-  @pending.push(trial)
-  Probe { number: probe, size: @size, has_witness_behind: trial.witness == probe + 2 }
+  @pending.push(state)
+  sent
 }
 
 fn Series.stride_with(self, probe: Int) -> Int { @stride.gcd(probe - (@first_probe else probe)) }
@@ -150,7 +151,7 @@ fn Series.stride_with(self, probe: Int) -> Int { @stride.gcd(probe - (@first_pro
 // Whether one member of a round-robin bundle could take all of its probes, if the next trial began
 // with the packet `number`.
 pub fn Series.is_in_step(self, number: Size) -> Bool {
-  @stride_with(number + if @next_witness == :ahead { 2 } else { 1 }) > 1
+  @stride_with(probe_from(number, has_witness_ahead: @next_witness == :ahead)) > 1
 }
 
 pub fn Series.began_before(self, number: Size) -> Bool {
@@ -175,8 +176,8 @@ pub fn Series.acknowledge_companion(edit self, number: Size) -> Duration? {
 
   @heard = proof_only(@heard + [Int(number)])
   for edit trial in @pending {
-    if number == trial.probe - 1 { trial.has_leader = true }
-    if number == trial.probe + 1 { trial.has_trailer = true }
+    if number == leader_of(trial.probe) { trial.has_leader = true }
+    if number == trailer_of(trial.probe) { trial.has_trailer = true }
     if trial.witness == number { trial.has_witness = true }
   }
 
@@ -197,7 +198,7 @@ pub fn Series.likely_strikes(self) -> Int {
 }
 
 // Ends the oldest trial if its probe is overdue, and returns it.
-fn Series.judge(edit self, timeout: Duration, now: Duration) -> Trial? {
+fn Series.judge(edit self, timeout: Duration, now: Duration) -> TrialState? {
   if now < (try @pending.first()).sent_at + timeout { return none }
 
   trial = @pending.remove(0)
@@ -216,7 +217,7 @@ fn Series.judge(edit self, timeout: Duration, now: Duration) -> Trial? {
 }
 
 // The same, but it goes by the round trip's timeout, and lets that learn from the trial.
-pub fn Series.end_overdue(edit self, edit round_trip: RoundTrip, now: Duration) -> Trial? {
+pub fn Series.end_overdue(edit self, edit round_trip: RoundTrip, now: Duration) -> TrialState? {
   trial = try @judge(round_trip.timeout, now)
   if trial.has_leader and trial.has_trailer { round_trip.note_strike(trial.probe, trial.sent_at) }
   if not trial.has_leader and not trial.has_trailer { round_trip.back_off() }

@@ -41,7 +41,7 @@ test "a series only counts refusals of its own probes" {
 }
 
 // Runs a trial whose probe is lost and whose small packets arrive.
-fn Series.lose_probe(edit self, has_witness: Bool) -> Trial {
+fn Series.lose_probe(edit self, has_witness: Bool) -> TrialState {
   probe = 10 + @probes.size * 10
   witness = if @next_witness == :ahead { probe - 2 } else { probe + 2 }
   if witness < probe { @start_witness(witness, 0s) }

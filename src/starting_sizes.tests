@@ -7,7 +7,7 @@ import ./paths { Path, starting_at }
 test "a search that starts at the limit tries no other size but its edge" (limit: PathLimit) {
   outcome = paths.run(Path { limits: [(0s, limit)], delay: 40ms }, 100_000, starting_at(limit))
   expect outcome.limits() == [limit] and outcome.report.entries[0].at < 3s
-  expect outcome.probes.all(probe => limit <= probe.size <= limit + 1)
+  expect outcome.trials.all(trial => limit <= trial.size <= limit + 1)
 }
 
 test "the starting size never changes the limit or the gist" (
@@ -86,7 +86,7 @@ test "the file waits for its starting size though a probe or two are lost" {
   for index in 0..3 {
     outcome = paths.run(path, 100_000, starting_at(start))
     expect outcome.piece_sizes[0] == start
-    path.lost_numbers.push(outcome.probes[index].number)
+    path.lost_numbers.push(outcome.trials[index].probe)
   }
 }
 
@@ -105,7 +105,7 @@ test "the file doesn't wait for ever on trials that are unclear" {
     now += 100ms
     download.advance(now)
     while download.next_packet(now) is some(packet) and packet is not :piece(_, _) {
-      if packet is :trial(probe) { download.acknowledge([probe.number - 1], now) }
+      if packet is :trial(trial) { download.acknowledge([trial.probe - 1], now) }
     }
   }
 

@@ -10,7 +10,7 @@ import ./download { Download }
 import ./inboxes { Lease }
 import ./ledger { Span }
 import ./report { Report }
-import ./series { Probe }
+import ./trial { Trial, Witness, leader_of, trailer_of }
 
 // After this many packets, acknowledgments and other downloads get a turn.
 const max_burst = 32
@@ -55,22 +55,31 @@ fn Transfer.send_piece(self, state: Download, number: Size, span: Span) {
   _ = Udp.reply(@socket, @peer, wire.encode(@lease.key.id, :piece(number, span.start, piece)))
 }
 
+fn Transfer.send_witness(self, witness: Witness) { _ = @send(:probe(witness.number, witness.size)) }
+
 // Returns false if this machine wouldn't send the probe.
-fn Transfer.send_trial(self, probe: Probe) -> Bool {
-  require probe.number > 0
+fn Transfer.send_trial(self, sent: Trial) -> Bool {
+  require sent.probe > 0
   claim result == (Udp.reply.calls.get(1)?.result != :refused)
 
-  // The probe leaves between its two small packets, and nothing else is sent with them.
+  // The probe leaves between its two small packets, and nothing but its witness is sent with them.
   spec id = @lease.key.id
-  claim Udp.reply.calls.map(call => call.args.bytes) == [
-    wire.encode(id, :probe(probe.number - 1, wire.small_size)),
-    wire.encode(id, :probe(probe.number, probe.size)),
-    wire.encode(id, :probe(probe.number + 1, wire.small_size)),
-  ]
+  claim Udp.reply.calls.map(call => call.args.bytes)
+    == [
+      wire.encode(id, :probe(sent.probe - 1, wire.small_size)),
+      wire.encode(id, :probe(sent.probe, sent.size)),
+      wire.encode(id, :probe(sent.probe + 1, wire.small_size)),
+    ]
+      + if sent.has_witness_behind {
+        [wire.encode(id, :probe(sent.probe + 2, sent.size - 1))]
+      } else {
+        []
+      }
 
-  _ = @send(:probe(probe.number - 1, wire.small_size))
-  was_sent = @send(:probe(probe.number, probe.size))
-  _ = @send(:probe(probe.number + 1, wire.small_size))
+  _ = @send(:probe(leader_of(sent.probe), wire.small_size))
+  was_sent = @send(:probe(sent.probe, sent.size))
+  _ = @send(:probe(trailer_of(sent.probe), wire.small_size))
+  if sent.witness_behind() is some(witness) { @send_witness(witness) }
   was_sent
 }
 
@@ -98,18 +107,15 @@ fn Transfer.send_next(self, edit state: Download, opened: Version, now: Duration
 
   // A refusal is put down to the probe that was refused.
   claim before Download.note_refusal(_, number) {
-    last Transfer.send_trial(_, probe) returned false and number == probe.number
+    last Transfer.send_trial(_, sent) returned false and number == sent.probe
   }
 
   packet = state.next_packet(now) else return false
   match packet {
     :piece(number, span) => @send_piece(state, number, span)
-    :witness(number, size) => _ = @send(:probe(number, size))
+    :witness(witness) => @send_witness(witness)
     :spacer(number) => _ = @send(:probe(number, wire.small_size))
-    :trial(probe) => {
-      if not @send_trial(probe) { state.note_refusal(probe.number) }
-      if probe.has_witness_behind { _ = @send(:probe(probe.number + 2, probe.size - 1)) }
-    }
+    :trial(sent) => if not @send_trial(sent) { state.note_refusal(sent.probe) }
     :report(number, span) => {
       // The report tells the caller to keep the file, which mustn't be a mix of two versions.
       if @version() != opened { fail Refusal.changed }

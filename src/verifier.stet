@@ -3,7 +3,8 @@
 // It passes as soon as one packet of that size arrives.
 import /share/wire { PacketSize }
 import ./round_trip { RoundTrip }
-import ./series { Probe, Series, strikes_to_conclude }
+import ./series { Series, strikes_to_conclude }
+import ./trial { Trial }
 
 // A verification's probes can crowd out the data behind them, and that loss would start the next
 // one. So the file has this long to itself, once that data has timed out.
@@ -80,10 +81,10 @@ pub fn Verifier.due_at(self, rested_at: Duration) -> Duration {
   }
 }
 
-pub fn Verifier.start_trial(edit self, number: Size, now: Duration) -> Probe? {
+pub fn Verifier.start_trial(edit self, probe: Size, now: Duration) -> Trial? {
   edit trials = @trials else return none
   @probed_at = now
-  trials.start_trial(number, now)
+  trials.start_trial(probe, now)
 }
 
 pub fn Verifier.note_refusal(edit self, number: Size) {
