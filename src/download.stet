@@ -14,10 +14,18 @@ const max_silence = 30s
 const max_stall = 5m
 const review_interval = 30s
 const max_entries = 10_000
+const report_room = wire.smallest_size - wire.report_overhead
 
 // The file waits for its starting size to be confirmed. But trials can be unclear for ever, and no
 // round trip takes longer than this.
 const max_start_wait = 5s
+
+// Once it's past delivering, the file and the prober are left as they are. A download that stops
+// early has no last check.
+type Phase =
+  | delivering  // The file is sent, and its path is probed.
+  | last_check(LastCheck)
+  | closing(Closing)  // The report is sent.
 
 pub type Download {
   header_size: Int,
@@ -32,8 +40,7 @@ pub type Download {
   heard_at: Duration = 0s,
   progressed_at: Duration = 0s,
   review_at: Duration = forever,
-  last_check: LastCheck? = none,  // Once this begins, the file and the prober are left as they are.
-  closing: Closing? = none,
+  phase: Phase = :delivering,
 }
   claim @next_number == @history.sent.size
   claim every number in @history.acknowledged { 0 <= number < @next_number }
@@ -51,31 +58,33 @@ pub type Download {
   claim every entry in @entries {
     entry.history.bears_out(entry.finding, @prober.sizes) and entry.history.led_to(@history)
   }
-  claim if @closing is some(closing) { identical(closing.report.entries, @entries) }
+  claim if @phase is :closing(closing) { identical(closing.report.entries, @entries) }
 
   // The last check follows the file, at the size in use.
-  claim if @last_check is some(check) { @file.ledger.is_complete() and check.size == @prober.limit }
+  claim if @phase is :last_check(check) {
+    @file.ledger.is_complete() and check.size == @prober.limit
+  }
 
   // Just a complete download has its figures, and they were true when the report was written.
-  claim if @closing is some(closing) {
+  claim if @phase is :closing(closing) {
     (closing.report.losses is not none) == (closing.report.ending == :complete)
       and closing.history.led_to(@history)
   }
-  claim if @closing is some(closing) and closing.report.losses is some(losses) {
-    @last_check is some(check)
-      and losses.size == check.size
-      and closing.history.has_lost(losses, check.probes)
+  claim if @phase is :closing(closing) and closing.report.losses is some(losses) {
+    @file.ledger.is_complete()
+      and losses.size == @prober.limit
+      and closing.history.has_lost(losses, closing.last_probes)
   }
 
   // The prober, the ledger and the last check go by what really happened.
   claim every sent in @prober.probed { @history.is_trial(sent.probe, sent.size) }
   claim every witness in @prober.witnesses { @history.has_size(witness.number, witness.size) }
   claim every number in @prober.heard { @history.acknowledged.has(number) }
-  claim @last_check is not none or @closing is not none or every sent in @prober.probed {
+  claim @phase is not :delivering or every sent in @prober.probed {
     @prober.heard.has(sent.probe) == @history.acknowledged.has(sent.probe)
   }
   claim every number, span in @file.ledger.in_flight { @history.is_piece(number, span) }
-  claim if @closing is none and @last_check is some(check) {
+  claim if @phase is :last_check(check) {
     @history.ends_with_trials(check.probes, check.size) and every probe in check.probes {
       every number in probe - 1..probe + 2 {
         check.awaited.has(number) == not @history.acknowledged.has(number)
@@ -89,8 +98,8 @@ pub type Download {
 
   // The last check's trials are only counted.
   claim every method {
-    if old @last_check is not none {
-      @last_check is not none
+    if old @phase is not :delivering {
+      @phase is not :delivering
         and @prober.limit == old @prober.limit
         and identical(@entries, old @entries)
     }
@@ -109,11 +118,18 @@ type Closing {
   sender: Sender,
   started_at: Duration,
   history: ProofOnly<History>,
+  last_probes: ProofOnly<List<Int>>,  // the numbers of the last check's, if there was one
 }
+
+fn Closing.stalled_at(self) -> Duration { @started_at + max_stall }
 
 pub fn Download.new(file_size: Size, sizes: Sizes, header_size: Int, seed: u64) -> Download {
   Download { header_size, file: Sender.new(file_size), prober: Prober.new(sizes, seed) }
 }
+
+fn Download.silent_at(self) -> Duration { @heard_at + max_silence }
+
+fn Download.stalled_at(self) -> Duration { @progressed_at + max_stall }
 
 fn Download.is_file_waiting(self, now: Duration) -> Bool {
   @file.ledger.first_unsent == 0 and now < max_start_wait and @prober.is_trying_start()
@@ -142,14 +158,14 @@ pub fn Download.next_packet(edit self, now: Duration) -> Packet? {
   }
 
   number = @next_number
-  packet: Packet = if edit @closing is some(closing) {
-    :report(number, try closing.sender.cut(number, wire.smallest_size - wire.report_overhead, now))
-  } else if edit @last_check is some(check) {
-    try check.next_packet(number, edit @round_trip, now)
-  } else {
-    sent = try (@prober.next_packet(number, now) else @next_piece(number, now))
-    @prober.note_sent(now)
-    sent
+  packet: Packet = match edit @phase {
+    :delivering => {
+      sent = try (@prober.next_packet(number, now) else @next_piece(number, now))
+      @prober.note_sent(now)
+      sent
+    }
+    :last_check(check) => try check.next_packet(number, edit @round_trip, now)
+    :closing(closing) => :report(number, try closing.sender.cut(number, report_room, now))
   }
 
   @next_number = packet.next_number()
@@ -165,7 +181,7 @@ fn Download.plan_review(edit self, now: Duration) {
 }
 
 fn Download.record(edit self, finding: Finding, now: Duration) {
-  proved require @closing is none, @last_check is none, @history.bears_out(finding, @prober.sizes)
+  proved require @phase is :delivering, @history.bears_out(finding, @prober.sizes)
 
   if finding is :limit(size, _) {
     @plan_review(now)
@@ -219,8 +235,12 @@ fn Download.acknowledge_packet(edit self, number: Size, now: Duration) -> Durati
 
   if number >= @next_number { return none }
   @history = proof_only(@history.with_acknowledged(number))
-  if edit @closing is some(closing) { return closing.sender.acknowledge(number, now)?.at }
-  if edit @last_check is some(check) { return check.acknowledge(number) }
+  match edit @phase {
+    :delivering => {}
+    :last_check(check) => return check.acknowledge(number)
+    :closing(closing) => return closing.sender.acknowledge(number, now)?.at
+  }
+
   if @prober.acknowledge_probe(number) is some(finding) { @record(finding, now) }
   sent = @file.acknowledge(number, now) else return @prober.acknowledge_companion(number)
   @acknowledged_bytes += sent.size
@@ -238,27 +258,20 @@ fn Download.acknowledge_packet(edit self, number: Size, now: Duration) -> Durati
 
 // Acts on the timeouts that have passed. Call it after `acknowledge` and before `next_packet`.
 pub fn Download.advance(edit self, now: Duration) {
-  if edit @closing is some(closing) {
-    _ = closing.sender.take_back_lost(edit @round_trip, now)
-    return
-  }
-
-  if @last_check is none { @advance_search(now) }
-  if @ending(now) is some(ending) {
-    summary = @summarize(ending, now)
-    text = summary.render()
-    @closing = Closing {
-      report: summary,
-      sender: Sender.new(text.size),
-      text,
-      started_at: now,
-      history: @history,
+  match edit @phase {
+    :delivering => @advance_delivery(now)
+    :last_check(_) => {}
+    :closing(closing) => {
+      _ = closing.sender.take_back_lost(edit @round_trip, now)
+      return
     }
   }
+
+  if @ending(now) is some(ending) { @phase = :closing(@write_report(ending, now)) }
 }
 
-fn Download.advance_search(edit self, now: Duration) {
-  proved require @last_check is none, @closing is none
+fn Download.advance_delivery(edit self, now: Duration) {
+  proved require @phase is :delivering
 
   if @file.take_back_lost(edit @round_trip, now) is some(number) {
     @prober.note_loss(number, @round_trip, now)
@@ -275,8 +288,8 @@ fn Download.advance_search(edit self, now: Duration) {
   }
 
   // A short file is sent long before the search ends, so the last check waits for that.
-  if @file.ledger.is_complete() and (@prober.is_idle() or now >= @progressed_at + max_stall) {
-    @last_check = LastCheck.new(@prober.limit)
+  if @file.ledger.is_complete() and (@prober.is_idle() or now >= @stalled_at()) {
+    @phase = :last_check(LastCheck.new(@prober.limit))
   }
 }
 
@@ -287,8 +300,8 @@ fn Download.ending(self, now: Duration) -> Ending? {
     }
   }
 
-  is_silent = now >= @heard_at + max_silence
-  if @last_check is some(check) {
+  is_silent = now >= @silent_at()
+  if @phase is :last_check(check) {
     if is_silent { return :silent }
     return if check.is_over(@round_trip, now) { :complete } else { none }
   }
@@ -296,7 +309,7 @@ fn Download.ending(self, now: Duration) -> Ending? {
   if @entries.last()?.finding is some(:minimum_dropped(_)) { return :minimum_dropped }
   if @entries.size >= max_entries { return :unstable }
   if is_silent { return :silent }
-  if now >= @progressed_at + max_stall { :stalled } else { none }
+  if now >= @stalled_at() { :stalled } else { none }
 }
 
 fn Download.summarize(self, ending: Ending, now: Duration) -> Report {
@@ -309,7 +322,24 @@ fn Download.summarize(self, ending: Ending, now: Duration) -> Report {
     header_size: @header_size,
     entries: @entries,
     unsettled_limit: if @prober.is_settled() { none } else { @prober.limit },
-    losses: if ending == :complete { @last_check?.losses() } else { none },
+    losses: if ending == :complete and @phase is :last_check(check) {
+      check.losses()
+    } else {
+      none
+    },
+  }
+}
+
+fn Download.write_report(self, ending: Ending, now: Duration) -> Closing {
+  summary = @summarize(ending, now)
+  text = summary.render()
+  Closing {
+    report: summary,
+    sender: Sender.new(text.size),
+    text,
+    started_at: now,
+    history: @history,
+    last_probes: proof_only(if @phase is :last_check(check) { check.probes } else { [] }),
   }
 }
 
@@ -317,39 +347,36 @@ fn Download.summarize(self, ending: Ending, now: Duration) -> Report {
 pub fn Download.report(self, now: Duration) -> Report {
   claim identical(result.entries, @entries)
 
-  @closing?.report else @summarize(:interrupted, now)
+  if @phase is :closing(closing) { closing.report } else { @summarize(:interrupted, now) }
 }
 
 // The text that `Packet.report` refers to.
 pub fn Download.report_text(self) -> Str {
-  some(closing) = @closing else panic("the report is written before any of it is sent")
+  :closing(closing) = @phase else panic("the report is written before any of it is sent")
   closing.text
 }
 
 pub fn Download.report_gist(self) -> Gist {
-  some(closing) = @closing else panic("the report is written before any of it is sent")
+  :closing(closing) = @phase else panic("the report is written before any of it is sent")
   closing.report.gist()
 }
 
-fn Download.give_up_at(self) -> Duration {
-  silent_at = @heard_at + max_silence
-  if @closing is some(closing) { return min(silent_at, closing.started_at + max_stall) }
-  if @last_check is none { min(silent_at, @progressed_at + max_stall) } else { silent_at }
-}
-
 pub fn Download.is_over(self, now: Duration) -> Bool {
-  @closing is some(closing) and (closing.sender.ledger.is_complete() or now >= @give_up_at())
+  :closing(closing) = @phase else return false
+  closing.sender.ledger.is_complete() or now >= min(@silent_at(), closing.stalled_at())
 }
 
 // When `advance` or `next_packet` next has something to do, unless an acknowledgment comes first.
 pub fn Download.wake_at(self) -> Duration {
-  deadline = if @closing is some(closing) {
-    closing.sender.deadline(@round_trip)
-  } else if @last_check is some(check) {
-    check.deadline(@round_trip)
-  } else {
-    min(min(@file.deadline(@round_trip) else forever, @prober.wake_at(@round_trip)), @review_at)
+  due_at = match @phase {
+    :delivering => {
+      packets = min(@file.deadline(@round_trip) else forever, @prober.wake_at(@round_trip))
+      min(packets, min(@review_at, @stalled_at()))
+    }
+    :last_check(check) => check.deadline(@round_trip)
+    :closing(closing) =>
+      min(closing.sender.deadline(@round_trip) else forever, closing.stalled_at())
   }
 
-  min(@give_up_at(), deadline else forever)
+  min(due_at, @silent_at())
 }

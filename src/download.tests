@@ -50,7 +50,7 @@ test "a limit that never stops changing ends the download before its report grow
   var download = Download.new(1000, paths.usual_sizes, 28, 1)
   for index in 0..max_entries {
     download.advance(0s)
-    expect download.closing is none
+    expect download.phase is not :closing(_)
     download.record(:limit(1200 + index % 2, none), 0s)
   }
 
@@ -86,7 +86,7 @@ test "a file that fits is complete, though the minimum doesn't get through" {
 test "the last check follows a search that ran out of time" {
   // This caller acknowledges nothing but each trial's first small packet.
   var download = Download.new(0, paths.usual_sizes, 28, 1), now = 0s
-  while download.closing is none {
+  while download.phase is not :closing(_) {
     while download.next_packet(now) is some(packet) {
       if packet is :trial(trial) { download.acknowledge([trial.probe - 1], now) }
     }
