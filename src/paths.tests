@@ -1,7 +1,7 @@
 // Runs a download over a simulated path. A link plays the path, and a referee checks the rules.
 import /share/wire { PacketSize, Sizes }
 import ./download { Download }
-import ./fetch/verdict { Look }
+import ./fetch/verdict { Sample }
 import ./links { Link }
 import ./packet { Packet }
 import ./referee { Referee }
@@ -65,7 +65,7 @@ pub fn Outcome.falls(self) -> List<Int> {
 // What a sweep would say of this download.
 pub fn Outcome.verdict(self, target: PacketSize) -> Text {
   gist = if @has_file and @has_report { some(@report.gist()) } else { none }
-  Look { port: 1, gist }.verdict(target).describe()
+  Sample { port: 1, gist }.verdict(target).describe()
 }
 
 // What a download has sent and heard so far, from which its outcome is gathered.

@@ -14,7 +14,7 @@ import /share/wire { Gist, PacketSize, Request, Sizes }
 import ./flows { Flow, FlowCount, SourcePort }
 import ./receiver { Receiver }
 import ./sweep { Sweep, next_sizes }
-import ./verdict { Look }
+import ./verdict { Sample }
 
 // The claims about acknowledgments are on `send`, so nothing may reach the socket around it.
 claim never uses Udp.write except [Receiver.send]
@@ -107,8 +107,8 @@ fn fetch(socket: net.Socket, request: Request, out: Path?, heading: Str = "") ->
 }
 
 // Only fails with what stops the whole sweep.
-fn look_at(flow: Flow, request: Request, out: Path?) -> Look {
-  // The look is of one new download from that flow's socket, and has the gist of its report.
+fn take_sample(flow: Flow, request: Request, out: Path?) -> Sample {
+  // The sample is of one new download from that flow's socket, and has the gist of its report.
   claim Receiver.run.calls.size <= 1
   claim before Receiver.new(socket, _) { identical(socket, flow.socket) }
   claim if succeeds { result.port == flow.port }
@@ -126,14 +126,15 @@ fn look_at(flow: Flow, request: Request, out: Path?) -> Look {
       else => fail e
     }
 
-    return Look { port: flow.port, gist: none }
+    return Sample { port: flow.port, gist: none }
   }
 
-  Look { port: flow.port, gist }
+  Sample { port: flow.port, gist }
 }
 
-spec fn are_downloads(looks: [Look]) -> Bool {
-  look_at.calls.size == looks.size and every at, look in looks { look_at.calls[at].result == look }
+spec fn are_downloads(samples: [Sample]) -> Bool {
+  take_sample.calls.size == samples.size
+    and every at, sample in samples { take_sample.calls[at].result == sample }
 }
 
 fn run_sweep(all: [Flow], request: Request, expected: PacketSize?, out: Path?) -> u8 {
@@ -143,38 +144,40 @@ fn run_sweep(all: [Flow], request: Request, expected: PacketSize?, out: Path?) -
   // It only exits with 0 if each flow had a download that was ok.
   claim if succeeds and result == 0 {
     every flow in all {
-      any look_at(_, _, _) returned look { look.port == flow.port and look.shows_ok(expected) }
+      any take_sample(_, _, _) returned sample {
+        sample.port == flow.port and sample.shows_ok(expected)
+      }
     }
   }
 
   // With no size expected, it never exits with 0 if one flow carried less than another.
   claim if succeeds and result == 0 and expected is none {
-    every call in look_at.calls {
-      every other in look_at.calls { call.result?.gist?.limit == other.result?.gist?.limit }
+    every call in take_sample.calls {
+      every other in take_sample.calls { call.result?.gist?.limit == other.result?.gist?.limit }
     }
   }
 
-  var first = List<Look>()
+  var first = List<Sample>()
   for done, flow in all {
     invariant first.size == done and are_downloads(first)
-    invariant every at, look in first { look.port == all[at].port }
+    invariant every at, sample in first { sample.port == all[at].port }
 
     sizes = next_sizes(request.sizes, expected, first)
-    first.push(look_at(flow, Request { ..request, sizes }, out))
+    first.push(take_sample(flow, Request { ..request, sizes }, out))
   }
 
   var sweep = Sweep.new(first, expected)
   prove if expected is none and sweep.is_all_ok() {
-    every look in sweep.first { look.gist?.limit == sweep.target }
+    every sample in sweep.first { sample.gist?.limit == sweep.target }
   }
 
   places = sweep.second_look()
   for done, place in places {
     invariant sweep.again.size == done and are_downloads(sweep.first + sweep.again)
-    invariant every at, look in sweep.again { look.port == sweep.first[places[at]].port }
+    invariant every at, sample in sweep.again { sample.port == sweep.first[places[at]].port }
 
     sizes = next_sizes(request.sizes, expected, copy sweep.first + copy sweep.again)
-    sweep.add_again(look_at(all[place], Request { ..request, sizes }, out))
+    sweep.add_again(take_sample(all[place], Request { ..request, sizes }, out))
   }
 
   // A signal may have come too late to stop the last download.

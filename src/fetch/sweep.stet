@@ -2,55 +2,57 @@
 // input or output.
 import /share/wire { PacketSize, Sizes }
 import ./flows { SourcePort }
-import ./verdict { Look }
+import ./verdict { Sample }
 
 pub type Sweep {
-  pub readonly target: PacketSize?,     // There's none if no size was expected, and none was found.
-  pub readonly first: List<Look>,       // one for each flow, in order
-  pub readonly again: List<Look> = [],  // those of the second look
+  pub readonly target: PacketSize?,  // There's none if no size was expected, and none was found.
+  pub readonly first: List<Sample>,  // one for each flow, in order
+  pub readonly again: List<Sample> = [],  // those of the second look
 }
 
 // These ports were bad twice, while that one stayed ok.
 type Blame { good: SourcePort, bad: List<SourcePort> }
 
 // The sizes to ask for in the download that follows those.
-pub fn next_sizes(sizes: Sizes, expected: PacketSize?, earlier: [Look]) -> Sizes {
+pub fn next_sizes(sizes: Sizes, expected: PacketSize?, earlier: [Sample]) -> Sizes {
   claim result.minimum == sizes.minimum and result.maximum == sizes.maximum
 
-  limits = earlier.filter_map(look => look.verdict(none).limit())
+  limits = earlier.filter_map(sample => sample.verdict(none).limit())
   start = expected else limits.last() else return sizes
 
   // Only a faulty server reports a limit outside the range that it was given.
   if sizes.minimum <= start <= sizes.maximum { Sizes { ..sizes, start } } else { sizes }
 }
 
-pub fn Sweep.new(take first: List<Look>, expected: PacketSize?) -> Sweep {
+pub fn Sweep.new(take first: List<Sample>, expected: PacketSize?) -> Sweep {
   claim result.first == first and result.again == []
   claim if expected is not none { result.target == expected }
 
   // Unless less is expected, no limit that was found is above the target.
   claim if expected is none {
-    every look in first {
-      if look.verdict(none).limit() is some(limit) { result.target is some(size) and limit <= size }
+    every sample in first {
+      if sample.verdict(none).limit() is some(limit) {
+        result.target is some(size) and limit <= size
+      }
     }
   }
 
   claim if expected is none {
-    every look in first {
-      if look.shows_ok(result.target) { look.gist?.limit == result.target }
+    every sample in first {
+      if sample.shows_ok(result.target) { sample.gist?.limit == result.target }
     }
   }
 
-  highest = first.filter_map(look => look.verdict(none).limit()).max()
+  highest = first.filter_map(sample => sample.verdict(none).limit()).max()
   Sweep { target: expected else highest, first }
 }
 
-fn Sweep.is_ok(self, look: Look) -> Bool { look.verdict(@target) is :ok(_) }
+fn Sweep.is_ok(self, sample: Sample) -> Bool { sample.verdict(@target) is :ok(_) }
 
 pub fn Sweep.is_all_ok(self) -> Bool {
-  claim result == every look in @first { look.shows_ok(@target) }
+  claim result == every sample in @first { sample.shows_ok(@target) }
 
-  @first.all(look => @is_ok(look))
+  @first.all(sample => @is_ok(sample))
 }
 
 // Which flows to download from again, as places in `first`. The last is one that was ok, which
@@ -60,32 +62,32 @@ pub fn Sweep.second_look(self) -> List<Size> {
   claim if @is_all_ok() { result == [] }
   claim every index, at in result { @first[at].shows_ok(@target) == (index == result.size - 1) }
 
-  good = @first.find_where(look => @is_ok(look)) else return []
+  good = @first.find_where(sample => @is_ok(sample)) else return []
   var places = List<Size>()
-  for at, look in @first {
-    if not @is_ok(look) { places.push(at) }
+  for at, sample in @first {
+    if not @is_ok(sample) { places.push(at) }
   }
 
   if places.is_empty() { [] } else { places + [good] }
 }
 
-pub fn Sweep.add_again(edit self, look: Look) { @again.push(look) }
+pub fn Sweep.add_again(edit self, sample: Sample) { @again.push(sample) }
 
-spec fn Sweep.has_bad(self, looks: [Look], number: Int) -> Bool {
-  any look in looks { look.port == number and not look.shows_ok(@target) }
+spec fn Sweep.has_bad(self, samples: [Sample], number: Int) -> Bool {
+  any sample in samples { sample.port == number and not sample.shows_ok(@target) }
 }
 
-spec fn Sweep.has_good(self, looks: [Look], number: Int) -> Bool {
-  any look in looks { look.port == number and look.shows_ok(@target) }
+spec fn Sweep.has_good(self, samples: [Sample], number: Int) -> Bool {
+  any sample in samples { sample.port == number and sample.shows_ok(@target) }
 }
 
 // Any second look was from ports that had been bad, and lastly from one that had been ok.
 pub spec fn Sweep.is_finished(self) -> Bool {
-  every index, look in @again {
+  every index, sample in @again {
     if index == @again.size - 1 {
-      @has_good(@first, look.port)
+      @has_good(@first, sample.port)
     } else {
-      @has_bad(@first, look.port)
+      @has_bad(@first, sample.port)
     }
   }
 }
@@ -106,13 +108,13 @@ fn Sweep.blame(self) -> Blame? {
 
   // If the last download was ok, no port that was bad again is left out.
   claim if @again.last() is some(latest) and latest.shows_ok(@target) {
-    every look in @again {
-      look.shows_ok(@target) or (result is some(blame) and blame.bad.has(look.port))
+    every sample in @again {
+      sample.shows_ok(@target) or (result is some(blame) and blame.bad.has(sample.port))
     }
   }
 
   last = try @again.last()
-  bad = @again.filter(look => not @is_ok(look)).map(look => look.port)
+  bad = @again.filter(sample => not @is_ok(sample)).map(sample => sample.port)
   if bad.is_empty() or not @is_ok(last) { none } else { Blame { good: last.port, bad } }
 }
 
@@ -120,15 +122,15 @@ pub fn Sweep.summary(self) -> Text {
   proved require @is_finished()
 
   var text = ""
-  for look in @first {
-    text += "Port {look.port}: {look.verdict(@target).describe()}.\n"
+  for sample in @first {
+    text += "Port {sample.port}: {sample.verdict(@target).describe()}.\n"
   }
 
-  for look in @again {
-    text += "Port {look.port} again: {look.verdict(@target).describe()}.\n"
+  for sample in @again {
+    text += "Port {sample.port} again: {sample.verdict(@target).describe()}.\n"
   }
 
-  text += "Flows ok: {@first.count(look => @is_ok(look))} of {@first.size}."
+  text += "Flows ok: {@first.count(sample => @is_ok(sample))} of {@first.size}."
   if @again.is_empty() { return text }
 
   Blame { good, bad } = @blame() else return "{text}\nThe fault didn't follow the flow."

@@ -15,7 +15,7 @@ const risen = Gist { ..clean(8972), lowest_limit: 1472 }
 
 // The flows' ports count from 1.
 fn sweep_of(gists: [Gist?], expected: PacketSize? = none) -> Sweep {
-  Sweep.new(List.filled_by(gists.size, at => Look { port: at + 1, gist: gists[at] }), expected)
+  Sweep.new(List.filled_by(gists.size, at => Sample { port: at + 1, gist: gists[at] }), expected)
 }
 
 test "a download gets the first verdict that applies" {
@@ -80,7 +80,7 @@ fn last_line(first: [PacketSize], again: [PacketSize]) -> Text {
   places = sweep.second_look()
   expect places.size == again.size
   for index, at in places {
-    sweep.add_again(Look { port: at + 1, gist: clean(again[index]) })
+    sweep.add_again(Sample { port: at + 1, gist: clean(again[index]) })
   }
 
   sweep.summary().lines().last() else panic("a summary has lines")
@@ -103,8 +103,8 @@ test "a larger limit in the second look doesn't move the target" {
 }
 
 fn start_after(gists: [Gist?], expected: PacketSize? = none) -> PacketSize? {
-  looks = gists.map(gist => Look { port: 1, gist })
-  next_sizes(Sizes { minimum: 1200, maximum: 8972 }, expected, looks).start
+  samples = gists.map(gist => Sample { port: 1, gist })
+  next_sizes(Sizes { minimum: 1200, maximum: 8972 }, expected, samples).start
 }
 
 test "the starting size is the latest limit, of a download that was neither failed nor unsettled" {

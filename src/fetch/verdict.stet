@@ -2,8 +2,8 @@
 import /share/wire { Gist, PacketSize }
 import ./flows { SourcePort }
 
-// One download. It has no gist if the whole file or the report didn't arrive.
-pub data Look { port: SourcePort, gist: Gist? }
+// What one download gave. It has no gist if the whole file or the report didn't arrive.
+pub data Sample { port: SourcePort, gist: Gist? }
 
 pub type Verdict =
   | failed
@@ -15,7 +15,7 @@ pub type Verdict =
   | ok(limit: PacketSize)
 
 // Its own report shows a complete download that reached the target, with nothing wrong.
-pub spec fn Look.shows_ok(self, target: PacketSize?) -> Bool {
+pub spec fn Sample.shows_ok(self, target: PacketSize?) -> Bool {
   @gist is some(gist)
     and gist.is_complete
     and not (gist.is_minimum_dropped or gist.has_fall or gist.has_warning)
@@ -25,7 +25,7 @@ pub spec fn Look.shows_ok(self, target: PacketSize?) -> Bool {
 }
 
 // With no target, no limit is low.
-pub fn Look.verdict(self, target: PacketSize?) -> Verdict {
+pub fn Sample.verdict(self, target: PacketSize?) -> Verdict {
   claim (result is :ok(_)) == @shows_ok(target)
   claim if result.limit() is some(limit) { @gist?.limit == limit }
 
