@@ -72,3 +72,16 @@ pub fn open(server: settings.Peer, first: SourcePort?, count: FlowCount) -> List
 
   flows
 }
+
+// Opens the socket of a download that's no part of a sweep. With no port wanted, the server may be
+// a name.
+pub fn connect(server: settings.Peer, wanted: SourcePort?) -> net.Socket {
+  if wanted is not none {
+    var opened = open(server, wanted, 1)
+    Flow { socket, .. } = opened.remove(0)
+    return socket
+  }
+
+  :ok(socket) = Udp.connect(server.host, server.port) else fail Failure.unreachable(server.host)
+  socket
+}
