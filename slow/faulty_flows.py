@@ -3,16 +3,11 @@
 
 It takes about eight minutes. Usage: slow/faulty_flows.py tmp/main tmp/fetch
 """
-import heapq
-import itertools
 import os
-import select
 import socket
 import sys
 import tempfile
-import threading
 import time
-from contextlib import contextmanager
 
 # The gate gives these to the scripts in test/, whose helpers this shares.
 SERVER, FETCH = map(os.path.abspath, sys.argv[1:])
@@ -22,50 +17,11 @@ with socket.socket(socket.AF_INET, socket.SOCK_DGRAM) as free:
 sys.path.insert(0, os.path.join(os.path.dirname(os.path.abspath(__file__)), "..", "test"))
 sys.dont_write_bytecode = True
 from programs import ADDRESS, PORT, finish, free_ports, server, start
+from relay import bundle, relay
 
 
-@contextmanager
-def path(drops, round_trip=0.02, bits_per_second=10e9, queue=10e9):
-    """`drops(size, n, seconds, download)` says whether the server's datagram is lost.
-
-    `n` and `seconds` count from its download's first request, and downloads count from 0.
-    """
-    front, back = (socket.socket(socket.AF_INET, socket.SOCK_DGRAM) for _ in range(2))
-    front.bind(("127.0.0.1", 0))
-    back.setsockopt(socket.SOL_SOCKET, socket.SO_RCVBUF, 4 << 20)
-    back.connect(("127.0.0.1", PORT))
-    done = threading.Event()
-
-    def forward():
-        downloads, waiting, order, free_at = {}, [], itertools.count(), 0
-        while not done.is_set():
-            while waiting and waiting[0][0] <= time.monotonic():
-                _, _, out, datagram, to = heapq.heappop(waiting)
-                out.sendto(datagram, to)
-            pause = max(waiting[0][0] - time.monotonic(), 0) if waiting else 0.1
-            for ready in select.select([front, back], [], [], pause)[0]:
-                datagram, sender = ready.recvfrom(65536)
-                now, key = time.monotonic(), datagram[1:9]
-                if ready is front:
-                    downloads.setdefault(key, (sender, itertools.count(), now, len(downloads)))
-                    leaves_at, out, to = now, back, ("127.0.0.1", PORT)
-                else:
-                    to, counter, began_at, download = downloads[key]
-                    if drops(len(datagram), next(counter), now - began_at, download):
-                        continue
-                    if max(free_at - now, 0) * bits_per_second / 8 + len(datagram) > queue:
-                        continue
-                    free_at = max(free_at, now) + len(datagram) * 8 / bits_per_second
-                    leaves_at, out = free_at, front
-                heapq.heappush(waiting, (leaves_at + round_trip / 2, next(order), out, datagram, to))
-
-    thread = threading.Thread(target=forward)
-    thread.start()
-    try:
-        yield "127.0.0.1:%d" % front.getsockname()[1]
-    finally:
-        done.set()
-        thread.join()
+def path(carries, round_trip=0.02, bits_per_second=10e9, queue=10e9):
+    return relay(PORT, carries, 0, round_trip, bits_per_second, queue)
 
 
 def check(link, size, options, exit_code, *wanted):
@@ -79,12 +35,12 @@ def check(link, size, options, exit_code, *wanted):
     return output
 
 
-def bundle(members, bad, bad_limit=0, limit=8972):
-    return path(lambda size, n, *_: size > (bad_limit if n % members == bad else limit))
-
-
 def fall(begin, end, only_download=0):
-    return lambda size, n, at, download: size > 1472 and begin <= at < end and download == only_download
+    def carries(packet):
+        is_falling = begin <= packet.seconds < end and packet.download == only_download
+        return packet.size <= 1472 or not is_falling
+
+    return carries
 
 
 folder = tempfile.TemporaryDirectory()
@@ -94,7 +50,7 @@ with folder, server(ADDRESS):
     # One member drops large packets.
     for members in [2, 3, 4]:
         for bad in range(members):
-            link = bundle(members, bad, bad_limit=1472)
+            link = path(bundle(members, bad, bad_limit=1472))
             check(link, 3_000_000, "--expect 8972", 3, "lossy, limit 8972.", "probes of 8972 bytes were lost,")
 
     # A fall comes and goes.
@@ -131,5 +87,6 @@ The fault didn't follow the flow.
         (4, 1472, 100_000, "--flows 1"),
     ]:
         for bad in range(members):
-            output = check(bundle(members, bad, limit=limit), size, options, 0, f"the limit is {limit} ")
+            link = path(bundle(members, bad, limit=limit))
+            output = check(link, size, options, 0, f"the limit is {limit} ")
             assert output.count("\nAt ") == 1 and "Warning" not in output, output

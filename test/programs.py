@@ -1,8 +1,7 @@
-"""Starts the built server and client, and a relay between them, for the scripts beside this file."""
+"""Starts the built server and client for the scripts beside this file."""
 import os
 import random
 import re
-import select
 import socket
 import subprocess
 import threading
@@ -42,40 +41,6 @@ def finish(process, exit_code=0, timeout=120):
         process.kill()
     assert process.returncode == exit_code, report
     return report
-
-
-@contextmanager
-def relay(carries, loss, only_port=None):
-    """`carries(datagram, n)` says whether the server's datagram passes, once n bytes have.
-
-    With `only_port`, the caller's other ports have a clean path.
-    """
-    front, back = (socket.socket(socket.AF_INET, socket.SOCK_DGRAM) for _ in range(2))
-    front.bind(("127.0.0.1", 0))
-    back.connect(("127.0.0.1", PORT))
-    done = threading.Event()
-
-    def forward():
-        rng, sent, caller = random.Random(1), 0, None
-        while not done.is_set():
-            for ready in select.select([front, back], [], [], 0.1)[0]:
-                datagram, sender = ready.recvfrom(65536)
-                if rng.random() < loss:
-                    continue
-                if ready is front:
-                    caller = sender
-                    back.send(datagram)
-                elif only_port not in (None, caller[1]) or carries(datagram, sent):
-                    sent += len(datagram)
-                    front.sendto(datagram, caller)
-
-    thread = threading.Thread(target=forward)
-    thread.start()
-    try:
-        yield "127.0.0.1:%d" % front.getsockname()[1]
-    finally:
-        done.set()
-        thread.join()
 
 
 def free_ports(count):

@@ -10,19 +10,23 @@ import time
 import zlib
 from collections import Counter
 
-from programs import ADDRESS, PORT, finish, free_ports, has_ipv6, relay, server, start
+from programs import ADDRESS, PORT, finish, free_ports, has_ipv6, server, start
+from relay import relay
 
 PIECE = 4  # the first byte of a datagram of file data
 
 
-def link(limit_after):
-    """`limit_after(n)` is the largest packet that passes once the server has sent n bytes."""
-    return lambda datagram, sent: len(datagram) <= limit_after(sent)
+def shrink_halfway(packet):
+    return packet.size <= (8972 if packet.carried < 15_000_000 else 1472)
+
+
+def compress_to_1472(packet):
+    return min(packet.size, len(zlib.compress(packet.datagram))) <= 1472
 
 
 def drop_every_second_large():
     turns = itertools.cycle([True, False])
-    return lambda datagram, sent: len(datagram) <= 1472 or next(turns)
+    return lambda packet: packet.size <= 1472 or next(turns)
 
 
 def withhold_first_piece():
@@ -33,13 +37,13 @@ def withhold_first_piece():
     """
     sizes, times_sent = Counter(), Counter()
 
-    def carries(datagram, sent):
-        if datagram[0] != PIECE:
+    def carries(packet):
+        if packet.datagram[0] != PIECE:
             return True
-        offset = int.from_bytes(datagram[17:25], "big")
+        offset = int.from_bytes(packet.datagram[17:25], "big")
         if offset == 0:
             return max(times_sent.values(), default=0) >= 3
-        sizes[offset] = max(sizes[offset], len(datagram))
+        sizes[offset] = max(sizes[offset], packet.size)
         if times_sent or sum(sizes.values()) > 63 << 20:
             times_sent[offset] += 1
         return True
@@ -51,9 +55,9 @@ def overwrite_partway(path):
     """Gives the file new contents once 1 MB has passed, and keeps its time, as `cp -p` may."""
     is_done = False
 
-    def carries(datagram, sent):
+    def carries(packet):
         nonlocal is_done
-        if sent > 1_000_000 and not is_done:
+        if packet.carried > 1_000_000 and not is_done:
             is_done, before = True, os.stat(path)
             with open(path, "r+b") as file:
                 file.write(os.urandom(before.st_size))
@@ -84,7 +88,7 @@ finish(start(ADDRESS, "small"), exit_code=1, timeout=10)
 
 with server(ADDRESS):
     # A link shrinks halfway through, on a path that also loses packets of every size.
-    with relay(link(lambda sent: 8972 if sent < 15_000_000 else 1472), loss=0.005) as address:
+    with relay(PORT, shrink_halfway, loss=0.005) as address:
         report = finish(start(address, "medium", "--out", "copy"))
     print(report)
     assert limits(report) == [8972, 1472] and is_copied("medium", "copy")
@@ -93,27 +97,27 @@ with server(ADDRESS):
     assert "of 100 probes of 1472 bytes" in report and "busy port" not in report
 
     # A link that drops half of its large packets gets a warning, and the file still arrives.
-    with relay(drop_every_second_large(), loss=0) as address:
+    with relay(PORT, drop_every_second_large()) as address:
         report = finish(start(address, "small", "--out", "copy"))
     assert "50 of 100 probes of 8972 bytes were lost, and 0 of the 200" in report, report
     assert "Warning: large packets" in report and is_copied("small", "copy")
 
     # A link that compresses carries no larger a probe than it would of real data.
-    with relay(lambda data, sent: min(len(data), len(zlib.compress(data))) <= 1472, 0) as address:
+    with relay(PORT, compress_to_1472) as address:
         assert limits(finish(start(address, "small"))) == [1472]
 
     # A link that drops even the minimum is reported, and nothing is saved.
-    with relay(link(lambda sent: 1000), loss=0) as address:
+    with relay(PORT, lambda packet: packet.size <= 1000) as address:
         report = finish(start(address, "small", "--out", "unsaved"), exit_code=1)
     assert "drops even the agreed minimum" in report and not os.path.exists("unsaved")
 
     # The pieces that a full client refuses are sent again, after the one that it's waiting for.
-    with relay(withhold_first_piece(), loss=0) as address:
+    with relay(PORT, withhold_first_piece()) as address:
         finish(start(address, "large", "--maximum", "65507", "--out", "copy"))
     assert is_copied("large", "copy")
 
     # A file that's overwritten isn't saved as a mix of two versions, even if its time is put back.
-    with relay(overwrite_partway("files/medium"), loss=0) as address:
+    with relay(PORT, overwrite_partway("files/medium")) as address:
         finish(start(address, "medium", "--out", "mixed"), exit_code=1)
     assert not os.path.exists("mixed")
 
@@ -122,7 +126,7 @@ with server(ADDRESS):
     # A sweep finds the one flow whose link drops big packets.
     good = free_ports(2)
     sweep = ["small", "--flows", "2", "--source-port", str(good)]
-    with relay(link(lambda sent: 1472), loss=0, only_port=good + 1) as address:
+    with relay(PORT, lambda packet: packet.port != good + 1 or packet.size <= 1472) as address:
         report = finish(start(address, *sweep), exit_code=3)
     assert report.endswith(f"Bad twice, while port {good} stayed ok: {good + 1}.\n"), report
 
