@@ -4,24 +4,17 @@
 It takes about eight minutes. Usage: slow/faulty_flows.py tmp/main tmp/fetch
 """
 import os
-import socket
 import sys
-import tempfile
 import time
 
-# The gate gives these to the scripts in test/, whose helpers this shares.
-SERVER, FETCH = map(os.path.abspath, sys.argv[1:])
-with socket.socket(socket.AF_INET, socket.SOCK_DGRAM) as free:
-    free.bind(("127.0.0.1", 0))
-    os.environ.update(PROGRAM=SERVER, BIN=os.path.dirname(FETCH), PORT=str(free.getsockname()[1]))
 sys.path.insert(0, os.path.join(os.path.dirname(os.path.abspath(__file__)), "..", "test"))
 sys.dont_write_bytecode = True
-from programs import ADDRESS, PORT, finish, free_ports, server, start
+from programs import finish, free_ports, from_arguments
 from relay import bundle, relay
 
 
 def path(carries, round_trip=0.02, bits_per_second=10e9, queue=10e9):
-    return relay(PORT, carries, 0, round_trip, bits_per_second, queue)
+    return relay(programs.port, carries, 0, round_trip, bits_per_second, queue)
 
 
 def check(link, size, options, exit_code, *wanted):
@@ -29,7 +22,8 @@ def check(link, size, options, exit_code, *wanted):
         file.truncate(size)
     began_at = time.monotonic()
     with link as address:
-        output = finish(start(address, str(size), *options.split()), exit_code, timeout=300)
+        client = programs.fetch(address, str(size), *options.split())
+        output = finish(client, exit_code, timeout=300)
     assert all(text in output for text in wanted), output
     print(f"{time.monotonic() - began_at:.1f} s: {options}: {wanted[0]!r}", flush=True)
     return output
@@ -43,10 +37,7 @@ def fall(begin, end, only_download=0):
     return carries
 
 
-folder = tempfile.TemporaryDirectory()
-os.chdir(folder.name)
-os.mkdir("files")
-with folder, server(ADDRESS):
+with from_arguments() as programs, programs.server():
     # One member drops large packets.
     for members in [2, 3, 4]:
         for bad in range(members):

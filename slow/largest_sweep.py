@@ -4,33 +4,17 @@
 Usage: slow/largest_sweep.py tmp/main tmp/fetch
 """
 import os
-import re
-import socket
-import subprocess
 import sys
-import tempfile
-import time
 
-SERVER, FETCH = sys.argv[1:]
+sys.path.insert(0, os.path.join(os.path.dirname(os.path.abspath(__file__)), "..", "test"))
+sys.dont_write_bytecode = True
+from programs import finish, from_arguments, served, write_random
 
-with socket.socket(socket.AF_INET, socket.SOCK_DGRAM) as free:
-    free.bind(("127.0.0.1", 0))
-    address = "127.0.0.1:%d" % free.getsockname()[1]
+with from_arguments() as programs:
+    write_random("file", 100_000)
+    with programs.server():
+        output = finish(programs.fetch(programs.address, "file", "--flows", "256"), timeout=1800)
+    ports = [caller.removeprefix("127.0.0.1:") for caller in served()]
 
-with tempfile.TemporaryDirectory() as root, tempfile.TemporaryFile("w+") as log:
-    with open(f"{root}/file", "wb") as file:
-        file.write(os.urandom(100_000))
-    server = subprocess.Popen([SERVER, "--listen", address, "--root", root], stdout=log)
-    try:
-        while server.poll() is None and os.fstat(log.fileno()).st_size == 0:
-            time.sleep(0.01)
-        command = [FETCH, "--server", address, "file", "--flows", "256"]
-        output = subprocess.check_output(command, text=True, timeout=1800)
-    finally:
-        server.terminate()
-        server.wait(10)
-    log.seek(0)
-    served = re.findall(r" to 127\.0\.0\.1:(\d+):$", log.read(), re.MULTILINE)
-
-summary = "".join(f"Port {port}: ok, limit 8972.\n" for port in served) + "Flows ok: 256 of 256.\n"
-assert len(set(served)) == 256 and output.endswith(summary), output
+summary = "".join(f"Port {port}: ok, limit 8972.\n" for port in ports) + "Flows ok: 256 of 256.\n"
+assert len(set(ports)) == 256 and output.endswith(summary), output

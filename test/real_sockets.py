@@ -10,7 +10,7 @@ import time
 import zlib
 from collections import Counter
 
-from programs import ADDRESS, PORT, finish, free_ports, has_ipv6, server, start
+from programs import finish, free_ports, from_gate, has_ipv6, write_random
 from relay import relay
 
 PIECE = 4  # the first byte of a datagram of file data
@@ -18,6 +18,10 @@ PIECE = 4  # the first byte of a datagram of file data
 
 def shrink_halfway(packet):
     return packet.size <= (8972 if packet.carried < 15_000_000 else 1472)
+
+
+def limit_one_flow(port):
+    return lambda packet: packet.port != port or packet.size <= 1472
 
 
 def compress_to_1472(packet):
@@ -75,21 +79,20 @@ def is_copied(name, copy):
     return filecmp.cmp(f"files/{name}", copy, shallow=False)
 
 
-os.mkdir("files")
+programs = from_gate()
 for name, size in [("small", 2_000_000), ("medium", 30_000_000), ("large", 80_000_000)]:
-    with open(f"files/{name}", "wb") as file:
-        file.write(os.urandom(size))
+    write_random(name, size)
 with open("files/huge", "wb") as file:
     file.truncate(5 << 30)
 os.symlink("../server.log", "files/link")
 
 # The client doesn't wait out its 30 seconds when nothing is listening.
-finish(start(ADDRESS, "small"), exit_code=1, timeout=10)
+finish(programs.fetch(programs.address, "small"), exit_code=1, timeout=10)
 
-with server(ADDRESS):
+with programs.server():
     # A link shrinks halfway through, on a path that also loses packets of every size.
-    with relay(PORT, shrink_halfway, loss=0.005) as address:
-        report = finish(start(address, "medium", "--out", "copy"))
+    with relay(programs.port, shrink_halfway, loss=0.005) as address:
+        report = finish(programs.fetch(address, "medium", "--out", "copy"))
     print(report)
     assert limits(report) == [8972, 1472] and is_copied("medium", "copy")
     assert "8972 bytes (IP packet 9000) stopped getting through" in report
@@ -97,37 +100,37 @@ with server(ADDRESS):
     assert "of 100 probes of 1472 bytes" in report and "busy port" not in report
 
     # A link that drops half of its large packets gets a warning, and the file still arrives.
-    with relay(PORT, drop_every_second_large()) as address:
-        report = finish(start(address, "small", "--out", "copy"))
+    with relay(programs.port, drop_every_second_large()) as address:
+        report = finish(programs.fetch(address, "small", "--out", "copy"))
     assert "50 of 100 probes of 8972 bytes were lost, and 0 of the 200" in report, report
     assert "Warning: large packets" in report and is_copied("small", "copy")
 
     # A link that compresses carries no larger a probe than it would of real data.
-    with relay(PORT, compress_to_1472) as address:
-        assert limits(finish(start(address, "small"))) == [1472]
+    with relay(programs.port, compress_to_1472) as address:
+        assert limits(finish(programs.fetch(address, "small"))) == [1472]
 
     # A link that drops even the minimum is reported, and nothing is saved.
-    with relay(PORT, lambda packet: packet.size <= 1000) as address:
-        report = finish(start(address, "small", "--out", "unsaved"), exit_code=1)
+    with relay(programs.port, lambda packet: packet.size <= 1000) as address:
+        report = finish(programs.fetch(address, "small", "--out", "unsaved"), exit_code=1)
     assert "drops even the agreed minimum" in report and not os.path.exists("unsaved")
 
     # The pieces that a full client refuses are sent again, after the one that it's waiting for.
-    with relay(PORT, withhold_first_piece()) as address:
-        finish(start(address, "large", "--maximum", "65507", "--out", "copy"))
+    with relay(programs.port, withhold_first_piece()) as address:
+        finish(programs.fetch(address, "large", "--maximum", "65507", "--out", "copy"))
     assert is_copied("large", "copy")
 
     # A file that's overwritten isn't saved as a mix of two versions, even if its time is put back.
-    with relay(PORT, overwrite_partway("files/medium")) as address:
-        finish(start(address, "medium", "--out", "mixed"), exit_code=1)
+    with relay(programs.port, overwrite_partway("files/medium")) as address:
+        finish(programs.fetch(address, "medium", "--out", "mixed"), exit_code=1)
     assert not os.path.exists("mixed")
 
-    finish(start(ADDRESS, "link"), exit_code=1)
+    finish(programs.fetch(programs.address, "link"), exit_code=1)
 
     # A sweep finds the one flow whose link drops big packets.
     good = free_ports(2)
     sweep = ["small", "--flows", "2", "--source-port", str(good)]
-    with relay(PORT, lambda packet: packet.port != good + 1 or packet.size <= 1472) as address:
-        report = finish(start(address, *sweep), exit_code=3)
+    with relay(programs.port, limit_one_flow(good + 1)) as address:
+        report = finish(programs.fetch(address, *sweep), exit_code=3)
     assert report.endswith(f"Bad twice, while port {good} stayed ok: {good + 1}.\n"), report
 
     # It doesn't share a port, even with a program that's willing to.
@@ -135,13 +138,13 @@ with server(ADDRESS):
         holder.setsockopt(socket.SOL_SOCKET, socket.SO_REUSEADDR, 1)
         holder.setsockopt(socket.SOL_SOCKET, socket.SO_REUSEPORT, 1)
         holder.bind(("127.0.0.1", good + 1))
-        assert finish(start(ADDRESS, *sweep), exit_code=1) == ""
+        assert finish(programs.fetch(programs.address, *sweep), exit_code=1) == ""
 
     # A client that's told to stop leaves no part of the file behind.
     for number in [signal.SIGINT, signal.SIGTERM, signal.SIGHUP]:
         signal.signal(number, signal.SIG_DFL)  # The client would inherit one that's ignored.
         os.mkdir(number.name)
-        client = start(ADDRESS, "huge", "--out", f"{number.name}/copy")
+        client = programs.fetch(programs.address, "huge", "--out", f"{number.name}/copy")
         while client.poll() is None and not any(f.stat().st_size for f in os.scandir(number.name)):
             time.sleep(0.001)
         client.send_signal(number)
@@ -149,18 +152,19 @@ with server(ADDRESS):
         assert os.listdir(number.name) == [], os.listdir(number.name)
 
     # Offsets go past 32 bits, in the largest packets that there are.
-    report = finish(start(ADDRESS, "huge", "--maximum", "65507"))
+    report = finish(programs.fetch(programs.address, "huge", "--maximum", "65507"))
     assert "5,368,709,120 of 5,368,709,120 bytes" in report
 
     # Many callers at once, each with a size of its own.
     sizes = [1200 + 500 * index for index in range(15)]
-    callers = [start(ADDRESS, "small", "--maximum", str(n), "--out", f"copy-{n}") for n in sizes]
+    options = [("--maximum", str(size), "--out", f"copy-{size}") for size in sizes]
+    callers = [programs.fetch(programs.address, "small", *option) for option in options]
     for size, caller in zip(sizes, callers):
         assert limits(finish(caller)) == [size] and is_copied("small", f"copy-{size}")
 
 # Over IPv6 the largest probe is too big for the loopback link, so it would only arrive in fragments.
 if has_ipv6():
-    with server(f"[::1]:{PORT}"), open("/sys/class/net/lo/mtu") as mtu:
-        report = finish(start(f"[::1]:{PORT}", "small", "--maximum", "65507"))
+    with programs.server(f"[::1]:{programs.port}"), open("/sys/class/net/lo/mtu") as mtu:
+        report = finish(programs.fetch(f"[::1]:{programs.port}", "small", "--maximum", "65507"))
         assert limits(report) == [int(mtu.read()) - 48], report
         assert "own system refused to send" in report, report
