@@ -20,7 +20,7 @@ const report_room = wire.smallest_size - wire.report_overhead
 // round trip takes longer than this.
 const max_start_wait = 5s
 
-// Once it's past delivering, the file and the prober are left as they are. A download that stops
+// Once it's past delivering, the file and the limit are left as they are. A download that stops
 // early has no last check.
 type Phase =
   | delivering  // The file is sent, and its path is probed.
@@ -135,13 +135,6 @@ fn Download.is_file_waiting(self, now: Duration) -> Bool {
   @file.ledger.first_unsent == 0 and now < max_start_wait and @prober.is_trying_start()
 }
 
-fn Download.next_piece(edit self, number: Size, now: Duration) -> Packet? {
-  if @prober.holds_file() or @is_file_waiting(now) { return none }
-  span = try @file.cut(number, @prober.limit - wire.piece_overhead, now)
-  @sent_bytes += span.size()
-  :piece(number, span)
-}
-
 // Returns none if there's nothing to send before the next acknowledgment or `wake_at`.
 pub fn Download.next_packet(edit self, now: Duration) -> Packet? {
   claim if result is some(:piece(number, span)) {
@@ -159,16 +152,21 @@ pub fn Download.next_packet(edit self, now: Duration) -> Packet? {
 
   number = @next_number
   packet: Packet = match edit @phase {
-    :delivering => {
-      sent = try (@prober.next_packet(number, now) else @next_piece(number, now))
-      @prober.note_sent(now)
-      sent
+    :delivering => if @prober.next_packet(number, now) is some(probing) {
+      probing
+    } else if @prober.holds_file() or @is_file_waiting(now) {
+      return none
+    } else {
+      span = try @file.cut(number, @prober.limit - wire.piece_overhead, now)
+      @sent_bytes += span.size()
+      :piece(number, span)
     }
     :last_check(check) => try check.next_packet(number, edit @round_trip, now)
     :closing(closing) => :report(number, try closing.sender.cut(number, report_room, now))
   }
 
   @next_number = packet.next_number()
+  @prober.note_sent(now)
   @history = proof_only(@history.with_sent(packet.contents()))
   packet
 }
@@ -331,6 +329,12 @@ fn Download.summarize(self, ending: Ending, now: Duration) -> Report {
 }
 
 fn Download.write_report(self, ending: Ending, now: Duration) -> Closing {
+  proved require if ending == :complete {
+    @phase is :last_check(check) and check.probes.size == 100
+  }
+
+  claim if result.report.losses is some(losses) { @history.has_lost(losses, result.last_probes) }
+
   summary = @summarize(ending, now)
   text = summary.render()
   Closing {
