@@ -1,44 +1,67 @@
 # Largest Packet That Fits
 
-A UDP file server for finding links that silently drop big packets. During a download it sends
-padded probes, finds the largest packet that reaches the caller, and sends the file in that size. If
-that size stops getting through, it recuts what's unacknowledged and carries on. `fetch` is its client.
+Some network links silently drop big packets. This project finds them, by downloading a test file over
+UDP and reporting the largest packet that reached the caller. That size is the path's *limit*. If it
+falls during the download, the server sends the rest of the file in smaller packets, and reports that too.
+
+There are two programs, a file server and its client, `fetch`. They have a protocol of their own.
+
+It's proved that file data only travels in a confirmed size or the agreed minimum, that one lost probe
+never lowers the limit, and that recutting leaves every byte at its offset. That a path's limit is found
+at all, and that a fault is noticed, is only tested. The full lists are [below](#whats-proved).
 
 ## Running it
-It needs Linux. Build both programs, serve a folder, and download a file:
+You need Linux and Stet. These commands build both programs, serve a folder, and download a file:
 
     stet build && stet build src/fetch/main.stet
     mkdir -p tmp/files && head -c 30000000 /dev/urandom > tmp/files/test.bin
-    tmp/main --listen 127.0.0.1:7070 --root tmp/files &
+    tmp/main --listen 127.0.0.1:7070 --root tmp/files > tmp/server.log &
     sleep 1
     tmp/fetch --server 127.0.0.1:7070 test.bin --out tmp/copy.bin
     kill $!
 
-Without `--out`, the file is thrown away. `--minimum` (1200) is the size that data may always travel
-in, and `--maximum` (8972) is the largest to try. Sizes are UDP payloads, from 512 to 65,507 bytes.
-Only the direction from the server to the caller is measured. Anyone who can reach the port can read
-the folder, and nothing is encrypted. The protocol has no versions, so build both ends together.
-
-Both ends print the report. This one is from a link that shrank halfway through:
+`fetch` saves the copy and prints this report, and the server prints the same one to its log. The times,
+the finding's byte and the bytes sent again vary from run to run.
 
     Download complete.
-    30,000,000 of 30,000,000 bytes were acknowledged in 3.857 s, and 721,819 were sent again.
-    At 0.007 s, byte 29,596: the limit is 8972 bytes (IP packet 9000).
+    30,000,000 of 30,000,000 bytes were acknowledged in 0.027 s, and 0 were sent again.
+    At 0.000 s, byte 29,596: the limit is 8972 bytes (IP packet 9000).
       The caller asked for nothing larger.
       The caller then acknowledged a packet of 8972 bytes.
-    At 1.705 s, byte 15,018,064: 8972 bytes (IP packet 9000) stopped getting through.
-      8 probes of 8972 bytes were lost, each between two small packets that arrived.
-      80,487 unacknowledged bytes were recut.
-    At 3.804 s, byte 29,319,129: the limit is 1472 bytes (IP packet 1500).
-      8 probes of 1473 bytes were lost, each between two small packets that arrived.
-      8 packets of 1472 bytes, sent beside those probes, arrived.
-      The caller then acknowledged a packet of 1472 bytes.
-    Last check: 0 of 100 probes of 1472 bytes were lost, and 0 of the 200 small packets beside them.
+    Last check: 0 of 100 probes of 8972 bytes were lost, and 0 of the 200 small packets beside them.
+
+To test a real path, run the server at one end and `fetch` at the other. Only the direction from the
+server to the caller is measured. Anyone who can reach the port can read the folder, and nothing is
+encrypted. The protocol has no versions, so build both ends together.
+
+Without `--out`, the file is thrown away. `--minimum` is the size that file data may always travel in,
+and is 1200 unless you give it. `--maximum` is the largest size to try, and is 8972. Sizes are UDP
+payloads, from 512 to 65,507 bytes.
+
+## Reading the report
+The server tests a size by sending a *probe*, a packet that's padded to that size, between two small
+packets. Each line that begins with "At" is a *finding*, and its evidence is below it.
+
+- "The limit is 1472 bytes" means that a packet of that size arrived, and eight probes of one byte more
+  didn't. In the example, nothing larger was tried, since the limit is the maximum.
+- "8972 bytes (IP packet 9000) stopped getting through" is a *fall*. That size had been confirmed, and
+  then eight probes of it were lost. A lower limit usually follows.
+- "The search didn't finish" means that the size in use at the end wasn't shown to be the limit. A busy
+  port can cause that.
+
+The *last check* comes after the file and the search. It sends 100 more probes of the size in use, which
+take about two seconds and are only counted. If their share lost is at least 15 percentage points above
+the small packets', the report ends with this line:
+
+    Warning: large packets are lost more often than small ones. A faulty link, a busy port or a rate limit can do this.
+
+A download that stops before or during the last check has neither the count nor the warning.
 
 ## Sweeping a bundle
-A flow's addresses and ports pick its member of a bundle, so one download tests one member.
-`--source-port P` downloads from that local port. `--flows N` makes a *sweep* of up to 256 downloads,
-one at a time, from P, P+1 and so on, or else from ports that the system chooses:
+A *bundle* is several links that act as one, and they're its *members*. A flow's addresses and ports
+pick its member, so one download tests one member. `--source-port P` downloads from that local port.
+`--flows N` makes a *sweep* of up to 256 downloads, one at a time, from P, P+1 and so on, or else from
+ports that the system chooses. While the server above is running, this sweeps three flows:
 
     tmp/fetch --server 127.0.0.1:7070 test.bin --flows 3 --source-port 40000
 
@@ -47,7 +70,8 @@ With `--source-port`, `--flows` or `--expect`, the server has to be a numeric ad
 
 Each report is printed under a line such as "From port 40000:". If some flows are ok and some aren't,
 a *second look* downloads again from each that wasn't, and then from the first that was. The summary
-comes last. Here one member dropped packets over 1472 bytes, and another dropped everything:
+comes last. On one machine, it ends with "Flows ok: 3 of 3." This one is from a bundle in which one member
+dropped packets over 1472 bytes, and another dropped everything:
 
     Port 40000: ok, limit 8972.
     Port 40001: low, limit 1472.
@@ -69,10 +93,11 @@ the flow." A download gets the first verdict that applies:
 | fell | Some size stopped getting through |
 | lossy | Its last check has the warning |
 | rose | Its report names an earlier limit that's below the target |
-| ok | None of those |
+| ok | None of those applies |
 
-One bad member of a round-robin bundle of eight leaves a flow ok. It loses 12 or 13 of the last check's
-100 probes, and the warning needs 15, so read the count too.
+A *round-robin* bundle gives packets to its members in turn, so every flow meets them all. There, one bad
+member of eight leaves a flow ok. It loses 12 or 13 of the last check's 100 probes, and the warning
+needs 15, so read the count too.
 
 The *target* is `--expect SIZE`, or else the highest last limit in the first N downloads, leaving out
 the failed and the unsettled. So without `--expect`, flows that all have the same low limit are all ok.
@@ -107,7 +132,7 @@ and a real fault may not seem to follow the flow. Check that the server printed 
 
 ## Known limits
 - "ok" says nothing of ordinary loss or outages.
-- A fall during the last check is only counted among its lost probes, and isn't named.
+- A fall during the last check is only counted among that check's lost probes, and isn't named.
 - A starting size can hide a link that drops only some of the larger packets.
 - One late probe slows the rest of a download. With one that was 0.9 seconds late, a download of
   14 seconds took 49.
@@ -116,46 +141,27 @@ and a real fault may not seem to follow the flow. Check that the server printed 
 - If the caller vanishes, the server's report may say "The search didn't finish", though it had.
 
 ## How it works
-Each probe goes out between two small packets, with "don't fragment" set. If only the probe is lost,
-that's a *strike* against its size. If a small packet is lost too, it's ordinary loss and isn't
-counted. A limit is reported after eight strikes at one byte more. When file data goes missing, the
-limit itself is probed, and eight strikes drop it to the minimum, from where the search starts again.
+A probe and its two small packets are a *trial*, and go out with "don't fragment" set. If only the probe
+is lost, that's a *strike* against its size. If a small packet is lost too, it's ordinary loss and isn't
+counted. The *search* tries sizes above the limit, and reports it after eight strikes at one byte more.
+When file data goes missing, a *verification* probes the limit itself. Eight strikes drop it to the
+minimum, from where the search starts again.
+
 A busy queue or policer also drops large packets first, so the download pauses for a second before
 the eighth trial of each finding. Once a fall seems likely, its trials don't wait for each other. So on
 an otherwise clean path, every fall that holds up the file for two seconds plus five round trips is
 reported. Those round trips include any wait in a queue. A shorter fall may be missed.
 
-That doesn't empty a port that others keep busy. But a real limit has an *edge*: one size arrives
+The pause doesn't empty a port that others keep busy. But a real limit has an *edge*: one size arrives
 where one byte more doesn't. So each of a limit's eight strikes needs a *witness*, a packet of exactly
 the limit that's sent next to the trial and arrives. If there's no edge, the report names no limit and
 says that the search didn't finish. A fall that no lower limit explains ends with "No lower limit was
 found. A busy port can do this too."
 
-After the file and the search comes the *last check*: 100 more trials at the size in use, which take
-about two seconds and are only counted. If the probes' share lost is at least 15 percentage points
-above the small packets', the report ends with:
-
-    Warning: large packets are lost more often than small ones. A faulty link, a busy port or a rate limit can do this.
-
-A download that stops before or during those trials has neither the count nor the warning.
-
-A *round-robin* bundle gives packets to its members in turn, so trials could keep step with it, and all
-meet a bad member in the same way. *Spacers* prevent that. They're small packets that only take a turn.
+Trials could keep step with a round-robin bundle, and all meet a bad member in the same way. *Spacers*
+prevent that. They're small packets that only take a turn.
 Up to five, at random, follow each repeated trial. More go before a finding's last trial if its probes
 would otherwise all be in step, and two shift the last check so that each member gets its share.
-
-| File | Its job |
-|-|-|
-| share/wire.stet | The protocol's datagrams |
-| src/serve.stet, tokens.stet, inboxes.stet | Requests, proof of the caller's address, and quotas |
-| src/transfer.stet, download.stet | One download: its input and output, and its decisions |
-| src/prober.stet, series.stet, report.stet | The search, the trials of one size, and the evidence |
-| src/last_check.stet | The 100 trials at the end, and when they call for a warning |
-| src/sender.stet, ledger.stet, window.stet, round_trip.stet | Resending, recutting and congestion |
-| src/history.stet | A download's packets and what counts as evidence, for the claims |
-| src/end_to_end.stet | A claim that runs from the server's report to the client's verdict |
-| src/fetch/main.stet, receiver.stet, reassembly.stet | The client, and its side of a download |
-| src/fetch/flows.stet, verdict.stet, sweep.stet | A sweep's ports, its verdicts, and its starting sizes and summary |
 
 ## What can still fool it
 Limits and warnings are both a matter of odds. These figures are from simulated paths.
@@ -205,7 +211,7 @@ The server and the client are proved separately. To the server, a packet has arr
 acknowledged it, and is lost if it hasn't yet. Nothing is proved about why a packet was lost, or that
 a fault is noticed. So a report with no fall and no warning, or an "ok", doesn't prove a path healthy.
 
-The server:
+These things are proved of the server:
 - No datagram of file data is larger than the limit. The limit is the agreed minimum, or the size of
   a probe that was acknowledged since the limit last fell. No two packets of a download have the same
   number, and acknowledging a number before it's used confirms nothing. That a repeated request
@@ -238,11 +244,11 @@ The server:
 - A request is only admitted if its token was accepted for its address and id, and its download is only
   sent to that address. Which tokens are accepted is only tested.
 
-Between them:
+These are proved of the two together:
 - Pieces, probes, reports and acknowledgments are read just as they were written.
 - A download that's judged by its report's gist is never ok if that report names a limit below the target.
 
-The client:
+These are proved of the client:
 - It only acknowledges a piece that it has kept. Each such piece is written or is still held, and it
   never refuses the piece that it needs next.
 - If the pieces that it receives were all cut from one file, and the report gives that file's size, then
@@ -262,6 +268,7 @@ The client:
 package.stet, and is checked on every call.
 
 ## What's only tested
+Tests cover the following, and nothing proves it.
 - That the search finds the exact limit and that downloads finish, on simulated paths with loss,
   reordering, outages, full queues, busy ports, policers from 1 Mbit/s, large packets that lag by up
   to a second and changing limits, and on real sockets through a relay that loses, compresses or
@@ -284,3 +291,26 @@ package.stet, and is checked on every call.
 - Quotas, and keeping requests inside the folder.
 
 No test has a router in its path, so none shows the system ignoring a real ICMP message.
+
+## Finding your way in the code
+`stet prove --thorough` proves the claims, and `stet test --thorough --scripts` runs the tests. The
+rules that this page doesn't give are in NOTES.md.
+
+| File | Its job |
+|-|-|
+| share/wire.stet | The protocol's datagrams |
+| src/main.stet, serve.stet, tokens.stet, inboxes.stet | The server's options, requests, proof of the caller's address, and quotas |
+| src/transfer.stet, download.stet, packet.stet | One download: its input and output, its phases, and what it sends |
+| src/prober.stet | The limit, and what may raise or lower it |
+| src/search.stet, verifier.stet, pacer.stet | Trying larger sizes, trying the limit itself, and whose turn it is to send |
+| src/trial.stet, series.stet | A trial's packets, and the trials of one size |
+| src/last_check.stet, report.stet | The 100 trials at the end and their warning, and the evidence |
+| src/sender.stet, ledger.stet, window.stet, round_trip.stet | Resending, recutting and congestion |
+| src/history.stet | A download's packets and what counts as evidence, for the claims |
+| src/end_to_end.stet | A claim that runs from the server's report to the client's verdict |
+| src/fetch/main.stet, options.stet | The client and its options |
+| src/fetch/retrieval.stet, receiver.stet, reassembly.stet | Its side of one download |
+| src/fetch/rounds.stet, flows.stet, verdict.stet, sweep.stet | A sweep's downloads, ports and verdicts, and its starting sizes and summary |
+| src/paths.tests, links.tests, referee.tests, inputs.tests, wording.tests | Helpers for tests of one download over a simulated path |
+| src/machines.tests | Helpers for tests of the two programs on simulated machines |
+| test/programs.py, relay.py | Helpers for the scripts in test/ and slow/, which use real sockets |
