@@ -70,8 +70,8 @@ With `--source-port`, `--flows` or `--expect`, the server has to be a numeric ad
 
 Each report is printed under a line such as "From port 40000:". If some flows are ok and some aren't,
 a *second look* downloads again from each that wasn't, and then from the first that was. The summary
-comes last. On one machine, it ends with "Flows ok: 3 of 3." This one is from a bundle in which one member
-dropped packets over 1472 bytes, and another dropped everything:
+comes last, and for that command it ends with "Flows ok: 3 of 3." Here's one from a bundle in which one
+member dropped packets over 1472 bytes, and another dropped everything:
 
     Port 40000: ok, limit 8972.
     Port 40001: low, limit 1472.
@@ -143,7 +143,7 @@ and a real fault may not seem to follow the flow. Check that the server printed 
 ## How it works
 A probe and its two small packets are a *trial*, and go out with "don't fragment" set. If only the probe
 is lost, that's a *strike* against its size. If a small packet is lost too, it's ordinary loss and isn't
-counted. The *search* tries sizes above the limit, and reports it after eight strikes at one byte more.
+counted. The *search* tries larger sizes, and reports a limit after eight strikes at one byte more.
 When file data goes missing, a *verification* probes the limit itself. Eight strikes drop it to the
 minimum, from where the search starts again.
 
@@ -159,9 +159,9 @@ says that the search didn't finish. A fall that no lower limit explains ends wit
 found. A busy port can do this too."
 
 Trials could keep step with a round-robin bundle, and all meet a bad member in the same way. *Spacers*
-prevent that. They're small packets that only take a turn.
-Up to five, at random, follow each repeated trial. More go before a finding's last trial if its probes
-would otherwise all be in step, and two shift the last check so that each member gets its share.
+prevent that. They're small packets that only take a turn. Up to five, at random, follow each repeated
+trial. More go before a finding's last trial if its probes would otherwise all be in step, and two shift
+the last check so that each member gets its share.
 
 ## What can still fool it
 Limits and warnings are both a matter of odds. These figures are from simulated paths.
